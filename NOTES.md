@@ -1,0 +1,25 @@
+# Notes
+
+## Open questions
+SPEC.md leaves these open. Each is followed by what the service does today.
+
+- **How many testers are "several"?** Two. So a puzzle also needs two results to be selected, since
+  one result could never show a shared wrong answer.
+- **Who resolves a shared wrong answer?** The contest's chair, even on a puzzle that they wrote.
+  Other authors can't, since they have an interest in being selected.
+- **Is it a solving time if the tester didn't solve every part?** Yes. Every recorded time counts
+  toward the median, so a puzzle that testers give up on early will look short.
+- **When are two languages the same?** When they share a name, whatever its case, accents, spaces
+  or punctuation. The service doesn't know that Farsi is Persian, so an author lists every name.
+- **What if a tester declares a language late?** Until closing, they lose the puzzles in that
+  language, and any result that they recorded for one is discarded.
+
+## Rules that must always hold
+1. Nobody tests their own puzzle, or one in a language that they've declared they know.
+2. A puzzle with an unresolved shared wrong answer is never selected.
+3. The selected puzzles' median solving times never add up to more than the contest's length.
+4. Nobody else sees my result before closing, and nobody is ever told that it was mine.
+5. A tester is never shown a puzzle's author, nor its answers while testing goes on. Nobody outside
+   the contest sees the puzzle at all.
+6. Only I can record my result. A puzzle doesn't change once testing starts, and a result doesn't
+   change after closing.
