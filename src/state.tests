@@ -1,0 +1,27 @@
+// These tests break each rule in `State.rules` on purpose. The routes never do, so nothing else
+// would notice if a rule were weakened or removed.
+
+// Returns the rule that `user_id` would break by this edit, or "" if it's allowed.
+fn broken_rule(before: State, user_id: Str, make_edit: fn(edit State)) -> Text {
+  var after = copy before, tx = saved_state.fake_tx(user_id, Moment.epoch())
+  make_edit(edit after)
+  saved_state.run_rules(before, after, edit tx)
+  if tx.broken_rule is some(rule) { "{rule.text()}" } else { "" }
+}
+
+// Ann chairs the contest "c".
+fn sample() -> State {
+  var state = State {}
+  contest = Contest { chair_id: "ann", title: "Final", minutes: 60, testers_per_puzzle: 2 }
+  state.contests.put("c", contest)
+  state
+}
+
+fn State.edit_contest(edit self, change: fn(edit Contest)) { _ = @contests.update("c", change) }
+
+test "only its chair changes a contest" {
+  rule = "only its chair changes a contest"
+  expect broken_rule(sample(), "ann", state => state.edit_contest(it => it.minutes = 90)) == ""
+  expect broken_rule(sample(), "bo", state => state.edit_contest(it => it.minutes = 90)) == rule
+  expect broken_rule(sample(), "bo", state => state.edit_contest(it => it.chair_id = "bo")) == rule
+}

@@ -1,0 +1,19 @@
+// The requests that scenes are made of.
+import json
+import server/scenarios { TestClient, anonymous, as_user }
+
+pub fn sign_up(name: Str) -> TestClient { enter("/join", name) }
+pub fn log_in(name: Str) -> TestClient { enter("/login", name) }
+
+fn enter(path: Str, name: Str) -> TestClient {
+  as_user(name).with_login(anonymous().post(path, "name={name}&password={name}+password", :form))
+}
+
+// Returns the contest's path.
+pub fn create_contest(chair: TestClient, minutes: Int = 300, testers: Int = 2) -> Text {
+  body = json.object()
+    .put("title", "{chair.name}'s olympiad")
+    .put("minutes", minutes)
+    .put("testers_per_puzzle", testers)
+  "/contests/{chair.post("/contests", body.finish()).text_at("id")}"
+}
