@@ -1,6 +1,8 @@
 // Every change that a member can make. Each is made as `tx.user_id`, which a route can't set.
 part of state
 
+// ## Contests
+
 // Returns the new contest's id.
 pub fn State.create_contest(
   edit self,
@@ -13,7 +15,48 @@ pub fn State.create_contest(
     fail error.conflict("You chair too many contests.", code: "too_many_contests")
   }
 
+  chair = tx.members.get(tx.user_id) else panic("whoever is signed in is a member")
   id = tx.new_id()
+  @writers.put((id, tx.user_id), Writer { name: chair.name })
   @contests.insert(id, Contest { chair_id: tx.user_id, title, minutes, testers_per_puzzle })
   id
+}
+
+pub fn State.amend_contest(edit self, tx: Tx, contest_id: Str, title: Title?, minutes: Minutes?) {
+  @admit(tx.user_id, contest_id).check_is_chair()
+  _ = @contests.update(contest_id, contest => {
+    if title is some(new_title) { contest.title = new_title }
+    if minutes is some(new_minutes) { contest.minutes = new_minutes }
+  })
+}
+
+// ## Writers
+
+// Returns the new writer's member id.
+pub fn State.add_writer(edit self, tx: Tx, contest_id: Str, name: Str) -> Text {
+  @admit(tx.user_id, contest_id).check_is_chair()
+  member = tx.members.by_name(name)
+    else fail error.bad_request("Nobody has that name.", code: "no_such_member")
+  if @writers.has((contest_id, member.id)) {
+    fail error.conflict("They're already a writer here.", code: "already_a_writer")
+  }
+
+  if @writers.count_under(contest_id) >= max_writers_per_contest {
+    fail error.conflict("The contest has too many writers.", code: "too_many_writers")
+  }
+
+  @writers.insert((contest_id, member.id), Writer { name: member.name })
+  member.id
+}
+
+// The chair may remove any other writer, and any other writer may leave.
+pub fn State.remove_writer(edit self, tx: Tx, contest_id: Str, writer_id: Str) {
+  viewer = @admit(tx.user_id, contest_id)
+  if writer_id != tx.user_id { viewer.check_is_chair() }
+  if not @writers.has((contest_id, writer_id)) { fail error.not_found() }
+  if writer_id == viewer.contest.chair_id {
+    fail error.conflict("The chair can't leave.", code: "chair_stays")
+  }
+
+  @writers.remove((contest_id, writer_id))
 }

@@ -9,3 +9,6 @@ pub type Minutes = Int where 1 <= it <= 10_080
 pub type TesterCount = Int where 2 <= it <= 10
 
 pub data Contest { chair_id: Text, title: Title, minutes: Minutes, testers_per_puzzle: TesterCount }
+
+// A member of a contest. The chair is one too.
+pub data Writer { name: Text }

@@ -12,11 +12,13 @@ import server/members
 import server/saved_state
 import ./routes/accounts
 import ./routes/contests
+import ./routes/writers
 import ./state { database }
 
 fn add_routes(edit router: http.Router<Text>) {
   accounts.add_routes(edit router)
   contests.add_routes(edit router)
+  writers.add_routes(edit router)
   router.health("/healthz", () => true)
 }
 

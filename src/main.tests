@@ -2,7 +2,7 @@
 import server/access_test { Customer }
 import server/request_search
 import server/scenarios { anonymous, kill, start }
-import ./steps { create_contest, log_in, sign_up }
+import ./steps { add_writer, create_contest, log_in, sign_up }
 
 with scenarios
 
@@ -17,6 +17,7 @@ test "a contest is created once for each idempotency key, even across a crash" {
     kill()
     start([])
     expect create_contest(ann) == contest
+    expect ann.get("/contests").int_at("contests.size") == 1
   })
 }
 
@@ -43,18 +44,89 @@ test "a member chairs at most 100 contests" {
   })
 }
 
+test "only the chair changes a contest's title and length" {
+  with_server(() => {
+    (ann, bo) = (sign_up("ann"), sign_up("bo"))
+    contest = create_contest(ann)
+    _ = add_writer(ann, contest, bo)
+    expect bo.patch(contest, `{"minutes":10}`).status() == 403
+    expect ann.patch(contest, `{"minutes":90}`).status() == 204
+    expect bo.get(contest).text_at("title") == "ann's olympiad"
+    expect ann.patch(contest, `{"title":"Final"}`).status() == 204
+    expect bo.get(contest).text_at("title") == "Final" and bo.get(contest).int_at("minutes") == 90
+  })
+}
+
+test "a member's contests come in pages" {
+  with_server(() => {
+    ann = sign_up("ann")
+    contests = List.filled_by(3, _ => create_contest(ann))
+    first = ann.get("/contests?limit=2")
+    second = ann.get("/contests?limit=2&from={first.text_at("next")}")
+    expect first.int_at("contests.size") == 2 and second.json_at("next") == "null"
+    expect "/contests/{second.text_at("contests.0.id")}" == contests[2]
+  })
+}
+
+// ## Writers
+
+test "a contest is seen only by those whom its chair adds, until they're removed or leave" {
+  with_server(() => {
+    (ann, bo, cy) = (sign_up("ann"), sign_up("bo"), sign_up("cy"))
+    contest = create_contest(ann)
+    expect bo.get(contest).status() == 404
+    bos_seat = add_writer(ann, contest, bo)
+    expect bo.get(contest).json_at("is_chair") == "false"
+    expect bo.post("{contest}/writers", `{"name":"cy"}`).status() == 403
+    expect bo.get("{contest}/writers").status() == 403
+
+    cys_seat = add_writer(ann, contest, cy)
+    expect ann.get("{contest}/writers").int_at("writers.size") == 3
+    expect bo.delete(cys_seat).status() == 403
+    expect ann.delete(cys_seat).status() == 204 and bo.delete(bos_seat).status() == 204
+    for gone in [bo, cy] {
+      expect gone.get(contest).status() == 404
+        and gone.get("/contests").int_at("contests.size") == 0
+    }
+  })
+}
+
+test "a writer is an existing member who is added once, and the chair can't leave" {
+  with_server(() => {
+    ann = sign_up("ann")
+    contest = create_contest(ann)
+    expect ann.post("{contest}/writers", `{"name":"bo"}`).text_at("error") == "no_such_member"
+    expect ann.post("{contest}/writers", `{"name":"Ann"}`).text_at("error") == "already_a_writer"
+    id = ann.get("{contest}/writers").text_at("writers.0.id")
+    expect ann.delete("{contest}/writers/{id}").text_at("error") == "chair_stays"
+  })
+}
+
 // ## Every route
 
 // A customer here is a contest with its people.
 fn set_up_customer(name: Str) -> Customer {
   (chair, spare) = (sign_up(name), log_in(name))
-  _ = create_contest(chair)
-  Customer { people: [chair], leavers: [(spare, spare.new_request("POST", "/logout", ""))] }
+  (writer, leaver) = (sign_up("{name}-writer"), sign_up("{name}-leaver"))
+  contest = create_contest(chair)
+  _ = add_writer(chair, contest, writer)
+  leavers_seat = add_writer(chair, contest, leaver)
+  Customer {
+    people: [chair, writer],
+    leavers: [
+      (spare, spare.new_request("POST", "/logout", "")),
+      (leaver, chair.new_request("DELETE", leavers_seat, "")),
+    ],
+  }
 }
 
 test "each route keeps contests apart" {
   set_time_limit(5m)
-  access_test.run(with_server, set_up_customer)
+
+  // Accounts belong to no contest, so a chair may add any member by name.
+  access_test.run(with_server, set_up_customer, [
+    :shared_input("POST /contests/:contest/writers", "name"),
+  ])
 }
 
 test "no sequence of requests breaks a rule, panics or gets a 500" (seed: request_search.Seed) {

@@ -1,13 +1,15 @@
 // The stored data, and the rules that every change has to follow. The tables are private, so routes
-// edit them only through changes.stet.
-part changes
+// read them only through access.stet, and edit them only through changes.stet.
+part access, changes
 
 import error
+import server/http { SignedIn }
 import server/saved_state { Tx }
 import server/store
-import ./contest { Contest, Title, Minutes, TesterCount }
+import ./contest { Contest, Minutes, TesterCount, Title, Writer }
 
 const max_contests_per_chair = 100
+const max_writers_per_contest = 100
 
 data ContestIndexes { chair: store.Index<Text> }
 
@@ -15,8 +17,16 @@ ContestIndexes is store.Indexes<Text, Contest> {
   fn add_keys(edit self, _id: Text, contest: Contest) { @chair.add(contest.chair_id) }
 }
 
+data WriterIndexes { member: store.Index<Text> }
+
+WriterIndexes is store.Indexes<(Text, Text), Writer> {
+  fn add_keys(edit self, key: (Text, Text), _writer: Writer) { @member.add(key.1) }
+}
+
 pub type State {
   contests: store.Table<Text, Contest, store.InMemory, ContestIndexes> = store.Table(),
+  // by contest and member
+  writers: store.Table<(Text, Text), Writer, store.InMemory, WriterIndexes> = store.Table(),
 }
 
 pub State is store.Tables
@@ -28,7 +38,7 @@ pub State is saved_state.Stored {
 
   // This runs after every change. If a rule is broken, nothing is saved.
   fn rules(before: State, after: State, edit tx: Tx) {
-    State { contests } = after  // A new table won't compile until it's listed here.
+    State { contests, writers } = after  // A new table won't compile until it's listed here.
 
     by_chair = contests.all_changes(before.contests, (_, old_contest, new_contest) => {
       new_contest?.chair_id == tx.user_id
@@ -37,5 +47,16 @@ pub State is saved_state.Stored {
 
     kept_by_chair = tx.keeps_rule("only its chair changes a contest", by_chair)
     proved require kept_by_chair
+
+    invited = writers.all_changes(before.writers, ((contest_id, member_id), old_writer, _) => {
+      after.is_chair(contest_id, tx.user_id) or (member_id == tx.user_id and old_writer is not none)
+    })
+
+    kept_invited = tx.keeps_rule("only the chair adds a writer, or removes someone else", invited)
+    proved require kept_invited
   }
+}
+
+fn State.is_chair(self, contest_id: Str, member_id: Str) -> Bool {
+  @contests.get(contest_id) is some(contest) and contest.chair_id == member_id
 }

@@ -9,11 +9,12 @@ fn broken_rule(before: State, user_id: Str, make_edit: fn(edit State)) -> Text {
   if tx.broken_rule is some(rule) { "{rule.text()}" } else { "" }
 }
 
-// Ann chairs the contest "c".
+// Ann chairs the contest "c", and Bo and Cy are its other writers.
 fn sample() -> State {
   var state = State {}
   contest = Contest { chair_id: "ann", title: "Final", minutes: 60, testers_per_puzzle: 2 }
   state.contests.put("c", contest)
+  for name in ["ann", "bo", "cy"] { state.writers.put(("c", name), Writer { name }) }
   state
 }
 
@@ -24,4 +25,14 @@ test "only its chair changes a contest" {
   expect broken_rule(sample(), "ann", state => state.edit_contest(it => it.minutes = 90)) == ""
   expect broken_rule(sample(), "bo", state => state.edit_contest(it => it.minutes = 90)) == rule
   expect broken_rule(sample(), "bo", state => state.edit_contest(it => it.chair_id = "bo")) == rule
+}
+
+test "only the chair adds a writer, or removes someone else" {
+  rule = "only the chair adds a writer, or removes someone else"
+  di = Writer { name: "di" }
+  expect broken_rule(sample(), "ann", state => state.writers.put(("c", "di"), di)) == ""
+  expect broken_rule(sample(), each("bo", "di"), state => state.writers.put(("c", "di"), di))
+    == rule
+  expect broken_rule(sample(), each("ann", "bo"), state => state.writers.remove(("c", "bo"))) == ""
+  expect broken_rule(sample(), "cy", state => state.writers.remove(("c", "bo"))) == rule
 }

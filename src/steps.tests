@@ -17,3 +17,9 @@ pub fn create_contest(chair: TestClient, minutes: Int = 300, testers: Int = 2) -
     .put("testers_per_puzzle", testers)
   "/contests/{chair.post("/contests", body.finish()).text_at("id")}"
 }
+
+// Returns the writer's path.
+pub fn add_writer(chair: TestClient, contest: Str, writer: TestClient) -> Text {
+  reply = chair.post("{contest}/writers", json.object().put("name", writer.name).finish())
+  "{contest}/writers/{reply.text_at("id")}"
+}

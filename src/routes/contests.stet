@@ -2,10 +2,15 @@
 import json { Json }
 import server/http { Created, Reply, Request, Response, SignedIn }
 import server/verbs { Verbs }
-import /src/contest { Minutes, TesterCount, Title }
+import /src/contest { Contest, Minutes, TesterCount, Title }
 import /src/state { database }
 
-pub fn add_routes(edit router: http.Router<Text>) { router.write("POST /contests", create) }
+pub fn add_routes(edit router: http.Router<Text>) {
+  router.write("POST /contests", create)
+  router.read("GET /contests", list)
+  router.read("GET /contests/:contest", show)
+  router.write("PATCH /contests/:contest", amend)
+}
 
 data NewContest is Json { title: Title, minutes: Minutes, testers_per_puzzle: TesterCount = 3 }
 data NewId is Json { id: Text }
@@ -14,5 +19,50 @@ fn create(caller: SignedIn<Text>, request: Request, new: NewContest) -> Response
   database.write(request, caller, (state, tx) => {
     id = state.create_contest(edit tx, new.title, new.minutes, new.testers_per_puzzle)
     Created(NewId { id }).respond()
+  })
+}
+
+data ContestView is Json {
+  id: Text,
+  title: Text,
+  minutes: Int,
+  testers_per_puzzle: Int,
+  is_chair: Bool,
+}
+
+fn view_of(caller: SignedIn<Text>, id: Str, contest: Contest) -> ContestView {
+  ContestView {
+    id,
+    title: contest.title,
+    minutes: contest.minutes,
+    testers_per_puzzle: contest.testers_per_puzzle,
+    is_chair: contest.chair_id == caller.id,
+  }
+}
+
+type PageSize = Int where 1 <= it <= 200
+data Wanted is http.Query { from: Text = "", limit: PageSize = 50 }
+
+data ContestList { contests: List<ContestView>, next: Text? }
+ContestList is Json { writes_null = true }
+
+fn list(caller: SignedIn<Text>, request: Request, wanted: Wanted) -> ContestList {
+  database.read(request, state => {
+    page = state.contests_of(caller, wanted.from, wanted.limit)
+    contests = page.items.map(((id, contest)) => view_of(caller, id, contest))
+    ContestList { contests, next: page.next }
+  })
+}
+
+fn show(caller: SignedIn<Text>, request: Request, contest: Str) -> ContestView {
+  database.read(request, state => view_of(caller, contest, state.viewer(caller, contest).contest))
+}
+
+data Amendment is Json { title: Title?, minutes: Minutes? }
+
+fn amend(caller: SignedIn<Text>, request: Request, contest: Str, new: Amendment) -> Response {
+  database.write(request, caller, (state, tx) => {
+    state.amend_contest(tx, contest, new.title, new.minutes)
+    http.empty(204)
   })
 }

@@ -1,0 +1,46 @@
+// Who may see and do what. Routes get their rows from these functions, and don't test the caller
+// themselves.
+part of state
+
+// A writer of one contest. Only this module can make one, so a route can't skip the check, or ask
+// as someone else.
+pub check Viewer { pub readonly contest_id: Text, pub readonly contest: Contest, member_id: Text }
+
+pub fn State.viewer(self, caller: SignedIn<Text>, contest_id: Str) -> Viewer {
+  @admit(caller.id, contest_id)
+}
+
+// To anyone but its writers, a contest doesn't exist.
+fn State.admit(self, member_id: Str, contest_id: Str) -> Viewer {
+  claim succeeds == (@writers.has((contest_id, member_id)) and @contests.has(contest_id))
+
+  if not @writers.has((contest_id, member_id)) { fail error.not_found() }
+  Viewer { contest_id, contest: error.found(@contests.get(contest_id)), member_id }
+}
+
+pub fn Viewer.is_chair(self) -> Bool { @member_id == @contest.chair_id }
+
+fn Viewer.check_is_chair(self) {
+  if not @is_chair() {
+    fail error.forbidden("Only the chair may do that.", code: "chair_only")
+  }
+}
+
+// ## Contests and their writers
+
+pub fn State.contests_of(
+  self,
+  caller: SignedIn<Text>,
+  cursor: Str,
+  limit: Int,
+) -> store.Page<(Text, Contest)> {
+  @writers.all_with_key(it => it.member, caller.id).page(cursor, limit, ((contest_id, _), _) => {
+    (contest_id, @contests.get(contest_id) else panic("contests are never removed"))
+  })
+}
+
+// The contest's writers, with their member ids.
+pub fn State.roster(self, viewer: Viewer) -> List<(Text, Writer)> {
+  viewer.check_is_chair()
+  @writers.all().under(viewer.contest_id).to_list().map((((_, id), writer)) => (id, writer))
+}
