@@ -44,3 +44,8 @@ pub fn State.roster(self, viewer: Viewer) -> List<(Text, Writer)> {
   viewer.check_is_chair()
   @writers.all().under(viewer.contest_id).to_list().map((((_, id), writer)) => (id, writer))
 }
+
+// Only a writer sees their own languages, since they'd help anyone else to tell who tested what.
+pub fn State.known_languages(self, viewer: Viewer) -> Languages? {
+  @writers.get((viewer.contest_id, viewer.member_id))?.known
+}

@@ -60,3 +60,8 @@ pub fn State.remove_writer(edit self, tx: Tx, contest_id: Str, writer_id: Str) {
 
   @writers.remove((contest_id, writer_id))
 }
+
+pub fn State.declare_languages(edit self, tx: Tx, contest_id: Str, known: Languages) {
+  _ = @admit(tx.user_id, contest_id)
+  _ = @writers.update((contest_id, tx.user_id), writer => { writer.known = known })
+}

@@ -1,4 +1,5 @@
 // A contest, which is one round of trials and the paper that comes of it.
+import ./languages { Languages }
 
 pub type Title = Text where not it.is_blank() and it.size <= 200, "must be 1 to 200 bytes of text"
 
@@ -10,5 +11,6 @@ pub type TesterCount = Int where 2 <= it <= 10
 
 pub data Contest { chair_id: Text, title: Title, minutes: Minutes, testers_per_puzzle: TesterCount }
 
-// A member of a contest. The chair is one too.
-pub data Writer { name: Text }
+// A member of a contest. The chair is one too. `known` is none until they've declared their
+// languages, and till then they test nothing.
+pub data Writer { name: Text, known: Languages? = none }

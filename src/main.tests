@@ -2,7 +2,7 @@
 import server/access_test { Customer }
 import server/request_search
 import server/scenarios { anonymous, kill, start }
-import ./steps { add_writer, create_contest, log_in, sign_up }
+import ./steps { add_writer, create_contest, declare, log_in, sign_up }
 
 with scenarios
 
@@ -102,6 +102,23 @@ test "a writer is an existing member who is added once, and the chair can't leav
   })
 }
 
+test "a writer declares their languages, and the chair sees only that they have" {
+  with_server(() => {
+    (ann, bo) = (sign_up("ann"), sign_up("bo"))
+    contest = create_contest(ann)
+    _ = add_writer(ann, contest, bo)
+    expect bo.get("{contest}/languages").json_at("languages") == "null"
+    expect bo.put("{contest}/languages", each(`{}`, `{"languages":["?"]}`)).status() == 400
+    declare(bo, contest, ["Welsh"])
+    declare(bo, contest, ["Basque", "Zulu", "Basque"])
+    expect bo.get("{contest}/languages").json_at("languages") == `["Basque","Zulu"]`
+
+    roster = ann.get("{contest}/writers")
+    expect roster.json_at("writers.0.has_declared") == "false"
+    expect roster.json_at("writers.1.has_declared") == "true" and not roster.contains("Basque")
+  })
+}
+
 // ## Every route
 
 // A customer here is a contest with its people.
@@ -111,6 +128,7 @@ fn set_up_customer(name: Str) -> Customer {
   contest = create_contest(chair)
   _ = add_writer(chair, contest, writer)
   leavers_seat = add_writer(chair, contest, leaver)
+  for person in [chair, writer, leaver] { declare(person, contest, ["{name}ish"]) }
   Customer {
     people: [chair, writer],
     leavers: [

@@ -7,6 +7,7 @@ import server/http { SignedIn }
 import server/saved_state { Tx }
 import server/store
 import ./contest { Contest, Minutes, TesterCount, Title, Writer }
+import ./languages { Languages }
 
 const max_contests_per_chair = 100
 const max_writers_per_contest = 100
@@ -54,6 +55,15 @@ pub State is saved_state.Stored {
 
     kept_invited = tx.keeps_rule("only the chair adds a writer, or removes someone else", invited)
     proved require kept_invited
+
+    self_declared = writers.all_changes(
+      before.writers,
+      ((_, member_id), old_writer, new_writer) => {
+        new_writer is none or member_id == tx.user_id or new_writer?.known == old_writer?.known
+      },
+    )
+    kept_self_declared = tx.keeps_rule("only a writer declares their languages", self_declared)
+    proved require kept_self_declared
   }
 }
 

@@ -36,3 +36,13 @@ test "only the chair adds a writer, or removes someone else" {
   expect broken_rule(sample(), each("ann", "bo"), state => state.writers.remove(("c", "bo"))) == ""
   expect broken_rule(sample(), "cy", state => state.writers.remove(("c", "bo"))) == rule
 }
+
+fn State.declare(edit self, name: Str, language: languages.Name) {
+  @writers.put(("c", name), Writer { name, known: Languages([language]) })
+}
+
+test "only a writer declares their languages" {
+  rule = "only a writer declares their languages"
+  expect broken_rule(sample(), "bo", state => state.declare("bo", "Welsh")) == ""
+  expect broken_rule(sample(), "ann", state => state.declare(each("bo", "di"), "Welsh")) == rule
+}

@@ -23,3 +23,8 @@ pub fn add_writer(chair: TestClient, contest: Str, writer: TestClient) -> Text {
   reply = chair.post("{contest}/writers", json.object().put("name", writer.name).finish())
   "{contest}/writers/{reply.text_at("id")}"
 }
+
+pub fn declare(writer: TestClient, contest: Str, languages: List<Text>) {
+  body = json.object().put("languages", languages).finish()
+  expect writer.put("{contest}/languages", body).status() == 204
+}
