@@ -49,3 +49,29 @@ pub fn State.roster(self, viewer: Viewer) -> List<(Text, Writer)> {
 pub fn State.known_languages(self, viewer: Viewer) -> Languages? {
   @writers.get((viewer.contest_id, viewer.member_id))?.known
 }
+
+// ## Puzzles
+
+// What the chair may know of a puzzle that they might yet test.
+pub data Listing { id: Text, title: Text, is_mine: Bool }
+
+// The viewer's own puzzles, or for the chair, all of them.
+pub fn State.listings(self, viewer: Viewer) -> List<Listing> {
+  @submissions.all().under(viewer.contest_id).to_list().filter_map((((_, id), submission)) => {
+    is_mine = submission.author_id == viewer.member_id
+    if not is_mine and not viewer.is_chair() { return none }
+    Listing { id, title: submission.puzzle.title, is_mine }
+  })
+}
+
+// A puzzle with its answers.
+pub fn State.whole_puzzle(self, viewer: Viewer, puzzle_id: Str) -> Frozen<Puzzle> {
+  @check_is_author(viewer, puzzle_id)
+  error.found(@submissions.get((viewer.contest_id, puzzle_id))).puzzle
+}
+
+fn State.check_is_author(self, viewer: Viewer, puzzle_id: Str) {
+  if @submissions.get((viewer.contest_id, puzzle_id))?.author_id != viewer.member_id {
+    fail error.not_found()
+  }
+}

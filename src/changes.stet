@@ -65,3 +65,40 @@ pub fn State.declare_languages(edit self, tx: Tx, contest_id: Str, known: Langua
   _ = @admit(tx.user_id, contest_id)
   _ = @writers.update((contest_id, tx.user_id), writer => { writer.known = known })
 }
+
+// ## Puzzles
+
+// Returns the new puzzle's id.
+pub fn State.submit_puzzle(edit self, edit tx: Tx, contest_id: Str, take puzzle: Puzzle) -> Text {
+  _ = @admit(tx.user_id, contest_id)
+  if @submissions.count_under(contest_id) >= max_puzzles_per_contest {
+    fail error.conflict("The contest has too many puzzles.", code: "too_many_puzzles")
+  }
+
+  id = tx.new_id()
+  @submissions.insert((contest_id, id), Submission {
+    author_id: tx.user_id,
+    puzzle: Frozen.of(puzzle),
+  })
+
+  id
+}
+
+pub fn State.revise_puzzle(
+  edit self,
+  tx: Tx,
+  contest_id: Str,
+  puzzle_id: Str,
+  take puzzle: Puzzle,
+) {
+  @check_is_author(@admit(tx.user_id, contest_id), puzzle_id)
+  @submissions.put((contest_id, puzzle_id), Submission {
+    author_id: tx.user_id,
+    puzzle: Frozen.of(puzzle),
+  })
+}
+
+pub fn State.withdraw_puzzle(edit self, tx: Tx, contest_id: Str, puzzle_id: Str) {
+  @check_is_author(@admit(tx.user_id, contest_id), puzzle_id)
+  @submissions.remove((contest_id, puzzle_id))
+}

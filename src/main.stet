@@ -12,6 +12,7 @@ import server/members
 import server/saved_state
 import ./routes/accounts
 import ./routes/contests
+import ./routes/puzzles
 import ./routes/writers
 import ./state { database }
 
@@ -19,6 +20,7 @@ fn add_routes(edit router: http.Router<Text>) {
   accounts.add_routes(edit router)
   contests.add_routes(edit router)
   writers.add_routes(edit router)
+  puzzles.add_routes(edit router)
   router.health("/healthz", () => true)
 }
 

@@ -2,7 +2,7 @@
 import server/access_test { Customer }
 import server/request_search
 import server/scenarios { anonymous, kill, start }
-import ./steps { add_writer, create_contest, declare, log_in, sign_up }
+import ./steps { add_writer, create_contest, declare, log_in, puzzle_json, sign_up, submit }
 
 with scenarios
 
@@ -119,6 +119,45 @@ test "a writer declares their languages, and the chair sees only that they have"
   })
 }
 
+// ## Puzzles
+
+test "only its author reads, revises or withdraws a puzzle, and the chair sees just its title" {
+  with_server(() => {
+    (ann, bo, cy) = (sign_up("ann"), sign_up("bo"), sign_up("cy"))
+    contest = create_contest(ann)
+    for writer in [bo, cy] { _ = add_writer(ann, contest, writer) }
+    puzzle = "{contest}/puzzles/{submit(bo, contest, "Swahili")}"
+    revised = puzzle_json("Pets", "Swahili")
+    for other in [ann, cy] {
+      expect other.get(puzzle).status() == 404
+      expect other.put(puzzle, revised).status() == 404 and other.delete(puzzle).status() == 404
+    }
+
+    expect bo.put(puzzle, revised).status() == 204
+    expect bo.get(puzzle).json_at("parts.1.answers") == `["the cat","a cat"]`
+    expect bo.get("{contest}/puzzles").json_at("puzzles.0.is_mine") == "true"
+    expect ann.get("{contest}/puzzles").text_at("puzzles.0.title") == "Pets"
+    expect cy.get("{contest}/puzzles").int_at("puzzles.size") == 0
+    expect bo.delete(puzzle).status() == 204 and bo.get(puzzle).status() == 404
+  })
+}
+
+test "a puzzle needs a language, a known topic and an answer to each part" {
+  with_server(() => {
+    ann = sign_up("ann")
+    contest = create_contest(ann)
+    for (good, bad) in [
+      (`["Swahili"]`, "[]"),
+      ("syntax", "cookery"),
+      (`["mbwa"]`, "[]"),
+      (`["mbwa"]`, `[" . "]`),
+    ] {
+      body = puzzle_json("Pets", "Swahili").replace(good, bad)
+      expect ann.post("{contest}/puzzles", body).status() == 400
+    }
+  })
+}
+
 // ## Every route
 
 // A customer here is a contest with its people.
@@ -129,6 +168,7 @@ fn set_up_customer(name: Str) -> Customer {
   _ = add_writer(chair, contest, writer)
   leavers_seat = add_writer(chair, contest, leaver)
   for person in [chair, writer, leaver] { declare(person, contest, ["{name}ish"]) }
+  _ = submit(chair, contest, "{name}ese")
   Customer {
     people: [chair, writer],
     leavers: [

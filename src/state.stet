@@ -8,9 +8,13 @@ import server/saved_state { Tx }
 import server/store
 import ./contest { Contest, Minutes, TesterCount, Title, Writer }
 import ./languages { Languages }
+import ./puzzle { Puzzle }
 
 const max_contests_per_chair = 100
 const max_writers_per_contest = 100
+const max_puzzles_per_contest = 200
+
+data Submission { author_id: Text, puzzle: Frozen<Puzzle> }
 
 data ContestIndexes { chair: store.Index<Text> }
 
@@ -28,6 +32,7 @@ pub type State {
   contests: store.Table<Text, Contest, store.InMemory, ContestIndexes> = store.Table(),
   // by contest and member
   writers: store.Table<(Text, Text), Writer, store.InMemory, WriterIndexes> = store.Table(),
+  submissions: store.Table<(Text, Text), Submission> = store.Table(),  // by contest and puzzle
 }
 
 pub State is store.Tables
@@ -39,7 +44,8 @@ pub State is saved_state.Stored {
 
   // This runs after every change. If a rule is broken, nothing is saved.
   fn rules(before: State, after: State, edit tx: Tx) {
-    State { contests, writers } = after  // A new table won't compile until it's listed here.
+    // A new table won't compile until it's listed here.
+    State { contests, writers, submissions } = after
 
     by_chair = contests.all_changes(before.contests, (_, old_contest, new_contest) => {
       new_contest?.chair_id == tx.user_id
@@ -64,6 +70,14 @@ pub State is saved_state.Stored {
     )
     kept_self_declared = tx.keeps_rule("only a writer declares their languages", self_declared)
     proved require kept_self_declared
+
+    by_author = submissions.all_changes(before.submissions, (_, old_row, new_row) => {
+      (old_row is none or old_row?.author_id == tx.user_id)
+        and (new_row is none or new_row?.author_id == tx.user_id)
+    })
+
+    kept_by_author = tx.keeps_rule("only its author changes a puzzle", by_author)
+    proved require kept_by_author
   }
 }
 

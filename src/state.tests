@@ -9,13 +9,27 @@ fn broken_rule(before: State, user_id: Str, make_edit: fn(edit State)) -> Text {
   if tx.broken_rule is some(rule) { "{rule.text()}" } else { "" }
 }
 
-// Ann chairs the contest "c", and Bo and Cy are its other writers.
+// Ann chairs the contest "c", and Bo and Cy are its other writers. Bo wrote the puzzle "p".
 fn sample() -> State {
   var state = State {}
   contest = Contest { chair_id: "ann", title: "Final", minutes: 60, testers_per_puzzle: 2 }
   state.contests.put("c", contest)
   for name in ["ann", "bo", "cy"] { state.writers.put(("c", name), Writer { name }) }
+  state.submit("bo", "Swahili")
   state
+}
+
+fn State.submit(edit self, author_id: Str, language: languages.Name) {
+  puzzle = Puzzle {
+    title: "Pets",
+    languages: Languages([language]),
+    family: "Bantu",
+    topic: :syntax,
+    statement: "",
+    parts: [],
+  }
+
+  @submissions.put(("c", "p"), Submission { author_id, puzzle: Frozen.of(puzzle) })
 }
 
 fn State.edit_contest(edit self, change: fn(edit Contest)) { _ = @contests.update("c", change) }
@@ -45,4 +59,12 @@ test "only a writer declares their languages" {
   rule = "only a writer declares their languages"
   expect broken_rule(sample(), "bo", state => state.declare("bo", "Welsh")) == ""
   expect broken_rule(sample(), "ann", state => state.declare(each("bo", "di"), "Welsh")) == rule
+}
+
+test "only its author changes a puzzle" {
+  rule = "only its author changes a puzzle"
+  expect broken_rule(sample(), "bo", state => state.submit("bo", "Zulu")) == ""
+  expect broken_rule(sample(), "bo", state => state.submit("cy", "Zulu")) == rule
+  expect broken_rule(sample(), "ann", state => state.submit(each("ann", "bo"), "Zulu")) == rule
+  expect broken_rule(sample(), "ann", state => state.submissions.remove(("c", "p"))) == rule
 }

@@ -28,3 +28,32 @@ pub fn declare(writer: TestClient, contest: Str, languages: List<Text>) {
   body = json.object().put("languages", languages).finish()
   expect writer.put("{contest}/languages", body).status() == 204
 }
+
+// A puzzle in two parts, whose answers are "mbwa" and "the cat".
+pub fn puzzle_json(
+  title: Str,
+  language: Str,
+  family: Str = "Bantu",
+  topic: Str = "syntax",
+) -> Text {
+  parts = `[{"question":"Translate: dog","answers":["mbwa"]},`
+    + `{"question":"Translate: paka","answers":["the cat","a cat"]}]`
+  fields = json.object()
+    .put("title", title)
+    .put("languages", [language])
+    .put("family", family)
+    .put("topic", topic)
+    .put("statement", "The data for {title}")
+  "{fields.finish().trim_suffix("}")},\"parts\":{parts}}"
+}
+
+// Returns the puzzle's id.
+pub fn submit(
+  author: TestClient,
+  contest: Str,
+  language: Str,
+  family: Str = "Bantu",
+  topic: Str = "syntax",
+) -> Text {
+  author.post("{contest}/puzzles", puzzle_json(language, language, family, topic)).text_at("id")
+}

@@ -1,0 +1,44 @@
+// A puzzle, and when two answers to one of its parts are the same.
+import unicode
+import ./contest { Title }
+import ./languages { Languages, Name }
+
+pub type Topic =
+  | phonology
+  | morphology
+  | syntax
+  | semantics
+  | writing_system
+  | number_system
+  | kinship
+  | other
+
+pub data Puzzle {
+  title: Title,
+  languages: Languages,
+  family: Name,
+  topic: Topic,
+  statement: Text,
+  parts: List<Part>,
+}
+
+// Any one of `answers` is right.
+pub data Part { question: Text, answers: List<Answer>, is_case_sensitive: Bool }
+
+pub type AnswerText = Text where it.size <= 500, "must be at most 500 bytes"
+
+// Two answers are the same if they have the same key, and a blank one's is empty.
+pub data Answer { typed: Text, key: Text }
+
+pub fn Answer.new(typed: Str, is_case_sensitive: Bool) -> Answer {
+  Answer { typed, key: answer_key(typed, is_case_sensitive) }
+}
+
+// Ignores spacing, a final full stop, and how an accent or an apostrophe was typed. Accents and
+// other punctuation count, since they often write sounds. Keys are stored, so a change needs a
+// migration.
+pub fn answer_key(typed: Str, is_case_sensitive: Bool) -> Text {
+  spaced = unicode.words(typed).join(" ")
+  plain = unicode.trim(spaced.trim_suffix(".")).replace("’", "'").replace("ʼ", "'")
+  if is_case_sensitive { unicode.nfc(plain) } else { unicode.nfc(unicode.name_key(plain)) }
+}
