@@ -26,6 +26,15 @@ fn Viewer.check_is_chair(self) {
   }
 }
 
+fn Viewer.check_phase(self, phase: Phase) {
+  if @contest.phase == phase { return }
+  fail match @contest.phase {
+    :collecting => error.conflict("Testing hasn't started.", code: "wrong_phase")
+    :testing => error.conflict("Testing is under way.", code: "wrong_phase")
+    :closed => error.conflict("Testing has closed.", code: "wrong_phase")
+  }
+}
+
 // ## Contests and their writers
 
 pub fn State.contests_of(

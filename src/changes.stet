@@ -30,6 +30,24 @@ pub fn State.amend_contest(edit self, tx: Tx, contest_id: Str, title: Title?, mi
   })
 }
 
+pub fn State.start_testing(edit self, tx: Tx, contest_id: Str) {
+  viewer = @admit(tx.user_id, contest_id)
+  viewer.check_is_chair()
+  viewer.check_phase(:collecting)
+  if @submissions.count_under(contest_id) == 0 {
+    fail error.conflict("There are no puzzles to test.", code: "no_puzzles")
+  }
+
+  _ = @contests.update(contest_id, contest => { contest.phase = :testing })
+}
+
+pub fn State.close_testing(edit self, tx: Tx, contest_id: Str) {
+  viewer = @admit(tx.user_id, contest_id)
+  viewer.check_is_chair()
+  viewer.check_phase(:testing)
+  _ = @contests.update(contest_id, contest => { contest.phase = :closed })
+}
+
 // ## Writers
 
 // Returns the new writer's member id.
@@ -62,7 +80,8 @@ pub fn State.remove_writer(edit self, tx: Tx, contest_id: Str, writer_id: Str) {
 }
 
 pub fn State.declare_languages(edit self, tx: Tx, contest_id: Str, known: Languages) {
-  _ = @admit(tx.user_id, contest_id)
+  viewer = @admit(tx.user_id, contest_id)
+  if viewer.contest.phase != :collecting { viewer.check_phase(:testing) }
   _ = @writers.update((contest_id, tx.user_id), writer => { writer.known = known })
 }
 
@@ -70,7 +89,7 @@ pub fn State.declare_languages(edit self, tx: Tx, contest_id: Str, known: Langua
 
 // Returns the new puzzle's id.
 pub fn State.submit_puzzle(edit self, edit tx: Tx, contest_id: Str, take puzzle: Puzzle) -> Text {
-  _ = @admit(tx.user_id, contest_id)
+  @admit(tx.user_id, contest_id).check_phase(:collecting)
   if @submissions.count_under(contest_id) >= max_puzzles_per_contest {
     fail error.conflict("The contest has too many puzzles.", code: "too_many_puzzles")
   }
@@ -91,7 +110,9 @@ pub fn State.revise_puzzle(
   puzzle_id: Str,
   take puzzle: Puzzle,
 ) {
-  @check_is_author(@admit(tx.user_id, contest_id), puzzle_id)
+  viewer = @admit(tx.user_id, contest_id)
+  @check_is_author(viewer, puzzle_id)
+  viewer.check_phase(:collecting)
   @submissions.put((contest_id, puzzle_id), Submission {
     author_id: tx.user_id,
     puzzle: Frozen.of(puzzle),
@@ -99,6 +120,8 @@ pub fn State.revise_puzzle(
 }
 
 pub fn State.withdraw_puzzle(edit self, tx: Tx, contest_id: Str, puzzle_id: Str) {
-  @check_is_author(@admit(tx.user_id, contest_id), puzzle_id)
+  viewer = @admit(tx.user_id, contest_id)
+  @check_is_author(viewer, puzzle_id)
+  viewer.check_phase(:collecting)
   @submissions.remove((contest_id, puzzle_id))
 }

@@ -9,7 +9,15 @@ pub type Minutes = Int where 1 <= it <= 10_080
 // It takes two testers to share a wrong answer.
 pub type TesterCount = Int where 2 <= it <= 10
 
-pub data Contest { chair_id: Text, title: Title, minutes: Minutes, testers_per_puzzle: TesterCount }
+pub type Phase = collecting | testing | closed
+
+pub data Contest {
+  chair_id: Text,
+  title: Title,
+  minutes: Minutes,
+  testers_per_puzzle: TesterCount,
+  phase: Phase = :collecting,
+}
 
 // A member of a contest. The chair is one too. `known` is none until they've declared their
 // languages, and till then they test nothing.

@@ -2,7 +2,10 @@
 import server/access_test { Customer }
 import server/request_search
 import server/scenarios { anonymous, kill, start }
-import ./steps { add_writer, create_contest, declare, log_in, puzzle_json, sign_up, submit }
+import ./steps {
+  add_writer, close_testing, create_contest, declare, log_in, puzzle_json, sign_up, start_testing,
+  submit,
+}
 
 with scenarios
 
@@ -155,6 +158,43 @@ test "a puzzle needs a language, a known topic and an answer to each part" {
       body = puzzle_json("Pets", "Swahili").replace(good, bad)
       expect ann.post("{contest}/puzzles", body).status() == 400
     }
+  })
+}
+
+// ## Phases
+
+test "the chair starts testing and then closes it, once each" {
+  with_server(() => {
+    (ann, bo) = (sign_up("ann"), sign_up("bo"))
+    contest = create_contest(ann)
+    _ = add_writer(ann, contest, bo)
+    expect ann.post("{contest}/start", "").text_at("error") == "no_puzzles"
+    _ = submit(bo, contest, "Swahili")
+    expect ann.post("{contest}/close", "").text_at("error") == "wrong_phase"
+
+    for (step, phase) in [("start", "testing"), ("close", "closed")] {
+      expect bo.post("{contest}/{step}", "").status() == 403
+      expect ann.post("{contest}/{step}", "").status() == 204
+      expect bo.get(contest).text_at("phase") == phase
+      expect ann.post("{contest}/start", "").text_at("error") == "wrong_phase"
+    }
+
+    expect ann.post("{contest}/close", "").text_at("error") == "wrong_phase"
+  })
+}
+
+test "puzzles are fixed once testing starts, and declarations once it closes" {
+  with_server(() => {
+    ann = sign_up("ann")
+    contest = create_contest(ann)
+    puzzle = "{contest}/puzzles/{submit(ann, contest, "Swahili")}"
+    start_testing(ann, contest)
+    body = puzzle_json("Pets", "Zulu")
+    expect ann.post("{contest}/puzzles", body).status() == 409
+    expect ann.put(puzzle, body).status() == 409 and ann.delete(puzzle).status() == 409
+    declare(ann, contest, [])
+    close_testing(ann, contest)
+    expect ann.put("{contest}/languages", `{"languages":["Zulu"]}`).status() == 409
   })
 }
 

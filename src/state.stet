@@ -6,7 +6,7 @@ import error
 import server/http { SignedIn }
 import server/saved_state { Tx }
 import server/store
-import ./contest { Contest, Minutes, TesterCount, Title, Writer }
+import ./contest { Contest, Minutes, Phase, TesterCount, Title, Writer }
 import ./languages { Languages }
 import ./puzzle { Puzzle }
 
@@ -55,6 +55,18 @@ pub State is saved_state.Stored {
     kept_by_chair = tx.keeps_rule("only its chair changes a contest", by_chair)
     proved require kept_by_chair
 
+    in_order = contests.all_changes(before.contests, (_, old_contest, new_contest) => {
+      match (old_contest?.phase, new_contest?.phase) {
+        (none, some(:collecting))
+          | (some(:collecting), some(:testing))
+          | (some(:testing), some(:closed)) => true
+        (old_phase, new_phase) => old_phase == new_phase
+      }
+    })
+
+    kept_in_order = tx.keeps_rule("a contest goes through its phases once, in order", in_order)
+    proved require kept_in_order
+
     invited = writers.all_changes(before.writers, ((contest_id, member_id), old_writer, _) => {
       after.is_chair(contest_id, tx.user_id) or (member_id == tx.user_id and old_writer is not none)
     })
@@ -78,9 +90,18 @@ pub State is saved_state.Stored {
 
     kept_by_author = tx.keeps_rule("only its author changes a puzzle", by_author)
     proved require kept_by_author
+
+    fixed = submissions.all_changes(before.submissions, ((contest_id, _), _, _) => {
+      after.phase_of(contest_id) == :collecting
+    })
+
+    kept_fixed = tx.keeps_rule("puzzles don't change once testing starts", fixed)
+    proved require kept_fixed
   }
 }
 
 fn State.is_chair(self, contest_id: Str, member_id: Str) -> Bool {
   @contests.get(contest_id) is some(contest) and contest.chair_id == member_id
 }
+
+fn State.phase_of(self, contest_id: Str) -> Phase? { @contests.get(contest_id)?.phase }

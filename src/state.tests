@@ -68,3 +68,23 @@ test "only its author changes a puzzle" {
   expect broken_rule(sample(), "ann", state => state.submit(each("ann", "bo"), "Zulu")) == rule
   expect broken_rule(sample(), "ann", state => state.submissions.remove(("c", "p"))) == rule
 }
+
+fn sample_in(phase: Phase) -> State {
+  var state = sample()
+  state.edit_contest(it => it.phase = phase)
+  state
+}
+
+test "a contest goes through its phases once, in order" {
+  (from, to) = (each(Phase.all), each(Phase.all))
+  broken = broken_rule(sample_in(from), "ann", state => state.edit_contest(it => it.phase = to))
+  is_allowed = 0 <= Int(to) - Int(from) <= 1
+  expect broken == if is_allowed { "" } else { "a contest goes through its phases once, in order" }
+}
+
+test "puzzles don't change once testing starts" {
+  rule = "puzzles don't change once testing starts"
+  before = sample_in(each(:testing, :closed))
+  expect broken_rule(before, "bo", state => state.submit("bo", "Zulu")) == rule
+  expect broken_rule(before, "bo", state => state.submissions.remove(("c", "p"))) == rule
+}

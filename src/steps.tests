@@ -57,3 +57,11 @@ pub fn submit(
 ) -> Text {
   author.post("{contest}/puzzles", puzzle_json(language, language, family, topic)).text_at("id")
 }
+
+pub fn start_testing(chair: TestClient, contest: Str) {
+  expect chair.post("{contest}/start", "").status() == 204
+}
+
+pub fn close_testing(chair: TestClient, contest: Str) {
+  expect chair.post("{contest}/close", "").status() == 204
+}

@@ -2,7 +2,7 @@
 import json { Json }
 import server/http { Created, Reply, Request, Response, SignedIn }
 import server/verbs { Verbs }
-import /src/contest { Contest, Minutes, TesterCount, Title }
+import /src/contest { Contest, Minutes, Phase, TesterCount, Title }
 import /src/state { database }
 
 pub fn add_routes(edit router: http.Router<Text>) {
@@ -10,6 +10,8 @@ pub fn add_routes(edit router: http.Router<Text>) {
   router.read("GET /contests", list)
   router.read("GET /contests/:contest", show)
   router.write("PATCH /contests/:contest", amend)
+  router.write("POST /contests/:contest/start", start)
+  router.write("POST /contests/:contest/close", close)
 }
 
 data NewContest is Json { title: Title, minutes: Minutes, testers_per_puzzle: TesterCount = 3 }
@@ -27,6 +29,7 @@ data ContestView is Json {
   title: Text,
   minutes: Int,
   testers_per_puzzle: Int,
+  phase: Phase,
   is_chair: Bool,
 }
 
@@ -36,6 +39,7 @@ fn view_of(caller: SignedIn<Text>, id: Str, contest: Contest) -> ContestView {
     title: contest.title,
     minutes: contest.minutes,
     testers_per_puzzle: contest.testers_per_puzzle,
+    phase: contest.phase,
     is_chair: contest.chair_id == caller.id,
   }
 }
@@ -63,6 +67,20 @@ data Amendment is Json { title: Title?, minutes: Minutes? }
 fn amend(caller: SignedIn<Text>, request: Request, contest: Str, new: Amendment) -> Response {
   database.write(request, caller, (state, tx) => {
     state.amend_contest(tx, contest, new.title, new.minutes)
+    http.empty(204)
+  })
+}
+
+fn start(caller: SignedIn<Text>, request: Request, contest: Str) -> Response {
+  database.write(request, caller, (state, tx) => {
+    state.start_testing(tx, contest)
+    http.empty(204)
+  })
+}
+
+fn close(caller: SignedIn<Text>, request: Request, contest: Str) -> Response {
+  database.write(request, caller, (state, tx) => {
+    state.close_testing(tx, contest)
     http.empty(204)
   })
 }
