@@ -55,21 +55,22 @@ pub fn State.roster(self, viewer: Viewer) -> List<(Text, Writer)> {
 }
 
 // Only a writer sees their own languages, since they'd help anyone else to tell who tested what.
-pub fn State.known_languages(self, viewer: Viewer) -> Languages? {
+pub fn State.known_languages(self, viewer: Viewer) -> Frozen<Languages>? {
   @writers.get((viewer.contest_id, viewer.member_id))?.known
 }
 
 // ## Puzzles
 
 // What the chair may know of a puzzle that they might yet test.
-pub data Listing { id: Text, title: Text, is_mine: Bool }
+pub data Listing { id: Text, title: Text, is_mine: Bool, testers: Int }
 
 // The viewer's own puzzles, or for the chair, all of them.
 pub fn State.listings(self, viewer: Viewer) -> List<Listing> {
   @submissions.all().under(viewer.contest_id).to_list().filter_map((((_, id), submission)) => {
     is_mine = submission.author_id == viewer.member_id
     if not is_mine and not viewer.is_chair() { return none }
-    Listing { id, title: submission.puzzle.title, is_mine }
+    testers = @tester_count(viewer.contest_id, id)
+    Listing { id, title: submission.puzzle.title, is_mine, testers }
   })
 }
 
@@ -83,4 +84,40 @@ fn State.check_is_author(self, viewer: Viewer, puzzle_id: Str) {
   if @submissions.get((viewer.contest_id, puzzle_id))?.author_id != viewer.member_id {
     fail error.not_found()
   }
+}
+
+// ## Assignments
+
+// All that a tester sees of a puzzle. It has no author and no answers.
+pub data Assignment {
+  id: Text,
+  title: Text,
+  languages: List<Text>,
+  statement: Text,
+  questions: List<Text>,
+}
+
+pub fn State.assignment(self, viewer: Viewer, puzzle_id: Str) -> Assignment? {
+  claim if result is not none {
+    @trials.get((viewer.contest_id, puzzle_id, viewer.member_id)) == :assigned
+  }
+
+  if not @is_tester(viewer, puzzle_id) { return none }
+  puzzle = @submissions.get((viewer.contest_id, puzzle_id))?.puzzle
+    else panic("a puzzle isn't removed once it has testers")
+  Assignment {
+    id: puzzle_id,
+    title: puzzle.title,
+    languages: puzzle.languages.names(),
+    statement: puzzle.statement,
+    questions: puzzle.parts.map(part => part.question),
+  }
+}
+
+pub fn State.assignments(self, viewer: Viewer) -> List<Assignment> {
+  @submissions.keys_in(:under(viewer.contest_id)).filter_map(((_, id)) => @assignment(viewer, id))
+}
+
+fn State.is_tester(self, viewer: Viewer, puzzle_id: Str) -> Bool {
+  @trials.get((viewer.contest_id, puzzle_id, viewer.member_id)) == :assigned
 }

@@ -39,6 +39,7 @@ pub fn State.start_testing(edit self, tx: Tx, contest_id: Str) {
   }
 
   _ = @contests.update(contest_id, contest => { contest.phase = :testing })
+  @assign_testers(contest_id)
 }
 
 pub fn State.close_testing(edit self, tx: Tx, contest_id: Str) {
@@ -77,12 +78,21 @@ pub fn State.remove_writer(edit self, tx: Tx, contest_id: Str, writer_id: Str) {
   }
 
   @writers.remove((contest_id, writer_id))
+  if viewer.contest.phase == :testing {
+    @withdraw_from_all(contest_id, writer_id)
+    @assign_testers(contest_id)
+  }
 }
 
+// The writer loses any puzzle that they were given in one of these languages.
 pub fn State.declare_languages(edit self, tx: Tx, contest_id: Str, known: Languages) {
   viewer = @admit(tx.user_id, contest_id)
   if viewer.contest.phase != :collecting { viewer.check_phase(:testing) }
-  _ = @writers.update((contest_id, tx.user_id), writer => { writer.known = known })
+  _ = @writers.update((contest_id, tx.user_id), writer => { writer.known = Frozen.of(known) })
+  if viewer.contest.phase == :testing {
+    @withdraw_from_known(contest_id, tx.user_id)
+    @assign_testers(contest_id)
+  }
 }
 
 // ## Puzzles
@@ -124,4 +134,15 @@ pub fn State.withdraw_puzzle(edit self, tx: Tx, contest_id: Str, puzzle_id: Str)
   @check_is_author(viewer, puzzle_id)
   viewer.check_phase(:collecting)
   @submissions.remove((contest_id, puzzle_id))
+}
+
+// ## Assignments
+
+// For a tester who has seen the puzzle before, or has no time for it.
+pub fn State.decline_assignment(edit self, tx: Tx, contest_id: Str, puzzle_id: Str) {
+  viewer = @admit(tx.user_id, contest_id)
+  if not @is_tester(viewer, puzzle_id) { fail error.not_found() }
+  viewer.check_phase(:testing)
+  @withdraw(contest_id, puzzle_id, tx.user_id)
+  @assign_testers(contest_id)
 }

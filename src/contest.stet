@@ -21,4 +21,4 @@ pub data Contest {
 
 // A member of a contest. The chair is one too. `known` is none until they've declared their
 // languages, and till then they test nothing.
-pub data Writer { name: Text, known: Languages? = none }
+pub data Writer { name: Text, known: Frozen<Languages>? = none }

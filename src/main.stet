@@ -11,6 +11,7 @@ import server/http
 import server/members
 import server/saved_state
 import ./routes/accounts
+import ./routes/assignments
 import ./routes/contests
 import ./routes/puzzles
 import ./routes/writers
@@ -21,6 +22,7 @@ fn add_routes(edit router: http.Router<Text>) {
   contests.add_routes(edit router)
   writers.add_routes(edit router)
   puzzles.add_routes(edit router)
+  assignments.add_routes(edit router)
   router.health("/healthz", () => true)
 }
 

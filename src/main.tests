@@ -1,10 +1,12 @@
 // These tests run the real server on a simulated network, disk and clock.
+import json
+import tasks
 import server/access_test { Customer }
 import server/request_search
 import server/scenarios { anonymous, kill, start }
 import ./steps {
-  add_writer, close_testing, create_contest, declare, log_in, puzzle_json, sign_up, start_testing,
-  submit,
+  add_writer, close_testing, create_contest, declare, enlist, is_testing, log_in, puzzle_json,
+  sign_up, start_testing, submit,
 }
 
 with scenarios
@@ -198,6 +200,90 @@ test "puzzles are fixed once testing starts, and declarations once it closes" {
   })
 }
 
+// ## Assignments
+
+test "a puzzle goes to writers who have declared, didn't write it and don't know its language" {
+  with_server(() => {
+    ann = sign_up("ann")  // She declares nothing.
+    contest = create_contest(ann, testers: 4)
+    (bo, cy) = (enlist(ann, contest, "bo"), enlist(ann, contest, "cy", ["maori"]))
+    di = enlist(ann, contest, "di", ["Zulu"])
+    id = submit(bo, contest, "Māori")
+    expect not is_testing(di, contest, id)
+    start_testing(ann, contest)
+    expect [ann, bo, cy, di].map(it => is_testing(it, contest, id)) == [false, false, false, true]
+    expect ann.get("{contest}/puzzles").int_at("puzzles.0.testers") == 1
+
+    // A latecomer fills one of the places that are left.
+    declare(ann, contest, [])
+    expect is_testing(ann, contest, id)
+  })
+}
+
+test "a tester sees the questions, and neither the author nor the answers" {
+  with_server(() => {
+    ann = sign_up("ann")
+    contest = create_contest(ann)
+    bo = enlist(ann, contest, "bo")
+    id = submit(ann, contest, "Swahili")
+    start_testing(ann, contest)
+    expect bo.get("{contest}/assignments/{id}").body
+      == json.object()
+        .put("id", id)
+        .put("title", "Swahili")
+        .put("languages", ["Swahili"])
+        .put("statement", "The data for Swahili")
+        .put("questions", ["Translate: dog", "Translate: paka"])
+        .finish()
+    expect bo.get("{contest}/puzzles/{id}").status() == 404
+  })
+}
+
+type Exit = declines | declares_language | is_removed
+
+test "a tester who drops out is replaced, and isn't given that puzzle again" {
+  exit = each(Exit.all)
+  with_server(() => {
+    ann = sign_up("ann")
+    contest = create_contest(ann)
+    (bo, cy) = (sign_up("bo"), enlist(ann, contest, "cy"))
+    bos_seat = add_writer(ann, contest, bo)
+    declare(bo, contest, [])
+    id = submit(ann, contest, "Swahili")
+    start_testing(ann, contest)
+    di = enlist(ann, contest, "di")
+    expect is_testing(bo, contest, id) and not is_testing(di, contest, id)
+
+    match exit {
+      :declines => expect bo.delete("{contest}/assignments/{id}").status() == 204
+      :declares_language => declare(bo, contest, ["SWAHILI"])
+      :is_removed => {
+        expect ann.delete(bos_seat).status() == 204
+        _ = add_writer(ann, contest, bo)
+      }
+    }
+
+    expect is_testing(di, contest, id) and not is_testing(bo, contest, id)
+    expect cy.delete("{contest}/assignments/{id}").status() == 204
+    declare(bo, contest, [])
+    expect not is_testing(bo, contest, id)
+  })
+}
+
+test "a language that's declared just as testing starts isn't tested" {
+  with_server(() => {
+    ann = sign_up("ann")
+    contest = create_contest(ann)
+    bo = enlist(ann, contest, "bo")
+    id = submit(ann, contest, "Swahili")
+    _ = simulate(only: [], () => tasks.map_index(2, i => {
+      if i == 0 { start_testing(ann, contest) } else { declare(bo, contest, ["Swahili"]) }
+    }))
+
+    expect not is_testing(bo, contest, id)
+  })
+}
+
 // ## Every route
 
 // A customer here is a contest with its people.
@@ -209,6 +295,14 @@ fn set_up_customer(name: Str) -> Customer {
   leavers_seat = add_writer(chair, contest, leaver)
   for person in [chair, writer, leaver] { declare(person, contest, ["{name}ish"]) }
   _ = submit(chair, contest, "{name}ese")
+
+  tested = create_contest(chair)
+  _ = add_writer(chair, tested, writer)
+  declare(writer, tested, [])
+  (kept, declined) = (submit(chair, tested, "{name}ic"), submit(chair, tested, "{name}an"))
+  start_testing(chair, tested)
+  expect is_testing(writer, tested, kept)
+  expect writer.delete("{tested}/assignments/{declined}").status() == 204
   Customer {
     people: [chair, writer],
     leavers: [
@@ -228,5 +322,6 @@ test "each route keeps contests apart" {
 }
 
 test "no sequence of requests breaks a rule, panics or gets a 500" (seed: request_search.Seed) {
+  set_time_limit(5m)
   request_search.run(with_server, seed, set_up_customer)
 }

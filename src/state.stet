@@ -1,8 +1,9 @@
 // The stored data, and the rules that every change has to follow. The tables are private, so routes
 // read them only through access.stet, and edit them only through changes.stet.
-part access, changes
+part access, assigning, changes
 
 import error
+import random
 import server/http { SignedIn }
 import server/saved_state { Tx }
 import server/store
@@ -15,6 +16,9 @@ const max_writers_per_contest = 100
 const max_puzzles_per_contest = 200
 
 data Submission { author_id: Text, puzzle: Frozen<Puzzle> }
+
+// A withdrawn trial is kept, so that its tester isn't given the same puzzle again.
+type Trial = assigned | withdrawn
 
 data ContestIndexes { chair: store.Index<Text> }
 
@@ -33,6 +37,7 @@ pub type State {
   // by contest and member
   writers: store.Table<(Text, Text), Writer, store.InMemory, WriterIndexes> = store.Table(),
   submissions: store.Table<(Text, Text), Submission> = store.Table(),  // by contest and puzzle
+  trials: store.Table<(Text, Text, Text), Trial> = store.Table(),  // by contest, puzzle and tester
 }
 
 pub State is store.Tables
@@ -45,7 +50,7 @@ pub State is saved_state.Stored {
   // This runs after every change. If a rule is broken, nothing is saved.
   fn rules(before: State, after: State, edit tx: Tx) {
     // A new table won't compile until it's listed here.
-    State { contests, writers, submissions } = after
+    State { contests, writers, submissions, trials } = after
 
     by_chair = contests.all_changes(before.contests, (_, old_contest, new_contest) => {
       new_contest?.chair_id == tx.user_id
@@ -97,6 +102,41 @@ pub State is saved_state.Stored {
 
     kept_fixed = tx.keeps_rule("puzzles don't change once testing starts", fixed)
     proved require kept_fixed
+
+    // This can be broken by an assignment or by a declaration. A contest that's still collecting
+    // has no testers, and after that its puzzles are fixed.
+    impartial = trials.all_changes(
+      before.trials,
+      ((contest_id, puzzle_id, tester_id), _, trial) => {
+        trial != :assigned
+          or (writers.get((contest_id, tester_id))?.known is not none
+            and after.is_impartial(contest_id, puzzle_id, tester_id))
+      },
+    )
+      and writers.all_changes(before.writers, ((contest_id, member_id), _, writer) => {
+        writer?.known is none
+          or after.phase_of(contest_id) == :collecting
+          or submissions.keys_in(:under(contest_id)).all(((_, puzzle_id)) => {
+            trials.get((contest_id, puzzle_id, member_id)) != :assigned
+              or not after.knows_language(contest_id, puzzle_id, member_id)
+          })
+      })
+
+    kept_impartial =
+      tx.keeps_rule("nobody tests their own puzzle or a language they know", impartial)
+    proved require kept_impartial
+
+    in_testing = trials.all_changes(before.trials, ((contest_id, _, _), _, _) => {
+      after.phase_of(contest_id) == :testing
+    })
+
+    kept_in_testing = tx.keeps_rule("testers change only while testing goes on", in_testing)
+    proved require kept_in_testing
+
+    // The rules above only look at what changed. This is about every trial that there is.
+    if not tx.skips_proof {
+      proved require if before.has_impartial_testers() { after.has_impartial_testers() }
+    }
   }
 }
 
@@ -105,3 +145,36 @@ fn State.is_chair(self, contest_id: Str, member_id: Str) -> Bool {
 }
 
 fn State.phase_of(self, contest_id: Str) -> Phase? { @contests.get(contest_id)?.phase }
+
+fn State.is_impartial(self, contest_id: Str, puzzle_id: Str, member_id: Str) -> Bool {
+  @submissions.get((contest_id, puzzle_id)) is some(submission)
+    and submission.author_id != member_id
+    and not @knows_language(contest_id, puzzle_id, member_id)
+}
+
+fn State.knows_language(self, contest_id: Str, puzzle_id: Str, member_id: Str) -> Bool {
+  @submissions.get((contest_id, puzzle_id)) is some(submission)
+    and @writers.get((contest_id, member_id))?.known is some(known)
+    and known.has_any(submission.puzzle.languages)
+}
+
+spec fn State.has_impartial_testers(self) -> Bool {
+  every key: (Text, Text, Text) {
+    if @trials.row(key) == :assigned {
+      @contests.row(key.0) is some(contest) and contest.phase != :collecting and @may_test(key)
+    }
+  }
+}
+
+// A trial's tester didn't write its puzzle, and has declared none of its languages.
+spec fn State.may_test(self, key: (Text, Text, Text)) -> Bool {
+  @submissions.row((key.0, key.1)) is some(submission)
+    and submission.author_id != key.2
+    and if @writers.row((key.0, key.2))?.known is some(known) {
+      every language, _ in submission.puzzle.languages.names_by_key {
+        not known.names_by_key.has(language)
+      }
+    }
+}
+
+pub proof fn new_state_has_impartial_testers() { claim State {}.has_impartial_testers() }

@@ -19,7 +19,7 @@ fn sample() -> State {
   state
 }
 
-fn State.submit(edit self, author_id: Str, language: languages.Name) {
+fn State.submit(edit self, author_id: Str, language: languages.Name, id: Str = "p") {
   puzzle = Puzzle {
     title: "Pets",
     languages: Languages([language]),
@@ -29,7 +29,7 @@ fn State.submit(edit self, author_id: Str, language: languages.Name) {
     parts: [],
   }
 
-  @submissions.put(("c", "p"), Submission { author_id, puzzle: Frozen.of(puzzle) })
+  @submissions.put(("c", id), Submission { author_id, puzzle: Frozen.of(puzzle) })
 }
 
 fn State.edit_contest(edit self, change: fn(edit Contest)) { _ = @contests.update("c", change) }
@@ -52,7 +52,7 @@ test "only the chair adds a writer, or removes someone else" {
 }
 
 fn State.declare(edit self, name: Str, language: languages.Name) {
-  @writers.put(("c", name), Writer { name, known: Languages([language]) })
+  @writers.put(("c", name), Writer { name, known: Frozen.of(Languages([language])) })
 }
 
 test "only a writer declares their languages" {
@@ -87,4 +87,65 @@ test "puzzles don't change once testing starts" {
   before = sample_in(each(:testing, :closed))
   expect broken_rule(before, "bo", state => state.submit("bo", "Zulu")) == rule
   expect broken_rule(before, "bo", state => state.submissions.remove(("c", "p"))) == rule
+}
+
+fn State.assign(edit self, name: Str) { @trials.put(("c", "p", name), :assigned) }
+
+test "nobody tests their own puzzle or a language they know" {
+  rule = "nobody tests their own puzzle or a language they know"
+  var before = sample_in(:testing)
+  expect broken_rule(before, "ann", state => state.assign("cy")) == rule  // Cy hasn't declared.
+  for (name, language) in [("ann", "Swahili"), ("bo", "Welsh"), ("cy", "Welsh")] {
+    before.declare(name, language)
+  }
+
+  expect broken_rule(before, "ann", state => state.assign(each("ann", "bo", "di"))) == rule
+  expect broken_rule(before, "ann", state => state.assign("cy")) == ""
+  before.assign("cy")
+  expect broken_rule(before, "cy", state => state.declare("cy", "Swahili")) == rule
+}
+
+test "testers change only while testing goes on" {
+  var before = sample_in(each(:collecting, :closed))
+  before.declare("cy", "Welsh")
+  rule = "testers change only while testing goes on"
+  expect broken_rule(before, "ann", state => state.assign("cy")) == rule
+}
+
+type Few = Int where 0 <= it <= 5
+
+// Writer i knows the languages `known[i]`, and each puzzle is an author and a language.
+fn assigned(known: [List<Few>], puzzles: [(Few, Few)], wanted: TesterCount) -> State {
+  var state = State {}
+  contest = Contest { chair_id: "0", title: "Final", minutes: 60, testers_per_puzzle: wanted }
+  state.contests.put("c", Contest { ..contest, phase: :testing })
+  for i, numbers in known {
+    names = numbers.map(number => languages.Name("language {number}"))
+    state.writers.put(("c", "{i}"), Writer { name: "{i}", known: Frozen.of(Languages(names)) })
+  }
+
+  for i, (author, language) in puzzles { state.submit("{author}", "language {language}", "{i}") }
+  state.assign_testers("c")
+  state
+}
+
+test "a puzzle gets as many testers as are wanted, or else everyone who may test it" (
+  known: List<List<Few>>,
+  puzzles: List<(Few, Few)>,
+  wanted: TesterCount,
+) {
+  state = assigned(known, puzzles, wanted)
+  for i, (author, language) in puzzles {
+    writers = List.filled_by(known.size, writer => writer)
+    allowed = writers.filter(writer => writer != author and not known[writer].has(language))
+    testers = writers.filter(writer => state.trials.has(("c", "{i}", "{writer}")))
+    expect testers.all(tester => allowed.has(tester)) and testers.size == min(wanted, allowed.size)
+  }
+}
+
+test "the work is shared evenly, even if only some writers may test some puzzles" {
+  // Writer 5 wrote them all, and only writers 0 and 1 may test the last two.
+  state = assigned([[], [], [1], [1]], [(5, 0), (5, 0), (5, 1), (5, 1)], 2)
+  testers = state.trials.all().keys().map(key => key.2)
+  expect testers.sorted().join("") == "00112233"
 }

@@ -65,3 +65,23 @@ pub fn start_testing(chair: TestClient, contest: Str) {
 pub fn close_testing(chair: TestClient, contest: Str) {
   expect chair.post("{contest}/close", "").status() == 204
 }
+
+// Signs someone up as a writer who knows these languages.
+pub fn enlist(
+  chair: TestClient,
+  contest: Str,
+  name: Str,
+  languages: List<Text> = [],
+) -> TestClient {
+  writer = sign_up(name)
+  _ = add_writer(chair, contest, writer)
+  declare(writer, contest, languages)
+  writer
+}
+
+pub fn is_testing(writer: TestClient, contest: Str, puzzle_id: Str) -> Bool {
+  is_listed = writer.get("{contest}/assignments").contains(puzzle_id)
+  expect writer.get("{contest}/assignments/{puzzle_id}").status()
+    == if is_listed { 200 } else { 404 }
+  is_listed
+}

@@ -1,0 +1,114 @@
+// Choosing who tests each puzzle.
+part of state
+
+// Gives each of the contest's puzzles the testers that it lacks, as far as there are writers who
+// may test it. Call it whenever a tester is lost, or a writer may have become available.
+fn State.assign_testers(edit self, contest_id: Str) {
+  claim @only_gained_testers(old self, contest_id)
+
+  contest = @contests.get(contest_id) else panic("the caller has found the contest")
+  if contest.phase != :testing { return }
+
+  var loads = Map<Text, Int>()
+  for ((_, _, tester_id), trial) in @trials.all().under(contest_id).to_list() {
+    if trial == :assigned { loads.increment(tester_id) }
+  }
+
+  for (puzzle_id, lacking) in @vacancies(contest_id, contest.testers_per_puzzle) {
+    invariant @only_gained_testers(old self, contest_id)
+
+    // Ties are broken by chance, so that an author can't work out who their testers are.
+    var pool = @available_writers(contest_id, puzzle_id)
+    var rng = random.new(Random.bytes(8).load_le64(0))
+    rng.shuffle(edit pool)
+    pool.sort_by(id => loads.get(id) else 0)
+    for tester_id in pool.first_items(lacking) {
+      invariant @only_gained_testers(old self, contest_id)
+
+      @trials.put((contest_id, puzzle_id, tester_id), :assigned)
+      loads.increment(tester_id)
+    }
+  }
+}
+
+spec fn State.only_gained_testers(self, before: State, contest_id: Str) -> Bool {
+  every key: (Text, Text, Text) {
+    @trials.row(key) == before.trials.row(key)
+      or (key.0 == contest_id
+        and before.trials.row(key) is none
+        and @contests.row(key.0)?.phase == :testing
+        and @writers.row((key.0, key.2))?.known is not none
+        and @may_test(key))
+  }
+}
+
+// Each puzzle that lacks testers, and how many. Those with the least choice of writers come first,
+// so that the others can even out the work.
+fn State.vacancies(self, contest_id: Str, wanted: Int) -> List<(Text, Size)> {
+  var found = List<(Size, Text, Size)>()
+  for (_, puzzle_id) in @submissions.keys_in(:under(contest_id)) {
+    lacking = wanted - @tester_count(contest_id, puzzle_id)
+    if lacking > 0 {
+      found.push((@available_writers(contest_id, puzzle_id).size, puzzle_id, lacking))
+    }
+  }
+
+  found.sorted().map(((_, puzzle_id, lacking)) => (puzzle_id, lacking))
+}
+
+fn State.tester_count(self, contest_id: Str, puzzle_id: Str) -> Int {
+  @trials.all().under((contest_id, puzzle_id)).values().count(trial => trial == :assigned)
+}
+
+fn State.available_writers(self, contest_id: Str, puzzle_id: Str) -> List<Text> {
+  member_ids = @writers.keys_in(:under(contest_id)).map(((_, id)) => id)
+  member_ids.filter(id => @is_available(contest_id, puzzle_id, id))
+}
+
+fn State.is_available(self, contest_id: Str, puzzle_id: Str, member_id: Str) -> Bool {
+  submission = @submissions.get((contest_id, puzzle_id)) else return false
+  known = @writers.get((contest_id, member_id))?.known else return false
+  submission.author_id != member_id
+    and not known.has_any(submission.puzzle.languages)
+    and not @trials.has((contest_id, puzzle_id, member_id))
+}
+
+// Takes a writer off their puzzles in the languages that they know.
+fn State.withdraw_from_known(edit self, contest_id: Str, tester_id: Str) {
+  claim every key: (Text, Text, Text) {
+    @trials.row(key) == (old @trials).row(key)
+      or (key.0 == contest_id and @trials.row(key) == :withdrawn)
+  }
+
+  claim every key: (Text, Text, Text) {
+    if key.0 == contest_id and key.2 == tester_id and @trials.row(key) == :assigned {
+      not @knows_language(contest_id, key.1, tester_id)
+        and if @submissions.row((key.0, key.1)) is some(it) and it.author_id != tester_id {
+          @may_test(key)
+        }
+    }
+  }
+
+  keys = @submissions.keys_in(:under(contest_id))
+  for done, (_, puzzle_id) in keys {
+    invariant every i in 0..done {
+      @trials.get((contest_id, keys[i].1, tester_id)) != :assigned
+        or not @knows_language(contest_id, keys[i].1, tester_id)
+    }
+
+    if @knows_language(contest_id, puzzle_id, tester_id) {
+      @withdraw(contest_id, puzzle_id, tester_id)
+    }
+  }
+}
+
+fn State.withdraw_from_all(edit self, contest_id: Str, tester_id: Str) {
+  for (_, puzzle_id) in @submissions.keys_in(:under(contest_id)) {
+    @withdraw(contest_id, puzzle_id, tester_id)
+  }
+}
+
+// Does nothing unless they're testing that puzzle.
+fn State.withdraw(edit self, contest_id: Str, puzzle_id: Str, tester_id: Str) {
+  _ = @trials.update((contest_id, puzzle_id, tester_id), trial => { trial = :withdrawn })
+}
