@@ -62,7 +62,7 @@ pub fn State.known_languages(self, viewer: Viewer) -> Frozen<Languages>? {
 // ## Puzzles
 
 // What the chair may know of a puzzle that they might yet test.
-pub data Listing { id: Text, title: Text, is_mine: Bool, testers: Int }
+pub data Listing { id: Text, title: Text, is_mine: Bool, testers: Int, results: Int }
 
 // The viewer's own puzzles, or for the chair, all of them.
 pub fn State.listings(self, viewer: Viewer) -> List<Listing> {
@@ -70,7 +70,8 @@ pub fn State.listings(self, viewer: Viewer) -> List<Listing> {
     is_mine = submission.author_id == viewer.member_id
     if not is_mine and not viewer.is_chair() { return none }
     testers = @tester_count(viewer.contest_id, id)
-    Listing { id, title: submission.puzzle.title, is_mine, testers }
+    results = @sheets.count_under((viewer.contest_id, id))
+    Listing { id, title: submission.puzzle.title, is_mine, testers, results }
   })
 }
 
@@ -103,8 +104,7 @@ pub fn State.assignment(self, viewer: Viewer, puzzle_id: Str) -> Assignment? {
   }
 
   if not @is_tester(viewer, puzzle_id) { return none }
-  puzzle = @submissions.get((viewer.contest_id, puzzle_id))?.puzzle
-    else panic("a puzzle isn't removed once it has testers")
+  puzzle = @tested_puzzle(viewer.contest_id, puzzle_id)
   Assignment {
     id: puzzle_id,
     title: puzzle.title,
@@ -120,4 +120,15 @@ pub fn State.assignments(self, viewer: Viewer) -> List<Assignment> {
 
 fn State.is_tester(self, viewer: Viewer, puzzle_id: Str) -> Bool {
   @trials.get((viewer.contest_id, puzzle_id, viewer.member_id)) == :assigned
+}
+
+fn State.tested_puzzle(self, contest_id: Str, puzzle_id: Str) -> Frozen<Puzzle> {
+  @submissions.get((contest_id, puzzle_id))?.puzzle
+    else panic("a puzzle isn't removed once it has testers")
+}
+
+// ## Results
+
+pub fn State.own_sheet(self, viewer: Viewer, puzzle_id: Str) -> Frozen<Sheet>? {
+  @sheets.get((viewer.contest_id, puzzle_id, viewer.member_id))
 }

@@ -102,13 +102,16 @@ fn State.withdraw_from_known(edit self, contest_id: Str, tester_id: Str) {
   }
 }
 
-fn State.withdraw_from_all(edit self, contest_id: Str, tester_id: Str) {
+fn State.withdraw_from_unfinished(edit self, contest_id: Str, tester_id: Str) {
   for (_, puzzle_id) in @submissions.keys_in(:under(contest_id)) {
-    @withdraw(contest_id, puzzle_id, tester_id)
+    if not @sheets.has((contest_id, puzzle_id, tester_id)) {
+      @withdraw(contest_id, puzzle_id, tester_id)
+    }
   }
 }
 
-// Does nothing unless they're testing that puzzle.
+// Discards their result too. Does nothing unless they're testing that puzzle.
 fn State.withdraw(edit self, contest_id: Str, puzzle_id: Str, tester_id: Str) {
   _ = @trials.update((contest_id, puzzle_id, tester_id), trial => { trial = :withdrawn })
+  @sheets.remove((contest_id, puzzle_id, tester_id))
 }

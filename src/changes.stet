@@ -68,7 +68,8 @@ pub fn State.add_writer(edit self, tx: Tx, contest_id: Str, name: Str) -> Text {
   member.id
 }
 
-// The chair may remove any other writer, and any other writer may leave.
+// The chair may remove any other writer, and any other writer may leave. Their puzzles and their
+// recorded results stay.
 pub fn State.remove_writer(edit self, tx: Tx, contest_id: Str, writer_id: Str) {
   viewer = @admit(tx.user_id, contest_id)
   if writer_id != tx.user_id { viewer.check_is_chair() }
@@ -79,12 +80,12 @@ pub fn State.remove_writer(edit self, tx: Tx, contest_id: Str, writer_id: Str) {
 
   @writers.remove((contest_id, writer_id))
   if viewer.contest.phase == :testing {
-    @withdraw_from_all(contest_id, writer_id)
+    @withdraw_from_unfinished(contest_id, writer_id)
     @assign_testers(contest_id)
   }
 }
 
-// The writer loses any puzzle that they were given in one of these languages.
+// The writer loses any puzzle that they were given in one of these languages, and their result.
 pub fn State.declare_languages(edit self, tx: Tx, contest_id: Str, known: Languages) {
   viewer = @admit(tx.user_id, contest_id)
   if viewer.contest.phase != :collecting { viewer.check_phase(:testing) }
@@ -145,4 +146,28 @@ pub fn State.decline_assignment(edit self, tx: Tx, contest_id: Str, puzzle_id: S
   viewer.check_phase(:testing)
   @withdraw(contest_id, puzzle_id, tx.user_id)
   @assign_testers(contest_id)
+}
+
+// Replaces any result that the tester has already recorded for this puzzle.
+pub fn State.record_result(
+  edit self,
+  tx: Tx,
+  contest_id: Str,
+  puzzle_id: Str,
+  typed: [AnswerText],
+  minutes: Minutes,
+  difficulty: Rating,
+  enjoyment: Rating,
+) {
+  viewer = @admit(tx.user_id, contest_id)
+  if not @is_tester(viewer, puzzle_id) { fail error.not_found() }
+  viewer.check_phase(:testing)
+  puzzle = @tested_puzzle(contest_id, puzzle_id)
+  if typed.size != puzzle.parts.size {
+    fail error.bad_request("Give one answer for each question.", code: "wrong_answer_count")
+  }
+
+  answers = List.filled_by(typed.size, i => Answer(typed[i], puzzle.parts[i].is_case_sensitive))
+  sheet = Sheet { answers, minutes, difficulty, enjoyment }
+  @sheets.put((contest_id, puzzle_id, tx.user_id), Frozen.of(sheet))
 }

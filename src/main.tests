@@ -3,10 +3,11 @@ import json
 import tasks
 import server/access_test { Customer }
 import server/request_search
-import server/scenarios { anonymous, kill, start }
+import server/scenarios { TestClient, anonymous, kill, start }
+import server/two_worlds
 import ./steps {
   add_writer, close_testing, create_contest, declare, enlist, is_testing, log_in, puzzle_json,
-  sign_up, start_testing, submit,
+  record, sign_up, start_testing, submit,
 }
 
 with scenarios
@@ -284,6 +285,129 @@ test "a language that's declared just as testing starts isn't tested" {
   })
 }
 
+// ## Results
+
+// Ann chairs the contest, Bo wrote its one puzzle, and Cy and Di are testing that.
+data Cast {
+  ann: TestClient,
+  bo: TestClient,
+  cy: TestClient,
+  di: TestClient,
+  contest: Text,
+  id: Text,
+}
+
+fn under_way() -> Cast {
+  ann = sign_up("ann")
+  contest = create_contest(ann)
+  bo = enlist(ann, contest, "bo")
+  (cy, di) = (enlist(ann, contest, "cy"), enlist(ann, contest, "di"))
+  id = submit(bo, contest, "Swahili")
+  start_testing(ann, contest)
+  Cast { ann, bo, cy, di, contest, id }
+}
+
+test "only a tester records a result, and can read and replace it until closing" {
+  with_server(() => {
+    Cast { ann, bo, cy, di, contest, id } = under_way()
+    result = "{contest}/assignments/{id}/result"
+    expect record(ann, contest, id).status() == 404 and record(bo, contest, id).status() == 404
+    expect record(cy, contest, id).status() == 204
+    expect record(cy, contest, id, ["Mbwa.", ""], 45).status() == 204
+    expect cy.get(result).body
+      == `{"answers":["Mbwa.",""],"minutes":45,"difficulty":2,"enjoyment":4}`
+    expect cy.get("{contest}/assignments").json_at("assignments.0.has_result") == "true"
+    expect ann.get("{contest}/puzzles").int_at("puzzles.0.results") == 1
+    for other in [ann, bo, di] { expect other.get(result).status() == 404 }
+
+    close_testing(ann, contest)
+    expect record(cy, contest, id).status() == 409
+    expect cy.delete("{contest}/assignments/{id}").status() == 409
+    expect cy.get(result).int_at("minutes") == 45
+  })
+}
+
+test "a result needs an answer for each question, a time, and ratings from 1 to 5" {
+  with_server(() => {
+    Cast { cy, contest, id, .. } = under_way()
+    expect record(cy, contest, id, ["mbwa"]).text_at("error") == "wrong_answer_count"
+    expect record(cy, contest, id, ["a", "b", "c"]).text_at("error") == "wrong_answer_count"
+    expect record(cy, contest, id, minutes: 0).status() == 400
+    body = `{"answers":["",""],"minutes":5,"difficulty":6,"enjoyment":1}`
+    expect cy.put("{contest}/assignments/{id}/result", body).text_at("field") == "difficulty"
+  })
+}
+
+test "a result is kept if its tester is removed, but not if they decline or know the language" {
+  exit = each(Exit.all)
+  with_server(() => {
+    Cast { ann, cy, contest, id, .. } = under_way()
+    _ = record(cy, contest, id)
+    cys_id = ann.get("{contest}/writers").text_at("writers.2.id")
+    match exit {
+      :declines => expect cy.delete("{contest}/assignments/{id}").status() == 204
+      :declares_language => declare(cy, contest, ["Swahili"])
+      :is_removed => expect ann.delete("{contest}/writers/{cys_id}").status() == 204
+    }
+
+    expect cy.get("{contest}/assignments/{id}/result").status() == 404
+    results = ann.get("{contest}/puzzles").int_at("puzzles.0.results")
+    expect results == if exit == :is_removed { 1 } else { 0 }
+  })
+}
+
+test "before closing, nobody else can tell what's in a result" {
+  set_time_limit(5m)
+  two_worlds.run(
+    with_server,
+    worlds => {
+      Cast { ann, bo, cy, di, contest, id } = under_way()
+      _ = record(di, contest, id, ["simba", "the cat"])
+      _ = worlds.secretly_either(
+        owner: cy,
+        outsiders: [ann, bo, di, anonymous()],
+        () => record(cy, contest, id, ["simba", ""], 50),
+        () => record(cy, contest, id, ["mbwa", "a cat"], 20),
+      )
+
+      for outsider in [ann, bo, di] {
+        _ = outsider.put("{contest}/puzzles/{id}", puzzle_json("Pets", "Swahili"))
+        _ = outsider.delete("{contest}/puzzles/{id}")
+      }
+    },
+    except: ["POST /contests/:contest/close"],
+  )
+}
+
+test "whatever fails, a result that was acknowledged is kept" {
+  set_time_limit(5m)
+  with_server(() => {
+    Cast { cy, di, contest, id, .. } = under_way()
+    testers = [cy, di]
+    replies = simulate(() => tasks.map_index(2, i => record(testers[i], contest, id)))
+    for i, reply in replies {
+      if reply.end is :status(204) {
+        expect testers[i].get("{contest}/assignments/{id}/result").status() == 200
+      }
+    }
+  })
+}
+
+test "a result that's sent just as testing closes is either counted or refused" {
+  with_server(() => {
+    Cast { ann, cy, di, contest, id, .. } = under_way()
+    statuses = simulate(only: [], () => tasks.map_index(3, i => match i {
+      0 => record(cy, contest, id).status()
+      1 => record(di, contest, id).status()
+      else => ann.post("{contest}/close", "").status()
+    }))
+
+    expect statuses[2] == 204 and statuses.all(status => status is 204 | 409)
+    results = ann.get("{contest}/puzzles").int_at("puzzles.0.results")
+    expect results == statuses[..2].count(status => status == 204)
+  })
+}
+
 // ## Every route
 
 // A customer here is a contest with its people.
@@ -302,6 +426,8 @@ fn set_up_customer(name: Str) -> Customer {
   (kept, declined) = (submit(chair, tested, "{name}ic"), submit(chair, tested, "{name}an"))
   start_testing(chair, tested)
   expect is_testing(writer, tested, kept)
+  _ = record(writer, tested, kept, ["{name} guess", "the cat"])
+  _ = writer.get("{tested}/assignments/{kept}/result")
   expect writer.delete("{tested}/assignments/{declined}").status() == 204
   Customer {
     people: [chair, writer],

@@ -1,6 +1,6 @@
-// A puzzle, and when two answers to one of its parts are the same.
+// A puzzle, a tester's result, and when two answers are the same.
 import unicode
-import ./contest { Title }
+import ./contest { Minutes, Title }
 import ./languages { Languages, Name }
 
 pub type Topic =
@@ -24,6 +24,11 @@ pub data Puzzle {
 
 // Any one of `answers` is right.
 pub data Part { question: Text, answers: List<Answer>, is_case_sensitive: Bool }
+
+pub type Rating = Int where 1 <= it <= 5
+
+// One tester's result, with an answer for each of the puzzle's parts. It doesn't say whose it is.
+pub data Sheet { answers: List<Answer>, minutes: Minutes, difficulty: Rating, enjoyment: Rating }
 
 pub type AnswerText = Text where it.size <= 500, "must be at most 500 bytes"
 

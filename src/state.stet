@@ -9,7 +9,7 @@ import server/saved_state { Tx }
 import server/store
 import ./contest { Contest, Minutes, Phase, TesterCount, Title, Writer }
 import ./languages { Languages }
-import ./puzzle { Puzzle }
+import ./puzzle { Answer, AnswerText, Puzzle, Rating, Sheet }
 
 const max_contests_per_chair = 100
 const max_writers_per_contest = 100
@@ -38,6 +38,7 @@ pub type State {
   writers: store.Table<(Text, Text), Writer, store.InMemory, WriterIndexes> = store.Table(),
   submissions: store.Table<(Text, Text), Submission> = store.Table(),  // by contest and puzzle
   trials: store.Table<(Text, Text, Text), Trial> = store.Table(),  // by contest, puzzle and tester
+  sheets: store.Table<(Text, Text, Text), Frozen<Sheet>> = store.Table(),  // by the same
 }
 
 pub State is store.Tables
@@ -50,7 +51,7 @@ pub State is saved_state.Stored {
   // This runs after every change. If a rule is broken, nothing is saved.
   fn rules(before: State, after: State, edit tx: Tx) {
     // A new table won't compile until it's listed here.
-    State { contests, writers, submissions, trials } = after
+    State { contests, writers, submissions, trials, sheets } = after
 
     by_chair = contests.all_changes(before.contests, (_, old_contest, new_contest) => {
       new_contest?.chair_id == tx.user_id
@@ -132,6 +133,24 @@ pub State is saved_state.Stored {
 
     kept_in_testing = tx.keeps_rule("testers change only while testing goes on", in_testing)
     proved require kept_in_testing
+
+    by_tester = sheets.all_changes(before.sheets, ((contest_id, _, tester_id), _, _) => {
+      tester_id == tx.user_id and after.phase_of(contest_id) == :testing
+    })
+
+    kept_by_tester = tx.keeps_rule("only its tester changes a result, before closing", by_tester)
+    proved require kept_by_tester
+
+    of_trial = sheets.all_changes(
+      before.sheets,
+      (key, _, sheet) => sheet is none or trials.get(key) == :assigned,
+    )
+      and trials.all_changes(
+        before.trials,
+        (key, _, trial) => trial == :assigned or not sheets.has(key),
+      )
+    kept_of_trial = tx.keeps_rule("only a puzzle's testers have results for it", of_trial)
+    proved require kept_of_trial
 
     // The rules above only look at what changed. This is about every trial that there is.
     if not tx.skips_proof {

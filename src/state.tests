@@ -149,3 +149,29 @@ test "the work is shared evenly, even if only some writers may test some puzzles
   testers = state.trials.all().keys().map(key => key.2)
   expect testers.sorted().join("") == "00112233"
 }
+
+fn State.record(edit self, name: Str) {
+  sheet = Sheet { answers: [], minutes: 30, difficulty: 1, enjoyment: 1 }
+  @sheets.put(("c", "p", name), Frozen.of(sheet))
+}
+
+test "only its tester changes a result, before closing" {
+  rule = "only its tester changes a result, before closing"
+  var before = sample_in(:testing)
+  before.assign("cy")
+  expect broken_rule(before, "cy", state => state.record("cy")) == ""
+  expect broken_rule(before, "ann", state => state.record("cy")) == rule
+  before.record("cy")
+  expect broken_rule(before, "ann", state => state.sheets.remove(("c", "p", "cy"))) == rule
+  before.edit_contest(it => it.phase = :closed)
+  expect broken_rule(before, "cy", state => state.sheets.remove(("c", "p", "cy"))) == rule
+}
+
+test "only a puzzle's testers have results for it" {
+  rule = "only a puzzle's testers have results for it"
+  var before = sample_in(:testing)
+  expect broken_rule(before, "cy", state => state.record("cy")) == rule
+  before.assign("cy")
+  before.record("cy")
+  expect broken_rule(before, "cy", state => state.trials.put(("c", "p", "cy"), :withdrawn)) == rule
+}

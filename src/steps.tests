@@ -1,6 +1,6 @@
 // The requests that scenes are made of.
 import json
-import server/scenarios { TestClient, anonymous, as_user }
+import server/scenarios { Reply, TestClient, anonymous, as_user }
 
 pub fn sign_up(name: Str) -> TestClient { enter("/join", name) }
 pub fn log_in(name: Str) -> TestClient { enter("/login", name) }
@@ -84,4 +84,19 @@ pub fn is_testing(writer: TestClient, contest: Str, puzzle_id: Str) -> Bool {
   expect writer.get("{contest}/assignments/{puzzle_id}").status()
     == if is_listed { 200 } else { 404 }
   is_listed
+}
+
+pub fn record(
+  tester: TestClient,
+  contest: Str,
+  puzzle_id: Str,
+  answers: List<Text> = ["mbwa", "the cat"],
+  minutes: Int = 30,
+) -> Reply {
+  body = json.object()
+    .put("answers", answers)
+    .put("minutes", minutes)
+    .put("difficulty", 2)
+    .put("enjoyment", 4)
+  tester.put("{contest}/assignments/{puzzle_id}/result", body.finish())
 }

@@ -1,25 +1,32 @@
-// The routes by which testers see their puzzles.
+// The routes by which testers see their puzzles and record their results.
 import error
 import json { Json }
 import server/http { Request, Response, SignedIn }
 import server/verbs { Verbs }
+import /src/contest { Minutes }
+import /src/puzzle { AnswerText, Rating }
 import /src/state { database }
 
 pub fn add_routes(edit router: http.Router<Text>) {
   router.read("GET /contests/:contest/assignments", list)
   router.read("GET /contests/:contest/assignments/:puzzle", show)
   router.write("DELETE /contests/:contest/assignments/:puzzle", decline)
+  router.write("PUT /contests/:contest/assignments/:puzzle/result", record)
+  router.read("GET /contests/:contest/assignments/:puzzle/result", show_result)
 }
 
-data AssignmentLine { id: Text, title: Text }
+data AssignmentLine { id: Text, title: Text, has_result: Bool }
 data AssignmentList is Json { assignments: List<AssignmentLine> }
 
 fn list(caller: SignedIn<Text>, request: Request, contest: Str) -> AssignmentList {
   database.read(request, state => {
-    assignments = state.assignments(state.viewer(caller, contest))
-    AssignmentList {
-      assignments: assignments.map(it => AssignmentLine { id: it.id, title: it.title }),
-    }
+    viewer = state.viewer(caller, contest)
+    assignments = state.assignments(viewer).map(it => {
+      has_result = state.own_sheet(viewer, it.id) is not none
+      AssignmentLine { id: it.id, title: it.title, has_result }
+    })
+
+    AssignmentList { assignments }
   })
 }
 
@@ -48,5 +55,41 @@ fn decline(caller: SignedIn<Text>, request: Request, contest: Str, puzzle: Str) 
   database.write(request, caller, (state, tx) => {
     state.decline_assignment(tx, contest, puzzle)
     http.empty(204)
+  })
+}
+
+data NewResult is Json {
+  answers: List<AnswerText>,
+  minutes: Minutes,
+  difficulty: Rating,
+  enjoyment: Rating,
+}
+
+fn record(
+  caller: SignedIn<Text>,
+  request: Request,
+  contest: Str,
+  puzzle: Str,
+  new: NewResult,
+) -> Response {
+  database.write(request, caller, (state, tx) => {
+    state.record_result(
+      tx, contest, puzzle, new.answers, new.minutes, new.difficulty, new.enjoyment,
+    )
+    http.empty(204)
+  })
+}
+
+data ResultView is Json { answers: List<Text>, minutes: Int, difficulty: Int, enjoyment: Int }
+
+fn show_result(caller: SignedIn<Text>, request: Request, contest: Str, puzzle: Str) -> ResultView {
+  database.read(request, state => {
+    sheet = error.found(state.own_sheet(state.viewer(caller, contest), puzzle))
+    ResultView {
+      answers: sheet.answers.map(answer => answer.typed),
+      minutes: sheet.minutes,
+      difficulty: sheet.difficulty,
+      enjoyment: sheet.enjoyment,
+    }
   })
 }

@@ -77,13 +77,19 @@ fn withdraw(caller: SignedIn<Text>, request: Request, contest: Str, puzzle: Str)
   })
 }
 
-data PuzzleLine { id: Text, title: Text, is_mine: Bool, testers: Int }
+data PuzzleLine { id: Text, title: Text, is_mine: Bool, testers: Int, results: Int }
 data PuzzleList is Json { puzzles: List<PuzzleLine> }
 
 fn list(caller: SignedIn<Text>, request: Request, contest: Str) -> PuzzleList {
   database.read(request, state => {
     puzzles = state.listings(state.viewer(caller, contest)).map(it => {
-      PuzzleLine { id: it.id, title: it.title, is_mine: it.is_mine, testers: it.testers }
+      PuzzleLine {
+        id: it.id,
+        title: it.title,
+        is_mine: it.is_mine,
+        testers: it.testers,
+        results: it.results,
+      }
     })
 
     PuzzleList { puzzles }
