@@ -1,0 +1,140 @@
+// What the testers' results say about one puzzle.
+import ./puzzle { Puzzle, Sheet }
+
+// How many testers have to give a wrong answer for it to be flagged.
+pub const several = 2
+
+// An accepted answer is right after all, and a dismissed one is just a tempting mistake.
+pub type Verdict = accepted | dismissed
+
+pub data Ruling { verdict: Verdict, reason: Text }
+
+// A wrong answer that several testers gave. `part` counts from 0, and `answer` is its key.
+pub data Flag { part: Int, answer: Text }
+
+pub data Findings {
+  puzzle: Frozen<Puzzle>,
+  sheets: List<Frozen<Sheet>>,
+  rulings: Map<Flag, Ruling>,
+} where every sheet in sheets { sheet.answers.size == puzzle.parts.size }
+
+// ## Shared wrong answers
+
+// A blank isn't an answer, so it's never flagged.
+pub spec fn Findings.is_shared_wrong_answer(self, flag: Flag) -> Bool {
+  0 <= flag.part < @puzzle.parts.size
+    and flag.answer != ""
+    and (every right in @puzzle.parts[flag.part].answers { right.key != flag.answer })
+    and @sheets.count(sheet => sheet.answers[flag.part].key == flag.answer) >= 2
+}
+
+// They're in order of part and then answer, which says nothing about who gave them. Rulings don't
+// change the list.
+pub fn Findings.flags(self) -> List<Flag> {
+  claim every flag: Flag { result.has(flag) == @is_shared_wrong_answer(flag) }
+
+  var flags = List<Flag>()
+  for part in 0..@puzzle.parts.size {
+    invariant every flag: Flag {
+      flags.has(flag) == (flag.part < part and @is_shared_wrong_answer(flag))
+    }
+
+    flags.append(@flags_of(part))
+  }
+
+  flags
+}
+
+fn Findings.flags_of(self, part: Size) -> List<Flag> {
+  require part < @puzzle.parts.size
+  claim every flag: Flag {
+    result.has(flag) == (flag.part == part and @is_shared_wrong_answer(flag))
+  }
+
+  var flags = List<Flag>()
+  for done, sheet in @sheets {
+    invariant every flag: Flag {
+      flags.has(flag)
+        == (flag.part == part
+          and @is_shared_wrong_answer(flag)
+          and any i in 0..done { @sheets[i].answers[part].key == flag.answer })
+    }
+
+    answer = sheet.answers[part].key
+    if answer != "" and not @is_listed(part, answer) and @times_given(part, answer) >= several {
+      flags.push_unique(Flag { part, answer })
+    }
+  }
+
+  flags.sorted_by(flag => flag.answer[..])
+}
+
+pub fn Findings.times_given(self, part: Int, answer: Str) -> Size {
+  @sheets.count(sheet => sheet.answers[part].key == answer)
+}
+
+fn Findings.is_listed(self, part: Int, answer: Str) -> Bool {
+  @puzzle.parts[part].answers.any(right => right.key == answer)
+}
+
+// ## Difficulty
+
+// How many testers gave one of the author's answers to a part, or one that has been accepted.
+pub fn Findings.solved_by(self, part: Int) -> Size {
+  @sheets.count(sheet => {
+    answer = sheet.answers[part].key
+    @is_listed(part, answer) or @rulings.get(Flag { part, answer })?.verdict == :accepted
+  })
+}
+
+pub type Level = easy | medium | hard
+
+// Easy if under a third of the attempts missed, and hard if two thirds or more did.
+pub fn level_of(solved: Int, attempts: Int) -> Level {
+  missed = attempts - solved
+  if 3 * missed < attempts { :easy } else if 3 * missed < 2 * attempts { :medium } else { :hard }
+}
+
+// The level of all the parts together.
+pub fn Findings.level(self) -> Level {
+  require not @sheets.is_empty()
+
+  solved = List.filled_by(@puzzle.parts.size, part => @solved_by(part)).sum()
+  level_of(solved, @puzzle.parts.size * @sheets.size)
+}
+
+// ## Time
+
+// Twice the median of the testers' minutes, which is always a whole number.
+pub spec fn Findings.twice_median(self) -> Int {
+  times = @sheets.map(sheet => Int(sheet.minutes)).sorted()
+  if times.size == 0 { 0 } else { times[(times.size - 1) / 2] + times[times.size / 2] }
+}
+
+pub fn Findings.median_half_minutes(self) -> Int {
+  require not @sheets.is_empty()
+  claim result == @twice_median() and result >= 2
+
+  times = @sheets.map(sheet => Int(sheet.minutes)).sorted()
+  middle = times.size / 2
+  if times.size % 2 == 1 { 2 * times[middle] } else { times[middle - 1] + times[middle] }
+}
+
+// ## Selection
+
+pub type Obstacle = too_few_results | unresolved_flag
+
+pub spec fn Findings.is_selectable(self) -> Bool {
+  @sheets.size >= 2 and every flag: Flag {
+    if @is_shared_wrong_answer(flag) { @rulings.has(flag) }
+  }
+}
+
+// Why the puzzle can't be selected for a paper, if it can't.
+pub fn Findings.obstacle(self) -> Obstacle? {
+  claim (result is none) == @is_selectable()
+
+  if @sheets.size < several { return :too_few_results }
+  if @flags().any(flag => not @rulings.has(flag)) { return :unresolved_flag }
+  none
+}

@@ -1,0 +1,28 @@
+// Findings for the tests to measure and select.
+import ./contest { Minutes }
+import ./findings { Findings }
+import ./languages { Languages }
+import ./puzzle { Answer, Part, Puzzle, Sheet }
+
+// The findings for a puzzle whose parts' answers are all "yes". Each tester's answers are separated
+// by commas.
+pub fn findings_of(answers: [Str], minutes: [Minutes] = [30; 10]) -> Findings {
+  part = Part { question: "?", answers: [Answer("yes", false)], is_case_sensitive: false }
+  puzzle = Puzzle {
+    title: "Pets",
+    languages: Languages(["Swahili"]),
+    family: "Bantu",
+    topic: :syntax,
+    statement: "",
+    parts: List.filled((answers.first() else "").count(",") + 1, part),
+  }
+
+  sheets = List.filled_by(answers.size, i => Frozen.of(Sheet {
+    answers: answers[i].split(',').map(typed => Answer(typed, false)),
+    minutes: minutes[i],
+    difficulty: 3,
+    enjoyment: 3,
+  }))
+
+  Findings { puzzle: Frozen.of(puzzle), sheets, rulings: Map() }
+}
