@@ -75,9 +75,17 @@ pub fn State.listings(self, viewer: Viewer) -> List<Listing> {
   })
 }
 
-// A puzzle with its answers.
+// A puzzle with its answers, which the chair can only see once they can no longer test it.
 pub fn State.whole_puzzle(self, viewer: Viewer, puzzle_id: Str) -> Frozen<Puzzle> {
-  @check_is_author(viewer, puzzle_id)
+  claim if succeeds {
+    @submissions.get((viewer.contest_id, puzzle_id))?.author_id == viewer.member_id
+      or (viewer.member_id == viewer.contest.chair_id and viewer.contest.phase == :closed)
+  }
+
+  if not (viewer.is_chair() and viewer.contest.phase == :closed) {
+    @check_is_author(viewer, puzzle_id)
+  }
+
   error.found(@submissions.get((viewer.contest_id, puzzle_id))).puzzle
 }
 
@@ -131,4 +139,24 @@ fn State.tested_puzzle(self, contest_id: Str, puzzle_id: Str) -> Frozen<Puzzle> 
 
 pub fn State.own_sheet(self, viewer: Viewer, puzzle_id: Str) -> Frozen<Sheet>? {
   @sheets.get((viewer.contest_id, puzzle_id, viewer.member_id))
+}
+
+// This is the only way to anyone else's results, and it leaves out whose they are.
+pub fn State.findings(self, viewer: Viewer, puzzle_id: Str) -> Findings {
+  claim if succeeds {
+    viewer.contest.phase == :closed
+      and (viewer.member_id == viewer.contest.chair_id
+        or @submissions.get((viewer.contest_id, puzzle_id))?.author_id == viewer.member_id)
+  }
+
+  if not viewer.is_chair() { @check_is_author(viewer, puzzle_id) }
+  viewer.check_phase(:closed)
+  puzzle = @whole_puzzle(viewer, puzzle_id)
+  sheets = @sheets.all().under((viewer.contest_id, puzzle_id)).values()
+  rulings = @rulings.all().under((viewer.contest_id, puzzle_id)).to_list()
+  Findings {
+    puzzle,
+    sheets,
+    rulings: Map.of(rulings, (((_, _, part, answer), ruling)) => (Flag { part, answer }, ruling)),
+  }
 }

@@ -171,3 +171,23 @@ pub fn State.record_result(
   sheet = Sheet { answers, minutes, difficulty, enjoyment }
   @sheets.put((contest_id, puzzle_id, tx.user_id), Frozen.of(sheet))
 }
+
+// ## Flags
+
+// Resolves a puzzle's flag, or reopens it if `ruling` is none. Flags are numbered from 1.
+pub fn State.set_ruling(
+  edit self,
+  tx: Tx,
+  contest_id: Str,
+  puzzle_id: Str,
+  flag_number: Int,
+  ruling: Ruling?,
+) {
+  viewer = @admit(tx.user_id, contest_id)
+  viewer.check_is_chair()
+  flags = @findings(viewer, puzzle_id).flags()
+  if not (1 <= flag_number <= flags.size) { fail error.not_found() }
+  flag = flags[flag_number - 1]
+  key = (contest_id, puzzle_id, flag.part, flag.answer)
+  if ruling is some(given) { @rulings.put(key, given) } else { @rulings.remove(key) }
+}

@@ -1,8 +1,8 @@
 // What the testers' results say about one puzzle.
-import ./puzzle { Puzzle, Sheet }
+import ./puzzle { Puzzle, Rating, Sheet }
 
 // How many testers have to give a wrong answer for it to be flagged.
-pub const several = 2
+const several = 2
 
 // An accepted answer is right after all, and a dismissed one is just a tempting mistake.
 pub type Verdict = accepted | dismissed
@@ -77,7 +77,7 @@ fn Findings.is_listed(self, part: Int, answer: Str) -> Bool {
   @puzzle.parts[part].answers.any(right => right.key == answer)
 }
 
-// ## Difficulty
+// ## Difficulty and ratings
 
 // How many testers gave one of the author's answers to a part, or one that has been accepted.
 pub fn Findings.solved_by(self, part: Int) -> Size {
@@ -101,6 +101,12 @@ pub fn Findings.level(self) -> Level {
 
   solved = List.filled_by(@puzzle.parts.size, part => @solved_by(part)).sum()
   level_of(solved, @puzzle.parts.size * @sheets.size)
+}
+
+pub fn Findings.mean_in_hundredths(self, rating: fn(Sheet) -> Rating) -> Int {
+  require not @sheets.is_empty()
+
+  (100 * @sheets.sum(sheet => Int(rating(sheet))) + @sheets.size / 2) / @sheets.size
 }
 
 // ## Time

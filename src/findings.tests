@@ -47,6 +47,11 @@ test "an accepted answer counts as right for its own part, and a dismissed one d
 expect List.filled_by(7, solved => level_of(solved, 6))
   == [:hard, :hard, :hard, :medium, :medium, :easy, :easy]
 
+test "a mean rating is rounded to the nearest hundredth" {
+  findings = findings_of(["", "", ""], [1, 2, 2])
+  expect findings.mean_in_hundredths(sheet => Rating(sheet.minutes)) == 167
+}
+
 expect findings_of(["", "", ""], [90, 10, 20]).median_half_minutes() == 40
 expect findings_of(["", "", "", ""], [21, 500, 1, 20]).median_half_minutes() == 41
 

@@ -14,6 +14,7 @@ import ./routes/accounts
 import ./routes/assignments
 import ./routes/contests
 import ./routes/puzzles
+import ./routes/reports
 import ./routes/writers
 import ./state { database }
 
@@ -23,6 +24,7 @@ fn add_routes(edit router: http.Router<Text>) {
   writers.add_routes(edit router)
   puzzles.add_routes(edit router)
   assignments.add_routes(edit router)
+  reports.add_routes(edit router)
   router.health("/healthz", () => true)
 }
 

@@ -7,7 +7,7 @@ import server/scenarios { TestClient, anonymous, kill, start }
 import server/two_worlds
 import ./steps {
   add_writer, close_testing, create_contest, declare, enlist, is_testing, log_in, puzzle_json,
-  record, sign_up, start_testing, submit,
+  record, resolve, sign_up, start_testing, submit,
 }
 
 with scenarios
@@ -373,6 +373,8 @@ test "before closing, nobody else can tell what's in a result" {
       for outsider in [ann, bo, di] {
         _ = outsider.put("{contest}/puzzles/{id}", puzzle_json("Pets", "Swahili"))
         _ = outsider.delete("{contest}/puzzles/{id}")
+        _ = resolve(outsider, contest, id, "accepted")
+        _ = outsider.delete("{contest}/puzzles/{id}/flags/1/ruling")
       }
     },
     except: ["POST /contests/:contest/close"],
@@ -408,6 +410,64 @@ test "a result that's sent just as testing closes is either counted or refused" 
   })
 }
 
+// ## Reports
+
+test "at closing, the author and the chair get a report that names nobody" {
+  with_server(() => {
+    Cast { ann, bo, cy, di, contest, id } = under_way()
+    report = "{contest}/puzzles/{id}/report"
+    _ = record(cy, contest, id, ["Simba", "a cat"], 20)
+    _ = record(di, contest, id, ["simba.", "the mouse"], 45)
+    expect ann.get(report).status() == 409 and bo.get(report).status() == 409
+    expect ann.get("{contest}/puzzles/{id}").status() == 404
+
+    close_testing(ann, contest)
+    expected = `{"results":2,"measures":{"median_minutes":32.5,"level":"hard",`
+      + `"mean_difficulty_rating":2,"mean_enjoyment_rating":4,"parts":[`
+      + `{"part":1,"solved_by":0,"percent_missed":100,"level":"hard"},`
+      + `{"part":2,"solved_by":1,"percent_missed":50,"level":"medium"}]},`
+      + `"flags":[{"flag":1,"part":1,"answer":"simba","testers":2,"ruling":null}],`
+      + `"obstacle":"unresolved_flag"}`
+    expect ann.get(report).body == expected and bo.get(report).body == expected
+    expect ann.get("{contest}/puzzles/{id}").status() == 200
+    expect cy.get(report).status() == 404 and cy.get("{contest}/puzzles/{id}").status() == 404
+  })
+}
+
+test "a puzzle with no results has no measures" {
+  with_server(() => {
+    Cast { ann, contest, id, .. } = under_way()
+    close_testing(ann, contest)
+    expect ann.get("{contest}/puzzles/{id}/report").body
+      == `{"results":0,"measures":null,"flags":[],"obstacle":"too_few_results"}`
+  })
+}
+
+test "after closing, the chair dismisses, accepts or reopens a flag" {
+  with_server(() => {
+    Cast { ann, bo, cy, di, contest, id } = under_way()
+    report = "{contest}/puzzles/{id}/report"
+    for tester in [cy, di] { _ = record(tester, contest, id, ["mbwa", "cats"]) }
+    expect resolve(ann, contest, id, "accepted").status() == 409
+    close_testing(ann, contest)
+    expect resolve(bo, contest, id, "accepted").status() == 403
+    for flag in [0, 2, Int.min_value()] {
+      expect resolve(ann, contest, id, "accepted", flag).status() == 404
+    }
+
+    for (verdict, solved_by) in [("dismissed", 0), ("accepted", 2)] {
+      expect resolve(ann, contest, id, verdict).status() == 204
+      reply = bo.get(report)
+      expect reply.text_at("flags.0.ruling.verdict") == verdict
+        and reply.json_at("obstacle") == "null"
+      expect reply.int_at("measures.parts.1.solved_by") == solved_by
+    }
+
+    expect ann.delete("{contest}/puzzles/{id}/flags/1/ruling").status() == 204
+    expect bo.get(report).text_at("obstacle") == "unresolved_flag"
+  })
+}
+
 // ## Every route
 
 // A customer here is a contest with its people.
@@ -429,6 +489,23 @@ fn set_up_customer(name: Str) -> Customer {
   _ = record(writer, tested, kept, ["{name} guess", "the cat"])
   _ = writer.get("{tested}/assignments/{kept}/result")
   expect writer.delete("{tested}/assignments/{declined}").status() == 204
+
+  closed = create_contest(chair)
+  _ = add_writer(chair, closed, writer)
+  second = sign_up("{name}-second")
+  _ = add_writer(chair, closed, second)
+  for tester in [writer, second] { declare(tester, closed, []) }
+  flagged = submit(chair, closed, "{name}i")
+  start_testing(chair, closed)
+  for tester in [writer, second] {
+    _ = record(tester, closed, flagged, ["{name} slip", "a cat"])
+  }
+
+  close_testing(chair, closed)
+  _ = chair.get("{closed}/puzzles/{flagged}/report")
+  expect resolve(chair, closed, flagged, "accepted").status() == 204
+  expect chair.delete("{closed}/puzzles/{flagged}/flags/1/ruling").status() == 204
+  _ = resolve(chair, closed, flagged, "dismissed")
   Customer {
     people: [chair, writer],
     leavers: [

@@ -8,6 +8,7 @@ import server/http { SignedIn }
 import server/saved_state { Tx }
 import server/store
 import ./contest { Contest, Minutes, Phase, TesterCount, Title, Writer }
+import ./findings { Findings, Flag, Ruling }
 import ./languages { Languages }
 import ./puzzle { Answer, AnswerText, Puzzle, Rating, Sheet }
 
@@ -39,6 +40,8 @@ pub type State {
   submissions: store.Table<(Text, Text), Submission> = store.Table(),  // by contest and puzzle
   trials: store.Table<(Text, Text, Text), Trial> = store.Table(),  // by contest, puzzle and tester
   sheets: store.Table<(Text, Text, Text), Frozen<Sheet>> = store.Table(),  // by the same
+  // by contest, puzzle, and the flag's part and answer
+  rulings: store.Table<(Text, Text, Int, Text), Ruling> = store.Table(),
 }
 
 pub State is store.Tables
@@ -51,7 +54,7 @@ pub State is saved_state.Stored {
   // This runs after every change. If a rule is broken, nothing is saved.
   fn rules(before: State, after: State, edit tx: Tx) {
     // A new table won't compile until it's listed here.
-    State { contests, writers, submissions, trials, sheets } = after
+    State { contests, writers, submissions, trials, sheets, rulings } = after
 
     by_chair = contests.all_changes(before.contests, (_, old_contest, new_contest) => {
       new_contest?.chair_id == tx.user_id
@@ -151,6 +154,13 @@ pub State is saved_state.Stored {
       )
     kept_of_trial = tx.keeps_rule("only a puzzle's testers have results for it", of_trial)
     proved require kept_of_trial
+
+    ruled = rulings.all_changes(before.rulings, ((contest_id, _, _, _), _, _) => {
+      after.is_chair(contest_id, tx.user_id) and after.phase_of(contest_id) == :closed
+    })
+
+    kept_ruled = tx.keeps_rule("only the chair resolves a flag, after closing", ruled)
+    proved require kept_ruled
 
     // The rules above only look at what changed. This is about every trial that there is.
     if not tx.skips_proof {

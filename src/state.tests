@@ -175,3 +175,12 @@ test "only a puzzle's testers have results for it" {
   before.record("cy")
   expect broken_rule(before, "cy", state => state.trials.put(("c", "p", "cy"), :withdrawn)) == rule
 }
+
+test "only the chair resolves a flag, after closing" {
+  (name, phase) = (each("ann", "bo"), each(Phase.all))
+  ruling = Ruling { verdict: :dismissed, reason: "" }
+  broken =
+    broken_rule(sample_in(phase), name, state => state.rulings.put(("c", "p", 0, "no"), ruling))
+  is_allowed = name == "ann" and phase == :closed
+  expect broken == if is_allowed { "" } else { "only the chair resolves a flag, after closing" }
+}

@@ -100,3 +100,14 @@ pub fn record(
     .put("enjoyment", 4)
   tester.put("{contest}/assignments/{puzzle_id}/result", body.finish())
 }
+
+pub fn resolve(
+  chair: TestClient,
+  contest: Str,
+  puzzle_id: Str,
+  verdict: Str,
+  flag: Int = 1,
+) -> Reply {
+  body = json.object().put("verdict", verdict).put("reason", "{chair.name} has checked it")
+  chair.put("{contest}/puzzles/{puzzle_id}/flags/{flag}/ruling", body.finish())
+}
