@@ -155,8 +155,15 @@ pub fn State.findings(self, viewer: Viewer, puzzle_id: Str) -> Findings {
   sheets = @sheets.all().under((viewer.contest_id, puzzle_id)).values()
   rulings = @rulings.all().under((viewer.contest_id, puzzle_id)).to_list()
   Findings {
+    puzzle_id,
     puzzle,
     sheets,
     rulings: Map.of(rulings, (((_, _, part, answer), ruling)) => (Flag { part, answer }, ruling)),
   }
+}
+
+pub fn State.all_findings(self, viewer: Viewer) -> List<Findings> {
+  viewer.check_is_chair()
+  viewer.check_phase(:closed)
+  @submissions.keys_in(:under(viewer.contest_id)).map(((_, id)) => @findings(viewer, id))
 }

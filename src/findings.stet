@@ -1,5 +1,5 @@
 // What the testers' results say about one puzzle.
-import ./puzzle { Puzzle, Rating, Sheet }
+import ./puzzle { Answer, Puzzle, Rating, Sheet }
 
 // How many testers have to give a wrong answer for it to be flagged.
 const several = 2
@@ -13,6 +13,7 @@ pub data Ruling { verdict: Verdict, reason: Text }
 pub data Flag { part: Int, answer: Text }
 
 pub data Findings {
+  puzzle_id: Text,
   puzzle: Frozen<Puzzle>,
   sheets: List<Frozen<Sheet>>,
   rulings: Map<Flag, Ruling>,
@@ -77,6 +78,18 @@ fn Findings.is_listed(self, part: Int, answer: Str) -> Bool {
   @puzzle.parts[part].answers.any(right => right.key == answer)
 }
 
+// The puzzle, with each accepted answer added to its part's.
+pub fn Findings.with_accepted_answers(self) -> Puzzle {
+  var puzzle = Puzzle { ..@puzzle }
+  for flag, ruling in @rulings {
+    if ruling.verdict == :accepted {
+      puzzle.parts[flag.part].answers.push(Answer { typed: flag.answer, key: flag.answer })
+    }
+  }
+
+  puzzle
+}
+
 // ## Difficulty and ratings
 
 // How many testers gave one of the author's answers to a part, or one that has been accepted.
@@ -125,6 +138,8 @@ pub fn Findings.median_half_minutes(self) -> Int {
   middle = times.size / 2
   if times.size % 2 == 1 { 2 * times[middle] } else { times[middle - 1] + times[middle] }
 }
+
+pub fn Findings.median_minutes(self) -> F64 { F64(@median_half_minutes()) / 2.0 }
 
 // ## Selection
 

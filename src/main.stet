@@ -13,6 +13,7 @@ import server/saved_state
 import ./routes/accounts
 import ./routes/assignments
 import ./routes/contests
+import ./routes/papers
 import ./routes/puzzles
 import ./routes/reports
 import ./routes/writers
@@ -25,6 +26,7 @@ fn add_routes(edit router: http.Router<Text>) {
   puzzles.add_routes(edit router)
   assignments.add_routes(edit router)
   reports.add_routes(edit router)
+  papers.add_routes(edit router)
   router.health("/healthz", () => true)
 }
 

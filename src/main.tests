@@ -468,6 +468,46 @@ test "after closing, the chair dismisses, accepts or reopens a flag" {
   })
 }
 
+// ## The paper
+
+test "a flagged puzzle is in the chair's paper only while its flag is resolved and it fits" {
+  with_server(() => {
+    Cast { ann, bo, cy, di, contest, id } = under_way()
+    paper = "{contest}/paper"
+    _ = record(cy, contest, id, ["mbwa", "cats"], 40)
+    _ = record(di, contest, id, ["mbwa", "Cats"], 41)
+    expect ann.get(paper).status() == 409
+    close_testing(ann, contest)
+    expect bo.get(paper).status() == 403
+    expect ann.get(paper).text_at("left_out.0.reason") == "unresolved_flag"
+
+    _ = resolve(ann, contest, id, "accepted")
+    kill()
+    start([])
+    proposed = ann.get(paper)
+    expect proposed.json_at("total_median_minutes") == "40.5"
+      and proposed.int_at("left_out.size") == 0
+    expect proposed.json_at("selected.0.puzzle.parts.1.answers") == `["the cat","a cat","cats"]`
+
+    _ = ann.patch(contest, `{"minutes":40}`)
+    expect ann.get(paper).text_at("left_out.0.reason") == "no_time_left"
+    _ = ann.patch(contest, `{"minutes":41}`)
+    _ = resolve(ann, contest, id, "dismissed")
+    expect ann.get(paper).json_at("selected.0.puzzle.parts.1.answers") == `["the cat","a cat"]`
+    _ = ann.delete("{contest}/puzzles/{id}/flags/1/ruling")
+    expect ann.get(paper).int_at("selected.size") == 0
+  })
+}
+
+test "a puzzle that only one tester finished is left out" {
+  with_server(() => {
+    Cast { ann, cy, contest, id, .. } = under_way()
+    _ = record(cy, contest, id)
+    close_testing(ann, contest)
+    expect ann.get("{contest}/paper").text_at("left_out.0.reason") == "too_few_results"
+  })
+}
+
 // ## Every route
 
 // A customer here is a contest with its people.
@@ -506,6 +546,7 @@ fn set_up_customer(name: Str) -> Customer {
   expect resolve(chair, closed, flagged, "accepted").status() == 204
   expect chair.delete("{closed}/puzzles/{flagged}/flags/1/ruling").status() == 204
   _ = resolve(chair, closed, flagged, "dismissed")
+  _ = chair.get("{closed}/paper")
   Customer {
     people: [chair, writer],
     leavers: [

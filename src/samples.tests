@@ -24,5 +24,5 @@ pub fn findings_of(answers: [Str], minutes: [Minutes] = [30; 10]) -> Findings {
     enjoyment: 3,
   }))
 
-  Findings { puzzle: Frozen.of(puzzle), sheets, rulings: Map() }
+  Findings { puzzle_id: "p", puzzle: Frozen.of(puzzle), sheets, rulings: Map() }
 }

@@ -54,7 +54,7 @@ fn measures_of(findings: Findings) -> Measures? {
   })
 
   Measures {
-    median_minutes: F64(findings.median_half_minutes()) / 2.0,
+    median_minutes: findings.median_minutes(),
     level: findings.level(),
     mean_difficulty_rating: F64(findings.mean_in_hundredths(sheet => sheet.difficulty)) / 100.0,
     mean_enjoyment_rating: F64(findings.mean_in_hundredths(sheet => sheet.enjoyment)) / 100.0,

@@ -1,0 +1,61 @@
+// Selecting the puzzles for a contest's paper.
+import ./contest { Minutes }
+import ./findings { Findings }
+
+// Returns the positions of the selected puzzles, from the easiest to the hardest. It takes those at
+// the `preferred` positions first, and then any others that still fit.
+pub fn select(puzzles: [Findings], minutes: Minutes, preferred: [Size]) -> List<Size> {
+  require every at in preferred { at < puzzles.size }
+  claim every at in result { at < puzzles.size and puzzles[at].is_selectable() }
+  claim twice_total(puzzles, result) <= 2 * minutes
+  claim result.all_distinct(at => at)
+
+  // No puzzle is left out that could have been added.
+  claim every at in 0..puzzles.size {
+    if puzzles[at].is_selectable() and not result.has(at) {
+      twice_total(puzzles, result) + puzzles[at].twice_median() > 2 * minutes
+    }
+  }
+
+  var selection = Selection { half_minutes_left: 2 * minutes }
+  for at in preferred {
+    invariant selection.is_sound(puzzles, minutes)
+
+    selection.offer(at, puzzles[at])
+  }
+
+  for at, findings in puzzles {
+    invariant selection.is_sound(puzzles, minutes)
+    invariant every earlier in 0..at {
+      if puzzles[earlier].is_selectable() and not selection.positions.has(earlier) {
+        puzzles[earlier].twice_median() > selection.half_minutes_left
+      }
+    }
+
+    selection.offer(at, findings)
+  }
+
+  selection.positions.sorted_by(at => (Int(puzzles[at].level()), puzzles[at].median_half_minutes()))
+}
+
+spec fn twice_total(puzzles: [Findings], positions: [Size]) -> Int {
+  positions.sum(at => if at < puzzles.size { puzzles[at].twice_median() } else { 0 })
+}
+
+type Selection { positions: List<Size> = [], half_minutes_left: Int }
+
+fn Selection.offer(edit self, at: Size, findings: Findings) {
+  if @positions.has(at) or findings.obstacle() is not none { return }
+  half_minutes = findings.median_half_minutes()
+  if half_minutes <= @half_minutes_left {
+    @positions.push(at)
+    @half_minutes_left -= half_minutes
+  }
+}
+
+spec fn Selection.is_sound(self, puzzles: [Findings], minutes: Int) -> Bool {
+  (every at in @positions { at < puzzles.size and puzzles[at].is_selectable() })
+    and @positions.all_distinct(at => at)
+    and @half_minutes_left >= 0
+    and @half_minutes_left == 2 * minutes - twice_total(puzzles, @positions)
+}
