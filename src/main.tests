@@ -499,6 +499,36 @@ test "a flagged puzzle is in the chair's paper only while its flag is resolved a
   })
 }
 
+test "the paper mixes topics, levels and families" {
+  with_server(() => {
+    ann = sign_up("ann")
+    contest = create_contest(ann, minutes: 70)
+    testers = [enlist(ann, contest, "bo"), enlist(ann, contest, "cy")]
+    (right, wrong, blank) = (["mbwa", "a cat"], ["wolf", "lion"], ["", ""])
+
+    // Two fit. Only Basque differs from Swahili in all three ways and has no flag.
+    trials = [
+      (submit(ann, contest, "Ainu", "Ainu", "kinship"), wrong),
+      (submit(ann, contest, "Zulu", "BANTU", "phonology"), blank),
+      (submit(ann, contest, "Welsh", "Celtic", "syntax"), blank),
+      (submit(ann, contest, "Basque", "Basque", "phonology"), blank),
+      (submit(ann, contest, "Swahili", "Bantu", "syntax"), right),
+    ]
+
+    start_testing(ann, contest)
+    for (id, answers) in trials {
+      for tester in testers { expect record(tester, contest, id, answers).status() == 204 }
+    }
+
+    close_testing(ann, contest)
+    paper = ann.get("{contest}/paper")
+    expect paper.text_at("selected.0.puzzle.title") == "Swahili"
+    expect paper.text_at("selected.1.puzzle.title") == "Basque"
+    expect paper.int_at("total_median_minutes") == 60 and paper.json_at("is_best_mix") == "true"
+    expect paper.int_at("left_out.size") == 3
+  })
+}
+
 test "a puzzle that only one tester finished is left out" {
   with_server(() => {
     Cast { ann, cy, contest, id, .. } = under_way()

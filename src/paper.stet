@@ -1,6 +1,28 @@
 // Selecting the puzzles for a contest's paper.
 import ./contest { Minutes }
 import ./findings { Findings }
+import ./languages
+import ./mix { Candidate, Mix }
+
+// The puzzles that `select` should prefer.
+pub fn best_mix(puzzles: [Findings], minutes: Minutes) -> Mix {
+  var candidates = List<Candidate>(), positions = List<Size>(), families = Map<Text, Size>()
+  for at, findings in puzzles {
+    if findings.obstacle() is not none { continue }
+    next_family = families.size
+    positions.push(at)
+    candidates.push(Candidate {
+      half_minutes: findings.median_half_minutes(),
+      topic: Int(findings.puzzle.topic),
+      level: Int(findings.level()),
+      family: families.get_or_insert(languages.key_of(findings.puzzle.family), next_family),
+      enjoyment: findings.mean_in_hundredths(sheet => sheet.enjoyment),
+    })
+  }
+
+  found = mix.search(candidates, 2 * minutes)
+  Mix { ..found, positions: found.positions.map(at => positions[at]) }
+}
 
 // Returns the positions of the selected puzzles, from the easiest to the hardest. It takes those at
 // the `preferred` positions first, and then any others that still fit.

@@ -90,11 +90,11 @@ pub fn record(
   tester: TestClient,
   contest: Str,
   puzzle_id: Str,
-  answers: List<Text> = ["mbwa", "the cat"],
+  answers: [Str] = ["mbwa", "the cat"],
   minutes: Int = 30,
 ) -> Reply {
   body = json.object()
-    .put("answers", answers)
+    .put("answers", answers.map(answer => "{answer}"))
     .put("minutes", minutes)
     .put("difficulty", 2)
     .put("enjoyment", 4)

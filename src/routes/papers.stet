@@ -15,6 +15,7 @@ pub fn add_routes(edit router: http.Router<Text>) {
 data Paper is Json {
   minutes: Int,
   total_median_minutes: F64,
+  is_best_mix: Bool,
   selected: List<Selected>,
   left_out: List<LeftOut>,
 }
@@ -28,7 +29,8 @@ fn show(caller: SignedIn<Text>, request: Request, contest: Str) -> Paper {
     viewer = state.viewer(caller, contest)
     all = state.all_findings(viewer)
     minutes = viewer.contest.minutes
-    positions = paper.select(all, minutes, [])
+    mix = paper.best_mix(all, minutes)
+    positions = paper.select(all, minutes, mix.positions)
 
     var left_out = List<LeftOut>()
     for at, findings in all {
@@ -39,6 +41,7 @@ fn show(caller: SignedIn<Text>, request: Request, contest: Str) -> Paper {
     Paper {
       minutes,
       total_median_minutes: selected.sum(it => it.median_minutes),
+      is_best_mix: mix.is_best,
       selected,
       left_out,
     }
