@@ -21,13 +21,17 @@ import ./state { database }
 
 fn add_routes(edit router: http.Router<Text>) {
   accounts.add_routes(edit router)
-  contests.add_routes(edit router)
-  writers.add_routes(edit router)
-  puzzles.add_routes(edit router)
-  assignments.add_routes(edit router)
-  reports.add_routes(edit router)
-  papers.add_routes(edit router)
   router.health("/healthz", () => true)
+
+  // In the largest contest, assigning the testers or proposing the paper can outlast the default.
+  router.with(http.Options { cpu: 3s }, group => {
+    contests.add_routes(edit group)
+    writers.add_routes(edit group)
+    puzzles.add_routes(edit group)
+    assignments.add_routes(edit group)
+    reports.add_routes(edit group)
+    papers.add_routes(edit group)
+  })
 }
 
 fn sign_in(request: http.SignInRequest) -> auth.SignIn<Text> {

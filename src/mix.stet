@@ -141,7 +141,12 @@ fn Search.consider(edit self, draft: Draft) {
 
 // Tries each way of adding to the draft from `by_time[start..]`. Returns false if the steps ran
 // out.
+// allow(deep-input): it goes one level deeper for each puzzle, and a contest has at most 200.
 fn Search.try_extensions(edit self, edit draft: Draft, start: Size) -> Bool {
+  claim terminates
+  claim @by_time == old @by_time
+  decreases @by_time.size - start
+
   @consider(draft)
   for next in start..@by_time.size {
     // Later candidates are longer, so they can't have a higher bound.

@@ -1,34 +1,185 @@
-// Checks the built server for what a simulation can't show: real sockets and files. It's run in an
-// empty folder, with the program's path in PROGRAM, a free port in PORT, and its address in URL.
+// Takes the largest contest that the limits allow through the built server. It's run in an empty
+// folder, with the program's path in PROGRAM, a free port in PORT, and its address in URL.
 import exec
 import json { Json }
 import settings
 import web
 
+const writer_count = 100
+const puzzle_count = 200
+const part_count = 100
+const testers_per_puzzle = 10
+
 data Login is Json { name: Text, password: Text }
 data Joined is Json { token: Text }
 data NewId is Json { id: Text }
+data Part is Json { question: Text, answers: List<Text> }
+data Assignments is Json { assignments: List<NewId> }
 
 // Starts the server, and waits until it says that it's ready.
 fn start() -> exec.Child {
   program = settings.program("PROGRAM") else panic("PROGRAM isn't set")
-  options = exec.Start { output: :pipe, error: :inherit, overrides: exec.any_environment() }
+  options = exec.Start { output: :pipe, overrides: exec.any_environment() }
   :started(server) = exec.start(program, options) else panic("the server didn't start")
   if Exec.stream(server, :output)?.next() is none { panic("the server didn't start") }
   server
 }
 
-fn main() {
+fn check(is_true: Bool, what: Literal) {
+  if not is_true { panic(what) }
+}
+
+fn join(name: Str) -> web.Client {
   url = settings.url("URL") else panic("URL isn't set")
-  var api = web.Client { site: web.site(url) }, server = start()
-  login = Login { name: "ann", password: "a long password" }
-  token = api.post_json<Joined>("/join", json.encode(login)).token
-  api.auth = web.bearer_from_secret(copy token, url)
+  var client = web.Client { site: web.site(url) }
+  login = Login { name, password: "a long password" }
+  client.auth =
+    web.bearer_from_secret(client.post_json<Joined>("/join", json.encode(login)).token, url)
+  client
+}
 
-  // The account is really on the disk.
+fn send(client: web.Client, method: Str, path: Url, body: Str = "\{}") {
+  _ = client.request(path, web.Request { method, body: :bytes("application/json", body) })
+}
+
+fn is_refused(client: web.Client, path: Url, body: Str) -> Bool {
+  client.send(path, web.Request { method: "POST", body: :bytes("application/json", body) }).status()
+    == 409
+}
+
+fn read(client: web.Client, path: Url) -> json.Doc {
+  json.parse(client.request(path, web.Request { max_body: 1 << 30 }).body)
+}
+
+// Names of 100 bytes.
+fn languages(first: Int, count: Size) -> List<Text> {
+  List.filled_by(count, i => "{first + i}".pad_start(100, 'x'))
+}
+
+// An answer of 500 bytes.
+fn answer(number: Int) -> Text { "{"É".repeat(249)}{number.zero_pad(2)}" }
+
+// It's nearly 64 KiB, which is the limit on a request.
+fn puzzle(number: Int) -> Text {
+  topics = ["phonology", "morphology", "syntax", "semantics", "writing_system", "number_system"]
+  json.object()
+    .put("title", "Puzzle {number}")
+    .put("languages", languages(20 * number, 20))
+    .put("family", "Family {number * number % 151}")
+    .put("topic", topics[number % topics.size])
+    .put("statement", "a".repeat(9_000))
+    .put("parts", List.filled(part_count, Part { question: "?", answers: [answer(0)] }))
+    .finish()
+}
+
+// On every fourth puzzle, testers share wrong answers in pairs, which raises the most flags. On the
+// others, they leave up to all of the parts blank.
+fn result(number: Int, earlier_results: Int) -> Text {
+  answers = List.filled_by(part_count, part => {
+    if number % 4 == 0 { return answer(1 + earlier_results / 2) }
+    if part < number / 2 { "" } else { answer(0) }
+  })
+
+  json.object()
+    .put("answers", answers)
+    .put("minutes", 15 + number * 37 % 60 + earlier_results)
+    .put("difficulty", 3)
+    .put("enjoyment", 1 + (number + earlier_results / 3) % 5)
+    .finish()
+}
+
+fn timed<E>(step: Literal, work: fn() fails E) {
+  started = Clock.monotonic()
+  work()
+  Console.print("{step}: {(Clock.monotonic() - started).ms()} ms")
+}
+
+fn main() {
+  var server = start()
+  writers = List.filled_by(writer_count, i => join("writer{i}"))
+  chair = writers[0]
+  new = json.object()
+    .put("title", "Final")
+    .put("minutes", 300)
+    .put("testers_per_puzzle", testers_per_puzzle)
+  id = chair.post_json<NewId>("/contests", new.finish()).id
+  for i, writer in writers {
+    if i > 0 {
+      send(chair, "POST", "/contests/{id}/writers", json.object().put("name", "writer{i}").finish())
+    }
+
+    send(
+      writer,
+      "PUT",
+      "/contests/{id}/languages",
+      json.object().put("languages", languages(40 * i, 300)).finish(),
+    )
+  }
+
+  puzzle_ids = List.filled_by(puzzle_count, number => {
+    writers[number % writer_count].post_json<NewId>("/contests/{id}/puzzles", puzzle(number)).id
+  })
+
+  _ = join("extra")
+  check(is_refused(chair, "/contests/{id}/writers", `{"name":"extra"}`), "a writer too many")
+  check(is_refused(chair, "/contests/{id}/puzzles", puzzle(0)), "a puzzle too many")
+
+  timed("start", () => send(chair, "POST", "/contests/{id}/start"))
+  timed("late declaration", () => {
+    send(
+      chair,
+      "PUT",
+      "/contests/{id}/languages",
+      json.object().put("languages", languages(2_000, 300)).finish(),
+    )
+  })
+
+  var results = List.filled(puzzle_count, 0)
+  timed(
+    "all results",
+    () => for writer in writers {
+      assignments = writer.get_json<Assignments>("/contests/{id}/assignments").assignments
+      check(15 <= assignments.size <= 25, "the work isn't shared evenly")
+      for assignment in assignments {
+        number = puzzle_ids.find(assignment.id) else panic("an unknown puzzle was assigned")
+        send(
+          writer,
+          "PUT",
+          "/contests/{id}/assignments/{assignment.id}/result",
+          result(number, results[number]),
+        )
+        results[number] += 1
+      }
+    },
+  )
+
+  check(results.all(count => count == testers_per_puzzle), "a puzzle lacks testers")
+  send(chair, "POST", "/contests/{id}/close")
+
+  // It's all really on the disk.
   _ = exec.stop(server, :kill, 0s)
-  server = start()
-  _ = api.post_json<NewId>("/contests", `{"title":"Final","minutes":60}`)
+  timed("restart", () => server = start())
 
-  if exec.stop(server, :term, 10s) is not :exited(0) { panic("the server didn't stop cleanly") }
+  timed("report", () => {
+    report = read(chair, "/contests/{id}/puzzles/{puzzle_ids[0]}/report")
+    check(report.at("flags").items().count() == 500, "a flag is missing")
+  })
+
+  timed("ruling", () => {
+    ruling = `{"verdict":"accepted","reason":"It fits the data."}`
+    send(chair, "PUT", "/contests/{id}/puzzles/{puzzle_ids[0]}/flags/500/ruling", ruling)
+  })
+
+  for minutes in [300, 2_000, 10_080] {
+    send(chair, "PATCH", "/contests/{id}", json.object().put("minutes", minutes).finish())
+    timed("paper", () => {
+      paper = read(chair, "/contests/{id}/paper")
+      check(0.0 < paper.at("total_median_minutes").float() <= F64(minutes), "the paper doesn't fit")
+      flagged =
+        paper.at("left_out").items().filter(it => it.at("reason").as_text() == "unresolved_flag")
+      check(flagged.size == puzzle_count / 4, "a flagged puzzle wasn't left out")
+    })
+  }
+
+  check(exec.stop(server, :term, 10s) is :exited(0), "the server didn't stop cleanly")
 }
