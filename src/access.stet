@@ -13,6 +13,11 @@ pub fn State.viewer(self, caller: SignedIn<Text>, contest_id: Str) -> Viewer {
 // To anyone but its writers, a contest doesn't exist.
 fn State.admit(self, member_id: Str, contest_id: Str) -> Viewer {
   claim succeeds == (@writers.has((contest_id, member_id)) and @contests.has(contest_id))
+  claim if succeeds {
+    result.member_id == member_id
+      and result.contest_id == contest_id
+      and @contests.get(contest_id) == result.contest
+  }
 
   if not @writers.has((contest_id, member_id)) { fail error.not_found() }
   Viewer { contest_id, contest: error.found(@contests.get(contest_id)), member_id }
