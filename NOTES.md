@@ -23,3 +23,17 @@ SPEC.md leaves these open. Each is followed by what the service does today.
    the contest sees the puzzle at all.
 6. Only I can record my result. A puzzle doesn't change once testing starts, and a result doesn't
    change after closing.
+
+## Other rules
+- A declaration belongs to one contest, and a new one replaces the last. A writer who is removed
+  and added again has to declare again.
+- A tester who loses a puzzle, by declining, declaring or being removed, never gets it back.
+  Declining also discards their result.
+- A removed writer's puzzles and recorded results stay. The chair can't leave or be replaced.
+- A puzzle gets fewer testers than were asked for if too few writers may test it. Its places are
+  filled as more writers declare.
+- Testing can't start without a puzzle. Closing is final, and doesn't wait for missing results.
+- A blank answer is a miss, but is never flagged.
+- A flag shows its answer in the form that's compared, and not as any tester typed it.
+- Language families are compared as language names are.
+- Contests and accounts can't be deleted.

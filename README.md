@@ -1,3 +1,121 @@
 # Olympiad Problem Trials
 
-An HTTP service in which problem writers blindly test each other's language puzzles.
+An HTTP service in which problem writers blindly test each other's language puzzles. At closing it
+measures each part's difficulty, flags wrong answers that testers share, and proposes a balanced
+paper that fits the contest's length.
+
+## Running it
+
+    stet build
+    tmp/main
+
+It listens on http://127.0.0.1:8080 and keeps its data in data/. Set `HOST`, `PORT` or `DATA` to
+change those, and `HOSTS` to the names that it's reached by.
+
+This takes one puzzle from submission to the paper:
+
+```sh
+url=http://127.0.0.1:8080
+field() { sed "s/.*\"$1\":\"\([^\"]*\)\".*/\1/"; }
+join() { curl -s $url/join --json "{\"name\":\"$1\",\"password\":\"a long password\"}" | field token; }
+call() { curl -s -H "Authorization: Bearer $1" -X "$2" "$url$3" ${4:+--json} ${4:+"$4"}; }
+
+ann=$(join ann) bo=$(join bo) cy=$(join cy)
+contest=/contests/$(call $ann POST /contests '{"title":"Final","minutes":180}' | field id)
+call $ann POST $contest/writers '{"name":"bo"}'
+call $ann POST $contest/writers '{"name":"cy"}'
+call $bo PUT $contest/languages '{"languages":["English","Welsh"]}'
+call $cy PUT $contest/languages '{"languages":["English"]}'
+
+puzzle=$(call $ann POST $contest/puzzles '{
+  "title": "Children and books", "languages": ["Swahili", "Kiswahili"],
+  "family": "Bantu", "topic": "morphology",
+  "statement": "mtoto: child, watoto: children, kitabu: book, vitabu: books, kiti: chair",
+  "parts": [{"question": "Translate: chairs", "answers": ["viti"]}]}' | field id)
+
+call $ann POST $contest/start
+call $bo GET $contest/assignments/$puzzle
+result=$contest/assignments/$puzzle/result
+call $bo PUT $result '{"answers":["wati"],"minutes":20,"difficulty":2,"enjoyment":4}'
+call $cy PUT $result '{"answers":["Wati."],"minutes":25,"difficulty":3,"enjoyment":5}'
+
+call $ann POST $contest/close
+call $ann GET $contest/puzzles/$puzzle/report
+call $ann PUT $contest/puzzles/$puzzle/flags/1/ruling '{"verdict":"dismissed","reason":"ki- becomes vi-"}'
+call $ann GET $contest/paper
+```
+
+## The API
+`POST /join` and `POST /login` take a `name` and a `password`, and return a bearer `token`, which
+`POST /logout` ends. `POST /contests` takes a `title`, `minutes` and `testers_per_puzzle` (2 to 10,
+or 3 if it's left out), and makes you its chair. `GET /contests` lists yours, in pages (`?limit=`,
+and `?from=` with the last page's `next`).
+
+A contest is `collecting`, then `testing`, then `closed`. These routes are under `/contests/:contest`,
+and are 404 to anyone who isn't one of its writers. The chair is a writer too.
+
+| Route | Who | What it does |
+|-|-|-|
+| `GET` | writer | Shows the contest and its phase |
+| `PATCH` | chair | Changes its `title` or `minutes` |
+| `POST`, `GET /writers` | chair | Adds a member by `name`, or lists the writers |
+| `DELETE /writers/:writer` | chair, or that writer | Removes them, and reassigns their unfinished puzzles |
+| `PUT`, `GET /languages` | writer | Declares the `languages` that you know. You test nothing until you have |
+| `POST /puzzles` | writer | Submits a puzzle, while collecting |
+| `GET /puzzles` | writer | Lists yours, or all for the chair, with counts of testers and results |
+| `PUT`, `DELETE /puzzles/:puzzle` | author | Revises or withdraws it, while collecting |
+| `GET /puzzles/:puzzle` | author, or chair once closed | Shows it with its answers |
+| `POST /start` | chair | Fixes the puzzles, and gives each to the least busy writers who may test it |
+| `GET /assignments` | writer | Lists the puzzles that you're testing |
+| `GET`, `DELETE /assignments/:puzzle` | tester | Shows its questions, or declines it |
+| `PUT`, `GET /assignments/:puzzle/result` | tester | Records `answers` (`""` to skip one), `minutes`, and `difficulty` and `enjoyment` from 1 to 5. You can replace it until closing |
+| `POST /close` | chair | Ends testing, and unseals the reports |
+| `GET /puzzles/:puzzle/report` | author, chair | Shows the median time, ratings, each part's difficulty, and the flags |
+| `PUT`, `DELETE /puzzles/:puzzle/flags/:flag/ruling` | chair | Resolves a flag with a `verdict` and a `reason`, or reopens it. An `accepted` answer counts as right from then on, and a `dismissed` one stays wrong |
+| `GET /paper` | chair | Proposes the paper, from easy to hard, and says why each other puzzle was left out |
+
+A puzzle's `languages` should have every name of each language that would give it away. Its `topic`
+is `phonology`, `morphology`, `syntax`, `semantics`, `writing_system`, `number_system`, `kinship` or
+`other`. A refusal looks like `{"error":"wrong_phase","message":"Testing has closed."}`.
+
+**Answers** are compared without regard to spacing, a final full stop, the style of apostrophe, or
+case, unless the part has `"is_case_sensitive": true`. Accents count.
+
+**A part or a puzzle** is easy if under a third of its answers missed, and hard if two thirds or more
+did. Otherwise it's medium.
+
+**The paper** has the highest number of topics × difficulty levels × language families that fits. A
+tie goes to the highest total of enjoyment ratings. If there are too many ways to choose, it's the
+best that was found, and `is_best_mix` is false.
+
+**Limits:** a request has up to 64 KiB, and a member chairs up to 100 contests. A contest lasts up to
+a week, with 100 writers and 200 puzzles. A writer declares up to 300 languages. A puzzle has up to
+20 language names and 100 parts, each with 50 answers of 500 bytes.
+
+## What's proved, and what's tested
+**Proved for every route,** trusting sign-in and the store, and also checked at each change:
+- Nobody is a tester of their own puzzle, or of one in a language that's in their declaration. Only
+  a puzzle's testers have results for it. Matching two spellings of a language is only tested.
+- Only its tester changes a result, and only before closing. Only its author changes a puzzle, and
+  only before testing starts.
+- Only the chair adds writers, moves the contest to its next phase, or resolves a flag.
+
+**Proved of the functions that measure and select:**
+- The flags are exactly the wrong answers, other than blanks, that two or more testers gave to a part.
+- A selected puzzle has at least two results, and no shared wrong answer without a ruling.
+- The selected puzzles' median times add up to no more than the contest's length. None is selected
+  twice, and none that qualifies and would still fit is left out.
+
+Gathering a puzzle's results and rulings for those functions, matching two spellings of an answer,
+and writing the reply are only tested.
+
+**Proved of the functions that show a puzzle:** its questions go only to its testers, its answers only
+to its author or, after closing, the chair, and its findings only to those two after closing.
+
+**Only tested:** that no other reply gives away a result, an answer or who wrote or tested what; that
+puzzles get all the testers they can, with the work shared evenly; the difficulties and ratings; the
+quality of the mix, against trying every subset; that results survive crashes and a failing disk; and
+the largest contest that the limits allow.
+
+In a very small contest, people can still work out who the testers must have been. Languages and
+times are taken on trust.
