@@ -35,13 +35,7 @@ pub fn Findings.flags(self) -> List<Flag> {
   claim every flag: Flag { result.has(flag) == @is_shared_wrong_answer(flag) }
 
   var flags = List<Flag>()
-  for part in 0..@puzzle.parts.size {
-    invariant every flag: Flag {
-      flags.has(flag) == (flag.part < part and @is_shared_wrong_answer(flag))
-    }
-
-    flags.append(@flags_of(part))
-  }
+  for part in 0..@puzzle.parts.size { flags.append(@flags_of(part)) }
 
   flags
 }

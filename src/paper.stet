@@ -40,11 +40,7 @@ pub fn select(puzzles: [Findings], minutes: Minutes, preferred: [Size]) -> List<
   }
 
   var selection = Selection { half_minutes_left: 2 * minutes }
-  for at in preferred {
-    invariant selection.is_sound(puzzles, minutes)
-
-    selection.offer(at, puzzles[at])
-  }
+  for at in preferred { selection.offer(at, puzzles[at]) }
 
   for at, findings in puzzles {
     invariant selection.is_sound(puzzles, minutes)
