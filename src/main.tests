@@ -3,7 +3,7 @@ import json
 import tasks
 import server/access_test { Customer }
 import server/request_search
-import server/scenarios { TestClient, anonymous, kill, start }
+import server/scenarios { Reply, TestClient, anonymous, kill, start }
 import server/two_worlds
 import ./steps {
   add_writer, close_testing, create_contest, declare, enlist, is_testing, log_in, puzzle_json,
@@ -535,6 +535,70 @@ test "a puzzle that only one tester finished is left out" {
     _ = record(cy, contest, id)
     close_testing(ann, contest)
     expect ann.get("{contest}/paper").text_at("left_out.0.reason") == "too_few_results"
+  })
+}
+
+// ## Apostrophes
+
+// `results` has what each tester reads back.
+data Marked { report: Reply, paper: Reply, results: List<Reply> }
+
+// Takes a puzzle of one part through a contest, with a tester for each of the `given` answers.
+fn mark(answer: Str, given: [Str], is_case_sensitive: Bool = false) -> Marked {
+  ann = sign_up("ann")
+  contest = create_contest(ann, testers: given.size)
+  testers = List.filled_by(given.size, i => enlist(ann, contest, "tester{i}"))
+  part = json.object()
+    .put("question", "?")
+    .put("answers", [answer])
+    .put("is_case_sensitive", is_case_sensitive)
+  body = puzzle_json("Words", "Hawaiian", parts: "[{part.finish()}]")
+  id = ann.post("{contest}/puzzles", body).text_at("id")
+  start_testing(ann, contest)
+  for i, tester in testers {
+    expect record(tester, contest, id, [given[i]]).status() == 204
+  }
+
+  close_testing(ann, contest)
+  Marked {
+    report: ann.get("{contest}/puzzles/{id}/report"),
+    paper: ann.get("{contest}/paper"),
+    results: testers.map(tester => tester.get("{contest}/assignments/{id}/result")),
+  }
+}
+
+test "an answer is right in any style of apostrophe, and is read back as it was typed" {
+  with_server(() => {
+    Marked { report, paper, results } = mark("ʻaʻole", ["'a'ole", "‘a’ole"])
+    expect report.int_at("measures.parts.0.solved_by") == 2
+    expect report.text_at("measures.level") == "easy" and report.json_at("flags") == "[]"
+    expect paper.json_at("selected.0.puzzle.parts.0.answers") == `["ʻaʻole"]`
+    expect results[1].text_at("answers.0") == "‘a’ole"
+  })
+}
+
+test "a wrong answer is shared in any style of apostrophe, and holds its puzzle back" {
+  with_server(() => {
+    Marked { report, paper, .. } = mark("hale", ["'aina", "‘aina"])
+    expect report.json_at("flags")
+      == `[{"flag":1,"part":1,"answer":"'aina","testers":2,"ruling":null}]`
+    expect paper.text_at("left_out.0.reason") == "unresolved_flag"
+  })
+}
+
+test "an apostrophe has no case, even in a case-sensitive part" {
+  with_server(() => {
+    Marked { report, .. } = mark("Kꞌa", ["K'a", "KꞋa", "k‘a", "kʻa"], is_case_sensitive: true)
+    expect report.int_at("measures.parts.0.solved_by") == 2
+    expect report.json_at("flags")
+      == `[{"flag":1,"part":1,"answer":"k'a","testers":2,"ruling":null}]`
+  })
+}
+
+test "a mark that only looks like an apostrophe counts" {
+  with_server(() => {
+    Marked { report, .. } = mark("ʿayn", ["ʿayn", "ʾayn", "'ayn", "ayn"])
+    expect report.int_at("measures.parts.0.solved_by") == 1 and report.json_at("flags") == "[]"
   })
 }
 

@@ -29,15 +29,16 @@ pub fn declare(writer: TestClient, contest: Str, languages: List<Text>) {
   expect writer.put("{contest}/languages", body).status() == 204
 }
 
-// A puzzle in two parts, whose answers are "mbwa" and "the cat".
+const pet_parts = `[{"question":"Translate: dog","answers":["mbwa"]},`
+  + `{"question":"Translate: paka","answers":["the cat","a cat"]}]`
+
 pub fn puzzle_json(
   title: Str,
   language: Str,
   family: Str = "Bantu",
   topic: Str = "syntax",
+  parts: Str = pet_parts,
 ) -> Text {
-  parts = `[{"question":"Translate: dog","answers":["mbwa"]},`
-    + `{"question":"Translate: paka","answers":["the cat","a cat"]}]`
   fields = json.object()
     .put("title", title)
     .put("languages", [language])
