@@ -1,5 +1,6 @@
 import ./contest { Minutes }
-import ./samples { findings_of }
+import ./puzzle { Part }
+import ./samples { apostrophes, findings_of }
 
 test "a wrong answer is flagged once if two or more testers give it to the same part" {
   findings = findings_of(["no,b,yes", "No.,a,yes", "no,b,yes", "yes,a,no"])
@@ -63,4 +64,52 @@ test "at least half of the testers took no more than the median, and half no les
   median = findings_of(times.map(_ => ""), times).median_half_minutes()
   expect 2 * times.count(time => 2 * time <= median) >= times.size
   expect 2 * times.count(time => 2 * time >= median) >= times.size
+}
+
+// ## Apostrophes
+
+// These are all different sounds. The first is the glottal stop, which has seven spellings.
+const sounds: List<Text> = ["'", "a", "ñ", "ʿ", "ʾ", "ʔ", "ˈ"]
+type Sound = Int where 0 <= it < 7
+type Style = Int where 0 <= it < 7
+type Word = List<Sound> where 1 <= it.size <= 4
+
+// One of three words, and the style of the apostrophe at each place in it.
+type WordChoice = Int where 0 <= it < 3
+data Typing { word: WordChoice, styles: [Style; 4] }
+
+fn Typing.answer(self, words: [Word], is_case_sensitive: Bool) -> Answer {
+  var typed = ""
+  for at, sound in words[@word] {
+    if sound == 0 { typed.push_char(apostrophes[@styles[at]]) } else { typed.add(sounds[sound]) }
+  }
+
+  Answer(typed, is_case_sensitive)
+}
+
+test "an answer is right or shared by the word that was meant, however its apostrophes were typed" (
+  words: [Word; 3],
+  right: Typing,
+  given: List<Typing>,
+  is_case_sensitive: Bool,
+) {
+  sample = findings_of([""])
+  answers: List<Answer> = [right.answer(words, is_case_sensitive)]
+  puzzle = Puzzle { ..sample.puzzle, parts: [Part { question: "?", answers, is_case_sensitive }] }
+  sheets = given.map(it => {
+    Frozen.of(Sheet { ..sample.sheets[0], answers: [it.answer(words, is_case_sensitive)] })
+  })
+
+  findings = Findings { ..sample, puzzle: Frozen.of(puzzle), sheets }
+
+  var expected = Set<Text>()
+  for word in words {
+    if word != words[right.word] and given.count(it => words[it.word] == word) >= 2 {
+      expected.add(word.map(sound => sounds[sound]).join(""))
+    }
+  }
+
+  expect findings.solved_by(0) == given.count(it => words[it.word] == words[right.word])
+  expect findings.flags().map(flag => flag.answer) == expected.keys().sorted()
+  expect (findings.obstacle() == :unresolved_flag) == not expected.is_empty()
 }

@@ -1,3 +1,5 @@
+import ./samples { apostrophes }
+
 test "an answer's case, spacing, final full stop and way of typing don't matter" {
   (one, other) = each(
     ("the dog sleeps", "  The  dog\u{a0}sleeps. "),
@@ -16,4 +18,14 @@ test "accents, word breaks and other punctuation matter" {
 test "case matters if the part says so" {
   expect answer_key("Qap.", true) == "Qap" and answer_key("qap", true) == "qap"
   expect answer_key("N\u{303}", true) == "Ñ"
+}
+
+test "only the seven are an apostrophe, and no character leaves a styled one in a key" {
+  is_case_sensitive = each(false, true)
+  for code in 0..=0xffff {
+    c = Char.of(u32(code)) else continue
+    key = answer_key("{c}", is_case_sensitive)
+    expect (key == "'") == apostrophes.has(c)
+    expect key.char_list().all(it => it == '\'' or not apostrophes.has(it))
+  }
 }
