@@ -23,6 +23,7 @@ SPEC.md leaves these open. Each is followed by what the service does today.
    the contest sees the puzzle at all.
 6. Only I can record my result. A puzzle doesn't change once testing starts, and a result doesn't
    change after closing.
+7. The way that an apostrophe was typed never changes whether an answer is right, or shared.
 
 ## Other rules
 - A declaration belongs to one contest, and a new one replaces the last. A writer who is removed
@@ -35,5 +36,6 @@ SPEC.md leaves these open. Each is followed by what the service does today.
 - Testing can't start without a puzzle. Closing is final, and doesn't wait for missing results.
 - A blank answer is a miss, but is never flagged.
 - A flag shows its answer in the form that's compared, and not as any tester typed it.
+- Where case is ignored, the single letter `ŉ` (U+0149) matches `'n`, since its capital is `ʼN`.
 - Language families are compared as language names are.
 - Contests and accounts can't be deleted.

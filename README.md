@@ -81,6 +81,11 @@ is `phonology`, `morphology`, `syntax`, `semantics`, `writing_system`, `number_s
 **Answers** are compared without regard to spacing, a final full stop, the style of apostrophe, or
 case, unless the part has `"is_case_sensitive": true`. Accents count.
 
+These seven are all one apostrophe, even in a case-sensitive part, and a flag shows it as `'`:
+U+0027 `'`, U+2018 `‘`, U+2019 `’`, U+02BB `ʻ`, U+02BC `ʼ`, U+A78B `Ꞌ` and U+A78C `ꞌ`. So a puzzle
+can't use two of them for different sounds. Other marks count, such as `ʿ`, `ʾ`, `ʔ` and `ˈ`. Authors
+and testers read their own answers back as they typed them.
+
 **A part or a puzzle** is easy if under a third of its answers missed, and hard if two thirds or more
 did. Otherwise it's medium.
 

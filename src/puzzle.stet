@@ -44,6 +44,24 @@ pub fn Answer.new(typed: Str, is_case_sensitive: Bool) -> Answer {
 // migration.
 pub fn answer_key(typed: Str, is_case_sensitive: Bool) -> Text {
   spaced = unicode.words(typed).join(" ")
-  plain = unicode.trim(spaced.trim_suffix(".")).replace("’", "'").replace("ʼ", "'")
-  if is_case_sensitive { unicode.nfc(plain) } else { unicode.nfc(unicode.name_key(plain)) }
+  trimmed = unicode.trim(spaced.trim_suffix("."))
+  normal = if is_case_sensitive {
+    unicode.nfc(trimmed)
+  } else {
+    unicode.nfc(unicode.name_key(trimmed))
+  }
+
+  // This comes last, since ignoring case can make an apostrophe: ŉ becomes ʼn.
+  with_plain_apostrophes(normal)
+}
+
+// Replaces each of ‘ ’ ʻ ʼ Ꞌ ꞌ with '.
+fn with_plain_apostrophes(text: Str) -> Text {
+  var plain = ""
+  for c in text.chars {
+    is_styled = c is '\u{2018}' | '\u{2019}' | '\u{2bb}' | '\u{2bc}' | '\u{a78b}' | '\u{a78c}'
+    plain.push_char(if is_styled { '\'' } else { c })
+  }
+
+  plain
 }

@@ -5,7 +5,8 @@ import ./languages { Languages }
 import ./puzzle { Answer, Part, Puzzle, Sheet }
 
 // The seven that README.md lists.
-pub const apostrophes: List<Char> = "\u{27}\u{2018}\u{2019}\u{2bb}\u{2bc}\u{a78b}\u{a78c}".char_list()
+pub const apostrophes: List<Char> =
+  "\u{27}\u{2018}\u{2019}\u{2bb}\u{2bc}\u{a78b}\u{a78c}".char_list()
 
 // The findings for a puzzle whose parts' answers are all "yes". Each tester's answers are separated
 // by commas.
