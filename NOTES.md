@@ -16,7 +16,8 @@ SPEC.md leaves these open. Each is followed by what the service does today.
 
 ## Rules that must always hold
 1. Nobody tests their own puzzle, or one in a language that they've declared they know.
-2. A puzzle with an unresolved shared wrong answer is never selected.
+2. A puzzle with an unresolved shared wrong answer is never selected, even in a contest that was
+   saved earlier.
 3. The selected puzzles' median solving times never add up to more than the contest's length.
 4. Nobody else sees my result before closing, and nobody is ever told that it was mine.
 5. A tester is never shown a puzzle's author, nor its answers while testing goes on. Nobody outside

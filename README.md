@@ -86,6 +86,12 @@ U+0027 `'`, U+2018 `‘`, U+2019 `’`, U+02BB `ʻ`, U+02BC `ʼ`, U+A78B `Ꞌ` a
 can't use two of them for different sounds. Other marks count, such as `ʿ`, `ʾ`, `ʔ` and `ˈ`. Authors
 and testers read their own answers back as they typed them.
 
+A contest that was saved by an earlier version is marked this way too, and a ruling stays with its
+answer. Where several of its flags become one, that shows one of their rulings, unless their verdicts
+disagree. Then it's unresolved until the chair rules again. A flag whose answer now matches one of
+the author's goes, with its ruling. Take a backup before you upgrade, since an earlier version can't
+open the data afterward.
+
 **A part or a puzzle** is easy if under a third of its answers missed, and hard if two thirds or more
 did. Otherwise it's medium.
 

@@ -158,13 +158,12 @@ pub fn State.findings(self, viewer: Viewer, puzzle_id: Str) -> Findings {
   viewer.check_phase(:closed)
   puzzle = @whole_puzzle(viewer, puzzle_id)
   sheets = @sheets.all().under((viewer.contest_id, puzzle_id)).values()
-  rulings = @rulings.all().under((viewer.contest_id, puzzle_id)).to_list()
-  Findings {
-    puzzle_id,
-    puzzle,
-    sheets,
-    rulings: Map.of(rulings, (((_, _, part, answer), ruling)) => (Flag { part, answer }, ruling)),
-  }
+  var saved = @rulings.all()
+    .under((viewer.contest_id, puzzle_id))
+    .to_list()
+    .map(((key, ruling)) => (flag_of(key), ruling))
+  saved.sort_by(((flag, _)) => (flag.part, flag.answer[..]))  // The paper lists them in this order.
+  Findings { puzzle_id, puzzle, sheets, rulings: standing_rulings(puzzle, saved) }
 }
 
 pub fn State.all_findings(self, viewer: Viewer) -> List<Findings> {

@@ -188,6 +188,11 @@ pub fn State.set_ruling(
   flags = @findings(viewer, puzzle_id).flags()
   if not (1 <= flag_number <= flags.size) { fail error.not_found() }
   flag = flags[flag_number - 1]
-  key = (contest_id, puzzle_id, flag.part, flag.answer)
-  if ruling is some(given) { @rulings.put(key, given) } else { @rulings.remove(key) }
+  for key in @rulings.all().under((contest_id, puzzle_id, flag.part)).keys() {
+    if flag_of(key) == flag { @rulings.remove(key) }
+  }
+
+  if ruling is some(given) {
+    @rulings.put((contest_id, puzzle_id, flag.part, flag.answer), given)
+  }
 }

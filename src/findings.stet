@@ -68,8 +68,20 @@ pub fn Findings.times_given(self, part: Int, answer: Str) -> Size {
   @sheets.count(sheet => sheet.answers[part].key == answer)
 }
 
-fn Findings.is_listed(self, part: Int, answer: Str) -> Bool {
-  @puzzle.parts[part].answers.any(right => right.key == answer)
+fn Findings.is_listed(self, part: Int, answer: Str) -> Bool { @puzzle.parts[part].lists(answer) }
+
+// ## Rulings
+
+// One ruling for each flag whose `saved` rulings agree, unless its answer is one of the author's.
+pub fn standing_rulings(puzzle: Puzzle, saved: [(Flag, Ruling)]) -> Map<Flag, Ruling> {
+  var standing = Map<Flag, Ruling>(), disputed = Set<Flag>()
+  for (flag, ruling) in saved {
+    if puzzle.parts[flag.part].lists(flag.answer) { continue }
+    if standing.get_or_insert(flag, ruling).verdict != ruling.verdict { disputed.add(flag) }
+  }
+
+  standing.retain((flag, _) => not disputed.has(flag))
+  standing
 }
 
 // The puzzle, with each accepted answer added to its part's.

@@ -1,5 +1,6 @@
 // A puzzle, a tester's result, and when two answers are the same.
 import unicode
+import server/store
 import ./contest { Minutes, Title }
 import ./languages { Languages, Name }
 
@@ -25,6 +26,8 @@ pub data Puzzle {
 // Any one of `answers` is right.
 pub data Part { question: Text, answers: List<Answer>, is_case_sensitive: Bool }
 
+pub fn Part.lists(self, key: Str) -> Bool { @answers.any(right => right.key == key) }
+
 pub type Rating = Int where 1 <= it <= 5
 
 // One tester's result, with an answer for each of the puzzle's parts. It doesn't say whose it is.
@@ -38,6 +41,17 @@ pub data Answer { typed: Text, key: Text }
 pub fn Answer.new(typed: Str, is_case_sensitive: Bool) -> Answer {
   Answer { typed, key: answer_key(typed, is_case_sensitive) }
 }
+
+pub Answer is store.Row {
+  version = 2
+  fn upgrade(take old: AnswerV1) -> Answer {
+    Answer { typed: old.typed, key: with_plain_apostrophes(old.key) }
+  }
+}
+
+// Its key may have a styled apostrophe.
+data AnswerV1 { typed: Text, key: Text }
+pub AnswerV1 is store.Row
 
 // Ignores spacing, a final full stop, and how an accent or an apostrophe was typed. Accents and
 // other punctuation count, since they often write sounds. Keys are stored, so a change needs a
@@ -56,7 +70,7 @@ pub fn answer_key(typed: Str, is_case_sensitive: Bool) -> Text {
 }
 
 // Replaces each of ‘ ’ ʻ ʼ Ꞌ ꞌ with '.
-fn with_plain_apostrophes(text: Str) -> Text {
+pub fn with_plain_apostrophes(text: Str) -> Text {
   var plain = ""
   for c in text.chars {
     is_styled = c is '\u{2018}' | '\u{2019}' | '\u{2bb}' | '\u{2bc}' | '\u{a78b}' | '\u{a78c}'

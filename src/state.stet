@@ -8,9 +8,9 @@ import server/http { SignedIn }
 import server/saved_state { Tx }
 import server/store
 import ./contest { Contest, Minutes, Phase, TesterCount, Title, Writer }
-import ./findings { Findings, Flag, Ruling }
+import ./findings { Findings, Flag, Ruling, standing_rulings }
 import ./languages { Languages }
-import ./puzzle { Answer, AnswerText, Puzzle, Rating, Sheet }
+import ./puzzle { Answer, AnswerText, Puzzle, Rating, Sheet, with_plain_apostrophes }
 
 const max_contests_per_chair = 100
 const max_writers_per_contest = 100
@@ -40,11 +40,17 @@ pub type State {
   submissions: store.Table<(Text, Text), Submission> = store.Table(),  // by contest and puzzle
   trials: store.Table<(Text, Text, Text), Trial> = store.Table(),  // by contest, puzzle and tester
   sheets: store.Table<(Text, Text, Text), Frozen<Sheet>> = store.Table(),  // by the same
-  // by contest, puzzle, and the flag's part and answer
+  // by contest, puzzle, and the flag's part and answer, which `flag_of` reads
   rulings: store.Table<(Text, Text, Int, Text), Ruling> = store.Table(),
 }
 
 pub State is store.Tables
+
+// The flag that a ruling is about. Older rulings are saved under answers with styled apostrophes,
+// so one flag can have several, which an upgrade of the table's keys couldn't merge.
+fn flag_of(key: (Text, Text, Int, Text)) -> Flag {
+  Flag { part: key.2, answer: with_plain_apostrophes(key.3) }
+}
 
 pub const database = saved_state.Database<State>.new()
 

@@ -2,53 +2,21 @@
 // folder, with the program's path in PROGRAM, a free port in PORT, and its address in URL.
 import exec
 import json { Json }
-import settings
 import web
+import ./support/calls { check, join, read, send, start }
 
 const writer_count = 100
 const puzzle_count = 200
 const part_count = 100
 const testers_per_puzzle = 10
 
-data Login is Json { name: Text, password: Text }
-data Joined is Json { token: Text }
 data NewId is Json { id: Text }
 data Part is Json { question: Text, answers: List<Text> }
 data Assignments is Json { assignments: List<NewId> }
 
-// Starts the server, and waits until it says that it's ready.
-fn start() -> exec.Child {
-  program = settings.program("PROGRAM") else panic("PROGRAM isn't set")
-  options = exec.Start { output: :pipe, overrides: exec.any_environment() }
-  :started(server) = exec.start(program, options) else panic("the server didn't start")
-  if Exec.stream(server, :output)?.next() is none { panic("the server didn't start") }
-  server
-}
-
-fn check(is_true: Bool, what: Literal) {
-  if not is_true { panic(what) }
-}
-
-fn join(name: Str) -> web.Client {
-  url = settings.url("URL") else panic("URL isn't set")
-  var client = web.Client { site: web.site(url) }
-  login = Login { name, password: "a long password" }
-  client.auth =
-    web.bearer_from_secret(client.post_json<Joined>("/join", json.encode(login)).token, url)
-  client
-}
-
-fn send(client: web.Client, method: Str, path: Url, body: Str = "\{}") {
-  _ = client.request(path, web.Request { method, body: :bytes("application/json", body) })
-}
-
 fn is_refused(client: web.Client, path: Url, body: Str) -> Bool {
   client.send(path, web.Request { method: "POST", body: :bytes("application/json", body) }).status()
     == 409
-}
-
-fn read(client: web.Client, path: Url) -> json.Doc {
-  json.parse(client.request(path, web.Request { max_body: 1 << 30 }).body)
 }
 
 // Names of 100 bytes.

@@ -1,0 +1,154 @@
+// Starts the built server on old_data/, which it saved while answers' keys could still have styled
+// apostrophes (the layout in saved/0001). Ann chairs each contest there and wrote its one puzzle,
+// of one part, whose answer is "hale" unless a comment says otherwise. Its testers are tester1 and
+// up. Two of them gave each flagged answer, and a ruling's reason is "About" and that answer.
+import exec
+import io
+import json { Json }
+import web
+import ./support/calls { check, log_in, read, send, start }
+
+const old_data = embed "old_data/"
+
+data Contest { title: Text, chair: web.Client, id: Text, puzzle_id: Text }
+
+fn find(chair: web.Client, title: Str) -> Contest {
+  list = read(chair, "/contests")
+  found = list.at("contests").items().first_where(it => it.at("title").as_text() == title)
+    else panic("a contest was lost")
+  id = found.at("id").text()
+  puzzle_id = read(chair, "/contests/{id}/puzzles").at("puzzles").item(0).at("id").text()
+  Contest { title, chair, id, puzzle_id }
+}
+
+fn Contest.advance(self, step: Str) { send(@chair, "POST", "/contests/{@id}/{step}") }
+
+fn Contest.record(self, tester: web.Client, answer: Str) {
+  body = json.object()
+    .put("answers", [answer])
+    .put("minutes", 30)
+    .put("difficulty", 3)
+    .put("enjoyment", 3)
+  send(tester, "PUT", "/contests/{@id}/assignments/{@puzzle_id}/result", body.finish())
+}
+
+// Rules on the first flag, or reopens it.
+fn Contest.rule(self, verdict: Str?) {
+  path: Url = "/contests/{@id}/puzzles/{@puzzle_id}/flags/1/ruling"
+  given = verdict else return send(@chair, "DELETE", path)
+  send(@chair, "PUT", path, json.object().put("verdict", given).put("reason", "Anew").finish())
+}
+
+// Compares a summary of the report and the paper.
+fn Contest.shows(self, expected: Str) {
+  report = read(@chair, "/contests/{@id}/puzzles/{@puzzle_id}/report")
+  var summary = "solved by {report.at("measures").at("parts").item(0).at("solved_by").int()}; "
+  for flag in report.at("flags").items() {
+    summary.add("{flag.at("testers").int()} gave {flag.at("answer").text()}")
+    ruling = flag.at("ruling")
+    if ruling.json() != "null" {
+      summary.add(", {ruling.at("verdict").text()} ({ruling.at("reason").text()})")
+    }
+
+    summary.add("; ")
+  }
+
+  paper = read(@chair, "/contests/{@id}/paper")
+  for it in paper.at("left_out").items() { summary.add(it.at("reason").text()) }
+  for it in paper.at("selected").items() {
+    summary.add("selected {it.at("puzzle").at("parts").item(0).at("answers").json()}")
+  }
+
+  if summary != expected { Console.print("{@title}: {summary}\nexpected: {expected}") }
+  check(summary == expected, "a saved contest is marked wrongly")
+}
+
+fn finish_open_contests(ann: web.Client) {
+  (first, second) = (log_in("tester1"), log_in("tester2"))
+
+  // The answer is ʻaʻole.
+  collecting = find(ann, "collecting")
+  collecting.advance("start")
+  collecting.record(first, "'a'ole")
+  collecting.record(second, "‘a’ole")
+  collecting.advance("close")
+  collecting.shows(`solved by 2; selected ["ʻaʻole"]`)
+
+  testing = find(ann, "testing")
+  result = read(first, "/contests/{testing.id}/assignments/{testing.puzzle_id}/result")
+  check(result.at("answers").json() == `["‘aina"]`, "an answer isn't as it was typed")
+  testing.record(second, "ʻaina")
+  testing.advance("close")
+  testing.shows("solved by 0; 2 gave 'aina; unresolved_flag")
+}
+
+fn read_closed_contests(ann: web.Client) {
+  // One tester gave 'aina, and one ‘aina.
+  find(ann, "unflagged").shows("solved by 0; 2 gave 'aina; unresolved_flag")
+
+  // Each of these had a flag for 'aina and another for ‘aina.
+  find(ann, "both dismissed")
+    .shows(`solved by 0; 4 gave 'aina, dismissed (About 'aina); selected ["hale"]`)
+  find(ann, "both accepted")
+    .shows(`solved by 4; 4 gave 'aina, accepted (About 'aina); selected ["hale","'aina"]`)
+  find(ann, "one ruling")
+    .shows(`solved by 4; 4 gave 'aina, accepted (About ‘aina); selected ["hale","'aina"]`)
+  find(ann, "disputed").shows("solved by 0; 4 gave 'aina; unresolved_flag")
+
+  // So did these, whose answer is ʻaina. In both ‘aina was accepted, and in one 'aina was
+  // dismissed.
+  for title in ["now right", "accepted and now right"] {
+    find(ann, title).shows(`solved by 4; selected ["ʻaina"]`)
+  }
+
+  // The second of three was accepted, and the others dismissed.
+  find(ann, "three flags").shows("solved by 0; 6 gave 'aina; unresolved_flag")
+
+  // Testers typed "‘a..", "ŉ" and "b".
+  find(ann, "odd keys").shows(
+    "solved by 6; 2 gave 'a., accepted (About ‘a.); "
+      + "2 gave 'n, accepted (About ʼn); 2 gave b, accepted (About b); "
+      + `selected ["hale","'a.","'n","b"]`
+  )
+
+  find(ann, "case-sensitive").shows(
+    "solved by 2; 2 gave K'a, accepted (About KꞋa); "
+      + `2 gave k'a, dismissed (About kꞌa); selected ["hale","K'a"]`
+  )
+}
+
+fn crash_and_restart(edit server: exec.Child) {
+  _ = exec.stop(server, :kill, 0s)
+  server = start()
+}
+
+fn main() {
+  io.make_folders("data")
+  for (name, bytes) in old_data { io.save("data/{name}", bytes) }
+
+  var server = start()
+  ann = log_in("ann")
+  read_closed_contests(ann)
+  crash_and_restart(edit server)
+  read_closed_contests(ann)
+  finish_open_contests(ann)
+
+  // Reopening a flag removes all of its old rulings, and no others.
+  for title in ["both dismissed", "one ruling", "case-sensitive"] { find(ann, title).rule(none) }
+
+  // A new ruling replaces them all.
+  for title in ["both accepted", "disputed"] { find(ann, title).rule("dismissed") }
+
+  crash_and_restart(edit server)
+  for title in ["both dismissed", "one ruling"] {
+    find(ann, title).shows("solved by 0; 4 gave 'aina; unresolved_flag")
+  }
+
+  find(ann, "case-sensitive")
+    .shows("solved by 0; 2 gave K'a; 2 gave k'a, dismissed (About kꞌa); unresolved_flag")
+  for title in ["both accepted", "disputed"] {
+    find(ann, title).shows(`solved by 0; 4 gave 'aina, dismissed (Anew); selected ["hale"]`)
+  }
+
+  check(exec.stop(server, :term, 10s) is :exited(0), "the server didn't stop cleanly")
+}
