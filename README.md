@@ -113,12 +113,14 @@ a week, with 100 writers and 200 puzzles. A writer declares up to 300 languages.
 
 **Proved of the functions that measure and select:**
 - The flags are exactly the wrong answers, other than blanks, that two or more testers gave to a part.
+- A flag is resolved exactly if it has saved rulings and their verdicts agree, and its ruling is one of
+  those. An answer that the author lists has no ruling.
 - A selected puzzle has at least two results, and no shared wrong answer without a ruling.
 - The selected puzzles' median times add up to no more than the contest's length. None is selected
   twice, and none that qualifies and would still fit is left out.
 
-Gathering a puzzle's results and rulings for those functions, matching two spellings of an answer,
-and writing the reply are only tested.
+Gathering a puzzle's results and rulings for those functions, matching two spellings of an answer
+(apostrophes included), upgrading an earlier version's data, and writing the reply are only tested.
 
 **Proved of the functions that show a puzzle:** its questions go only to its testers, its answers only
 to its author or, after closing, the chair, and its findings only to those two after closing.

@@ -74,14 +74,41 @@ fn Findings.is_listed(self, part: Int, answer: Str) -> Bool { @puzzle.parts[part
 
 // One ruling for each flag whose `saved` rulings agree, unless its answer is one of the author's.
 pub fn standing_rulings(puzzle: Puzzle, saved: [(Flag, Ruling)]) -> Map<Flag, Ruling> {
+  claim every flag: Flag {
+    result.has(flag)
+      == (has_verdict(saved, flag, :accepted) != has_verdict(saved, flag, :dismissed)
+        and every right in puzzle.parts[flag.part].answers { right.key != flag.answer })
+  }
+
+  // A ruling is never made up, or moved to another answer.
+  claim every flag, ruling in result { saved.has((flag, ruling)) }
+
   var standing = Map<Flag, Ruling>(), disputed = Set<Flag>()
-  for (flag, ruling) in saved {
+  for done, (flag, ruling) in saved {
+    invariant every seen, kept in standing {
+      saved.has((seen, kept)) and not puzzle.parts[seen.part].lists(seen.answer)
+    }
+
+    invariant every seen in disputed {
+      has_verdict(saved, seen, :accepted) and has_verdict(saved, seen, :dismissed)
+    }
+
+    invariant every i in 0..done {
+      puzzle.parts[saved[i].0.part].lists(saved[i].0.answer)
+        or disputed.has(saved[i].0)
+        or standing.get(saved[i].0)?.verdict == saved[i].1.verdict
+    }
+
     if puzzle.parts[flag.part].lists(flag.answer) { continue }
     if standing.get_or_insert(flag, ruling).verdict != ruling.verdict { disputed.add(flag) }
   }
 
   standing.retain((flag, _) => not disputed.has(flag))
   standing
+}
+
+spec fn has_verdict(saved: [(Flag, Ruling)], flag: Flag, verdict: Verdict) -> Bool {
+  any row in saved { row.0 == flag and row.1.verdict == verdict }
 }
 
 // The puzzle, with each accepted answer added to its part's.
