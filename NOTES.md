@@ -1,18 +1,7 @@
 # Notes
 
 ## Open questions
-SPEC.md leaves these open. Each is followed by what the service does today.
-
-- **How many testers are "several"?** Two. So a puzzle also needs two results to be selected, since
-  one result could never show a shared wrong answer.
-- **Who resolves a shared wrong answer?** The contest's chair, even on a puzzle that they wrote.
-  Other authors can't, since they have an interest in being selected.
-- **Is it a solving time if the tester didn't solve every part?** Yes. Every recorded time counts
-  toward the median, so a puzzle that testers give up on early will look short.
-- **When are two languages the same?** When they share a name, whatever its case, accents, spaces
-  or punctuation. The service doesn't know that Farsi is Persian, so an author lists every name.
-- **What if a tester declares a language late?** Until closing, they lose the puzzles in that
-  language, and any result that they recorded for one is discarded.
+None.
 
 ## Rules that must always hold
 1. Nobody tests their own puzzle, or one in a language that they've declared they know.
@@ -27,6 +16,14 @@ SPEC.md leaves these open. Each is followed by what the service does today.
 7. The way that an apostrophe was typed never changes whether an answer is right, or shared.
 
 ## Other rules
+- "Several" testers are two or more. So a puzzle also needs two results to be selected, since one
+  result could never show a shared wrong answer.
+- Only the contest's chair resolves a shared wrong answer, even on a puzzle that they wrote.
+- Every recorded time counts toward the median, even if its tester didn't solve every part.
+- Two languages are the same when they share a name, whatever its case, accents, spaces or
+  punctuation. The service doesn't know that Farsi is Persian, so an author lists every name.
+- Until closing, a tester who declares a language late loses the puzzles in that language, and any
+  result that they recorded for one is discarded.
 - A declaration belongs to one contest, and a new one replaces the last. A writer who is removed
   and added again has to declare again.
 - A tester who loses a puzzle, by declining, declaring or being removed, never gets it back.
