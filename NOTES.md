@@ -29,6 +29,10 @@ None.
 - A tester who loses a puzzle, by declining, declaring or being removed, never gets it back.
   Declining also discards their result.
 - A removed writer's puzzles and recorded results stay. The chair can't leave or be replaced.
+- A removed tester is replaced whether or not they'd finished, so a puzzle can end up with more
+  results than `testers_per_puzzle`. The chair never takes such a place.
+- Removing a writer never changes a puzzle's count of `testers`, even if nobody can take their place.
+  Leaving is the same as being removed.
 - A puzzle gets fewer testers than were asked for if too few writers may test it. Its places are
   filled as more writers declare.
 - Testing can't start without a puzzle. Closing is final, and doesn't wait for missing results.

@@ -59,7 +59,7 @@ and are 404 to anyone who isn't one of its writers. The chair is a writer too.
 | `GET` | writer | Shows the contest and its phase |
 | `PATCH` | chair | Changes its `title` or `minutes` |
 | `POST`, `GET /writers` | chair | Adds a member by `name`, or lists the writers |
-| `DELETE /writers/:writer` | chair, or that writer | Removes them, and reassigns their unfinished puzzles |
+| `DELETE /writers/:writer` | chair, or that writer | Removes them, and gives the puzzles that they were testing to other writers. Their results stay |
 | `PUT`, `GET /languages` | writer | Declares the `languages` that you know. You test nothing until you have |
 | `POST /puzzles` | writer | Submits a puzzle, while collecting |
 | `GET /puzzles` | writer | Lists yours, or all for the chair, with counts of testers and results |

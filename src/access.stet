@@ -74,7 +74,7 @@ pub fn State.listings(self, viewer: Viewer) -> List<Listing> {
   @submissions.all().under(viewer.contest_id).to_list().filter_map((((_, id), submission)) => {
     is_mine = submission.author_id == viewer.member_id
     if not is_mine and not viewer.is_chair() { return none }
-    testers = @tester_count(viewer.contest_id, id)
+    testers = @listed_testers(viewer.contest_id, id)
     results = @sheets.count_under((viewer.contest_id, id))
     Listing { id, title: submission.puzzle.title, is_mine, testers, results }
   })

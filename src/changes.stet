@@ -80,7 +80,7 @@ pub fn State.remove_writer(edit self, tx: Tx, contest_id: Str, writer_id: Str) {
 
   @writers.remove((contest_id, writer_id))
   if viewer.contest.phase == :testing {
-    @withdraw_from_unfinished(contest_id, writer_id)
+    @vacate_places(contest_id, writer_id)
     @assign_testers(contest_id)
   }
 }

@@ -7,7 +7,7 @@ import server/scenarios { Reply, TestClient, anonymous, kill, start }
 import server/two_worlds
 import ./steps {
   add_writer, close_testing, create_contest, declare, enlist, is_testing, log_in, puzzle_json,
-  record, resolve, sign_up, start_testing, submit,
+  record, remove_writer, resolve, sign_up, start_testing, submit,
 }
 
 with scenarios
@@ -356,6 +356,14 @@ test "a result is kept if its tester is removed, but not if they decline or know
   })
 }
 
+// These are writes whose arguments `two_worlds` can't make up.
+fn try_editing(outsider: TestClient, contest: Str, id: Str) {
+  _ = outsider.put("{contest}/puzzles/{id}", puzzle_json("Pets", "Swahili"))
+  _ = outsider.delete("{contest}/puzzles/{id}")
+  _ = resolve(outsider, contest, id, "accepted")
+  _ = outsider.delete("{contest}/puzzles/{id}/flags/1/ruling")
+}
+
 test "before closing, nobody else can tell what's in a result" {
   set_time_limit(5m)
   two_worlds.run(
@@ -370,12 +378,7 @@ test "before closing, nobody else can tell what's in a result" {
         () => record(cy, contest, id, ["mbwa", "a cat"], 20),
       )
 
-      for outsider in [ann, bo, di] {
-        _ = outsider.put("{contest}/puzzles/{id}", puzzle_json("Pets", "Swahili"))
-        _ = outsider.delete("{contest}/puzzles/{id}")
-        _ = resolve(outsider, contest, id, "accepted")
-        _ = outsider.delete("{contest}/puzzles/{id}/flags/1/ruling")
-      }
+      for outsider in [ann, bo, di] { try_editing(outsider, contest, id) }
     },
     except: ["POST /contests/:contest/close"],
   )
@@ -407,6 +410,92 @@ test "a result that's sent just as testing closes is either counted or refused" 
     expect statuses[2] == 204 and statuses.all(status => status is 204 | 409)
     results = ann.get("{contest}/puzzles").int_at("puzzles.0.results")
     expect results == statuses[..2].count(status => status == 204)
+  })
+}
+
+// ## Removing a tester
+
+test "removing a tester doesn't tell anyone else whose a result is" {
+  set_time_limit(5m)
+  two_worlds.run(with_server, worlds => {
+    // Cy and Di test both puzzles, and Eve could take over only the first.
+    ann = sign_up("ann")
+    contest = create_contest(ann)
+    (cy, di) = (enlist(ann, contest, "cy"), enlist(ann, contest, "di"))
+    ids = [submit(ann, contest, "Swahili"), submit(ann, contest, "Zulu")]
+    start_testing(ann, contest)
+    eve = enlist(ann, contest, "eve", ["Zulu"])
+    _ = worlds.secretly_either(
+      owner: di,
+      outsiders: [ann, eve],
+      () => ids.map(id => record(cy, contest, id))[0],
+      () => ids.map(id => record(di, contest, id))[0],
+    )
+
+    remove_writer(ann, contest, cy)
+    for outsider in [ann, eve] { try_editing(outsider, contest, ids[0]) }
+  })
+}
+
+test "a chair who removes writers one at a time doesn't find a puzzle's only tester" {
+  has_result = each(false, true)
+  with_server(() => {
+    ann = sign_up("ann")
+    contest = create_contest(ann)
+    (bo, cy) = (enlist(ann, contest, "bo", ["Swahili"]), enlist(ann, contest, "cy"))
+    id = submit(ann, contest, "Swahili")
+    start_testing(ann, contest)
+    if has_result { expect record(cy, contest, id).status() == 204 }
+
+    listed = ann.get("{contest}/puzzles").body
+    for writer in [bo, cy] {
+      remove_writer(ann, contest, writer)
+      expect ann.get("{contest}/puzzles").body == listed
+    }
+
+    // A latecomer adds to the count, just as if Cy were still there.
+    _ = enlist(ann, contest, "di")
+    expect ann.get("{contest}/puzzles").int_at("puzzles.0.testers") == 2
+  })
+}
+
+test "the chair takes over from a tester who declines, but not from one who is removed" {
+  with_server(() => {
+    Cast { ann, cy, di, contest, id, .. } = under_way()
+    declare(ann, contest, [])
+    remove_writer(ann, contest, cy)
+    declare(ann, contest, [])
+    expect not is_testing(ann, contest, id)
+    expect di.delete("{contest}/assignments/{id}").status() == 204
+    expect is_testing(ann, contest, id)
+  })
+}
+
+test "a declined place is listed as open, even after a removed tester was replaced" {
+  with_server(() => {
+    Cast { ann, cy, di, contest, id, .. } = under_way()
+    _ = enlist(ann, contest, "eve")
+    remove_writer(ann, contest, cy)
+    expect di.delete("{contest}/assignments/{id}").status() == 204
+    expect ann.get("{contest}/puzzles").int_at("puzzles.0.testers") == 1
+  })
+}
+
+test "a removed tester's result counts, unless they come back and declare the language" {
+  knows_it = each(false, true)
+  with_server(() => {
+    Cast { ann, cy, di, contest, id, .. } = under_way()
+    eve = enlist(ann, contest, "eve")
+    _ = record(cy, contest, id)
+    remove_writer(ann, contest, cy)
+    for tester in [di, eve] { expect record(tester, contest, id).status() == 204 }
+
+    _ = add_writer(ann, contest, cy)
+    declare(cy, contest, if knows_it { ["Swahili"] } else { [] })
+    expect not is_testing(cy, contest, id) and record(cy, contest, id).status() == 404
+    close_testing(ann, contest)
+    expect ann.get("{contest}/puzzles/{id}/report").int_at("results")
+      == if knows_it { 2 } else { 3 }
   })
 }
 

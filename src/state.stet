@@ -18,8 +18,9 @@ const max_puzzles_per_contest = 200
 
 data Submission { author_id: Text, puzzle: Frozen<Puzzle> }
 
-// A withdrawn trial is kept, so that its tester isn't given the same puzzle again.
-type Trial = assigned | withdrawn
+// A trial is kept after it ends, so that its tester isn't given the same puzzle again. If they were
+// removed from the contest, any result stays, and if it was withdrawn, there's none.
+type Trial = assigned | withdrawn | removed
 
 data ContestIndexes { chair: store.Index<Text> }
 
@@ -40,6 +41,8 @@ pub type State {
   submissions: store.Table<(Text, Text), Submission> = store.Table(),  // by contest and puzzle
   trials: store.Table<(Text, Text, Text), Trial> = store.Table(),  // by contest, puzzle and tester
   sheets: store.Table<(Text, Text, Text), Frozen<Sheet>> = store.Table(),  // by the same
+  // by contest and puzzle, for `listed_testers`
+  vacated_places: store.Table<(Text, Text), Int> = store.Table(),
   // by contest, puzzle, and the flag's part and answer, which `flag_of` reads
   rulings: store.Table<(Text, Text, Int, Text), Ruling> = store.Table(),
 }
@@ -60,7 +63,7 @@ pub State is saved_state.Stored {
   // This runs after every change. If a rule is broken, nothing is saved.
   fn rules(before: State, after: State, edit tx: Tx) {
     // A new table won't compile until it's listed here.
-    State { contests, writers, submissions, trials, sheets, rulings } = after
+    State { contests, writers, submissions, trials, sheets, vacated_places, rulings } = after
 
     by_chair = contests.all_changes(before.contests, (_, old_contest, new_contest) => {
       new_contest?.chair_id == tx.user_id
@@ -117,17 +120,18 @@ pub State is saved_state.Stored {
     // has no testers, and after that its puzzles are fixed.
     impartial = trials.all_changes(
       before.trials,
-      ((contest_id, puzzle_id, tester_id), _, trial) => {
-        trial != :assigned
-          or (writers.get((contest_id, tester_id))?.known is not none
-            and after.is_impartial(contest_id, puzzle_id, tester_id))
+      ((contest_id, puzzle_id, tester_id), old_trial, trial) => match trial {
+        some(:assigned) => writers.get((contest_id, tester_id))?.known is not none
+          and after.is_impartial(contest_id, puzzle_id, tester_id)
+        some(:removed) => old_trial is some(:assigned | :removed)
+        some(:withdrawn) | none => true
       },
     )
       and writers.all_changes(before.writers, ((contest_id, member_id), _, writer) => {
         writer?.known is none
           or after.phase_of(contest_id) == :collecting
           or submissions.keys_in(:under(contest_id)).all(((_, puzzle_id)) => {
-            trials.get((contest_id, puzzle_id, member_id)) != :assigned
+            trials.get((contest_id, puzzle_id, member_id)) is not some(:assigned | :removed)
               or not after.knows_language(contest_id, puzzle_id, member_id)
           })
       })
@@ -139,6 +143,9 @@ pub State is saved_state.Stored {
     in_testing = trials.all_changes(before.trials, ((contest_id, _, _), _, _) => {
       after.phase_of(contest_id) == :testing
     })
+      and vacated_places.all_changes(before.vacated_places, ((contest_id, _), _, _) => {
+        after.phase_of(contest_id) == :testing
+      })
 
     kept_in_testing = tx.keeps_rule("testers change only while testing goes on", in_testing)
     proved require kept_in_testing
@@ -156,7 +163,7 @@ pub State is saved_state.Stored {
     )
       and trials.all_changes(
         before.trials,
-        (key, _, trial) => trial == :assigned or not sheets.has(key),
+        (key, _, trial) => trial is some(:assigned | :removed) or not sheets.has(key),
       )
     kept_of_trial = tx.keeps_rule("only a puzzle's testers have results for it", of_trial)
     proved require kept_of_trial
@@ -195,7 +202,7 @@ fn State.knows_language(self, contest_id: Str, puzzle_id: Str, member_id: Str) -
 
 spec fn State.has_impartial_testers(self) -> Bool {
   every key: (Text, Text, Text) {
-    if @trials.row(key) == :assigned {
+    if @trials.row(key) is some(:assigned | :removed) {
       @contests.row(key.0) is some(contest) and contest.phase != :collecting and @may_test(key)
     }
   }

@@ -103,6 +103,11 @@ test "nobody tests their own puzzle or a language they know" {
   expect broken_rule(before, "ann", state => state.assign("cy")) == ""
   before.assign("cy")
   expect broken_rule(before, "cy", state => state.declare("cy", "Swahili")) == rule
+
+  // A removed tester's result still counts.
+  expect broken_rule(before, "ann", state => state.trials.put(("c", "p", "bo"), :removed)) == rule
+  before.trials.put(("c", "p", "cy"), :removed)
+  expect broken_rule(before, "cy", state => state.declare("cy", "Swahili")) == rule
 }
 
 test "testers change only while testing goes on" {
@@ -148,6 +153,30 @@ test "the work is shared evenly, even if only some writers may test some puzzles
   state = assigned([[], [], [1], [1]], [(5, 0), (5, 0), (5, 1), (5, 1)], 2)
   testers = state.trials.all().keys().map(key => key.2)
   expect testers.sorted().join("") == "00112233"
+}
+
+test "removing writers changes neither the chair's list of puzzles nor the chair's assignments" (
+  known: [List<Few>; 6],
+  puzzles: List<(Few, Few)>,
+  wanted: TesterCount,
+  finished: List<Few>,
+  removed: List<Few>,
+) {
+  var state = assigned(known, puzzles, wanted)
+  for (_, puzzle_id, tester_id) in state.trials.all().keys() {
+    if finished.any(writer => "{writer}" == tester_id) {
+      tx = saved_state.fake_tx(tester_id, Moment.epoch())
+      state.record_result(tx, "c", puzzle_id, [], 30, 1, 1)
+    }
+  }
+
+  chair = state.admit("0", "c")
+  seen = (state.listings(chair), state.assignments(chair))
+  for writer in Set.of(removed) {
+    if writer == 0 { continue }
+    state.remove_writer(saved_state.fake_tx("0", Moment.epoch()), "c", "{writer}")
+    expect (state.listings(chair), state.assignments(chair)) == seen
+  }
 }
 
 fn State.record(edit self, name: Str) {

@@ -24,6 +24,13 @@ pub fn add_writer(chair: TestClient, contest: Str, writer: TestClient) -> Text {
   "{contest}/writers/{reply.text_at("id")}"
 }
 
+pub fn remove_writer(chair: TestClient, contest: Str, writer: TestClient) {
+  roster = json.parse(chair.get("{contest}/writers").body)
+  seat = roster.at("writers").items().first_where(it => it.at("name").as_text() == writer.name)
+    else panic("they aren't a writer")
+  expect chair.delete("{contest}/writers/{seat.at("id").text()}").status() == 204
+}
+
 pub fn declare(writer: TestClient, contest: Str, languages: List<Text>) {
   body = json.object().put("languages", languages).finish()
   expect writer.put("{contest}/languages", body).status() == 204
