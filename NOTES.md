@@ -1,7 +1,9 @@
 # Notes
 
 ## Open questions
-None.
+- Should an upgrade take a puzzle from a tester whom an earlier version failed to match with its
+  language, such as `Kırgız` with `KIRGIZ`? Rule 1 says so, but rule 6 lets nobody else discard their
+  result. For now they keep it until they declare again or decline it.
 
 ## Rules that must always hold
 1. Nobody tests their own puzzle, or one in a language that they've declared they know.
@@ -21,7 +23,8 @@ None.
 - Only the contest's chair resolves a shared wrong answer, even on a puzzle that they wrote.
 - Every recorded time counts toward the median, even if its tester didn't solve every part.
 - Two languages are the same when they share a name, whatever its case, accents, spaces or
-  punctuation. The service doesn't know that Farsi is Persian, so an author lists every name.
+  punctuation. A stroke or a hook on a Latin letter, as in `ø`, `ł` or `ɗ`, is an accent, and `ı` is
+  `i`. The service doesn't know that Farsi is Persian, so an author lists every name.
 - Until closing, a tester who declares a language late loses the puzzles in that language, and any
   result that they recorded for one is discarded.
 - A declaration belongs to one contest, and a new one replaces the last. A writer who is removed

@@ -92,7 +92,7 @@ fn State.is_available(self, contest_id: Str, puzzle_id: Str, member_id: Str) -> 
 fn State.withdraw_from_known(edit self, contest_id: Str, tester_id: Str) {
   claim every key: (Text, Text, Text) {
     (@trials.row(key) == (old @trials).row(key)
-      and identical(@sheets.row(key), (old @sheets).row(key)))
+        and identical(@sheets.row(key), (old @sheets).row(key)))
       or (key.0 == contest_id
         and key.2 == tester_id
         and @sheets.row(key) is none
