@@ -42,5 +42,6 @@
 - A blank answer is a miss, but is never flagged.
 - A flag shows its answer in the form that's compared, and not as any tester typed it.
 - Where case is ignored, the single letter `ŉ` (U+0149) matches `'n`, since its capital is `ʼN`.
+- Where case is ignored, `I` in an answer is `i`, even in Turkish. So `ı` and `İ` match neither.
 - Language families are compared as language names are.
 - Contests and accounts can't be deleted.

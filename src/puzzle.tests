@@ -29,3 +29,60 @@ test "only the seven are an apostrophe, and no character leaves a styled one in 
     expect key.char_list().all(it => it == '\'' or not apostrophes.has(it))
   }
 }
+
+test "an answer is the same in each normal form, and in each case unless its part says otherwise" {
+  for code in 0..=0x1ffff {
+    c = Char.of(u32(code)) else continue
+    typed = "{c}"
+    if unicode.nfd(typed) != typed {
+      for is_case_sensitive in [false, true] {
+        expect answer_key(unicode.nfd(typed), is_case_sensitive)
+          == answer_key(typed, is_case_sensitive)
+      }
+    }
+
+    for other in [unicode.upper(typed), unicode.lower(typed)] {
+      if other == typed { continue }
+      expect (answer_key(other, true) == answer_key(typed, true)) == apostrophes.has(c)
+
+      // I is the capital of both ı and i, which are different sounds. It's taken for i.
+      expect (answer_key(other, false) == answer_key(typed, false)) == (c != 'ı')
+    }
+  }
+}
+
+// Each row has four ways to type one letter, two in lower case and then two in capitals.
+const spellings: List<List<Text>> = [
+  ["e", "e", "E", "E"],
+  ["é", "e\u{301}", "É", "E\u{301}"],
+  ["ệ", "e\u{302}\u{323}", "Ệ", "Ẹ\u{302}"],
+  ["ŋ", "ŋ", "Ŋ", "Ŋ"],
+  ["й", "и\u{306}", "Й", "И\u{306}"],
+]
+
+const spaces: List<Text> = [" ", "\u{a0}", "\t\n", " \u{3000} "]
+const endings: List<Text> = ["", ".", " . ", "\n"]
+type Letter = Int where 0 <= it < 5
+type Style = Int where 0 <= it < 4
+
+data Stroke { letter: Letter, spelling: Style, space_before: Style? }
+
+test "a key has just the letters and word breaks that were meant, however they were typed" (
+  strokes: List<Stroke>,
+  ending: Style,
+  is_case_sensitive: Bool,
+) {
+  var typed = "", meant = ""
+  for stroke in strokes {
+    if stroke.space_before is some(space) {
+      typed.add(spaces[space])
+      if not meant.is_empty() { meant.add(" ") }
+    }
+
+    is_capital = is_case_sensitive and stroke.spelling >= 2
+    typed.add(spellings[stroke.letter][stroke.spelling])
+    meant.add(spellings[stroke.letter][if is_capital { 2 } else { 0 }])
+  }
+
+  expect answer_key(typed + endings[ending], is_case_sensitive) == meant
+}
