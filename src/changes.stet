@@ -87,6 +87,14 @@ pub fn State.remove_writer(edit self, tx: Tx, contest_id: Str, writer_id: Str) {
 
 // The writer loses any puzzle that they were given in one of these languages, and their result.
 pub fn State.declare_languages(edit self, tx: Tx, contest_id: Str, known: Languages) {
+  claim succeeds
+    == (old @writers.has((contest_id, tx.user_id))
+      and @phase_of(contest_id) is some(:collecting | :testing))
+  claim if succeeds {
+    @writers.row((contest_id, tx.user_id))?.known is some(saved)
+      and saved.names_by_key == known.names_by_key
+  }
+
   viewer = @admit(tx.user_id, contest_id)
   if viewer.contest.phase != :collecting { viewer.check_phase(:testing) }
   _ = @writers.update((contest_id, tx.user_id), writer => { writer.known = Frozen.of(known) })
@@ -99,17 +107,19 @@ pub fn State.declare_languages(edit self, tx: Tx, contest_id: Str, known: Langua
 // ## Puzzles
 
 // Returns the new puzzle's id.
-pub fn State.submit_puzzle(edit self, edit tx: Tx, contest_id: Str, take puzzle: Puzzle) -> Text {
+pub fn State.submit_puzzle(
+  edit self,
+  edit tx: Tx,
+  contest_id: Str,
+  keyed: puzzle.KeyedPuzzle,
+) -> Text {
   @admit(tx.user_id, contest_id).check_phase(:collecting)
   if @submissions.count_under(contest_id) >= max_puzzles_per_contest {
     fail error.conflict("The contest has too many puzzles.", code: "too_many_puzzles")
   }
 
   id = tx.new_id()
-  @submissions.insert((contest_id, id), Submission {
-    author_id: tx.user_id,
-    puzzle: Frozen.of(puzzle),
-  })
+  @submissions.insert((contest_id, id), Submission { author_id: tx.user_id, puzzle: keyed.puzzle })
 
   id
 }
@@ -119,14 +129,14 @@ pub fn State.revise_puzzle(
   tx: Tx,
   contest_id: Str,
   puzzle_id: Str,
-  take puzzle: Puzzle,
+  keyed: puzzle.KeyedPuzzle,
 ) {
   viewer = @admit(tx.user_id, contest_id)
   @check_is_author(viewer, puzzle_id)
   viewer.check_phase(:collecting)
   @submissions.put((contest_id, puzzle_id), Submission {
     author_id: tx.user_id,
-    puzzle: Frozen.of(puzzle),
+    puzzle: keyed.puzzle,
   })
 }
 
@@ -159,6 +169,19 @@ pub fn State.record_result(
   difficulty: Rating,
   enjoyment: Rating,
 ) {
+  claim succeeds
+    == (@writers.has((contest_id, tx.user_id))
+      and @phase_of(contest_id) == :testing
+      and @trials.get((contest_id, puzzle_id, tx.user_id)) == :assigned
+      and @submissions.get((contest_id, puzzle_id))?.puzzle.parts.size == typed.size)
+
+  claim if succeeds {
+    @sheets.row((contest_id, puzzle_id, tx.user_id)) is some(saved)
+      and (saved.minutes, saved.difficulty, saved.enjoyment) == (minutes, difficulty, enjoyment)
+      and saved.answers.size == typed.size
+      and every i, answer in saved.answers { answer.typed == typed[i] }
+  }
+
   viewer = @admit(tx.user_id, contest_id)
   if not @is_tester(viewer, puzzle_id) { fail error.not_found() }
   viewer.check_phase(:testing)

@@ -82,6 +82,11 @@ data LanguagesV1 { names_by_key: Map<Text, Text> }
 pub LanguagesV1 is store.Row
 
 pub fn Languages.new(names: [Name]) -> Languages {
+  claim every name in names { result.names_by_key.has(key_of(name)) }
+  claim every key, name in result.names_by_key {
+    key == key_of(name) and names.any(it => it == name)
+  }
+
   var names_by_key = Map<Text, Text>()
   for name in names { names_by_key[key_of(name)] = name }
   Languages { names_by_key }

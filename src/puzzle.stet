@@ -33,6 +33,31 @@ pub type Rating = Int where 1 <= it <= 5
 // One tester's result, with an answer for each of the puzzle's parts. It doesn't say whose it is.
 pub data Sheet { answers: List<Answer>, minutes: Minutes, difficulty: Rating, enjoyment: Rating }
 
+spec fn Answer.is_keyed_for(self, part: Part) -> Bool {
+  if answer_key(@typed, part.is_case_sensitive) returns key { @key == key }
+}
+
+pub spec fn Puzzle.is_keyed(self) -> Bool {
+  every part in @parts {
+    every answer in part.answers { answer.is_keyed_for(part) }
+  }
+}
+
+pub spec fn Sheet.is_keyed_for(self, puzzle: Puzzle) -> Bool {
+  @answers.size == puzzle.parts.size
+    and every i, answer in @answers { answer.is_keyed_for(puzzle.parts[i]) }
+}
+
+// A puzzle's keys are worked out before the change that saves it, whose proof needs this claim.
+pub type KeyedPuzzle { pub readonly puzzle: Frozen<Puzzle> }
+  claim @puzzle.is_keyed()
+
+pub fn KeyedPuzzle.new(take puzzle: Puzzle) -> KeyedPuzzle {
+  proved require puzzle.is_keyed()
+
+  KeyedPuzzle { puzzle: Frozen.of(puzzle) }
+}
+
 pub type AnswerText = Text where it.size <= 500, "must be at most 500 bytes"
 
 // Two answers are the same if they have the same key, and a blank one's is empty.

@@ -175,8 +175,11 @@ pub State is saved_state.Stored {
     kept_ruled = tx.keeps_rule("only the chair resolves a flag, after closing", ruled)
     proved require kept_ruled
 
-    // The rules above only look at what changed. This is about every trial that there is.
     if not tx.skips_proof {
+      // Answers are compared by their keys, so no route may save one with the wrong key.
+      proved require after.saved_only_keyed_answers(before)
+
+      // The rules above only look at what changed. This is about every trial that there is.
       proved require if before.has_impartial_testers() { after.has_impartial_testers() }
     }
   }
@@ -198,6 +201,20 @@ fn State.knows_language(self, contest_id: Str, puzzle_id: Str, member_id: Str) -
   @submissions.get((contest_id, puzzle_id)) is some(submission)
     and @writers.get((contest_id, member_id))?.known is some(known)
     and known.has_any(submission.puzzle.languages)
+}
+
+spec fn State.saved_only_keyed_answers(self, before: State) -> Bool {
+  (every key: (Text, Text) {
+    identical(@submissions.row(key), before.submissions.row(key))
+      or if @submissions.row(key) is some(submission) { submission.puzzle.is_keyed() }
+  })
+    and every key: (Text, Text, Text) {
+      identical(@sheets.row(key), before.sheets.row(key))
+        or if @sheets.row(key) is some(sheet) {
+          @submissions.row((key.0, key.1)) is some(submission)
+            and sheet.is_keyed_for(submission.puzzle)
+        }
+    }
 }
 
 spec fn State.has_impartial_testers(self) -> Bool {

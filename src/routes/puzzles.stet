@@ -4,7 +4,7 @@ import server/http { Created, Reply, Request, Response, SignedIn }
 import server/verbs { Verbs }
 import /src/contest { Title }
 import /src/languages { Languages, Name }
-import /src/puzzle { Answer, AnswerText, Part, Puzzle, Topic, answer_key }
+import /src/puzzle { Answer, AnswerText, KeyedPuzzle, Part, Puzzle, Topic, answer_key }
 import /src/state { database }
 
 pub fn add_routes(edit router: http.Router<Text>) {
@@ -33,6 +33,8 @@ data NewPuzzle is Json {
 }
 
 fn NewPuzzle.to_puzzle(self) -> Puzzle {
+  claim every name in @languages { result.languages.names_by_key.has(languages.key_of(name)) }
+
   Puzzle {
     title: @title,
     languages: Languages(@languages),
@@ -50,7 +52,7 @@ fn NewPuzzle.to_puzzle(self) -> Puzzle {
 data NewId is Json { id: Text }
 
 fn submit(caller: SignedIn<Text>, request: Request, contest: Str, new: NewPuzzle) -> Response {
-  submitted = new.to_puzzle()
+  submitted = KeyedPuzzle(new.to_puzzle())
   database.write(request, caller, (state, tx) => {
     Created(NewId { id: state.submit_puzzle(edit tx, contest, submitted) }).respond()
   })
@@ -63,7 +65,7 @@ fn revise(
   puzzle: Str,
   new: NewPuzzle,
 ) -> Response {
-  revised = new.to_puzzle()
+  revised = KeyedPuzzle(new.to_puzzle())
   database.write(request, caller, (state, tx) => {
     state.revise_puzzle(tx, contest, puzzle, revised)
     http.empty(204)
