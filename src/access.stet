@@ -154,19 +154,79 @@ pub fn State.findings(self, viewer: Viewer, puzzle_id: Str) -> Findings {
         or @submissions.get((viewer.contest_id, puzzle_id))?.author_id == viewer.member_id)
   }
 
+  claim if succeeds {
+    result.puzzle_id == puzzle_id and @is_source_of(viewer.contest_id, result)
+  }
+
   if not viewer.is_chair() { @check_is_author(viewer, puzzle_id) }
   viewer.check_phase(:closed)
   puzzle = @whole_puzzle(viewer, puzzle_id)
-  sheets = @sheets.all().under((viewer.contest_id, puzzle_id)).values()
-  var saved = @rulings.all()
-    .under((viewer.contest_id, puzzle_id))
-    .to_list()
-    .map(((key, ruling)) => (flag_of(key), ruling))
+  sheets = @sheets_of(viewer.contest_id, puzzle_id)
+  rulings = standing_rulings(puzzle, @rulings_of(viewer.contest_id, puzzle_id))
+  Findings { puzzle_id, puzzle, sheets, rulings }
+}
+
+fn State.sheets_of(self, contest_id: Str, puzzle_id: Str) -> List<Frozen<Sheet>> {
+  claim @are_saved_sheets(contest_id, puzzle_id, result)
+
+  keys = @sheets.keys_in(:under((contest_id, puzzle_id)))
+  keys.map(key => @sheets.get(key) else panic("each key has a row"))
+}
+
+fn State.rulings_of(self, contest_id: Str, puzzle_id: Str) -> List<(Flag, Ruling)> {
+  claim every row in result {
+    @has_saved_verdict(contest_id, puzzle_id, row.0, row.1.verdict)
+  }
+
+  claim every flag: Flag {
+    every verdict: Verdict {
+      if @has_saved_verdict(contest_id, puzzle_id, flag, verdict) {
+        has_verdict(result, flag, verdict)
+      }
+    }
+  }
+
+  rows = @rulings.all().under((contest_id, puzzle_id)).to_list()
+  var saved = rows.map(((key, ruling)) => (flag_of(key), ruling))
+  prove every row in rows { flag_of(row.0) returns _ }
+  prove every i, row in rows {
+    row.0.0 == contest_id
+      and row.0.1 == puzzle_id
+      and @rulings.row(row.0)?.verdict == saved[i].1.verdict
+      and is_about(row.0, saved[i].0)
+  }
+
+  prove every row in saved {
+    @has_saved_verdict(contest_id, puzzle_id, row.0, row.1.verdict)
+  }
+
+  prove every key: (Text, Text, Int, Text) {
+    if key.0 == contest_id and key.1 == puzzle_id and @rulings.row(key) is not none {
+      any row in rows { row.0 == key }
+    }
+  }
+
+  prove every flag: Flag {
+    every verdict: Verdict {
+      if @has_saved_verdict(contest_id, puzzle_id, flag, verdict) {
+        has_verdict(saved, flag, verdict)
+      }
+    }
+  }
+
   saved.sort_by(((flag, _)) => (flag.part, flag.answer[..]))  // The paper lists them in this order.
-  Findings { puzzle_id, puzzle, sheets, rulings: standing_rulings(puzzle, saved) }
+  saved
 }
 
 pub fn State.all_findings(self, viewer: Viewer) -> List<Findings> {
+  claim succeeds
+    == (viewer.member_id == viewer.contest.chair_id and viewer.contest.phase == :closed)
+  claim if succeeds {
+    result.size == @submissions.count_under(viewer.contest_id)
+      and result.all_distinct(found => found.puzzle_id)
+      and every found in result { @is_source_of(viewer.contest_id, found) }
+  }
+
   viewer.check_is_chair()
   viewer.check_phase(:closed)
   @submissions.keys_in(:under(viewer.contest_id)).map(((_, id)) => @findings(viewer, id))

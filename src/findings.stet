@@ -107,7 +107,7 @@ pub fn standing_rulings(puzzle: Puzzle, saved: [(Flag, Ruling)]) -> Map<Flag, Ru
   standing
 }
 
-spec fn has_verdict(saved: [(Flag, Ruling)], flag: Flag, verdict: Verdict) -> Bool {
+pub spec fn has_verdict(saved: [(Flag, Ruling)], flag: Flag, verdict: Verdict) -> Bool {
   any row in saved { row.0 == flag and row.1.verdict == verdict }
 }
 

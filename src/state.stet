@@ -1,6 +1,6 @@
 // The stored data, and the rules that every change has to follow. The tables are private, so routes
 // read them only through access.stet, and edit them only through changes.stet.
-part access, assigning, changes
+part access, assigning, changes, evidence
 
 import error
 import random
@@ -8,7 +8,7 @@ import server/http { SignedIn }
 import server/saved_state { Tx }
 import server/store
 import ./contest { Contest, Minutes, Phase, TesterCount, Title, Writer }
-import ./findings { Findings, Flag, Ruling, standing_rulings }
+import ./findings { Findings, Flag, Ruling, Verdict, has_verdict, standing_rulings }
 import ./languages { Languages }
 import ./puzzle { Answer, AnswerText, Puzzle, Rating, Sheet, with_plain_apostrophes }
 
@@ -52,6 +52,8 @@ pub State is store.Tables
 // The flag that a ruling is about. Older rulings are saved under answers with styled apostrophes,
 // so one flag can have several, which an upgrade of the table's keys couldn't merge.
 fn flag_of(key: (Text, Text, Int, Text)) -> Flag {
+  claim is_about(key, result)
+
   Flag { part: key.2, answer: with_plain_apostrophes(key.3) }
 }
 
