@@ -222,8 +222,11 @@ pub fn State.all_findings(self, viewer: Viewer) -> List<Findings> {
   claim succeeds
     == (viewer.member_id == viewer.contest.chair_id and viewer.contest.phase == :closed)
   claim if succeeds {
-    result.size == @submissions.count_under(viewer.contest_id)
-      and result.all_distinct(found => found.puzzle_id)
+    result.size == @submissions.count_in(:under(viewer.contest_id))
+  }
+
+  claim if succeeds {
+    result.all_distinct(found => found.puzzle_id)
       and every found in result { @is_source_of(viewer.contest_id, found) }
   }
 

@@ -159,7 +159,11 @@ pub fn Findings.mean_in_hundredths(self, rating: fn(Sheet) -> Rating) -> Int {
 
 // Twice the median of the testers' minutes, which is always a whole number.
 pub spec fn Findings.twice_median(self) -> Int {
-  times = @sheets.map(sheet => Int(sheet.minutes)).sorted()
+  twice_median_of(@sheets.map(sheet => Int(sheet.minutes)))
+}
+
+pub spec fn twice_median_of(minutes: [Int]) -> Int {
+  times = minutes.sorted()
   if times.size == 0 { 0 } else { times[(times.size - 1) / 2] + times[times.size / 2] }
 }
 

@@ -56,7 +56,7 @@ pub fn select(puzzles: [Findings], minutes: Minutes, preferred: [Size]) -> List<
   selection.positions.sorted_by(at => (Int(puzzles[at].level()), puzzles[at].median_half_minutes()))
 }
 
-spec fn twice_total(puzzles: [Findings], positions: [Size]) -> Int {
+pub spec fn twice_total(puzzles: [Findings], positions: [Size]) -> Int {
   positions.sum(at => if at < puzzles.size { puzzles[at].twice_median() } else { 0 })
 }
 

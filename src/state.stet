@@ -8,7 +8,9 @@ import server/http { SignedIn }
 import server/saved_state { Tx }
 import server/store
 import ./contest { Contest, Minutes, Phase, TesterCount, Title, Writer }
-import ./findings { Findings, Flag, Ruling, Verdict, has_verdict, standing_rulings }
+import ./findings {
+  Findings, Flag, Ruling, Verdict, has_verdict, standing_rulings, twice_median_of,
+}
 import ./languages { Languages }
 import ./puzzle { Answer, AnswerText, Puzzle, Rating, Sheet, with_plain_apostrophes }
 

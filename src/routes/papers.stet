@@ -5,7 +5,7 @@ import server/http { Request, SignedIn }
 import server/verbs { Verbs }
 import /src/findings { Findings, Level }
 import /src/paper
-import /src/state { database }
+import /src/state { State, Viewer, database, findings_speak_for_rows }
 import ./puzzles { PuzzleView }
 
 pub fn add_routes(edit router: http.Router<Text>) {
@@ -25,30 +25,79 @@ data LeftOut { id: Text, title: Text, reason: Reason }
 type Reason = too_few_results | unresolved_flag | no_time_left
 
 fn show(caller: SignedIn<Text>, request: Request, contest: Str) -> Paper {
-  database.read(request, state => {
-    viewer = state.viewer(caller, contest)
-    all = state.all_findings(viewer)
-    minutes = viewer.contest.minutes
-    mix = paper.best_mix(all, minutes)
-    positions = paper.select(all, minutes, mix.positions)
+  database.read(request, state => propose(state, state.viewer(caller, contest)))
+}
 
-    var left_out = List<LeftOut>()
-    for at, findings in all {
-      if not positions.has(at) { left_out.push(as_left_out(findings)) }
-    }
+fn propose(state: State, viewer: Viewer) -> Paper {
+  claim succeeds == (viewer.is_chair() and viewer.contest.phase == :closed)
+  claim if succeeds {
+    every it in result.selected { state.is_cleared(viewer.contest_id, it.puzzle.id) }
+  }
 
-    selected = positions.map(at => as_selected(all[at]))
-    Paper {
-      minutes,
-      total_median_minutes: selected.sum(it => it.median_minutes),
-      is_best_mix: mix.is_best,
-      selected,
-      left_out,
+  claim if succeeds {
+    result.twice_saved_total(state, viewer) <= 2 * viewer.contest.minutes
+  }
+
+  claim if succeeds { result.selected.all_distinct(it => it.puzzle.id) }
+
+  // No puzzle is left out that could have been added.
+  claim if succeeds {
+    every found in state.all_findings(viewer) {
+      if found.is_selectable()
+          and (every it in result.selected { it.puzzle.id != found.puzzle_id }) {
+        result.twice_saved_total(state, viewer) + found.twice_median() > 2 * viewer.contest.minutes
+      }
     }
-  })
+  }
+
+  all = state.all_findings(viewer)
+  prove every found in all {
+    found.twice_median() == state.twice_saved_median(viewer.contest_id, found.puzzle_id)
+      and if found.is_selectable() { state.is_cleared(viewer.contest_id, found.puzzle_id) }
+  } by {
+    findings_speak_for_rows(state, viewer.contest_id, found)
+  }
+
+  minutes = viewer.contest.minutes
+  mix = paper.best_mix(all, minutes)
+  positions = paper.select(all, minutes, mix.positions)
+
+  var left_out = List<LeftOut>()
+  for at, findings in all {
+    if not positions.has(at) { left_out.push(as_left_out(findings)) }
+  }
+
+  selected = positions.map(at => as_selected(all[at]))
+  prove every i, at in positions { selected[i].puzzle.id == all[at].puzzle_id }
+  prove selected.sum(it => state.twice_saved_median(viewer.contest_id, it.puzzle.id))
+    == paper.twice_total(all, positions)
+  prove every i in 0..positions.size, j in 0..i { positions[i] != positions[j] }
+  prove every i in 0..all.size, j in 0..all.size { i == j or all[i].puzzle_id != all[j].puzzle_id }
+  prove every i in 0..selected.size, j in 0..i {
+    selected[i].puzzle.id != selected[j].puzzle.id
+  } by {
+    prove positions[i] != positions[j]
+    prove all[positions[i]].puzzle_id != all[positions[j]].puzzle_id
+  }
+
+  prove selected.all_distinct(it => it.puzzle.id)
+  Paper {
+    minutes,
+    total_median_minutes: selected.sum(it => it.median_minutes),
+    is_best_mix: mix.is_best,
+    selected,
+    left_out,
+  }
+}
+
+spec fn Paper.twice_saved_total(self, state: State, viewer: Viewer) -> Int {
+  @selected.sum(it => state.twice_saved_median(viewer.contest_id, it.puzzle.id))
 }
 
 fn as_selected(findings: Findings) -> Selected {
+  claim result.puzzle.id == findings.puzzle_id
+  claim identical(result.median_minutes, F64(findings.twice_median()) / 2.0)
+
   Selected {
     median_minutes: findings.median_minutes(),
     level: findings.level(),
