@@ -71,13 +71,16 @@ pub data Listing { id: Text, title: Text, is_mine: Bool, testers: Int, results: 
 
 // The viewer's own puzzles, or for the chair, all of them.
 pub fn State.listings(self, viewer: Viewer) -> List<Listing> {
-  @submissions.all().under(viewer.contest_id).to_list().filter_map((((_, id), submission)) => {
-    is_mine = submission.author_id == viewer.member_id
-    if not is_mine and not viewer.is_chair() { return none }
-    testers = @listed_testers(viewer.contest_id, id)
-    results = @sheets.count_under((viewer.contest_id, id))
-    Listing { id, title: submission.puzzle.title, is_mine, testers, results }
-  })
+  @submissions.keys_in(:under(viewer.contest_id))
+    .filter(key => viewer.is_chair() or @is_author(viewer, key.1))
+    .map(key => @listing(viewer, key.1))
+}
+
+fn State.listing(self, viewer: Viewer, id: Str) -> Listing {
+  submission = @submissions.get((viewer.contest_id, id)) else panic("the caller has found it")
+  testers = @listed_testers(viewer.contest_id, id)
+  results = @sheets.count_under((viewer.contest_id, id))
+  Listing { id, title: submission.puzzle.title, is_mine: @is_author(viewer, id), testers, results }
 }
 
 // A puzzle with its answers, which the chair can only see once they can no longer test it.
@@ -94,10 +97,12 @@ pub fn State.whole_puzzle(self, viewer: Viewer, puzzle_id: Str) -> Frozen<Puzzle
   error.found(@submissions.get((viewer.contest_id, puzzle_id))).puzzle
 }
 
+fn State.is_author(self, viewer: Viewer, puzzle_id: Str) -> Bool {
+  @submissions.get((viewer.contest_id, puzzle_id))?.author_id == viewer.member_id
+}
+
 fn State.check_is_author(self, viewer: Viewer, puzzle_id: Str) {
-  if @submissions.get((viewer.contest_id, puzzle_id))?.author_id != viewer.member_id {
-    fail error.not_found()
-  }
+  if not @is_author(viewer, puzzle_id) { fail error.not_found() }
 }
 
 // ## Assignments
@@ -232,5 +237,10 @@ pub fn State.all_findings(self, viewer: Viewer) -> List<Findings> {
 
   viewer.check_is_chair()
   viewer.check_phase(:closed)
-  @submissions.keys_in(:under(viewer.contest_id)).map(((_, id)) => @findings(viewer, id))
+  keys = @submissions.keys_in(:under(viewer.contest_id))
+  all = keys.map(((_, id)) => @findings(viewer, id))
+
+  // The ids differ because the keys do.
+  prove every i, key in keys { key.0 == viewer.contest_id and all[i].puzzle_id == key.1 }
+  all
 }
