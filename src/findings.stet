@@ -196,3 +196,26 @@ pub fn Findings.obstacle(self) -> Obstacle? {
   if @flags().any(flag => not @rulings.has(flag)) { return :unresolved_flag }
   none
 }
+
+// ## Anonymity
+
+// Results are in the order of their testers' ids, which is all that says whose they are. This
+// proves that no measure depends on it, and nothing calls it.
+pub fn order_of_results_is_hidden(a: Findings, b: Findings, flag: Flag) -> Bool {
+  proved require identical(a.puzzle, b.puzzle) and identical(a.rulings, b.rulings)
+  proved require is_permutation(a.sheets, b.sheets)
+  require not a.sheets.is_empty(), 0 <= flag.part < a.puzzle.parts.size
+  claim result
+
+  proof permutation_size(a.sheets, b.sheets)
+  proof permutation_map(a.sheets, b.sheets, sheet => Int(sheet.minutes))
+  prove a.twice_median() == b.twice_median()
+  prove every it: Flag { a.is_shared_wrong_answer(it) == b.is_shared_wrong_answer(it) }
+  a.times_given(flag.part, flag.answer) == b.times_given(flag.part, flag.answer)
+    and a.solved_by(flag.part) == b.solved_by(flag.part)
+    and a.median_half_minutes() == b.median_half_minutes()
+    and a.mean_in_hundredths(it => it.difficulty) == b.mean_in_hundredths(it => it.difficulty)
+    and a.mean_in_hundredths(it => it.enjoyment) == b.mean_in_hundredths(it => it.enjoyment)
+    and a.flags().has(flag) == b.flags().has(flag)
+    and a.obstacle() == b.obstacle()
+}

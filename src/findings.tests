@@ -1,3 +1,4 @@
+import random
 import ./contest { Minutes }
 import ./puzzle { Part }
 import ./samples { apostrophes, findings_of }
@@ -64,6 +65,21 @@ test "at least half of the testers took no more than the median, and half no les
   median = findings_of(times.map(_ => ""), times).median_half_minutes()
   expect 2 * times.count(time => 2 * time <= median) >= times.size
   expect 2 * times.count(time => 2 * time >= median) >= times.size
+}
+
+type Guess = yes | no | maybe
+
+test "the order of the results changes neither the order of the flags nor the level" (
+  first: (Guess, Guess),
+  others: List<(Guess, Guess)>,
+  seed: Int,
+) {
+  typed = (others + [first]).map(((one, other)) => "{one.name},{other.name}")
+  findings = findings_of(typed.map(it => it[..]), typed.map(_ => Minutes(30)))
+  var sheets = copy findings.sheets, rng = random.new(seed)
+  rng.shuffle(edit sheets)
+  shuffled = Findings { ..findings, sheets }
+  expect shuffled.flags() == findings.flags() and shuffled.level() == findings.level()
 }
 
 // ## Apostrophes

@@ -240,6 +240,36 @@ test "a tester sees the questions, and neither the author nor the answers" {
   })
 }
 
+test "a tester can't tell who wrote a puzzle or what its answers are, even if they're the chair" {
+  set_time_limit(5m)
+  two_worlds.run(
+    with_server,
+    worlds => {
+      ann = sign_up("ann")
+      contest = create_contest(ann)
+      declare(ann, contest, [])
+      (bo, cy) = (enlist(ann, contest, "bo", ["Swahili"]), enlist(ann, contest, "cy", ["Swahili"]))
+      di = enlist(ann, contest, "di")
+      body = puzzle_json("Pets", "Swahili")
+      id = worlds
+        .secretly_either(
+          owner: bo,
+          outsiders: [ann, di],
+          () => bo.post("{contest}/puzzles", body),
+          () => cy.post("{contest}/puzzles", body.replace("mbwa", "simba")),
+        )
+        .text_at("id")
+
+      start_testing(ann, contest)
+      for tester in [ann, di] {
+        expect record(tester, contest, id).status() == 204
+        try_editing(tester, contest, id)
+      }
+    },
+    except: ["POST /contests/:contest/close"],
+  )
+}
+
 type Exit = declines | declares_language | is_removed
 
 test "a tester who drops out is replaced, and isn't given that puzzle again" {
@@ -520,6 +550,33 @@ test "at closing, the author and the chair get a report that names nobody" {
     expect ann.get(report).body == expected and bo.get(report).body == expected
     expect ann.get("{contest}/puzzles/{id}").status() == 200
     expect cy.get(report).status() == 404 and cy.get("{contest}/puzzles/{id}").status() == 404
+  })
+}
+
+fn record_both(quick: TestClient, slow: TestClient, contest: Str, id: Str) -> Reply {
+  expect record(quick, contest, id, ["Simba", "a cat"], 20).status() == 204
+  record(slow, contest, id, ["simba.", ""], 50)
+}
+
+test "after closing, nobody else can tell which tester gave which result" {
+  set_time_limit(5m)
+  two_worlds.run(with_server, worlds => {
+    ann = sign_up("ann")
+    contest = create_contest(ann)
+    (cy, di) = (enlist(ann, contest, "cy"), enlist(ann, contest, "di"))
+    id = submit(ann, contest, "Swahili")
+    start_testing(ann, contest)
+    _ = worlds.secretly_either(
+      owner: cy,
+      outsiders: [ann],
+      () => record_both(cy, di, contest, id),
+      () => record_both(di, cy, contest, id),
+    )
+
+    close_testing(ann, contest)
+    try_editing(ann, contest, id)
+    _ = ann.delete("{contest}/assignments/{id}")
+    expect resolve(ann, contest, id, "accepted").status() == 204
   })
 }
 
