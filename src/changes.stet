@@ -206,6 +206,13 @@ pub fn State.set_ruling(
   flag_number: Int,
   ruling: Ruling?,
 ) {
+  // It never rules on another puzzle, or in another way.
+  claim every key: (Text, Text, Int, Text) {
+    if @rulings.row(key) is not none and @rulings.row(key) != (old @rulings).row(key) {
+      key.0 == contest_id and key.1 == puzzle_id and @rulings.row(key) == ruling
+    }
+  }
+
   viewer = @admit(tx.user_id, contest_id)
   viewer.check_is_chair()
   flags = @findings(viewer, puzzle_id).flags()

@@ -684,6 +684,119 @@ test "a puzzle that only one tester finished is left out" {
   })
 }
 
+// ## A plain model
+
+// Each puzzle has two parts, whose answer is "yes". Only the second is case-sensitive.
+const yes_parts = `[{"question":"?","answers":["Yes."]},`
+  + `{"question":"?","answers":["yes"],"is_case_sensitive":true}]`
+
+table Guess | typed: Str | in_first: Str | in_second: Str {
+  plain     | "n'o"      | "n'o"         | "n'o"
+  styled    | " n’o."    | "n'o"         | "n'o"
+  loud      | "YES"      | "yes"         | "YES"
+  other     | "maybe"    | "maybe"       | "maybe"
+  blank     | ""         | ""            | ""
+}
+
+type Time = Int where 1 <= it <= 9
+type Length = Int where 1 <= it <= 20
+
+data Attempt { guesses: [Guess; 2], minutes: Time }
+
+// One puzzle's results. The chair dismisses all of its flags, except any that `left_open` picks.
+data Trial { first: Attempt, second: Attempt, third: Attempt?, left_open: u8? }
+
+fn Trial.attempts(self) -> List<Attempt> {
+  [some(@first), some(@second), @third].filter_map(it => it)
+}
+
+// Each part and wrong answer that's shared.
+fn Trial.flags(self) -> List<Text> {
+  var flags = List<Text>()
+  for part in 0..2 {
+    given = @attempts()
+      .map(it => if part == 0 { it.guesses[0].in_first } else { it.guesses[1].in_second })
+    for wrong in ["YES", "maybe", "n'o"] {
+      if given.count(it => it == wrong) >= 2 { flags.push("{part + 1} {wrong}") }
+    }
+  }
+
+  flags
+}
+
+fn Trial.open_flag(self) -> Int? {
+  count = @flags().size
+  if count == 0 { none } else { Int(try @left_open) % count }
+}
+
+fn Trial.median(self) -> F64 {
+  times = @attempts().map(it => Int(it.minutes)).sorted()
+  if times.size == 3 { F64(times[1]) } else { F64(times[0] + times[1]) / 2.0 }
+}
+
+test "reports and the paper agree with a plain model" (trials: [Trial; 3], minutes: Length) {
+  set_time_limit(5m)
+  with_server(() => {
+    ann = sign_up("ann")
+    contest = create_contest(ann, minutes, testers: 3)
+    testers = List.filled_by(3, i => enlist(ann, contest, "tester{i}"))
+    body = puzzle_json("Words", "Swahili", parts: yes_parts)
+    ids = trials.map(_ => ann.post("{contest}/puzzles", body).text_at("id"))
+    start_testing(ann, contest)
+    for at, trial in trials {
+      for i, attempt in trial.attempts() {
+        answers = attempt.guesses.map(guess => guess.typed)
+        expect record(testers[i], contest, ids[at], answers, attempt.minutes).status() == 204
+      }
+    }
+
+    close_testing(ann, contest)
+    for at, trial in trials {
+      for i in 0..trial.flags().size {
+        if trial.open_flag() != i {
+          expect resolve(ann, contest, ids[at], "dismissed", i + 1).status() == 204
+        }
+      }
+    }
+
+    for at, trial in trials {
+      check_report(ann.get("{contest}/puzzles/{ids[at]}/report"), trial)
+    }
+
+    check_paper(ann.get("{contest}/paper"), trials, ids, F64(minutes))
+  })
+}
+
+fn check_report(report: Reply, trial: Trial) {
+  expect report.json_at("measures.median_minutes") == "{trial.median()}"
+  expect report.int_at("flags.size") == trial.flags().size
+  for i, flag in trial.flags() {
+    expect "{report.int_at("flags.{i}.part")} {report.text_at("flags.{i}.answer")}" == flag
+    expect (report.json_at("flags.{i}.ruling") == "null") == (trial.open_flag() == i)
+  }
+}
+
+fn check_paper(paper: Reply, trials: [Trial], ids: [Text], minutes: F64) {
+  var total = 0.0
+  for at, trial in trials {
+    is_selected = paper.json_at("selected").contains(ids[at])
+    expect is_selected != paper.json_at("left_out").contains(ids[at])
+    if is_selected {
+      expect trial.open_flag() is none
+      total += trial.median()
+    }
+  }
+
+  expect total <= minutes and paper.json_at("total_median_minutes") == "{total}"
+  for i in 0..paper.int_at("left_out.size") {
+    trial = trials[ids.find(paper.text_at("left_out.{i}.id")) else panic("an unknown puzzle")]
+    is_flagged = trial.open_flag() is not none
+    expect paper.text_at("left_out.{i}.reason")
+      == if is_flagged { "unresolved_flag" } else { "no_time_left" }
+    expect is_flagged or total + trial.median() > minutes
+  }
+}
+
 // ## Apostrophes
 
 // `results` has what each tester reads back.
