@@ -208,9 +208,15 @@ pub fn State.set_ruling(
 ) {
   // It never rules on another puzzle, or in another way.
   claim every key: (Text, Text, Int, Text) {
-    if @rulings.row(key) is not none and @rulings.row(key) != (old @rulings).row(key) {
-      key.0 == contest_id and key.1 == puzzle_id and @rulings.row(key) == ruling
+    if not identical(@rulings.row(key), (old @rulings).row(key)) {
+      key.0 == contest_id
+        and key.1 == puzzle_id
+        and (@rulings.row(key) is none or @rulings.row(key) == ruling)
     }
+  }
+
+  claim if succeeds {
+    @is_chair(contest_id, tx.user_id) and @phase_of(contest_id) == :closed
   }
 
   viewer = @admit(tx.user_id, contest_id)
