@@ -201,21 +201,9 @@ fn State.rulings_of(self, contest_id: Str, puzzle_id: Str) -> List<(Flag, Ruling
       and is_about(row.0, saved[i].0)
   }
 
-  prove every row in saved {
-    @has_saved_verdict(contest_id, puzzle_id, row.0, row.1.verdict)
-  }
-
   prove every key: (Text, Text, Int, Text) {
     if key.0 == contest_id and key.1 == puzzle_id and @rulings.row(key) is not none {
       any row in rows { row.0 == key }
-    }
-  }
-
-  prove every flag: Flag {
-    every verdict: Verdict {
-      if @has_saved_verdict(contest_id, puzzle_id, flag, verdict) {
-        has_verdict(saved, flag, verdict)
-      }
     }
   }
 

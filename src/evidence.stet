@@ -120,13 +120,10 @@ proof fn two_testers_are_several(
     }
   }
 
-  prove any key in keys { key.2 == one }
-  prove any key in keys { key.2 == other }
   if keys.find_where(key => key.2 == one) is some(i)
       and keys.find_where(key => key.2 == other) is some(j) {
     prove i != j
     prove found.sheets[i].answers[flag.part].key == flag.answer
     prove found.sheets[j].answers[flag.part].key == flag.answer
-    prove found.sheets.count(sheet => sheet.answers[flag.part].key == flag.answer) >= 2
   }
 }

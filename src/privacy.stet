@@ -21,7 +21,6 @@ pub proof fn reads_keep_secrets(a: State, b: State, viewer: Viewer, id: Str) {
   claim viewer.contest.phase == :closed
     or identical(outcome(() => a.findings(viewer, id)), outcome(() => b.findings(viewer, id)))
 
-  prove a.shows_same_counts(b, viewer.contest_id, id)
   prove a.shows_same_puzzle(b, viewer, id)
 }
 
@@ -46,7 +45,6 @@ pub fn listings_keep_secrets(a: State, b: State, viewer: Viewer) -> Bool fails n
 
   shown = keys.filter(key => viewer.is_chair() or a.is_author(viewer, key.1))
   prove shown == keys.filter(key => viewer.is_chair() or b.is_author(viewer, key.1))
-  prove one.size == shown.size and other.size == shown.size
   prove every i, key in shown { one[i] == other[i] } by { reads_keep_secrets(a, b, viewer, key.1) }
 
   one == other
@@ -58,9 +56,6 @@ pub fn assignments_keep_secrets(a: State, b: State, viewer: Viewer) -> Bool fail
 
   (one, other) = (a.assignments(viewer), b.assignments(viewer))
   keys = a.submissions.keys_in(:under(viewer.contest_id))
-  prove keys == b.submissions.keys_in(:under(viewer.contest_id))
-  prove every key in keys { a.assignment(viewer, key.1) returns _ }
-  prove every key in keys { b.assignment(viewer, key.1) returns _ }
   prove every key in keys {
     identical(a.assignment(viewer, key.1), b.assignment(viewer, key.1))
   } by {

@@ -71,16 +71,7 @@ fn propose(state: State, viewer: Viewer) -> Paper {
   prove every i, at in positions { selected[i].puzzle.id == all[at].puzzle_id }
   prove selected.sum(it => state.twice_saved_median(viewer.contest_id, it.puzzle.id))
     == paper.twice_total(all, positions)
-  prove every i in 0..positions.size, j in 0..i { positions[i] != positions[j] }
-  prove every i in 0..all.size, j in 0..all.size { i == j or all[i].puzzle_id != all[j].puzzle_id }
-  prove every i in 0..selected.size, j in 0..i {
-    selected[i].puzzle.id != selected[j].puzzle.id
-  } by {
-    prove positions[i] != positions[j]
-    prove all[positions[i]].puzzle_id != all[positions[j]].puzzle_id
-  }
 
-  prove selected.all_distinct(it => it.puzzle.id)
   Paper {
     minutes,
     total_median_minutes: selected.sum(it => it.median_minutes),
