@@ -1,6 +1,11 @@
 # Notes
 
 ## Open questions
+- Should a removed tester be replaced at all? Their replacement and the chair together can tell that
+  they had been testing that puzzle, and so that they gave a result if all of its testers did. For
+  now they're replaced, so that the puzzle still gets tested.
+- Should a report leave out its measures if there's only one result? They're that tester's own time
+  and ratings, though it doesn't say whose. For now it shows them.
 - Should an upgrade take a puzzle from a tester whom an earlier version failed to match with its
   language, such as `Kırgız` with `KIRGIZ`? Rule 1 says so, but rule 6 lets nobody else discard their
   result. For now they keep it until they declare again or decline it.

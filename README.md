@@ -104,31 +104,64 @@ a week, with 100 writers and 200 puzzles. A writer declares up to 300 languages.
 20 language names and 100 parts, each with 50 answers of 500 bytes.
 
 ## What's proved, and what's tested
-**Proved for every route,** trusting sign-in and the store, and also checked at each change:
+The proofs trust sign-in and the store. They say nothing of a request that panics, or of how long
+one takes. Reading a request into a function's arguments, and writing its reply as JSON, are only
+tested.
+
+### Changes
+**Proved for every route,** and also checked at each change:
 - Nobody is a tester of their own puzzle, or of one in a language that's in their declaration. Only
-  a puzzle's testers have results for it. Matching two spellings of a language is only tested.
+  a puzzle's testers, and those who were removed from the contest since, have results for it.
 - Only its tester changes a result, and only before closing. Only its author changes a puzzle, and
   only before testing starts.
 - Only the chair adds writers, moves the contest to its next phase, or resolves a flag.
 
-**Proved of the functions that measure and select:**
+It's also proved that every route saves an answer with the comparable form that its part calls for,
+and that a valid declaration or result is accepted and saved as it was given.
+
+**Only tested:** which spellings of a language or an answer are the same. That's tried on each case
+and normal form of every character to U+1FFFF, and on drawn words in drawn spellings. Upgrading an
+earlier version's data is only tested too, and leaves its testers as they were (see NOTES.md).
+
+### Findings and the paper
+**Proved, from the saved results and rulings:**
+- A puzzle's findings have each of its results once, and no others.
 - The flags are exactly the wrong answers, other than blanks, that two or more testers gave to a part.
-- A flag is resolved exactly if it has saved rulings and their verdicts agree, and its ruling is one of
-  those. An answer that the author lists has no ruling.
-- A selected puzzle has at least two results, and no shared wrong answer without a ruling.
-- The selected puzzles' median times add up to no more than the contest's length. None is selected
-  twice, and none that qualifies and would still fit is left out.
+- A flag is resolved exactly if it has saved rulings and their verdicts agree.
+- Only the chair is given a paper, and only after closing, when it's never refused.
+- No puzzle in that paper has a wrong answer that two testers share, unless it's resolved.
+- Its puzzles' median times add up to no more than the contest's length. None is selected twice, and
+  none that qualifies and would still fit is left out.
 
-Gathering a puzzle's results and rulings for those functions, matching two spellings of an answer
-(apostrophes included), upgrading an earlier version's data, and writing the reply are only tested.
+**Proved of just the function that does it:** a selected puzzle has at least two results, and is shown
+with its median time. A flag's ruling is one of those that were saved, and an answer that the author
+lists has none.
 
-**Proved of the functions that show a puzzle:** its questions go only to its testers, its answers only
-to its author or, after closing, the chair, and its findings only to those two after closing.
+**Only tested,** against a plain model: the paper's total and its reasons for leaving a puzzle out,
+the flags and the median as a report shows them, and that a ruling goes to the flag with that number.
 
-**Only tested:** that no other reply gives away a result, an answer or who wrote or tested what; that
-puzzles get all the testers they can, with the work shared evenly; the difficulties and ratings; the
-quality of the mix, against trying every subset; that results survive crashes and a failing disk; and
-the largest contest that the limits allow.
+### Secrets
+**Proved of the functions by which routes read a contest,** refusals included:
+- A puzzle's questions go only to its testers, its answers only to its author or, after closing, the
+  chair, and its findings only to those two after closing.
+- Apart from those findings, nothing that a writer reads depends on who else tests a puzzle or on
+  their results, except through its counts of testers and results. Nor does it depend on which other
+  writer wrote a puzzle, or on answers that they may not see.
 
-In a very small contest, people can still work out who the testers must have been. Languages and
-times are taken on trust.
+**Proved of the findings:** the order of their results, which is all that says whose they are, changes
+no count, median or mean rating, nor which answers are flagged.
+
+**Only tested:** that the same goes for the order of the flags, a puzzle's level and the paper; that
+`GET /contests` and the replies to writes give nothing away; that removing a writer changes neither
+the chair's counts nor the chair's assignments; and that it tells nobody whether they had a result.
+
+**Not hidden:** in a very small contest, or one that the chair has made small, people can work out
+who the testers must have been. The counts move as writers declare, decline and record, so someone
+who knows when a writer did so learns more. A writer who takes over a puzzle, and is told who was
+just removed, learns that they had been testing it. Languages and times are taken on trust.
+
+### The rest
+**Only tested:** that puzzles get all the testers they can, with the work shared evenly; the
+difficulties and ratings; the quality of the mix, against trying every subset; that results survive
+crashes and a failing disk; and the largest contest that the limits allow, with ten results for each
+puzzle.
