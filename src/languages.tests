@@ -13,6 +13,9 @@ test "a name's case, accents, spaces and punctuation don't matter" {
     ("Tłı̨chǫ", "Tlicho"),
     ("Føroyskt", "Foroyskt"),
     ("Ɗuwai", "Duwai"),
+    ("Maraʈhi", "Marathi"),
+    ("Ⱪazaⱪ", "Kazak"),
+    ("LEꝀUṈEN", "Lekunen"),
     ("عر\u{640}بي", "عربي"),
   )
   expect Languages([one]).has_any(Languages([other]))
