@@ -60,6 +60,43 @@ test "no space, punctuation, apostrophe or invisible character changes a name" {
   }
 }
 
+// Each row is a letter, and then all that Unicode names as that small letter "with" something,
+// barred or dotless, but doesn't decompose.
+const marked_letters: List<Text> = [
+  "aᶏⱥ",
+  "bƀƃɓᵬᶀꞗ",
+  "cƈȼɕꞓꞔ\u{1df1d}",
+  "dđƌȡɖɗᵭᶁᶑꟈ\u{1df25}",
+  "eɇᶒⱸꬳꬴ",
+  "fƒᵮᶂꞙ",
+  "gǥɠᶃꞡ",
+  "hħɦⱨꞕ",
+  "iıɨᶖ\u{1df1a}",
+  "jȷɉɟʄʝ",
+  "kƙᶄⱪꝁꝃꝅꞣ",
+  "lłƚȴɫɬɭᶅⱡꝉꞎꬷꬸꬹ\u{1df11}\u{1df13}\u{1df26}",
+  "mɱᵯᶆꬺ",
+  "nƞȵɲɳᵰᶇꞑꞥꬻ\u{1df27}",
+  "oøɵⱺꝋꝍ\u{1df1b}",
+  "pƥᵱᵽᶈꝑꝓꝕ",
+  "qɋʠꝗꝙ",
+  "rɍɼɽɾᵲᵳᶉꞧꭉ\u{1df16}\u{1df28}",
+  "sȿʂᵴᶊꞩꟊ\u{a7cd}\u{1df1e}\u{1df29}",
+  "tŧƫƭȶʈᵵⱦ\u{1df09}\u{1df2a}",
+  "uʉᶙꞹꭎꭒ",
+  "vʋᶌⱱⱴꝟ",
+  "wⱳ",
+  "xᶍꭖꭗꭘꭙ",
+  "yƴɏỿꭚ",
+  "zƶȥɀʐʑᵶᶎⱬ",
+]
+
+test "every Latin letter with a stroke, a hook or a like mark matches its plain letter" {
+  for row in marked_letters {
+    for c in row.chars { expect key_of("{c}") == row.first_bytes(1) }
+  }
+}
+
 // Each row has the ways to type one letter or digit.
 const spellings: List<List<Text>> = [
   ["a", "Ā", "a\u{301}", "ａ"],
