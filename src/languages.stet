@@ -38,42 +38,57 @@ fn with_plain_letters(letters: Str) -> Text {
   plain
 }
 
-// A Latin letter without its stroke, bar or hook. The dotless ı is here since its capital is I.
+// A Latin letter without its stroke, hook, tail or curl. The dotless ı's capital is I.
 table plain_letter(c: Char) -> Char {
-  'ⱥ'                      => 'a'
-  'ƀ' or 'ɓ'               => 'b'
-  'ƈ' or 'ȼ'               => 'c'
-  'đ' or 'ð' or 'ɖ' or 'ɗ' => 'd'
-  'ɇ'                      => 'e'
-  'ƒ'                      => 'f'
-  'ǥ' or 'ɠ'               => 'g'
-  'ħ' or 'ɦ'               => 'h'
-  'ı' or 'ɨ'               => 'i'
-  'ɉ'                      => 'j'
-  'ƙ'                      => 'k'
-  'ł' or 'ƚ' or 'ɫ' or 'ɬ' => 'l'
-  'ɲ' or 'ŋ'               => 'n'
-  'ø' or 'ɵ'               => 'o'
-  'ƥ' or 'ᵽ'               => 'p'
-  'ɍ' or 'ɽ'               => 'r'
-  'ŧ' or 'ƭ' or 'ⱦ'        => 't'
-  'ʉ'                      => 'u'
-  'ʋ'                      => 'v'
-  'ⱳ'                      => 'w'
-  'ƴ' or 'ɏ'               => 'y'
-  'ƶ'                      => 'z'
-  else                     => c
+  'ᶏ' or 'ⱥ'                             => 'a'
+  'ƀ' or 'ƃ' or 'ɓ' or 'ᵬ' or 'ᶀ' or 'ꞗ' => 'b'
+  'ƈ' or 'ȼ' or 'ɕ' or 'ꞓ' or 'ꞔ' or '\u{1df1d}' => 'c'
+  'ð' or 'đ' or 'ƌ' or 'ȡ' or 'ɖ' or 'ɗ' or 'ᵭ' or 'ᶁ' or 'ᶑ' or 'ꟈ' or '\u{1df25}' => 'd'
+  'ɇ' or 'ᶒ' or 'ⱸ' or 'ꬳ' or 'ꬴ'        => 'e'
+  'ƒ' or 'ᵮ' or 'ᶂ' or 'ꞙ'               => 'f'
+  'ǥ' or 'ɠ' or 'ᶃ' or 'ꞡ'               => 'g'
+  'ħ' or 'ɦ' or 'ⱨ' or 'ꞕ'               => 'h'
+  'ı' or 'ɨ' or 'ᶖ' or '\u{1df1a}'       => 'i'
+  'ȷ' or 'ɉ' or 'ɟ' or 'ʄ' or 'ʝ'        => 'j'
+  'ƙ' or 'ᶄ' or 'ⱪ' or 'ꝁ' or 'ꝃ' or 'ꝅ' or 'ꞣ' => 'k'
+  'ł' or 'ƚ' or 'ȴ' or 'ɫ' or 'ɬ' or 'ɭ' or 'ᶅ' or 'ⱡ' or 'ꝉ' or 'ꞎ' or 'ꬷ' or 'ꬸ' => 'l'
+  'ꬹ' or '\u{1df11}' or '\u{1df13}' or '\u{1df26}' => 'l'
+  'ɱ' or 'ᵯ' or 'ᶆ' or 'ꬺ'               => 'm'
+  'ŋ' or 'ƞ' or 'ȵ' or 'ɲ' or 'ɳ' or 'ᵰ' or 'ᶇ' or 'ꞑ' or 'ꞥ' or 'ꬻ' or '\u{1df27}' => 'n'
+  'ø' or 'ɵ' or 'ⱺ' or 'ꝋ' or 'ꝍ' or '\u{1df1b}' => 'o'
+  'ƥ' or 'ᵱ' or 'ᵽ' or 'ᶈ' or 'ꝑ' or 'ꝓ' or 'ꝕ' => 'p'
+  'ɋ' or 'ʠ' or 'ꝗ' or 'ꝙ'               => 'q'
+  'ɍ' or 'ɼ' or 'ɽ' or 'ɾ' or 'ᵲ' or 'ᵳ' or 'ᶉ' or 'ꞧ' or 'ꭉ' or '\u{1df16}' or '\u{1df28}' => 'r'
+  'ȿ' or 'ʂ' or 'ᵴ' or 'ᶊ' or 'ꞩ' or 'ꟊ' or '\u{a7cd}' or '\u{1df1e}' or '\u{1df29}' => 's'
+  'ŧ' or 'ƫ' or 'ƭ' or 'ȶ' or 'ʈ' or 'ᵵ' or 'ⱦ' or '\u{1df09}' or '\u{1df2a}' => 't'
+  'ʉ' or 'ᶙ' or 'ꞹ' or 'ꭎ' or 'ꭒ'        => 'u'
+  'ʋ' or 'ᶌ' or 'ⱱ' or 'ⱴ' or 'ꝟ'        => 'v'
+  'ⱳ'                                    => 'w'
+  'ᶍ' or 'ꭖ' or 'ꭗ' or 'ꭘ' or 'ꭙ'        => 'x'
+  'ƴ' or 'ɏ' or 'ỿ' or 'ꭚ'               => 'y'
+  'ƶ' or 'ȥ' or 'ɀ' or 'ʐ' or 'ʑ' or 'ᵶ' or 'ᶎ' or 'ⱬ' => 'z'
+  else                                   => c
 }
 
 // The languages that a writer knows, or that a puzzle is in.
 pub type Languages { pub readonly names_by_key: Map<Text, Text> }
 
 pub Languages is store.Row {
-  version = 2
-  fn upgrade(take old: LanguagesV1) -> Languages {
+  version = 3
+  fn upgrade(take old: LanguagesV2) -> Languages {
     var names_by_key = Map<Text, Text>()
     for key, name in old.names_by_key { names_by_key[with_plain_letters(key)] = name }
     Languages { names_by_key }
+  }
+}
+
+// Its keys may have letters that aren't plain.
+data LanguagesV2 { names_by_key: Map<Text, Text> }
+
+pub LanguagesV2 is store.Row {
+  version = 2
+  fn upgrade(take old: LanguagesV1) -> LanguagesV2 {
+    LanguagesV2 { names_by_key: old.names_by_key }
   }
 }
 

@@ -16,6 +16,8 @@ test "a name's case, accents, spaces and punctuation don't matter" {
     ("Maraʈhi", "Marathi"),
     ("Ⱪazaⱪ", "Kazak"),
     ("LEꝀUṈEN", "Lekunen"),
+    ("Yolŋu", "Yolnu"),
+    ("Norðmál", "Nordmal"),
     ("عر\u{640}بي", "عربي"),
   )
   expect Languages([one]).has_any(Languages([other]))
@@ -140,8 +142,10 @@ test "a name that an earlier version saved matches as a new one does" {
   (key, name, other) = each(
     ("meꞌphaa", "Meꞌphaa", "Me'phaa"),
     ("kırgız", "Kırgız", "KIRGIZ"),
+    ("maraʈhi", "Maraʈhi", "Marathi"),
     ("maori", "Māori", "Maori"),
   )
-  upgraded = Languages.upgrade(LanguagesV1 { names_by_key: Map.of_pairs([(key, name)]) })
+  saved = LanguagesV1 { names_by_key: Map.of_pairs([(key, name)]) }
+  upgraded = Languages.upgrade(LanguagesV2.upgrade(saved))
   expect upgraded.has_any(Languages([other])) and upgraded.names() == [name]
 }
