@@ -1,14 +1,14 @@
-// Starts the built server on old_data/, which it saved while answers' keys could still have styled
-// apostrophes (the layout in saved/0001). Ann chairs each contest there and wrote its one puzzle,
-// of one part, whose answer is "hale" unless a comment says otherwise. Its testers are tester1 and
-// up. Two of them gave each flagged answer, and a ruling's reason is "About" and that answer.
+// Starts the built server on data that its earlier versions saved. Ann chairs each contest there
+// and wrote its one puzzle, of one part, whose answer is "hale" unless a comment says otherwise.
+// Its testers are tester1 and up.
 import exec
 import io
 import json { Json }
 import web
 import ./support/calls { check, log_in, read, send, start }
 
-const old_data = embed "old_data/"
+const old_data = embed "old_data/"      // in the layout of saved/0001
+const later_data = embed "later_data/"  // in that of saved/0004
 
 data Contest { title: Text, chair: web.Client, id: Text, puzzle_id: Text }
 
@@ -122,7 +122,9 @@ fn crash_and_restart(edit server: exec.Child) {
   server = start()
 }
 
-fn main() {
+// These answers' keys may have styled apostrophes. Two testers gave each flagged answer, and a
+// ruling's reason is "About" and that answer.
+fn upgrade_old_data() {
   io.make_folders("data")
   for (name, bytes) in old_data { io.save("data/{name}", bytes) }
 
@@ -151,4 +153,36 @@ fn main() {
   }
 
   check(exec.stop(server, :term, 10s) is :exited(0), "the server didn't stop cleanly")
+}
+
+fn Contest.is_tested_by(self, tester: web.Client) -> Bool {
+  read(tester, "/contests/{@id}/assignments").at("assignments").items().count() == 1
+}
+
+// Both puzzles are in Maraʈhi. The first two testers solved them, though the first had declared
+// Marathi. The third came too late for a place.
+fn check_known_languages(ann: web.Client) {
+  testing = find(ann, "known, testing")
+  testers = List.filled_by(3, i => testing.is_tested_by(log_in("tester{i + 1}")))
+  check(testers == [false, true, true], "a tester who knows the language wasn't replaced")
+  testing.advance("close")
+  testing.shows("solved by 1; too_few_results")
+
+  find(ann, "known, closed").shows(`solved by 2; selected ["hale"]`)
+}
+
+fn upgrade_later_data() {
+  io.make_folders("data")
+  for (name, bytes) in later_data { io.save("data/{name}", bytes) }
+
+  server = start()
+  ann = log_in("ann")
+  check_known_languages(ann)
+  check(exec.stop(server, :term, 10s) is :exited(0), "the server didn't stop cleanly")
+}
+
+fn main() {
+  upgrade_old_data()
+  io.remove_tree("data")
+  upgrade_later_data()
 }
