@@ -88,6 +88,22 @@ fn State.is_available(self, contest_id: Str, puzzle_id: Str, member_id: Str) -> 
     and not @trials.has((contest_id, puzzle_id, member_id))
 }
 
+pub fn State.contests_in_testing(self) -> List<Text> {
+  @contests.all().keys().filter(id => @phase_of(id) == :testing)
+}
+
+// An upgrade can make two names of a language match, and `rules` doesn't see that. So this is done
+// at each start. It treats such a tester as if they'd declared the language late.
+pub fn State.enforce_declarations(edit self, contest_id: Str) {
+  claim if @phase_of(contest_id) == :testing {
+    every key: (Text, Text, Text) {
+      if key.0 == contest_id and @trials.row(key) is some(:assigned | :removed) {
+        not @knows_language(contest_id, key.1, key.2)
+      }
+    }
+  }
+}
+
 // Takes a writer off their puzzles in the languages that they know.
 fn State.withdraw_from_known(edit self, contest_id: Str, tester_id: Str) {
   claim every key: (Text, Text, Text) {

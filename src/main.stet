@@ -9,6 +9,7 @@ import server/auth
 import server/config
 import server/http
 import server/members
+import server/rules
 import server/saved_state
 import ./routes/accounts
 import ./routes/assignments
@@ -50,6 +51,10 @@ fn main() {
   // Check the settings first, since opening the data may upgrade it, and that can't be undone.
   http_config.validate(host)
   with saved_state.Store = database.open() {
+    for contest_id in database.state().contests_in_testing() {
+      database.change(rules.no_caller(), (state, _) => state.enforce_declarations(contest_id))
+    }
+
     cores.each(config.core_count(port), _ => {
       http.serve(
         host,

@@ -179,6 +179,34 @@ test "removing writers changes neither the chair's list of puzzles nor the chair
   }
 }
 
+test "a start takes just the puzzles and results of those who know the language, and replaces them" (
+  known: [List<Few>; 6],
+  puzzles: List<(Few, Few)>,
+  wanted: TesterCount,
+) {
+  // The testers were chosen, and gave their results, while no names matched.
+  var before = assigned(known.map(_ => List<Few>()), puzzles, wanted)
+  for (_, puzzle_id, tester_id) in before.trials.all().keys() {
+    tx = saved_state.fake_tx(tester_id, Moment.epoch())
+    before.record_result(tx, "c", puzzle_id, [], 30, 1, 1)
+  }
+
+  before.writers = assigned(known, [], wanted).writers
+  expect broken_rule(before, "", state => state.enforce_declarations("c")) == ""
+
+  var after = copy before
+  after.enforce_declarations("c")
+  for i, (author, language) in puzzles {
+    allowed = List.filled_by(6, writer => writer != author and not known[writer].has(language))
+    expect after.tester_count("c", "{i}") == min(wanted, allowed.count(it => it))
+    for writer, is_allowed in allowed {
+      key = ("c", "{i}", "{writer}")
+      expect is_allowed or after.trials.get(key) != :assigned
+      expect after.sheets.has(key) == (is_allowed and before.sheets.has(key))
+    }
+  }
+}
+
 fn State.record(edit self, name: Str) {
   sheet = Sheet { answers: [], minutes: 30, difficulty: 1, enjoyment: 1 }
   @sheets.put(("c", "p", name), Frozen.of(sheet))
