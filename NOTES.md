@@ -6,9 +6,9 @@
   now they're replaced, so that the puzzle still gets tested.
 - Should a report leave out its measures if there's only one result? They're that tester's own time
   and ratings, though it doesn't say whose. For now it shows them.
-- Should an upgrade take a puzzle from a tester whom an earlier version failed to match with its
-  language, such as `Kırgız` with `KIRGIZ`? Rule 1 says so, but rule 6 lets nobody else discard their
-  result. For now they keep it until they declare again or decline it.
+- Should an upgrade discard a closed contest's result, if an earlier version failed to match its
+  tester with the puzzle's language, such as `Kırgız` with `KIRGIZ`? Rule 1 says so, but rule 6 says
+  not, and the paper may have been used. For now the result stays.
 
 ## Rules that must always hold
 1. Nobody tests their own puzzle, or one in a language that they've declared they know.
@@ -28,10 +28,11 @@
 - Only the contest's chair resolves a shared wrong answer, even on a puzzle that they wrote.
 - Every recorded time counts toward the median, even if its tester didn't solve every part.
 - Two languages are the same when they share a name, whatever its case, accents, spaces or
-  punctuation. A stroke or a hook on a Latin letter, as in `ø`, `ł` or `ɗ`, is an accent, and `ı` is
-  `i`. The service doesn't know that Farsi is Persian, so an author lists every name.
+  punctuation. A stroke, hook, tail or curl on a Latin letter, as in `ø`, `ł` or `ɗ`, is an accent,
+  and `ı` is `i`. The service doesn't know that Farsi is Persian, so an author lists every name.
 - Until closing, a tester who declares a language late loses the puzzles in that language, and any
-  result that they recorded for one is discarded.
+  result that they recorded for one is discarded. The same goes for one whose declaration first
+  matches after an upgrade.
 - A declaration belongs to one contest, and a new one replaces the last. A writer who is removed
   and added again has to declare again.
 - A tester who loses a puzzle, by declining, declaring or being removed, never gets it back.

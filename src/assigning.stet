@@ -88,22 +88,6 @@ fn State.is_available(self, contest_id: Str, puzzle_id: Str, member_id: Str) -> 
     and not @trials.has((contest_id, puzzle_id, member_id))
 }
 
-pub fn State.contests_in_testing(self) -> List<Text> {
-  @contests.all().keys().filter(id => @phase_of(id) == :testing)
-}
-
-// An upgrade can make two names of a language match, and `rules` doesn't see that. So this is done
-// at each start. It treats such a tester as if they'd declared the language late.
-pub fn State.enforce_declarations(edit self, contest_id: Str) {
-  claim if @phase_of(contest_id) == :testing {
-    every key: (Text, Text, Text) {
-      if key.0 == contest_id and @trials.row(key) is some(:assigned | :removed) {
-        not @knows_language(contest_id, key.1, key.2)
-      }
-    }
-  }
-}
-
 // Takes a writer off their puzzles in the languages that they know.
 fn State.withdraw_from_known(edit self, contest_id: Str, tester_id: Str) {
   claim every key: (Text, Text, Text) {
@@ -162,4 +146,47 @@ fn State.withdraw(edit self, contest_id: Str, puzzle_id: Str, tester_id: Str) {
   _ = @vacated_places.update((contest_id, puzzle_id), vacated => { vacated = unfilled })
   _ = @trials.update((contest_id, puzzle_id, tester_id), trial => { trial = :withdrawn })
   @sheets.remove((contest_id, puzzle_id, tester_id))
+}
+
+// ## After an upgrade
+
+// An upgrade can make two names of a language match, and `rules` doesn't see that. So main calls
+// `enforce_declarations` on each of these.
+pub fn State.contests_with_barred_testers(self) -> List<Text> {
+  @contests.all().keys().filter(id => not @barred_trials(id).is_empty())
+}
+
+fn State.barred_trials(self, contest_id: Str) -> List<(Text, Text, Text)> {
+  if @phase_of(contest_id) != :testing { return [] }
+  @trials.keys_in(:under(contest_id))
+    .filter(key => @trials.get(key) != :withdrawn and @knows_language(key.0, key.1, key.2))
+}
+
+// Treats a tester who knows their puzzle's language as if they'd declared it late.
+pub fn State.enforce_declarations(edit self, contest_id: Str) {
+  claim if @phase_of(contest_id) == :testing {
+    every key: (Text, Text, Text) {
+      if key.0 == contest_id and @trials.row(key) is some(:assigned | :removed) {
+        not @knows_language(contest_id, key.1, key.2)
+      }
+    }
+  }
+
+  // Every other result stays as it was.
+  claim every key: (Text, Text, Text) {
+    identical(@sheets.row(key), (old @sheets).row(key))
+      or (@sheets.row(key) is none
+        and @phase_of(key.0) == :testing
+        and @knows_language(key.0, key.1, key.2))
+  }
+
+  barred = @barred_trials(contest_id)
+  for done, (_, puzzle_id, tester_id) in barred {
+    invariant every i in 0..done { @trials.row(barred[i]) is not some(:assigned | :removed) }
+
+    prove @phase_of(contest_id) == :testing and @knows_language(contest_id, puzzle_id, tester_id)
+    @withdraw(contest_id, puzzle_id, tester_id)
+  }
+
+  @assign_testers(contest_id)
 }

@@ -51,7 +51,7 @@ fn main() {
   // Check the settings first, since opening the data may upgrade it, and that can't be undone.
   http_config.validate(host)
   with saved_state.Store = database.open() {
-    for contest_id in database.state().contests_in_testing() {
+    for contest_id in database.state().contests_with_barred_testers() {
       database.change(rules.no_caller(), (state, _) => state.enforce_declarations(contest_id))
     }
 

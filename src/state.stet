@@ -154,8 +154,13 @@ pub State is saved_state.Stored {
     kept_in_testing = tx.keeps_rule("testers change only while testing goes on", in_testing)
     proved require kept_in_testing
 
-    by_tester = sheets.all_changes(before.sheets, ((contest_id, _, tester_id), _, _) => {
-      tester_id == tx.user_id and after.phase_of(contest_id) == :testing
+    // The tester's own declaration may also discard it later, in `enforce_declarations`.
+    by_tester = sheets.all_changes(before.sheets, (key, _, sheet) => {
+      (contest_id, puzzle_id, tester_id) = key
+      is_enforced = tx.user_id == ""
+        and sheet is none
+        and before.knows_language(contest_id, puzzle_id, tester_id)
+      (tester_id == tx.user_id or is_enforced) and after.phase_of(contest_id) == :testing
     })
 
     kept_by_tester = tx.keeps_rule("only its tester changes a result, before closing", by_tester)

@@ -224,6 +224,22 @@ test "only its tester changes a result, before closing" {
   expect broken_rule(before, "cy", state => state.sheets.remove(("c", "p", "cy"))) == rule
 }
 
+test "the server itself may only discard a result, before closing, if its tester knows the language" {
+  rule = "only its tester changes a result, before closing"
+  var before = sample_in(:testing)
+  before.assign("cy")
+  before.record("cy")
+  key = ("c", "p", "cy")
+  expect broken_rule(before, "", state => state.sheets.remove(key)) == rule
+  before.declare("cy", "Swahili")
+  expect broken_rule(before, "", state => state.sheets.remove(key)) == ""
+  expect broken_rule(before, "ann", state => state.sheets.remove(key)) == rule
+  other = Frozen.of(Sheet { answers: [], minutes: 5, difficulty: 1, enjoyment: 1 })
+  expect broken_rule(before, "", state => state.sheets.put(key, other)) == rule
+  before.edit_contest(it => it.phase = :closed)
+  expect broken_rule(before, "", state => state.sheets.remove(key)) == rule
+}
+
 test "only a puzzle's testers have results for it" {
   rule = "only a puzzle's testers have results for it"
   var before = sample_in(:testing)
