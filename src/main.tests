@@ -861,6 +861,25 @@ test "a mark that only looks like an apostrophe counts" {
   })
 }
 
+// ## Invisible characters
+
+test "a wrong answer is shared even if it was pasted with invisible marks" {
+  with_server(() => {
+    Marked { report, paper, results } = mark("viti", ["wati", "\u{200f}wati.\u{200e}"])
+    expect report.json_at("flags")
+      == `[{"flag":1,"part":1,"answer":"wati","testers":2,"ruling":null}]`
+    expect paper.text_at("left_out.0.reason") == "unresolved_flag"
+    expect results[1].text_at("answers.0") == "\u{200f}wati.\u{200e}"
+  })
+}
+
+test "invisible marks don't make a right answer wrong, or a blank into an answer" {
+  with_server(() => {
+    Marked { report, .. } = mark("vi\u{ad}ti", ["viti", "\u{feff}viti", "\u{200b}", "\u{200b}"])
+    expect report.int_at("measures.parts.0.solved_by") == 2 and report.json_at("flags") == "[]"
+  })
+}
+
 // ## Every route
 
 // A customer here is a contest with its people.

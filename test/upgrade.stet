@@ -171,6 +171,28 @@ fn check_known_languages(ann: web.Client) {
   find(ann, "known, closed").shows(`solved by 2; selected ["hale"]`)
 }
 
+// In these comments, _ is an invisible character.
+fn check_invisible_characters(ann: web.Client) {
+  // One tester gave "Aina", and one "_AINA._".
+  find(ann, "unflagged").shows("solved by 0; 2 gave aina; unresolved_flag")
+
+  // The answer is "ha_le", so "hale" was flagged, and then dismissed.
+  find(ann, "now right").shows("solved by 2; selected [\"ha\u{ad}le\"]")
+
+  // "aina" and "aina._" were flagged, and the second was accepted.
+  one_ruling = find(ann, "one ruling")
+  one_ruling.shows(`solved by 4; 4 gave aina, accepted (Earlier); selected ["hale","aina"]`)
+  one_ruling.rule(none)
+  one_ruling.shows("solved by 0; 4 gave aina; unresolved_flag")
+
+  // "aina" was dismissed, and "aina_" accepted.
+  find(ann, "disputed").shows("solved by 0; 4 gave aina; unresolved_flag")
+
+  // Testers gave "" or "_", which was accepted in the first, and is the answer in the second.
+  find(ann, "blank accepted").shows(`solved by 0; selected ["hale"]`)
+  find(ann, "blank listed").shows("solved by 0; selected [\"\u{200b}\"]")
+}
+
 fn upgrade_later_data() {
   io.make_folders("data")
   for (name, bytes) in later_data { io.save("data/{name}", bytes) }
@@ -178,6 +200,7 @@ fn upgrade_later_data() {
   server = start()
   ann = log_in("ann")
   check_known_languages(ann)
+  check_invisible_characters(ann)
   check(exec.stop(server, :term, 10s) is :exited(0), "the server didn't stop cleanly")
 }
 

@@ -1,2 +1,2 @@
 
-4054098267 12370 33 2 4858
+1080598005 26185 113 2 4859
