@@ -51,6 +51,40 @@ test "an answer is the same in each normal form, and in each case unless its par
   }
 }
 
+// Unicode's invisible formatting characters, but for the three that say how letters join.
+fn is_unseen(c: Char) -> Bool {
+  unicode.is_default_ignorable(c)
+    and unicode.category(c).label == "Cf"
+    and c is not '\u{180e}' | '\u{200c}' | '\u{200d}'
+}
+
+test "a character in a word is ignored exactly if it can't be seen" {
+  is_case_sensitive = each(false, true)
+  for code in 0..=0xffff {
+    c = Char.of(u32(code)) else continue
+    expect (answer_key("a{c}b", is_case_sensitive) == "ab") == is_unseen(c)
+  }
+}
+
+// These are what the steps of `answer_key` act on.
+const pieces: List<Text> = ["e", "E", "\u{301}", "\u{323}", " ", ".", "’", "Ꞌ", "ŉ"]
+const unseen: List<Text> = ["", "\u{ad}", "\u{200b}", "\u{2067}\u{200f}"]
+type Piece = Int where 0 <= it < 9
+
+// Each piece comes before one of `unseen`.
+data Pasted { start: Style, pieces: List<(Piece, Style)> }
+
+fn Pasted.seen(self) -> Text { @pieces.map(((piece, _)) => pieces[piece]).join("") }
+
+fn Pasted.typed(self) -> Text {
+  unseen[@start] + @pieces.map(((piece, mark)) => pieces[piece] + unseen[mark]).join("")
+}
+
+test "an answer has the key of what can be seen of it" (pasted: Pasted, is_case_sensitive: Bool) {
+  expect answer_key(pasted.typed(), is_case_sensitive)
+    == answer_key(pasted.seen(), is_case_sensitive)
+}
+
 // Each row has four ways to type one letter, two in lower case and then two in capitals.
 const spellings: List<List<Text>> = [
   ["e", "e", "E", "E"],
