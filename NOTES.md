@@ -20,7 +20,8 @@
    the contest sees the puzzle at all.
 6. Only I can record my result. A puzzle doesn't change once testing starts, and a result doesn't
    change after closing.
-7. The way that an apostrophe was typed never changes whether an answer is right, or shared.
+7. The way that an apostrophe was typed never changes whether an answer is right, or shared. Nor
+   does a soft hyphen, a zero-width space or a direction mark.
 
 ## Other rules
 - "Several" testers are two or more. So a puzzle also needs two results to be selected, since one

@@ -78,8 +78,10 @@ A puzzle's `languages` should have every name of each language that would give i
 is `phonology`, `morphology`, `syntax`, `semantics`, `writing_system`, `number_system`, `kinship` or
 `other`. A refusal looks like `{"error":"wrong_phase","message":"Testing has closed."}`.
 
-**Answers** are compared without regard to spacing, a final full stop, the style of apostrophe, or
-case, unless the part has `"is_case_sensitive": true`. Accents count.
+**Answers** are compared without regard to extra spaces, a final `.`, the style of apostrophe, or
+case, unless the part has `"is_case_sensitive": true`. Accents and word breaks count. Invisible
+characters don't, such as soft hyphens, zero-width spaces and direction marks, apart from joiners
+and variation selectors, which change the shapes of letters.
 
 These seven are all one apostrophe, even in a case-sensitive part, and a flag shows it as `'`:
 U+0027 `'`, U+2018 `‘`, U+2019 `’`, U+02BB `ʻ`, U+02BC `ʼ`, U+A78B `Ꞌ` and U+A78C `ꞌ`. So a puzzle

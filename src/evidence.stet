@@ -29,7 +29,7 @@ spec fn State.has_saved_verdict(
 }
 
 spec fn is_about(key: (Text, Text, Int, Text), flag: Flag) -> Bool {
-  key.2 == flag.part and with_plain_apostrophes(key.3) == flag.answer
+  key.2 == flag.part and current_key(key.3) == flag.answer
 }
 
 // The findings have the saved puzzle and all of its results, and resolve just the flags whose saved

@@ -115,7 +115,7 @@ pub spec fn has_verdict(saved: [(Flag, Ruling)], flag: Flag, verdict: Verdict) -
 pub fn Findings.with_accepted_answers(self) -> Puzzle {
   var puzzle = Puzzle { ..@puzzle }
   for flag, ruling in @rulings {
-    if ruling.verdict == :accepted {
+    if ruling.verdict == :accepted and flag.answer != "" {
       puzzle.parts[flag.part].answers.push(Answer { typed: flag.answer, key: flag.answer })
     }
   }
@@ -125,10 +125,12 @@ pub fn Findings.with_accepted_answers(self) -> Puzzle {
 
 // ## Difficulty and ratings
 
-// How many testers gave one of the author's answers to a part, or one that has been accepted.
+// How many testers gave one of the author's answers to a part, or one that has been accepted. An
+// upgrade may have made such an answer blank, but a blank is always a miss.
 pub fn Findings.solved_by(self, part: Int) -> Size {
   @sheets.count(sheet => {
     answer = sheet.answers[part].key
+    if answer == "" { return false }
     @is_listed(part, answer) or @rulings.get(Flag { part, answer })?.verdict == :accepted
   })
 }

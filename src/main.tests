@@ -157,6 +157,7 @@ test "a puzzle needs a language, a known topic and an answer to each part" {
       ("syntax", "cookery"),
       (`["mbwa"]`, "[]"),
       (`["mbwa"]`, `[" . "]`),
+      (`["mbwa"]`, `["\u200b"]`),
     ] {
       body = puzzle_json("Pets", "Swahili").replace(good, bad)
       expect ann.post("{contest}/puzzles", body).status() == 400

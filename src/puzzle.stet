@@ -68,9 +68,19 @@ pub fn Answer.new(typed: Str, is_case_sensitive: Bool) -> Answer {
 }
 
 pub Answer is store.Row {
+  version = 3
+  fn upgrade(take old: AnswerV2) -> Answer {
+    Answer { typed: old.typed, key: current_key(old.key) }
+  }
+}
+
+// Its key may have an invisible character.
+data AnswerV2 { typed: Text, key: Text }
+
+pub AnswerV2 is store.Row {
   version = 2
-  fn upgrade(take old: AnswerV1) -> Answer {
-    Answer { typed: old.typed, key: with_plain_apostrophes(old.key) }
+  fn upgrade(take old: AnswerV1) -> AnswerV2 {
+    AnswerV2 { typed: old.typed, key: with_plain_apostrophes(old.key) }
   }
 }
 
@@ -78,11 +88,11 @@ pub Answer is store.Row {
 data AnswerV1 { typed: Text, key: Text }
 pub AnswerV1 is store.Row
 
-// Ignores spacing, a final full stop, and how an accent or an apostrophe was typed. Accents and
-// other punctuation count, since they often write sounds. Keys are stored, so a change needs a
-// migration.
+// Ignores spacing, invisible characters, a final full stop, and how an accent or an apostrophe was
+// typed. Accents and other punctuation count, since they often write sounds. Keys are stored, so a
+// change needs a migration.
 pub fn answer_key(typed: Str, is_case_sensitive: Bool) -> Text {
-  spaced = unicode.words(typed).join(" ")
+  spaced = unicode.words(without_invisibles(typed)).join(" ")
   trimmed = unicode.trim(spaced.trim_suffix("."))
   normal = if is_case_sensitive {
     unicode.nfc(trimmed)
@@ -94,8 +104,32 @@ pub fn answer_key(typed: Str, is_case_sensitive: Bool) -> Text {
   with_plain_apostrophes(normal)
 }
 
+// What a key that any version saved would be today.
+pub fn current_key(saved: Str) -> Text {
+  if not saved.chars.any(c => is_invisible(c)) { return with_plain_apostrophes(saved) }
+
+  // Its case is already settled, and if it ends in a full stop, that wasn't the final one.
+  answer_key(if saved.ends_with(".") { "{saved}." } else { "{saved}" }, is_case_sensitive: true)
+}
+
+fn without_invisibles(text: Str) -> Text {
+  var visible = ""
+  for c in text.chars {
+    if not is_invisible(c) { visible.push_char(c) }
+  }
+
+  visible
+}
+
+// What pasted text may hold unseen, such as soft hyphens, zero-width spaces and direction marks.
+// Joiners and variation selectors aren't here, since they change the shapes of letters.
+fn is_invisible(c: Char) -> Bool {
+  c is '\u{ad}' | '\u{61c}' | '\u{200b}' | '\u{200e}' | '\u{200f}' | '\u{feff}'
+    or c is '\u{202a}'..='\u{202e}' | '\u{2060}'..='\u{2064}' | '\u{2066}'..='\u{206f}'
+}
+
 // Replaces each of ‘ ’ ʻ ʼ Ꞌ ꞌ with '.
-pub fn with_plain_apostrophes(text: Str) -> Text {
+fn with_plain_apostrophes(text: Str) -> Text {
   var plain = ""
   for c in text.chars {
     is_styled = c is '\u{2018}' | '\u{2019}' | '\u{2bb}' | '\u{2bc}' | '\u{a78b}' | '\u{a78c}'

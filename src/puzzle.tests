@@ -85,6 +85,21 @@ test "an answer has the key of what can be seen of it" (pasted: Pasted, is_case_
     == answer_key(pasted.seen(), is_case_sensitive)
 }
 
+test "a saved key loses its invisible characters, and any final full stop that they hid" {
+  (saved, current) = each(
+    ("\u{200f} Qap.\u{200e}", "Qap"),
+    ("\u{200e}a.", "a."),
+    ("e\u{ad}\u{301}", "é"),
+    ("‘a.", "'a."),
+  )
+  expect current_key(saved) == current
+}
+
+test "a new key is already current" (pasted: Pasted, is_case_sensitive: Bool) {
+  key = answer_key(pasted.typed(), is_case_sensitive)
+  expect current_key(key) == key
+}
+
 // Each row has four ways to type one letter, two in lower case and then two in capitals.
 const spellings: List<List<Text>> = [
   ["e", "e", "E", "E"],

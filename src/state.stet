@@ -12,7 +12,7 @@ import ./findings {
   Findings, Flag, Ruling, Verdict, has_verdict, standing_rulings, twice_median_of,
 }
 import ./languages { Languages }
-import ./puzzle { Answer, AnswerText, Puzzle, Rating, Sheet, with_plain_apostrophes }
+import ./puzzle { Answer, AnswerText, Puzzle, Rating, Sheet, current_key }
 
 const max_contests_per_chair = 100
 const max_writers_per_contest = 100
@@ -51,12 +51,12 @@ pub type State {
 
 pub State is store.Tables
 
-// The flag that a ruling is about. Older rulings are saved under answers with styled apostrophes,
+// The flag that a ruling is about. Older rulings are saved under the keys that answers had then,
 // so one flag can have several, which an upgrade of the table's keys couldn't merge.
 fn flag_of(key: (Text, Text, Int, Text)) -> Flag {
   claim is_about(key, result)
 
-  Flag { part: key.2, answer: with_plain_apostrophes(key.3) }
+  Flag { part: key.2, answer: current_key(key.3) }
 }
 
 pub const database = saved_state.Database<State>.new()
