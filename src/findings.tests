@@ -1,7 +1,7 @@
 import random
 import ./contest { Minutes }
 import ./puzzle { Part }
-import ./samples { apostrophes, findings_of }
+import ./samples { apostrophes, crowded_findings, findings_of }
 
 test "a wrong answer is flagged once if two or more testers give it to the same part" {
   findings = findings_of(["no,b,yes", "No.,a,yes", "no,b,yes", "yes,a,no"])
@@ -17,6 +17,10 @@ test "blanks, right answers and different mistakes aren't flagged" {
   findings = findings_of([",yes,a,b", " ,YES,b,a"])
   expect findings.flags() == [] and findings.obstacle() is none
   expect List.filled_by(4, part => findings.solved_by(part)) == [0, 2, 0, 0]
+}
+
+test "flags are found quickly among very many results" {
+  expect crowded_findings().flags().size == 100_000
 }
 
 test "a puzzle is held back until each of its flags has a ruling" {

@@ -30,3 +30,10 @@ pub fn findings_of(answers: [Str], minutes: [Minutes] = [30; 10]) -> Findings {
 
   Findings { puzzle_id: "p", puzzle: Frozen.of(puzzle), sheets, rulings: Map() }
 }
+
+// Writers who come and go can give a puzzle any number of results. This has so many that a test
+// runs out of time if it compares each with each. They share wrong answers in pairs.
+pub fn crowded_findings() -> Findings {
+  answers = List.filled_by(200_000, i => "{i / 2}")
+  findings_of(answers.map(it => it[..]), answers.map(_ => Minutes(30)))
+}
