@@ -1,4 +1,5 @@
-import ./samples { findings_of }
+import ./findings { Ruling }
+import ./samples { crowded_findings, findings_of }
 
 fn solved_in(minutes: [Minutes]) -> Findings { findings_of(minutes.map(_ => "yes"), minutes) }
 
@@ -24,4 +25,14 @@ test "a puzzle that's flagged or undertested is left out, even if it's preferred
 test "a paper runs from easy to hard, and then from short to long" {
   puzzles = [findings_of(["a", "b"], [5, 5]), solved_in([50, 50]), solved_in([20, 20])]
   expect select(puzzles, 300, []) == [2, 1, 0]
+}
+
+test "a paper is selected quickly from very many results and rulings" {
+  var crowded = crowded_findings()
+  for flag in crowded.flags() {
+    crowded.rulings[flag] = Ruling { verdict: :accepted, reason: "" }
+  }
+
+  expect select([crowded], 60, best_mix([crowded], 60).positions) == [0]
+  expect crowded.with_accepted_answers().parts[0].answers.size == 100_001
 }

@@ -32,16 +32,17 @@ FlagView is Json { writes_null = true }
 data RulingView { verdict: Verdict, reason: Text }
 
 fn show(caller: SignedIn<Text>, request: Request, contest: Str, puzzle: Str) -> Report {
-  database.read(request, state => {
-    findings = state.findings(state.viewer(caller, contest), puzzle)
-    flags = findings.flags()
-    Report {
-      results: findings.sheets.size,
-      measures: measures_of(findings),
-      flags: List.filled_by(flags.size, i => view_of(findings, i + 1, flags[i])),
-      obstacle: findings.obstacle(),
-    }
-  })
+  database.read(request, state => report_of(state.findings(state.viewer(caller, contest), puzzle)))
+}
+
+fn report_of(findings: Findings) -> Report {
+  flags = findings.flags()
+  Report {
+    results: findings.sheets.size,
+    measures: measures_of(findings),
+    flags: List.filled_by(flags.size, i => view_of(findings, i + 1, flags[i])),
+    obstacle: findings.obstacle(),
+  }
 }
 
 fn measures_of(findings: Findings) -> Measures? {
