@@ -46,26 +46,43 @@ fn Findings.flags_of(self, part: Size) -> List<Flag> {
     result.has(flag) == (flag.part == part and @is_shared_wrong_answer(flag))
   }
 
+  tally = @tally(part)
   var flags = List<Flag>()
-  for done, sheet in @sheets {
+  for answer, times in tally {
     invariant every flag: Flag {
       flags.has(flag)
-        == (flag.part == part
-          and @is_shared_wrong_answer(flag)
-          and any i in 0..done { @sheets[i].answers[part].key == flag.answer })
+        == (flag.part == part and @is_shared_wrong_answer(flag) and not _rest.has(flag.answer))
     }
 
-    answer = sheet.answers[part].key
-    if answer != "" and not @is_listed(part, answer) and @times_given(part, answer) >= several {
-      flags.push_unique(Flag { part, answer })
+    prove tally.get(answer) == times
+    if times >= several and answer != "" and not @is_listed(part, answer) {
+      flags.push(Flag { part, answer })
     }
   }
 
-  flags.sorted_by(flag => flag.answer[..])
+  flags.sort_by(flag => flag.answer[..])
+  flags
 }
 
-pub fn Findings.times_given(self, part: Int, answer: Str) -> Size {
-  @sheets.count(sheet => sheet.answers[part].key == answer)
+// How many testers gave each answer to a part. Its order would say who gave which, so don't show
+// it.
+pub fn Findings.tally(self, part: Size) -> Map<Text, Int> {
+  require part < @puzzle.parts.size
+  claim every answer: Text {
+    (result.get(answer) else 0) == @sheets.count(sheet => sheet.answers[part].key == answer)
+  }
+
+  var times = Map<Text, Int>()
+  for done, given in @sheets {
+    invariant every answer: Text {
+      (times.get(answer) else 0)
+        == @sheets[..done].count(sheet => sheet.answers[part].key == answer)
+    }
+
+    times.increment(given.answers[part].key)
+  }
+
+  times
 }
 
 fn Findings.is_listed(self, part: Int, answer: Str) -> Bool { @puzzle.parts[part].lists(answer) }
@@ -213,7 +230,7 @@ pub fn order_of_results_is_hidden(a: Findings, b: Findings, flag: Flag) -> Bool 
   proof permutation_map(a.sheets, b.sheets, sheet => Int(sheet.minutes))
   prove a.twice_median() == b.twice_median()
   prove every it: Flag { a.is_shared_wrong_answer(it) == b.is_shared_wrong_answer(it) }
-  a.times_given(flag.part, flag.answer) == b.times_given(flag.part, flag.answer)
+  (a.tally(flag.part).get(flag.answer) else 0) == (b.tally(flag.part).get(flag.answer) else 0)
     and a.solved_by(flag.part) == b.solved_by(flag.part)
     and a.median_half_minutes() == b.median_half_minutes()
     and a.mean_in_hundredths(it => it.difficulty) == b.mean_in_hundredths(it => it.difficulty)

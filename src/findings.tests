@@ -10,7 +10,7 @@ test "a wrong answer is flagged once if two or more testers give it to the same 
     Flag { part: 1, answer: "a" },
     Flag { part: 1, answer: "b" },
   ]
-  expect findings.times_given(0, "no") == 3
+  expect findings.tally(0).get("no") == 3
 }
 
 test "blanks, right answers and different mistakes aren't flagged" {

@@ -37,10 +37,11 @@ fn show(caller: SignedIn<Text>, request: Request, contest: Str, puzzle: Str) -> 
 
 fn report_of(findings: Findings) -> Report {
   flags = findings.flags()
+  tallies = List.filled_by(findings.puzzle.parts.size, part => findings.tally(part))
   Report {
     results: findings.sheets.size,
     measures: measures_of(findings),
-    flags: List.filled_by(flags.size, i => view_of(findings, i + 1, flags[i])),
+    flags: List.filled_by(flags.size, i => view_of(findings, tallies, i + 1, flags[i])),
     obstacle: findings.obstacle(),
   }
 }
@@ -63,12 +64,12 @@ fn measures_of(findings: Findings) -> Measures? {
   }
 }
 
-fn view_of(findings: Findings, number: Int, flag: Flag) -> FlagView {
+fn view_of(findings: Findings, tallies: [Map<Text, Int>], number: Int, flag: Flag) -> FlagView {
   FlagView {
     flag: number,
     part: flag.part + 1,
     answer: flag.answer,
-    testers: findings.times_given(flag.part, flag.answer),
+    testers: tallies[flag.part].get(flag.answer) else panic("a flagged answer was given"),
     ruling: findings.rulings.get(flag)
       .map(it => RulingView { verdict: it.verdict, reason: it.reason }),
   }
