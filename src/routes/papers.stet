@@ -9,7 +9,10 @@ import /src/state { State, Viewer, database, findings_speak_for_rows }
 import ./puzzles { PuzzleView }
 
 pub fn add_routes(edit router: http.Router<Text>) {
-  router.read("GET /contests/:contest/paper", show)
+  // The rulings of the largest contest take more than the default.
+  router.with(http.Options { memory: 1 << 30 }, group => {
+    group.read("GET /contests/:contest/paper", show)
+  })
 }
 
 data Paper is Json {
