@@ -1,9 +1,20 @@
 # Notes
 
 ## Open questions
-- Should a removed tester be replaced at all? Their replacement and the chair together can tell that
-  they had been testing that puzzle, and so that they gave a result if all of its testers did. For
-  now they're replaced, so that the puzzle still gets tested.
+- Who may sign up? For now anyone may, and one member can fill the server's memory with puzzles, after
+  which nobody can save anything new. A quota wouldn't stop someone with many accounts, but
+  invitations would.
+- Must testers be hidden from a chair who tries to find them? The chair can watch a puzzle's counts
+  move as each writer declares. Or they can add a second account, remove writers one at a time, and
+  see which puzzles it takes over. Stopping that means hiding the counts, and not replacing a removed
+  tester. For now the chair is trusted not to try.
+- May the chair withdraw someone else's puzzle? For now they can't, so one writer can use up all of a
+  contest's 200 places, and removing that writer doesn't free them.
+- Should more ways of typing an answer match? For now a final `。` counts, and so do the styles of
+  hyphens and double quotes, a space beside a comma, and joiners. So `a, b` and `a,b` aren't a shared
+  answer. And should a part be able to make a final `.` count? For now `.-.` matches `.-`.
+- Is a vowel sign in a name an accent? For now it is, so `मुंडा` (Munda) matches `मांडे` (Mande). That
+  can cost a puzzle a tester, or merge two families, but keeping the signs would miss some matches.
 - Should a report leave out its measures if there's only one result? They're that tester's own time
   and ratings, though it doesn't say whose. For now it shows them.
 - Should an upgrade discard a closed contest's result, if an earlier version failed to match its
@@ -31,6 +42,7 @@
 - Two languages are the same when they share a name, whatever its case, accents, spaces or
   punctuation. A stroke, hook, tail or curl on a Latin letter, as in `ø`, `ł` or `ɗ`, is an accent,
   and `ı` is `i`. The service doesn't know that Farsi is Persian, so an author lists every name.
+- Where several names in one list match, as `Võro` and `Voro` do, only the last is shown.
 - Until closing, a tester who declares a language late loses the puzzles in that language, and any
   result that they recorded for one is discarded. The same goes for one whose declaration first
   matches after an upgrade.

@@ -98,32 +98,40 @@ open the data afterward.
 did. Otherwise it's medium.
 
 **The paper** has the highest number of topics × difficulty levels × language families that fits. A
-tie goes to the highest total of enjoyment ratings. If there are too many ways to choose, it's the
-best that was found, and `is_best_mix` is false.
+tie goes to the highest total of mean enjoyment ratings. If there are too many ways to choose, it's
+the best that was found, and `is_best_mix` is false.
 
 **Limits:** a request has up to 64 KiB, and a member chairs up to 100 contests. A contest lasts up to
 a week, with 100 writers and 200 puzzles. A writer declares up to 300 languages. A puzzle has up to
-20 language names and 100 parts, each with 50 answers of 500 bytes.
+20 language names and 100 parts, each with 50 answers of 500 bytes. Anyone who can reach the service
+can sign up, and one member can store about 8 GB within these limits, so keep it from strangers.
 
 ## What's proved, and what's tested
-The proofs trust sign-in and the store. They say nothing of a request that panics, or of how long
-one takes. Reading a request into a function's arguments, and writing its reply as JSON, are only
-tested.
+The proofs trust sign-in and the store. They say nothing of a request that panics, or of the time and
+memory that one takes. Reading a request into a function's arguments, and writing its reply as JSON,
+are only tested.
 
 ### Changes
 **Proved for every route,** and also checked at each change:
 - Nobody is a tester of their own puzzle, or of one in a language that's in their declaration. Only
   a puzzle's testers, and those who were removed from the contest since, have results for it.
-- Only its tester changes a result, and only before closing. Only its author changes a puzzle, and
-  only before testing starts.
+- A result changes only before closing, and only by its tester, except that the server may discard
+  it if they've declared the puzzle's language.
+- Only its author changes a puzzle, and only before testing starts.
 - Only the chair adds writers, moves the contest to its next phase, or resolves a flag.
 
 It's also proved that every route saves an answer with the comparable form that its part calls for,
-and that a valid declaration or result is accepted and saved as it was given.
+that a valid result is accepted and saved as it was given, and that a valid declaration is saved with
+one spelling of each name.
+
+An upgrade can make two names match, so the server checks each contest that's in testing as it
+starts. It's proved that mending one leaves no tester who has declared their puzzle's language, and
+discards nobody else's result. Finding the contests to mend is only tested.
 
 **Only tested:** which spellings of a language or an answer are the same. That's tried on each case
 and normal form of every character to U+1FFFF, and on drawn words in drawn spellings. Upgrading an
-earlier version's data is only tested too, and leaves its testers as they were (see NOTES.md).
+earlier version's data is only tested too, and leaves a closed contest's testers as they were (see
+NOTES.md).
 
 ### Findings and the paper
 **Proved, from the saved results and rulings:**
@@ -155,15 +163,23 @@ no count, median or mean rating, nor which answers are flagged.
 
 **Only tested:** that the same goes for the order of the flags, a puzzle's level and the paper; that
 `GET /contests` and the replies to writes give nothing away; that removing a writer changes neither
-the chair's counts nor the chair's assignments; and that it tells nobody whether they had a result.
+the chair's counts nor the chair's assignments; that it tells nobody whether they had a result; and
+that the chair's list of writers leaves out their languages.
 
 **Not hidden:** in a very small contest, or one that the chair has made small, people can work out
 who the testers must have been. The counts move as writers declare, decline and record, so someone
-who knows when a writer did so learns more. A writer who takes over a puzzle, and is told who was
-just removed, learns that they had been testing it. Languages and times are taken on trust.
+who knows when a writer did so learns more, and the chair can see when each first declares. A writer
+who takes over a puzzle, and knows who was just removed, learns that they had been testing it. That
+writer could be the chair's second account. A puzzle's id shows when it was submitted, which may
+point to its author. Languages and times are taken on trust.
 
 ### The rest
 **Only tested:** that puzzles get all the testers they can, with the work shared evenly; the
 difficulties and ratings; the quality of the mix, against trying every subset; that results survive
-crashes and a failing disk; and the largest contest that the limits allow, with ten results for each
-puzzle.
+crashes and a failing disk; the largest contest that the limits allow, with ten results for each
+puzzle; and that the work on a puzzle doesn't grow with the square of its results.
+
+The paper is also tested with 100,000 rulings, by a script that `stet test --scripts` doesn't run:
+
+    stet build
+    DATA=$(mktemp -d) PROGRAM=$PWD/tmp/main PORT=8091 URL=http://127.0.0.1:8091 stet run slow/rulings.stet
