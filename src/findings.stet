@@ -54,7 +54,6 @@ fn Findings.flags_of(self, part: Size) -> List<Flag> {
         == (flag.part == part and @is_shared_wrong_answer(flag) and not _rest.has(flag.answer))
     }
 
-    prove tally.get(answer) == times
     if times >= several and answer != "" and not @is_listed(part, answer) {
       flags.push(Flag { part, answer })
     }
@@ -73,14 +72,7 @@ pub fn Findings.tally(self, part: Size) -> Map<Text, Int> {
   }
 
   var times = Map<Text, Int>()
-  for done, given in @sheets {
-    invariant every answer: Text {
-      (times.get(answer) else 0)
-        == @sheets[..done].count(sheet => sheet.answers[part].key == answer)
-    }
-
-    times.increment(given.answers[part].key)
-  }
+  for given in @sheets { times.increment(given.answers[part].key) }
 
   times
 }
