@@ -1,25 +1,7 @@
 # Notes
 
 ## Open questions
-- Who may sign up? For now anyone may, and one member can fill the server's memory with puzzles, after
-  which nobody can save anything new. A quota wouldn't stop someone with many accounts, but
-  invitations would.
-- Must testers be hidden from a chair who tries to find them? The chair can watch a puzzle's counts
-  move as each writer declares. Or they can add a second account, remove writers one at a time, and
-  see which puzzles it takes over. Stopping that means hiding the counts, and not replacing a removed
-  tester. For now the chair is trusted not to try.
-- May the chair withdraw someone else's puzzle? For now they can't, so one writer can use up all of a
-  contest's 200 places, and removing that writer doesn't free them.
-- Should more ways of typing an answer match? For now a final `。` counts, and so do the styles of
-  hyphens and double quotes, a space beside a comma, and joiners. So `a, b` and `a,b` aren't a shared
-  answer. And should a part be able to make a final `.` count? For now `.-.` matches `.-`.
-- Is a vowel sign in a name an accent? For now it is, so `मुंडा` (Munda) matches `मांडे` (Mande). That
-  can cost a puzzle a tester, or merge two families, but keeping the signs would miss some matches.
-- Should a report leave out its measures if there's only one result? They're that tester's own time
-  and ratings, though it doesn't say whose. For now it shows them.
-- Should an upgrade discard a closed contest's result, if an earlier version failed to match its
-  tester with the puzzle's language, such as `Kırgız` with `KIRGIZ`? Rule 1 says so, but rule 6 says
-  not, and the paper may have been used. For now the result stays.
+None.
 
 ## Rules that must always hold
 1. Nobody tests their own puzzle, or one in a language that they've declared they know.
@@ -33,6 +15,10 @@
    change after closing.
 7. The way that an apostrophe was typed never changes whether an answer is right, or shared. Nor
    does a soft hyphen, a zero-width space or a direction mark.
+8. Spaces beside `,` `;` `+` `×` or `=` never change whether an answer is right, or shared.
+9. While `JOIN_CODE` is set, nobody gets an account without it. The code is never in a reply, the
+   log or the saved data.
+10. A report never shows measures for a puzzle that has only one result.
 
 ## Other rules
 - "Several" testers are two or more. So a puzzle also needs two results to be selected, since one
@@ -42,14 +28,18 @@
 - Two languages are the same when they share a name, whatever its case, accents, spaces or
   punctuation. A stroke, hook, tail or curl on a Latin letter, as in `ø`, `ł` or `ɗ`, is an accent,
   and `ı` is `i`. The service doesn't know that Farsi is Persian, so an author lists every name.
+- A vowel sign in a name is an accent, so `मुंडा` (Munda) matches `मांडे` (Mande).
 - Where several names in one list match, as `Võro` and `Voro` do, only the last is shown.
 - Until closing, a tester who declares a language late loses the puzzles in that language, and any
-  result that they recorded for one is discarded. The same goes for one whose declaration first
-  matches after an upgrade.
+  result that they recorded for one is discarded.
+- If a tester's declaration first matches after an upgrade, they lose the puzzle and their result,
+  in every contest that's in testing. An upgrade leaves a closed contest's results alone.
 - A declaration belongs to one contest, and a new one replaces the last. A writer who is removed
   and added again has to declare again.
 - A tester who loses a puzzle, by declining, declaring or being removed, never gets it back.
   Declining also discards their result.
+- Only its author withdraws a puzzle. The chair can't.
+- The chair is trusted not to hunt for testers, by watching a puzzle's counts or by removing writers.
 - A removed writer's puzzles and recorded results stay. The chair can't leave or be replaced.
 - A removed tester is replaced whether or not they'd finished, so a puzzle can end up with more
   results than `testers_per_puzzle`. The chair never takes such a place.
@@ -58,6 +48,8 @@
 - A puzzle gets fewer testers than were asked for if too few writers may test it. Its places are
   filled as more writers declare.
 - Testing can't start without a puzzle. Closing is final, and doesn't wait for missing results.
+- No ways of typing an answer match but those in README.md. A final `。`, joiners, and the styles of
+  hyphens and double quotes count. A final `.` never does, so `.-.` matches `.-`.
 - A blank answer is a miss, but is never flagged.
 - A flag shows its answer in the form that's compared, and not as any tester typed it.
 - Where case is ignored, the single letter `ŉ` (U+0149) matches `'n`, since its capital is `ʼN`.

@@ -78,10 +78,15 @@ A puzzle's `languages` should have every name of each language that would give i
 is `phonology`, `morphology`, `syntax`, `semantics`, `writing_system`, `number_system`, `kinship` or
 `other`. A refusal looks like `{"error":"wrong_phase","message":"Testing has closed."}`.
 
+**Names** of languages and families match whatever their case, accents, spaces or punctuation. A
+vowel sign is an accent, so `मुंडा` (Munda) matches `मांडे` (Mande). That can cost a puzzle a tester, or
+merge two families.
+
 **Answers** are compared without regard to extra spaces, a final `.`, the style of apostrophe, or
 case, unless the part has `"is_case_sensitive": true`. Accents and word breaks count. Invisible
 characters don't, such as soft hyphens, zero-width spaces and direction marks, apart from joiners
-and variation selectors, which change the shapes of letters.
+and variation selectors, which change the shapes of letters. A final `。` counts, and so do the
+styles of hyphens and double quotes. No part can make a final `.` count, so `.-.` matches `.-`.
 
 These seven are all one apostrophe, even in a case-sensitive part, and a flag shows it as `'`:
 U+0027 `'`, U+2018 `‘`, U+2019 `’`, U+02BB `ʻ`, U+02BC `ʼ`, U+A78B `Ꞌ` and U+A78C `ꞌ`. So a puzzle
@@ -94,6 +99,9 @@ disagree. Then it's unresolved until the chair rules again. A flag whose answer 
 the author's goes, with its ruling. Take a backup before you upgrade, since an earlier version can't
 open the data afterward.
 
+If an upgrade first matches a tester's declaration with their puzzle's language, they lose that
+puzzle and their result, unless the contest has closed. A closed contest keeps such a result.
+
 **A part or a puzzle** is easy if under a third of its answers missed, and hard if two thirds or more
 did. Otherwise it's medium.
 
@@ -105,6 +113,8 @@ the best that was found, and `is_best_mix` is false.
 a week, with 100 writers and 200 puzzles. A writer declares up to 300 languages. A puzzle has up to
 20 language names and 100 parts, each with 50 answers of 500 bytes. Anyone who can reach the service
 can sign up, and one member can store about 8 GB within these limits, so keep it from strangers.
+Only its author can withdraw a puzzle, so one writer can use up a contest's 200 places, and removing
+that writer doesn't free them.
 
 ## What's proved, and what's tested
 The proofs trust sign-in and the store. They say nothing of a request that panics, or of the time and
@@ -130,8 +140,7 @@ discards nobody else's result. Finding the contests to mend is only tested.
 
 **Only tested:** which spellings of a language or an answer are the same. That's tried on each case
 and normal form of every character to U+1FFFF, and on drawn words in drawn spellings. Upgrading an
-earlier version's data is only tested too, and leaves a closed contest's testers as they were (see
-NOTES.md).
+earlier version's data is only tested too.
 
 ### Findings and the paper
 **Proved, from the saved results and rulings:**
@@ -170,8 +179,9 @@ that the chair's list of writers leaves out their languages.
 who the testers must have been. The counts move as writers declare, decline and record, so someone
 who knows when a writer did so learns more, and the chair can see when each first declares. A writer
 who takes over a puzzle, and knows who was just removed, learns that they had been testing it. That
-writer could be the chair's second account. A puzzle's id shows when it was submitted, which may
-point to its author. Languages and times are taken on trust.
+writer could be the chair's second account, so the chair is trusted not to hunt for testers. A
+puzzle's id shows when it was submitted, which may point to its author. Languages and times are taken
+on trust.
 
 ### The rest
 **Only tested:** that puzzles get all the testers they can, with the work shared evenly; the
