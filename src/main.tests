@@ -881,6 +881,34 @@ test "invisible marks don't make a right answer wrong, or a blank into an answer
   })
 }
 
+// ## Spaces in lists and equations
+
+test "a wrong list is shared however it's spaced, and holds its puzzle back" {
+  with_server(() => {
+    Marked { report, paper, results } = mark("1C, 2A, 3B", ["1A, 2C, 3B", "1a,2c ,3b"])
+    expect report.json_at("flags")
+      == `[{"flag":1,"part":1,"answer":"1a,2c,3b","testers":2,"ruling":null}]`
+    expect paper.text_at("left_out.0.reason") == "unresolved_flag"
+    expect results[1].text_at("answers.0") == "1a,2c ,3b"
+  })
+}
+
+test "an equation is right however it's spaced, even in a case-sensitive part" {
+  with_server(() => {
+    Marked { report, paper, .. } =
+      mark("3 × 4 + 1 = 13; B", ["3×4+1=13;B", "3 ×4+ 1 =13 ; B."], is_case_sensitive: true)
+    expect report.int_at("measures.parts.0.solved_by") == 2 and report.json_at("flags") == "[]"
+    expect paper.json_at("selected.0.puzzle.parts.0.answers") == `["3 × 4 + 1 = 13; B"]`
+  })
+}
+
+test "a list's marks count, and so do its other word breaks" {
+  with_server(() => {
+    Marked { report, .. } = mark("ka na, mi", ["kana, mi", "ka na mi", "ka na; mi"])
+    expect report.int_at("measures.parts.0.solved_by") == 0 and report.json_at("flags") == "[]"
+  })
+}
+
 // ## Every route
 
 // A customer here is a contest with its people.

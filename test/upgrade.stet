@@ -7,8 +7,9 @@ import json { Json }
 import web
 import ./support/calls { check, log_in, read, send, start }
 
-const old_data = embed "old_data/"      // in the layout of saved/0001
-const later_data = embed "later_data/"  // in that of saved/0004
+const old_data = embed "old_data/"        // in the layout of saved/0001
+const later_data = embed "later_data/"    // in that of saved/0004
+const spaced_data = embed "spaced_data/"  // in that of saved/0006
 
 data Contest { title: Text, chair: web.Client, id: Text, puzzle_id: Text }
 
@@ -204,8 +205,69 @@ fn upgrade_later_data() {
   check(exec.stop(server, :term, 10s) is :exited(0), "the server didn't stop cleanly")
 }
 
+fn check_spaces_in_open_contests(ann: web.Client) {
+  (first, second) = (log_in("tester1"), log_in("tester2"))
+
+  // Its part is case-sensitive.
+  collecting = find(ann, "collecting")
+  collecting.advance("start")
+  collecting.record(first, "3×4+1=13;B")
+  collecting.record(second, "3×4+1=13;b")
+  collecting.advance("close")
+  collecting.shows(`solved by 1; selected ["3 × 4 + 1 = 13; B"]`)
+
+  // The answer is "1C, 2A, 3B".
+  testing = find(ann, "testing")
+  result = read(first, "/contests/{testing.id}/assignments/{testing.puzzle_id}/result")
+  check(result.at("answers").json() == `["1A, 2C, 3B"]`, "an answer isn't as it was typed")
+  testing.record(second, "1a,2c ,3b")
+  testing.advance("close")
+  testing.shows("solved by 0; 2 gave 1a,2c,3b; unresolved_flag")
+}
+
+fn check_spaces_in_closed_contests(ann: web.Client) {
+  // One tester gave "1A, 2C, 3B", and one "1a,2c ,3b".
+  find(ann, "unflagged").shows("solved by 0; 2 gave 1a,2c,3b; unresolved_flag")
+
+  // Each of these had a flag for "a, b" and another for "a,b". The answer is "b, a".
+  find(ann, "both dismissed")
+    .shows(`solved by 0; 4 gave a,b, dismissed (About a, b); selected ["b, a"]`)
+  find(ann, "disputed").shows("solved by 0; 4 gave a,b; unresolved_flag")
+  find(ann, "one ruling")
+    .shows(`solved by 4; 4 gave a,b, accepted (About a, b); selected ["b, a","a,b"]`)
+
+  // So did this, where the first was accepted and the second dismissed.
+  find(ann, "now right").shows(`solved by 4; selected ["a ,b"]`)
+
+  // Its part is case-sensitive, and testers typed "A + b.." and "a + b".
+  find(ann, "odd keys").shows(
+    "solved by 2; 2 gave A+b., accepted (About A + b.); "
+      + `2 gave a+b, dismissed (About a + b); selected ["b, a","A+b."]`
+  )
+}
+
+// These answers' keys may have a space beside a mark such as a comma.
+fn upgrade_spaced_data() {
+  io.make_folders("data")
+  for (name, bytes) in spaced_data { io.save("data/{name}", bytes) }
+
+  var server = start()
+  ann = log_in("ann")
+  check_spaces_in_closed_contests(ann)
+  check_spaces_in_open_contests(ann)
+
+  find(ann, "both dismissed").rule(none)
+  find(ann, "disputed").rule("accepted")
+  crash_and_restart(edit server)
+  find(ann, "both dismissed").shows("solved by 0; 4 gave a,b; unresolved_flag")
+  find(ann, "disputed").shows(`solved by 4; 4 gave a,b, accepted (Anew); selected ["b, a","a,b"]`)
+  check(exec.stop(server, :term, 10s) is :exited(0), "the server didn't stop cleanly")
+}
+
 fn main() {
   upgrade_old_data()
   io.remove_tree("data")
   upgrade_later_data()
+  io.remove_tree("data")
+  upgrade_spaced_data()
 }

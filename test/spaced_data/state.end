@@ -1,0 +1,2 @@
+
+3703476940 27868 123 2 4931
