@@ -135,3 +135,68 @@ test "a key has just the letters and word breaks that were meant, however they w
 
   expect answer_key(typed + endings[ending], is_case_sensitive) == meant
 }
+
+// ## Spaces in lists and equations
+
+test "a space beside a character is ignored exactly if that's one of the five marks" {
+  is_case_sensitive = each(false, true)
+  for code in 0..=0xffff {
+    c = Char.of(u32(code)) else continue
+
+    // In every normal form, the Greek question mark is a semicolon.
+    is_ignored = c is ',' | ';' | '+' | '×' | '=' | '\u{37e}' or c.is_space()
+    unspaced = answer_key("a{c}b", is_case_sensitive)
+    for spaced in ["a {c}b", "a{c} b"] {
+      expect (answer_key(spaced, is_case_sensitive) == unspaced) == is_ignored
+    }
+  }
+}
+
+// The first five are the marks.
+const terms: List<Text> = [",", ";", "+", "×", "=", "ka", "é", "1.5", "-", "≠"]
+type Term = Int where 0 <= it < 10
+
+data Spaced { term: Term, unseen_before: Style, space_before: Style? }
+
+test "a key has a list's terms and marks, and just the word breaks that aren't beside a mark" (
+  list: List<Spaced>,
+  ending: Style,
+  is_case_sensitive: Bool,
+) {
+  var typed = "", meant = ""
+  for i, it in list {
+    if it.space_before is some(space) {
+      typed.add(spaces[space])
+      if i > 0 and list[i - 1].term >= 5 and it.term >= 5 { meant.add(" ") }
+    }
+
+    typed.add(unseen[it.unseen_before] + unicode.nfd(terms[it.term]))
+    meant.add(terms[it.term])
+  }
+
+  expect answer_key(typed + endings[ending], is_case_sensitive) == meant
+}
+
+type Mark = Int where 0 <= it < 5
+
+test "spaces beside a mark never matter, whatever is around them" (
+  before: Pasted,
+  mark: Mark,
+  after: Pasted,
+  is_case_sensitive: Bool,
+) {
+  (left, right) = (before.typed(), after.typed())
+  spaced = each(" {terms[mark]}", "{terms[mark]} ", " {terms[mark]} ")
+  expect answer_key(left + spaced + right, is_case_sensitive)
+    == answer_key(left + terms[mark] + right, is_case_sensitive)
+}
+
+test "nor do they matter in a key that was saved with them" (
+  before: Pasted,
+  mark: Mark,
+  after: Pasted,
+) {
+  (left, right) = (answer_key(before.typed(), true), answer_key(after.typed(), true))
+  spaced = each(" {terms[mark]}", "{terms[mark]} ", " {terms[mark]} ")
+  expect current_key(left + spaced + right) == left + terms[mark] + right
+}
