@@ -88,6 +88,10 @@ characters don't, such as soft hyphens, zero-width spaces and direction marks, a
 and variation selectors, which change the shapes of letters. A final `。` counts, and so do the
 styles of hyphens and double quotes. No part can make a final `.` count, so `.-.` matches `.-`.
 
+Spaces just before or after `,` `;` `+` `×` or `=` don't count, even in a case-sensitive part, and a
+flag shows none there. So `1A, 2C` matches `1A,2C`, but not `1A 2C` or `1A; 2C`. Spaces do count
+beside any other mark, such as `-`, `≠` or `，`.
+
 These seven are all one apostrophe, even in a case-sensitive part, and a flag shows it as `'`:
 U+0027 `'`, U+2018 `‘`, U+2019 `’`, U+02BB `ʻ`, U+02BC `ʼ`, U+A78B `Ꞌ` and U+A78C `ꞌ`. So a puzzle
 can't use two of them for different sounds. Other marks count, such as `ʿ`, `ʾ`, `ʔ` and `ˈ`. Authors

@@ -68,9 +68,19 @@ pub fn Answer.new(typed: Str, is_case_sensitive: Bool) -> Answer {
 }
 
 pub Answer is store.Row {
+  version = 4
+  fn upgrade(take old: AnswerV3) -> Answer {
+    Answer { typed: old.typed, key: without_spaces_at_marks(old.key) }
+  }
+}
+
+// Its key may have a space beside one of `unspaced_marks`.
+data AnswerV3 { typed: Text, key: Text }
+
+pub AnswerV3 is store.Row {
   version = 3
-  fn upgrade(take old: AnswerV2) -> Answer {
-    Answer { typed: old.typed, key: current_key(old.key) }
+  fn upgrade(take old: AnswerV2) -> AnswerV3 {
+    AnswerV3 { typed: old.typed, key: saved_words(old.key) }
   }
 }
 
@@ -92,6 +102,14 @@ pub AnswerV1 is store.Row
 // typed. Accents and other punctuation count, since they often write sounds. Keys are stored, so a
 // change needs a migration.
 pub fn answer_key(typed: Str, is_case_sensitive: Bool) -> Text {
+  without_spaces_at_marks(plain_words(typed, is_case_sensitive))
+}
+
+// What a key that any version saved would be today.
+pub fn current_key(saved: Str) -> Text { without_spaces_at_marks(saved_words(saved)) }
+
+// An answer's words in the form that's compared, with one space between them.
+fn plain_words(typed: Str, is_case_sensitive: Bool) -> Text {
   spaced = unicode.words(without_invisibles(typed)).join(" ")
   trimmed = unicode.trim(spaced.trim_suffix("."))
   normal = if is_case_sensitive {
@@ -104,12 +122,27 @@ pub fn answer_key(typed: Str, is_case_sensitive: Bool) -> Text {
   with_plain_apostrophes(normal)
 }
 
-// What a key that any version saved would be today.
-pub fn current_key(saved: Str) -> Text {
+// The same, from a key that any version saved.
+fn saved_words(saved: Str) -> Text {
   if not saved.chars.any(c => is_invisible(c)) { return with_plain_apostrophes(saved) }
 
   // Its case is already settled, and if it ends in a full stop, that wasn't the final one.
-  answer_key(if saved.ends_with(".") { "{saved}." } else { "{saved}" }, is_case_sensitive: true)
+  plain_words(if saved.ends_with(".") { "{saved}." } else { "{saved}" }, is_case_sensitive: true)
+}
+
+// The marks of lists and equations, beside which a space isn't a word break.
+const unspaced_marks: List<Text> = [",", ";", "+", "×", "="]
+
+fn without_spaces_at_marks(words: Str) -> Text {
+  var key = ""
+  for word in words.split(' ') {
+    is_at_mark = unspaced_marks.any(mark => key.ends_with(mark) or word.starts_with(mark))
+    if not key.is_empty() and not is_at_mark { key.push(' ') }
+    key.add(word)
+  }
+
+  // Losing a space can put = next to a combining slash, and together they're ≠.
+  if key.size < words.size { unicode.nfc(key) } else { key }
 }
 
 fn without_invisibles(text: Str) -> Text {

@@ -198,5 +198,11 @@ test "nor do they matter in a key that was saved with them" (
 ) {
   (left, right) = (answer_key(before.typed(), true), answer_key(after.typed(), true))
   spaced = each(" {terms[mark]}", "{terms[mark]} ", " {terms[mark]} ")
-  expect current_key(left + spaced + right) == left + terms[mark] + right
+  key = left + terms[mark] + right
+  expect current_key(left + spaced + right) == key and current_key(key) == key
+}
+
+test "an equals sign with a combining slash is ≠, beside which a space counts" {
+  expect answer_key(each("a=\u{338}b", "a= \u{338}b"), false) == "a≠b"
+  expect answer_key("a =\u{338} b", false) == "a ≠ b"
 }
