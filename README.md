@@ -70,7 +70,7 @@ and are 404 to anyone who isn't one of its writers. The chair is a writer too.
 | `GET`, `DELETE /assignments/:puzzle` | tester | Shows its questions, or declines it |
 | `PUT`, `GET /assignments/:puzzle/result` | tester | Records `answers` (`""` to skip one), `minutes`, and `difficulty` and `enjoyment` from 1 to 5. You can replace it until closing |
 | `POST /close` | chair | Ends testing, and unseals the reports |
-| `GET /puzzles/:puzzle/report` | author, chair | Shows the median time, ratings, each part's difficulty, and the flags |
+| `GET /puzzles/:puzzle/report` | author, chair | Shows the flags, and as `measures` the median time, ratings and each part's difficulty. With fewer than two results, `measures` is `null` |
 | `PUT`, `DELETE /puzzles/:puzzle/flags/:flag/ruling` | chair | Resolves a flag with a `verdict` and a `reason`, or reopens it. An `accepted` answer counts as right from then on, and a `dismissed` one stays wrong |
 | `GET /paper` | chair | Proposes the paper, from easy to hard, and says why each other puzzle was left out |
 
@@ -174,6 +174,9 @@ the flags and the median as a report shows them, and that a ruling goes to the f
 **Proved of the findings:** the order of their results, which is all that says whose they are, changes
 no count, median or mean rating, nor which answers are flagged.
 
+**Proved of the function that makes a report from them:** it has measures exactly if there are two or
+more results. With fewer, it has no flags either, and says only how many, and that they're too few.
+
 **Only tested:** that the same goes for the order of the flags, a puzzle's level and the paper; that
 `GET /contests` and the replies to writes give nothing away; that removing a writer changes neither
 the chair's counts nor the chair's assignments; that it tells nobody whether they had a result; and
@@ -184,8 +187,9 @@ who the testers must have been. The counts move as writers declare, decline and 
 who knows when a writer did so learns more, and the chair can see when each first declares. A writer
 who takes over a puzzle, and knows who was just removed, learns that they had been testing it. That
 writer could be the chair's second account, so the chair is trusted not to hunt for testers. A
-puzzle's id shows when it was submitted, which may point to its author. Languages and times are taken
-on trust.
+puzzle's id shows when it was submitted, which may point to its author. A chair who gave one of a
+puzzle's two results can work out the other's time and ratings from the report. Languages and times
+are taken on trust.
 
 ### The rest
 **Only tested:** that puzzles get all the testers they can, with the work shared evenly; the

@@ -590,6 +590,46 @@ test "a puzzle with no results has no measures" {
   })
 }
 
+test "a report has measures with two results, but not with one, even for the chair" {
+  with_server(() => {
+    ann = sign_up("ann")
+    contest = create_contest(ann)
+    bo = enlist(ann, contest, "bo")
+    (cy, di) = (enlist(ann, contest, "cy"), enlist(ann, contest, "di"))
+    (lone, paired) = (submit(bo, contest, "Swahili"), submit(bo, contest, "Zulu"))
+    start_testing(ann, contest)
+    _ = record(cy, contest, lone)
+    _ = record(cy, contest, paired, minutes: 20)
+    _ = record(di, contest, paired, minutes: 25)
+    close_testing(ann, contest)
+    for reader in [ann, bo] {
+      expect reader.get("{contest}/puzzles/{lone}/report").body
+        == `{"results":1,"measures":null,"flags":[],"obstacle":"too_few_results"}`
+      expect reader.get("{contest}/puzzles/{paired}/report").json_at("measures.median_minutes")
+        == "22.5"
+    }
+  })
+}
+
+test "after closing, nobody else can tell what's in a lone result" {
+  set_time_limit(5m)
+  two_worlds.run(with_server, worlds => {
+    Cast { ann, bo, cy, contest, id, .. } = under_way()
+    _ = worlds.secretly_either(
+      owner: cy,
+      outsiders: [ann, bo],
+      () => record(cy, contest, id, ["simba", ""], 50),
+      () => record(cy, contest, id, ["mbwa", "a cat"], 20),
+    )
+
+    close_testing(ann, contest)
+    for outsider in [ann, bo] {
+      try_editing(outsider, contest, id)
+      _ = outsider.delete("{contest}/assignments/{id}")
+    }
+  })
+}
+
 test "after closing, the chair dismisses, accepts or reopens a flag" {
   with_server(() => {
     Cast { ann, bo, cy, di, contest, id } = under_way()

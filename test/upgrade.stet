@@ -43,7 +43,13 @@ fn Contest.rule(self, verdict: Str?) {
 // Compares a summary of the report and the paper.
 fn Contest.shows(self, expected: Str) {
   report = read(@chair, "/contests/{@id}/puzzles/{@puzzle_id}/report")
-  var summary = "solved by {report.at("measures").at("parts").item(0).at("solved_by").int()}; "
+  measures = report.at("measures")
+  var summary = if measures.json() == "null" {
+    "{report.at("results").int()} unmeasured; "
+  } else {
+    "solved by {measures.at("parts").item(0).at("solved_by").int()}; "
+  }
+
   for flag in report.at("flags").items() {
     summary.add("{flag.at("testers").int()} gave {flag.at("answer").text()}")
     ruling = flag.at("ruling")
@@ -167,7 +173,7 @@ fn check_known_languages(ann: web.Client) {
   testers = List.filled_by(3, i => testing.is_tested_by(log_in("tester{i + 1}")))
   check(testers == [false, true, true], "a tester who knows the language wasn't replaced")
   testing.advance("close")
-  testing.shows("solved by 1; too_few_results")
+  testing.shows("1 unmeasured; too_few_results")
 
   find(ann, "known, closed").shows(`solved by 2; selected ["hale"]`)
 }

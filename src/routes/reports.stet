@@ -36,6 +36,14 @@ fn show(caller: SignedIn<Text>, request: Request, contest: Str, puzzle: Str) -> 
 }
 
 fn report_of(findings: Findings) -> Report {
+  claim result.results == findings.sheets.size
+  claim (result.measures is none) == (result.results < 2)
+
+  // Nothing else in a report tells of a lone result either.
+  claim if result.results < 2 {
+    result.flags.is_empty() and result.obstacle == :too_few_results
+  }
+
   flags = findings.flags()
   tallies = List.filled_by(findings.puzzle.parts.size, part => findings.tally(part))
   Report {
@@ -48,7 +56,7 @@ fn report_of(findings: Findings) -> Report {
 
 fn measures_of(findings: Findings) -> Measures? {
   results = findings.sheets.size
-  if results == 0 { return none }
+  if results < 2 { return none }  // One result's measures are its tester's own time and ratings.
   parts = List.filled_by(findings.puzzle.parts.size, part => {
     solved_by = findings.solved_by(part)
     percent_missed = (100 * (results - solved_by) + results / 2) / results
