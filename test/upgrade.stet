@@ -1,6 +1,6 @@
 // Starts the built server on data that its earlier versions saved. Ann chairs each contest there
-// and wrote its one puzzle, of one part, whose answer is "hale" unless a comment says otherwise.
-// Its testers are tester1 and up.
+// and wrote its one puzzle, of one part. Unless a test says otherwise, its answer is "hale" and its
+// testers are tester1 and up.
 import exec
 import io
 import json { Json }
@@ -9,6 +9,7 @@ import ./support/calls { check, log_in, read, send, start }
 
 const old_data = embed "old_data/"        // in the layout of saved/0001
 const later_data = embed "later_data/"    // in that of saved/0004
+const barred_data = embed "barred_data/"  // in the same
 const spaced_data = embed "spaced_data/"  // in that of saved/0006
 
 data Contest { title: Text, chair: web.Client, id: Text, puzzle_id: Text }
@@ -124,6 +125,17 @@ fn read_closed_contests(ann: web.Client) {
   )
 }
 
+fn start_on(files: [(Str, [u8])]) -> exec.Child {
+  io.make_folders("data")
+  for (name, bytes) in files { io.save("data/{name}", bytes) }
+  start()
+}
+
+fn stop_and_clear(server: exec.Child) {
+  check(exec.stop(server, :term, 10s) is :exited(0), "the server didn't stop cleanly")
+  io.remove_tree("data")
+}
+
 fn crash_and_restart(edit server: exec.Child) {
   _ = exec.stop(server, :kill, 0s)
   server = start()
@@ -132,10 +144,7 @@ fn crash_and_restart(edit server: exec.Child) {
 // These answers' keys may have styled apostrophes. Two testers gave each flagged answer, and a
 // ruling's reason is "About" and that answer.
 fn upgrade_old_data() {
-  io.make_folders("data")
-  for (name, bytes) in old_data { io.save("data/{name}", bytes) }
-
-  var server = start()
+  var server = start_on(old_data)
   ann = log_in("ann")
   read_closed_contests(ann)
   crash_and_restart(edit server)
@@ -159,7 +168,7 @@ fn upgrade_old_data() {
     find(ann, title).shows(`solved by 0; 4 gave 'aina, dismissed (Anew); selected ["hale"]`)
   }
 
-  check(exec.stop(server, :term, 10s) is :exited(0), "the server didn't stop cleanly")
+  stop_and_clear(server)
 }
 
 fn Contest.is_tested_by(self, tester: web.Client) -> Bool {
@@ -201,14 +210,11 @@ fn check_invisible_characters(ann: web.Client) {
 }
 
 fn upgrade_later_data() {
-  io.make_folders("data")
-  for (name, bytes) in later_data { io.save("data/{name}", bytes) }
-
-  server = start()
+  server = start_on(later_data)
   ann = log_in("ann")
   check_known_languages(ann)
   check_invisible_characters(ann)
-  check(exec.stop(server, :term, 10s) is :exited(0), "the server didn't stop cleanly")
+  stop_and_clear(server)
 }
 
 fn check_spaces_in_open_contests(ann: web.Client) {
@@ -254,10 +260,7 @@ fn check_spaces_in_closed_contests(ann: web.Client) {
 
 // These answers' keys may have a space beside a mark such as a comma.
 fn upgrade_spaced_data() {
-  io.make_folders("data")
-  for (name, bytes) in spaced_data { io.save("data/{name}", bytes) }
-
-  var server = start()
+  var server = start_on(spaced_data)
   ann = log_in("ann")
   check_spaces_in_closed_contests(ann)
   check_spaces_in_open_contests(ann)
@@ -267,13 +270,28 @@ fn upgrade_spaced_data() {
   crash_and_restart(edit server)
   find(ann, "both dismissed").shows("solved by 0; 4 gave a,b; unresolved_flag")
   find(ann, "disputed").shows(`solved by 4; 4 gave a,b, accepted (Anew); selected ["b, a","a,b"]`)
-  check(exec.stop(server, :term, 10s) is :exited(0), "the server didn't stop cleanly")
+  stop_and_clear(server)
+}
+
+// Both contests are in testing, and their puzzles are in Maraʈhi. Bo and Cy gave results for each,
+// though Bo had declared Marathi.
+fn upgrade_barred_data() {
+  server = start_on(barred_data)
+  (ann, bo, cy) = (log_in("ann"), log_in("bo"), log_in("cy"))
+  for title in ["first", "second"] {
+    contest = find(ann, title)
+    check(not contest.is_tested_by(bo), "a tester who knows the language kept the puzzle")
+    check(contest.is_tested_by(cy), "another tester lost the puzzle")
+    listed = read(ann, "/contests/{contest.id}/puzzles")
+    check(listed.at("puzzles").item(0).at("results").int() == 1, "just one result should be left")
+  }
+
+  stop_and_clear(server)
 }
 
 fn main() {
   upgrade_old_data()
-  io.remove_tree("data")
   upgrade_later_data()
-  io.remove_tree("data")
   upgrade_spaced_data()
+  upgrade_barred_data()
 }

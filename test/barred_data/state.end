@@ -1,0 +1,2 @@
+
+1216855265 10394 26 2 4859
