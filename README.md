@@ -139,8 +139,9 @@ that a valid result is accepted and saved as it was given, and that a valid decl
 one spelling of each name.
 
 An upgrade can make two names match, so the server checks each contest that's in testing as it
-starts. It's proved that mending one leaves no tester who has declared their puzzle's language, and
-discards nobody else's result. Finding the contests to mend is only tested.
+starts. It's proved that the check finds and mends every one in which a tester has declared their
+puzzle's language, and that mending one leaves no such tester, and discards nobody else's result.
+That a start makes this check is only tested.
 
 **Only tested:** which spellings of a language or an answer are the same. That's tried on each case
 and normal form of every character to U+1FFFF, and on drawn words in drawn spellings. Upgrading an

@@ -153,10 +153,31 @@ fn State.withdraw(edit self, contest_id: Str, puzzle_id: Str, tester_id: Str) {
 // An upgrade can make two names of a language match, and `rules` doesn't see that. So main calls
 // `enforce_declarations` on each of these.
 pub fn State.contests_with_barred_testers(self) -> List<Text> {
-  @contests.all().keys().filter(id => not @barred_trials(id).is_empty())
+  claim every key: (Text, Text, Text) {
+    if @is_barred(key) { result.has(key.0) }
+  }
+
+  ids = @contests.all().keys()
+  found = ids.filter(id => not @barred_trials(id).is_empty())
+  prove every key: (Text, Text, Text) {
+    if @is_barred(key) { ids.has(key.0) }
+  }
+
+  prove every id in ids { @barred_trials(id) returns _ }
+  found
+}
+
+spec fn State.is_barred(self, key: (Text, Text, Text)) -> Bool {
+  @phase_of(key.0) == :testing
+    and @trials.row(key) is some(:assigned | :removed)
+    and @knows_language(key.0, key.1, key.2)
 }
 
 fn State.barred_trials(self, contest_id: Str) -> List<(Text, Text, Text)> {
+  claim every key: (Text, Text, Text) {
+    if key.0 == contest_id and @is_barred(key) { result.has(key) }
+  }
+
   if @phase_of(contest_id) != :testing { return [] }
   @trials.keys_in(:under(contest_id))
     .filter(key => @trials.get(key) != :withdrawn and @knows_language(key.0, key.1, key.2))

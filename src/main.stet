@@ -18,7 +18,7 @@ import ./routes/papers
 import ./routes/puzzles
 import ./routes/reports
 import ./routes/writers
-import ./state { database }
+import ./state { State, database }
 
 fn add_routes(edit router: http.Router<Text>) {
   accounts.add_routes(edit router)
@@ -39,6 +39,28 @@ fn sign_in(request: http.SignInRequest) -> auth.SignIn<Text> {
   members.identify_caller(request, database.members())
 }
 
+fn mend_contests() {
+  // None that's found is skipped.
+  claim if succeeds {
+    any State.contests_with_barred_testers(_) returned found {
+      every id in found { mend_contest(id) returned _ }
+    }
+  }
+
+  contest_ids = database.state().contests_with_barred_testers()
+  for done, contest_id in contest_ids {
+    invariant every id in contest_ids[..done] { mend_contest(id) returned _ }
+
+    mend_contest(contest_id)
+  }
+}
+
+fn mend_contest(contest_id: Str) {
+  claim if succeeds { State.enforce_declarations(_, contest_id) returned _ }
+
+  database.change(rules.no_caller(), (state, _) => state.enforce_declarations(contest_id))
+}
+
 // HOSTS lists the names that the server answers to, and DATA is the folder for its data.
 fn main() {
   system.private_file_modes()  // so that this machine's other users can't read what it saves
@@ -51,10 +73,7 @@ fn main() {
   // Check the settings first, since opening the data may upgrade it, and that can't be undone.
   http_config.validate(host)
   with saved_state.Store = database.open() {
-    for contest_id in database.state().contests_with_barred_testers() {
-      database.change(rules.no_caller(), (state, _) => state.enforce_declarations(contest_id))
-    }
-
+    mend_contests()
     cores.each(config.core_count(port), _ => {
       http.serve(
         host,
