@@ -52,7 +52,11 @@ None.
   hyphens and double quotes count. A final `.` never does, so `.-.` matches `.-`.
 - A blank answer is a miss, but is never flagged.
 - A flag shows its answer in the form that's compared, and not as any tester typed it.
+- `=` with a combining slash (U+0338) is `≠`, and the Greek question mark (U+037E) is `;`. So spaces
+  count beside the first, and not beside the second.
 - Where case is ignored, the single letter `ŉ` (U+0149) matches `'n`, since its capital is `ʼN`.
 - Where case is ignored, `I` in an answer is `i`, even in Turkish. So `ı` and `İ` match neither.
 - Language families are compared as language names are.
+- Signing up checks the code first, so a request without it gets 403 even if its name or password is
+  bad too. A `code` that can't be read counts as missing, as when it isn't text or is given twice.
 - Contests and accounts can't be deleted.

@@ -7,17 +7,22 @@ paper that fits the contest's length.
 ## Running it
 
     stet build
-    tmp/main
+    JOIN_CODE=glottal-stop-2027 tmp/main
 
 It listens on http://127.0.0.1:8080 and keeps its data in data/. Set `HOST`, `PORT` or `DATA` to
 change those, and `HOSTS` to the names that it's reached by.
 
+**Set `JOIN_CODE`** to a code of your own, and give it to your writers, who need it to sign up.
+Without it, anyone who can reach the service can sign up. Make it random, since wrong guesses aren't
+limited. If it has under 16 bytes, or is empty, the server says so and exits with 2, before it opens
+the data. Setting or changing it takes a restart, and existing accounts and tokens keep working.
+
 This takes one puzzle from submission to the paper:
 
 ```sh
-url=http://127.0.0.1:8080
+url=http://127.0.0.1:8080 code=glottal-stop-2027
 field() { sed "s/.*\"$1\":\"\([^\"]*\)\".*/\1/"; }
-join() { curl -s $url/join --json "{\"name\":\"$1\",\"password\":\"a long password\"}" | field token; }
+join() { curl -s $url/join --json "{\"name\":\"$1\",\"password\":\"a long password\",\"code\":\"$code\"}" | field token; }
 call() { curl -s -H "Authorization: Bearer $1" -X "$2" "$url$3" ${4:+--json} ${4:+"$4"}; }
 
 ann=$(join ann) bo=$(join bo) cy=$(join cy)
@@ -47,9 +52,12 @@ call $ann GET $contest/paper
 
 ## The API
 `POST /join` and `POST /login` take a `name` and a `password`, and return a bearer `token`, which
-`POST /logout` ends. `POST /contests` takes a `title`, `minutes` and `testers_per_puzzle` (2 to 10,
-or 3 if it's left out), and makes you its chair. `GET /contests` lists yours, in pages (`?limit=`,
-and `?from=` with the last page's `next`).
+`POST /logout` ends. If `JOIN_CODE` is set, `POST /join` also needs exactly that as its `code`, or
+else it gets 403 `bad_join_code`, whether or not the name is taken. Otherwise a `code` is ignored.
+
+`POST /contests` takes a `title`, `minutes` and `testers_per_puzzle` (2 to 10, or 3 if it's left
+out), and makes you its chair. `GET /contests` lists yours, in pages (`?limit=`, and `?from=` with
+the last page's `next`).
 
 A contest is `collecting`, then `testing`, then `closed`. These routes are under `/contests/:contest`,
 and are 404 to anyone who isn't one of its writers. The chair is a writer too.
@@ -115,10 +123,9 @@ the best that was found, and `is_best_mix` is false.
 
 **Limits:** a request has up to 64 KiB, and a member chairs up to 100 contests. A contest lasts up to
 a week, with 100 writers and 200 puzzles. A writer declares up to 300 languages. A puzzle has up to
-20 language names and 100 parts, each with 50 answers of 500 bytes. Anyone who can reach the service
-can sign up, and one member can store about 8 GB within these limits, so keep it from strangers.
-Only its author can withdraw a puzzle, so one writer can use up a contest's 200 places, and removing
-that writer doesn't free them.
+20 language names and 100 parts, each with 50 answers of 500 bytes. One member can store about 8 GB
+within these limits, so keep `JOIN_CODE` from strangers. Only its author can withdraw a puzzle, so
+one writer can use up a contest's 200 places, and removing that writer doesn't free them.
 
 ## What's proved, and what's tested
 The proofs trust sign-in and the store. They say nothing of a request that panics, or of the time and

@@ -11,6 +11,7 @@ import server/http
 import server/members
 import server/rules
 import server/saved_state
+import ./join_code { JoinCode }
 import ./routes/accounts
 import ./routes/assignments
 import ./routes/contests
@@ -66,13 +67,14 @@ fn main() {
   system.private_file_modes()  // so that this machine's other users can't read what it saves
   host = settings.host("HOST") else "127.0.0.1"
   port = settings.port("PORT") else 8080
+  join_code = JoinCode.from_settings()
 
   // No path parameter is logged, so that the log doesn't say who tested which puzzle.
   http_config = http.Config { max_body: 65_536 }
 
   // Check the settings first, since opening the data may upgrade it, and that can't be undone.
   http_config.validate(host)
-  with saved_state.Store = database.open() {
+  with saved_state.Store = database.open(), settings.Given = settings.give(join_code) {
     mend_contests()
     cores.each(config.core_count(port), _ => {
       http.serve(

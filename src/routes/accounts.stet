@@ -1,7 +1,11 @@
 // Signing up, logging in and logging out.
+import error
+import settings
+import server/account
 import server/http { Anyone, NoLimit, Request, Response, SignedIn }
 import server/members
 import server/verbs { Verbs }
+import /src/join_code { JoinCode }
 import /src/state { database }
 
 pub fn add_routes(edit router: http.Router<Text>) {
@@ -16,7 +20,17 @@ pub fn add_routes(edit router: http.Router<Text>) {
 
 // server/members limits the rate of these two itself.
 fn join(_: Anyone<NoLimit>, request: Request) -> Response {
+  // This comes first, so that a stranger can't learn which names are taken.
+  if not settings.Given<JoinCode>.get().admits(code_in(request)) {
+    fail error.forbidden("The code to sign up is missing or wrong.", code: "bad_join_code")
+  }
+
   members.sign_up_by_name(request, database)
+}
+
+// A code that can't be read, such as a number, counts as missing.
+fn code_in(request: Request) -> Text? {
+  account.text_if_sent(request, "code") catch error.Error { status: 400, .. } { none }
 }
 
 fn log_in(_: Anyone<NoLimit>, request: Request) -> Response {
