@@ -132,6 +132,14 @@ The proofs trust sign-in and the store. They say nothing of a request that panic
 memory that one takes. Reading a request into a function's arguments, and writing its reply as JSON,
 are only tested.
 
+### Signing up
+**Proved:** while the server has a code, `POST /join` goes on to sign someone up exactly if the code
+that it read from the request is equal to it. The compiler checks that no other route signs anyone up.
+
+**Only tested:** reading `JOIN_CODE` and refusing a short one; that accounts outlast a change of code;
+and that the code is in no reply, log line or saved data. That doesn't cover a member who types it
+somewhere else, as in a title.
+
 ### Changes
 **Proved for every route,** and also checked at each change:
 - Nobody is a tester of their own puzzle, or of one in a language that's in their declaration. Only

@@ -8,3 +8,5 @@ limits src/main.stet
   may edit ($DATA or data) including $MORE_DATA
   nobody may use saved_state.Tx.skip_proof
   only src/join_code may use settings.Secret.expose
+  // These would make an account without the code.
+  nobody may use members.add_account, members.sign_up_as_guest, members.sign_up_with_identity

@@ -5,6 +5,7 @@
 import cores
 import settings
 import system
+import server/account
 import server/auth
 import server/config
 import server/http
@@ -20,6 +21,9 @@ import ./routes/puzzles
 import ./routes/reports
 import ./routes/writers
 import ./state { State, database }
+
+// No other route signs anyone up, so none can skip the code.
+claim never uses account.sign_up_with_rules except [accounts.join]
 
 fn add_routes(edit router: http.Router<Text>) {
   accounts.add_routes(edit router)

@@ -20,6 +20,13 @@ pub fn add_routes(edit router: http.Router<Text>) {
 
 // server/members limits the rate of these two itself.
 fn join(_: Anyone<NoLimit>, request: Request) -> Response {
+  claim before members.sign_up_by_name(_, _) {
+    any code_in(_) returned given { JoinCode.admits(_, given) returned true }
+  }
+
+  claim after JoinCode.admits(_, _) returned true { members.sign_up_by_name called }
+  claim never uses account.sign_up_with_rules except [members.sign_up_by_name]
+
   // This comes first, so that a stranger can't learn which names are taken.
   if not settings.Given<JoinCode>.get().admits(code_in(request)) {
     fail error.forbidden("The code to sign up is missing or wrong.", code: "bad_join_code")
