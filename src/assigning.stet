@@ -163,7 +163,6 @@ pub fn State.contests_with_barred_testers(self) -> List<Text> {
     if @is_barred(key) { ids.has(key.0) }
   }
 
-  prove every id in ids { @barred_trials(id) returns _ }
   found
 }
 

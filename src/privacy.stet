@@ -59,8 +59,6 @@ pub fn assignments_keep_secrets(a: State, b: State, viewer: Viewer) -> Bool fail
 
   // Both lists are made from the same keys, and agree on each.
   prove keys == b.submissions.keys_in(:under(viewer.contest_id))
-  prove every key in keys { a.assignment(viewer, key.1) returns _ }
-  prove every key in keys { b.assignment(viewer, key.1) returns _ }
   prove every key in keys {
     identical(a.assignment(viewer, key.1), b.assignment(viewer, key.1))
   } by {
