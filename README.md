@@ -98,7 +98,7 @@ styles of hyphens and double quotes. No part can make a final `.` count, so `.-.
 
 Spaces just before or after `,` `;` `+` `×` or `=` don't count, even in a case-sensitive part, and a
 flag shows none there. So `1A, 2C` matches `1A,2C`, but not `1A 2C` or `1A; 2C`. Spaces do count
-beside any other mark, such as `-`, `≠` or `，`.
+beside other marks, such as `-`, `≠` or `，`.
 
 These seven are all one apostrophe, even in a case-sensitive part, and a flag shows it as `'`:
 U+0027 `'`, U+2018 `‘`, U+2019 `’`, U+02BB `ʻ`, U+02BC `ʼ`, U+A78B `Ꞌ` and U+A78C `ꞌ`. So a puzzle
@@ -136,9 +136,9 @@ are only tested.
 **Proved:** while the server has a code, `POST /join` goes on to sign someone up exactly if the code
 that it read from the request is equal to it. The compiler checks that no other route signs anyone up.
 
-**Only tested:** reading `JOIN_CODE` and refusing a short one; that accounts outlast a change of code;
-and that the code is in no reply, log line or saved data. That doesn't cover a member who types it
-somewhere else, as in a title.
+**Only tested:** that the route is given the code in `JOIN_CODE`; that a short one is refused; that
+accounts outlast a change of code; and that the code is in no reply, log line or saved data. That
+doesn't cover a member who types it somewhere else, as in a title.
 
 ### Changes
 **Proved for every route,** and also checked at each change:
@@ -156,7 +156,7 @@ one spelling of each name.
 An upgrade can make two names match, so the server checks each contest that's in testing as it
 starts. It's proved that the check finds and mends every one in which a tester has declared their
 puzzle's language, and that mending one leaves no such tester, and discards nobody else's result.
-That a start makes this check is only tested.
+That a start makes this check, and saves what it mends, is only tested.
 
 **Only tested:** which spellings of a language or an answer are the same. That's tried on each case
 and normal form of every character to U+1FFFF, and on drawn words in drawn spellings. Upgrading an

@@ -150,7 +150,7 @@ fn State.withdraw(edit self, contest_id: Str, puzzle_id: Str, tester_id: Str) {
 
 // ## After an upgrade
 
-// An upgrade can make two names of a language match, and `rules` doesn't see that. So main calls
+// An upgrade can make two names of a language match, and `rules` doesn't see that. So a start calls
 // `enforce_declarations` on each of these.
 pub fn State.contests_with_barred_testers(self) -> List<Text> {
   claim every key: (Text, Text, Text) {

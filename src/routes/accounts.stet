@@ -18,7 +18,7 @@ pub fn add_routes(edit router: http.Router<Text>) {
   })
 }
 
-// server/members limits the rate of these two itself.
+// server/members limits the rate of these two itself, but it never sees a wrong code.
 fn join(_: Anyone<NoLimit>, request: Request) -> Response {
   claim before members.sign_up_by_name(_, _) {
     any code_in(_) returned given { JoinCode.admits(_, given) returned true }
