@@ -1,13 +1,16 @@
 # Notes
 
 ## Open questions
-None.
+- If a later upgrade changes which answers match, it could raise a flag on a puzzle in a final paper,
+  and rules 2 and 12 would clash. Should that upgrade reopen the paper? None does this today. As it
+  stands, the paper and the students' copy would get 500 until the chair reopened it.
 
 ## Rules that must always hold
 1. Nobody tests their own puzzle, or one in a language that they've declared they know.
-2. A puzzle with an unresolved shared wrong answer is never selected, even in a contest that was
-   saved earlier.
-3. The selected puzzles' median solving times never add up to more than the contest's length.
+2. A puzzle with an unresolved shared wrong answer is never selected, even if it's pinned, the paper is
+   final, or the contest was saved earlier.
+3. The selected puzzles' median solving times never add up to more than the contest's length, pinned
+   or not, and final or not.
 4. Nobody else sees my result before closing, and nobody is ever told that it was mine.
 5. A tester is never shown a puzzle's author, nor its answers while testing goes on. Nobody outside
    the contest sees the puzzle at all.
@@ -19,6 +22,8 @@ None.
 9. While `JOIN_CODE` is set, nobody gets an account without it. The code is never in a reply, the
    log or the saved data.
 10. A report never shows measures for a puzzle that has only one result.
+11. Every paper meets the chair's plan, and a plan is called impossible only when it is.
+12. A final paper never changes until the chair reopens it.
 
 ## Other rules
 - "Several" testers are two or more. So a puzzle also needs two results to be selected, since one
@@ -59,4 +64,9 @@ None.
 - Language families are compared as language names are.
 - Signing up checks the code first, so a request without it gets 403 even if its name or password is
   bad too. A `code` that can't be read counts as missing, as when it isn't text or is given twice.
+- The first pin that isn't ready is the first in the plan's own order.
+- While a paper is final, a request that would get 400, 403 or 404 still does. Any other request to
+  set the plan, amend the contest, rule or make it final gets `paper_is_final`, even if it would change
+  nothing, or lists other puzzles as final.
+- An id that isn't one of the contest's puzzles is 400 in a plan, but `paper_changed` in a final list.
 - Contests and accounts can't be deleted.
