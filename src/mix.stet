@@ -1,8 +1,14 @@
 // The search for the best mix of puzzles. It only advises paper.stet, which enforces the rules.
 
 // The topic, level and family are each numbered from 0, in any order.
-pub data Candidate { half_minutes: Int, topic: Size, level: Size, family: Size, enjoyment: Int }
-  where half_minutes > 0 and enjoyment >= 0
+pub data Candidate {
+  half_minutes: Int,
+  topic: Size,
+  level: Size,
+  family: Size,
+  enjoyment: Int,
+  is_pinned: Bool = false,
+} where half_minutes > 0 and enjoyment >= 0
 
 // `variety` is the number of topics, times the number of levels, times the number of families. As a
 // product, it can't be raised much by neglecting one of them. `enjoyment` breaks ties.
@@ -15,23 +21,37 @@ pub data Mix { positions: List<Size>, is_best: Bool }
 // A limit on steps, unlike one on time, gives the same paper on every request.
 const usual_steps = 20_000_000
 
-pub fn search(candidates: [Candidate], half_minutes: Int, steps: Int = usual_steps) -> Mix {
-  var draft = Draft(candidates, half_minutes)
+// The mix has every pinned candidate, and exactly `count` in all if that's given. It's empty if no
+// such mix fits.
+pub fn search(
+  candidates: [Candidate],
+  half_minutes: Int,
+  count: Int? = none,
+  steps: Int = usual_steps,
+) -> Mix {
+  var draft = Draft(candidates, half_minutes), unpinned = List<Size>()
+  for at, candidate in candidates {
+    if candidate.is_pinned { draft.add(at, candidate) } else { unpinned.push(at) }
+  }
+
   var state = Search {
     candidates,
-    by_time: List
-      .filled_by(candidates.size, at => Size(at))
-      .sorted_by(at => candidates[at].half_minutes),
-    most_enjoyment: candidates.map(it => it.enjoyment).max() else 0,
+    count,
+    by_time: unpinned.sorted_by(at => candidates[at].half_minutes),
+    most_enjoyment: unpinned.map(at => candidates[at].enjoyment).max() else 0,
     steps_left: steps,
   }
 
   // A good start cuts off most branches, and is the fallback if the steps run out.
-  for first, candidate in candidates {
-    if candidate.half_minutes > half_minutes { continue }
+  for first in unpinned {
+    if candidates[first].half_minutes > draft.half_minutes_left { continue }
     var greedy = copy draft
-    greedy.add(first, candidate)
-    greedy.fill_greedily(candidates)
+    greedy.add(first, candidates[first])
+    match count {
+      some(places) => greedy.fill_places(candidates, state.by_time, places)
+      none => greedy.fill_greedily(candidates)
+    }
+
     state.consider(greedy)
   }
 
@@ -114,10 +134,26 @@ fn Draft.fill_greedily(edit self, candidates: [Candidate]) {
   }
 }
 
-fn Draft.gain_rate(self, candidate: Candidate) -> (F64, F64) {
+// The same, until it has `count` puzzles. It always leaves time for the shortest of the others to
+// fill the remaining places, so it only stops short if nothing could fill them.
+fn Draft.fill_places(edit self, candidates: [Candidate], by_time: [Size], count: Int) {
+  var unused = by_time.filter(at => not @positions.has(at))
+  while @positions.size < count {
+    places = count - @positions.size
+    reserved = unused.first_items(places - 1).sum(at => candidates[at].half_minutes)
+    unused.retain(at => candidates[at].half_minutes <= @half_minutes_left - reserved)
+
+    // However short a puzzle is, it uses up a place, so it's charged for that share of the time.
+    share = @half_minutes_left / places
+    best = unused.remove(unused.find_max_by(at => @gain_rate(candidates[at], share)) else return)
+    @add(best, candidates[best])
+  }
+}
+
+fn Draft.gain_rate(self, candidate: Candidate, least_half_minutes: Int = 0) -> (F64, F64) {
   variety = @topics.kinds_with(candidate.topic) * @levels.kinds_with(candidate.level)
     * @families.kinds_with(candidate.family)
-  time = F64(candidate.half_minutes)
+  time = F64(max(candidate.half_minutes, least_half_minutes))
   (F64(variety - @score().variety) / time, F64(candidate.enjoyment) / time)
 }
 
@@ -125,7 +161,8 @@ fn Draft.gain_rate(self, candidate: Candidate) -> (F64, F64) {
 
 type Search {
   candidates: [Candidate],
-  by_time: List<Size>,  // the candidates' positions, shortest first
+  count: Int?,
+  by_time: List<Size>,  // the unpinned candidates' positions, shortest first
   most_enjoyment: Int,
   steps_left: Int,
   best: List<Size> = [],
@@ -133,7 +170,8 @@ type Search {
 }
 
 fn Search.consider(edit self, draft: Draft) {
-  if draft.score() > @best_score {
+  if @count is some(count) and draft.positions.size != count { return }
+  if draft.half_minutes_left >= 0 and draft.score() > @best_score {
     @best = draft.positions
     @best_score = draft.score()
   }
@@ -165,14 +203,23 @@ fn Search.try_extensions(edit self, edit draft: Draft, start: Size) -> Bool {
   true
 }
 
+// It's 0 if the draft can't reach the count.
 fn Search.most_additions(self, draft: Draft, start: Size) -> Int {
+  rest = @by_time[start..]
+  count = @count else return @fitting(draft, rest)
+  places = count - draft.positions.size
+  if places > 0 and @fitting(draft, rest.first_items(places)) == places { places } else { 0 }
+}
+
+// How many of these the draft has time for, from the first on.
+fn Search.fitting(self, draft: Draft, positions: [Size]) -> Int {
   var left = draft.half_minutes_left
-  for count, at in @by_time[start..] {
+  for count, at in positions {
     left -= @candidates[at].half_minutes
     if left < 0 { return count }
   }
 
-  @by_time.size - start
+  positions.size
 }
 
 // No draft scores more than this by gaining that many puzzles.

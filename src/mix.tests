@@ -43,12 +43,23 @@ fn plain_score(chosen: [Candidate]) -> (Int, Int) {
   (topics * levels * families, chosen.sum(it => it.enjoyment))
 }
 
-// Tries every subset.
-fn plain_best(chosen: List<Candidate>, rest: [Candidate], half_minutes: Int) -> (Int, Int) {
-  first = rest.first() else return plain_score(chosen)
-  without = plain_best(chosen, rest[1..], half_minutes)
+// Tries every subset. If none will do, the score is (0, 0).
+fn plain_best(
+  chosen: List<Candidate>,
+  rest: [Candidate],
+  half_minutes: Int,
+  count: Int? = none,
+) -> (Int, Int) {
+  is_complete = count is none or count == chosen.size
+  first = rest.first() else return if is_complete { plain_score(chosen) } else { (0, 0) }
+  without = if first.is_pinned {
+    (0, 0)
+  } else {
+    plain_best(chosen, rest[1..], half_minutes, count)
+  }
+
   if first.half_minutes > half_minutes { return without }
-  with_first = plain_best(chosen + [first], rest[1..], half_minutes - first.half_minutes)
+  with_first = plain_best(chosen + [first], rest[1..], half_minutes - first.half_minutes, count)
   if with_first > without { with_first } else { without }
 }
 
@@ -72,6 +83,37 @@ test "a search that runs out of steps says so, and still has most of the best va
   candidates = random_candidates(each(0..20), 25)
   (hurried, full) = (search(candidates, 600, steps: 0), search(candidates, 600))
   expect full.is_best and not hurried.is_best
+  variety = plain_score(hurried.positions.map(at => candidates[at])).0
+  expect 4 * variety >= 3 * plain_score(full.positions.map(at => candidates[at])).0
+}
+
+test "with pins and a count, the search finds the best mix, and a hurried one still finds some mix" (
+  seed: Int,
+  size: FewCandidates,
+  pins: [FewCandidates?; 3],
+  limit: HalfMinutes,
+) {
+  var candidates = random_candidates(seed, size)
+  for at in 0..size { candidates[at].is_pinned = pins.any(pin => pin == at) }
+  for places in 0..=size + 1 {
+    count: Int? = if places == 0 { none } else { places }
+    best = plain_best([], candidates, limit, count)
+    (hurried, full) = (search(candidates, limit, count, steps: 0), search(candidates, limit, count))
+    expect full.is_best and plain_score(full.positions.map(at => candidates[at])) == best
+    if best == (0, 0) { continue }
+    for mix in [hurried, full] {
+      chosen = mix.positions.map(at => candidates[at])
+      expect Set.of(mix.positions).size == chosen.size and (count is none or count == chosen.size)
+      expect chosen.count(it => it.is_pinned) == candidates.count(it => it.is_pinned)
+      expect chosen.sum(it => it.half_minutes) <= limit
+    }
+  }
+}
+
+test "a hurried search for a set number of puzzles has most of the best variety" {
+  (candidates, limit) = (random_candidates(each(0..20), 24), each(350, 600))
+  (hurried, full) = (search(candidates, limit, 5, steps: 0), search(candidates, limit, 5))
+  expect full.is_best
   variety = plain_score(hurried.positions.map(at => candidates[at])).0
   expect 4 * variety >= 3 * plain_score(full.positions.map(at => candidates[at])).0
 }
