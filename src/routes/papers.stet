@@ -5,6 +5,7 @@ import server/http { Request, SignedIn }
 import server/verbs { Verbs }
 import /src/findings { Findings, Level }
 import /src/paper
+import /src/plan { Plan }
 import /src/state { State, Viewer, database, findings_speak_for_rows }
 import ./puzzles { PuzzleView }
 
@@ -62,8 +63,10 @@ fn propose(state: State, viewer: Viewer) -> Paper {
   }
 
   minutes = viewer.contest.minutes
-  mix = paper.best_mix(all, minutes)
-  positions = paper.select(all, minutes, mix.positions)
+  mix = paper.best_mix(all, minutes, Plan {})
+  positions = paper.select(all, minutes, Plan {}, mix.positions) catch _ {
+    panic("the empty plan can always be met")
+  }
 
   var left_out = List<LeftOut>()
   for at, findings in all {
