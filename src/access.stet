@@ -223,12 +223,25 @@ pub fn State.all_findings(self, viewer: Viewer) -> List<Findings> {
       and every found in result { @is_source_of(viewer.contest_id, found) }
   }
 
-  viewer.check_is_chair()
-  viewer.check_phase(:closed)
+  viewer.check_may_see_paper()
   keys = @submissions.keys_in(:under(viewer.contest_id))
   all = keys.map(((_, id)) => @findings(viewer, id))
 
   // The ids differ because the keys do.
   prove every i, key in keys { key.0 == viewer.contest_id and all[i].puzzle_id == key.1 }
   all
+}
+
+// ## The paper
+
+fn Viewer.check_may_see_paper(self) {
+  @check_is_chair()
+  @check_phase(:closed)
+}
+
+pub fn State.plan(self, viewer: Viewer) -> Plan {
+  claim succeeds == (viewer.is_chair() and viewer.contest.phase == :closed)
+
+  viewer.check_may_see_paper()
+  @plans.get(viewer.contest_id) else Plan {}
 }

@@ -232,3 +232,17 @@ pub fn State.set_ruling(
     @rulings.put((contest_id, puzzle_id, flag.part, flag.answer), given)
   }
 }
+
+// ## The paper
+
+// A plan that no paper meets is saved too, since a ruling or a longer contest may put it right.
+pub fn State.set_plan(edit self, tx: Tx, contest_id: Str, plan: Plan) {
+  claim if succeeds { @plans.row(contest_id) == plan }
+
+  @admit(tx.user_id, contest_id).check_may_see_paper()
+  if not (plan.pinned + plan.barred).all(id => @submissions.has((contest_id, id))) {
+    fail error.bad_request("The plan names a puzzle that isn't here.", code: "no_such_puzzle")
+  }
+
+  @plans.put(contest_id, plan)
+}

@@ -854,6 +854,193 @@ test "a puzzle that only one tester finished is left out" {
   })
 }
 
+// ## The chair's plan
+
+// Testers leave `blanks` of the two parts blank, so 0 is easy and 2 is hard. They share a wrong
+// answer to Guarani, and only one finishes Hausa.
+table Sample | topic: Str       | blanks: Int | half_minutes: Int | enjoyment: Int {
+  ainu       | "syntax"         | 0           | 40                | 2
+  basque     | "number_system"  | 1           | 60                | 3
+  cree       | "writing_system" | 2           | 80                | 4
+  dyirbal    | "kinship"        | 2           | 220               | 5
+  ewe        | "syntax"         | 1           | 100               | 5
+  fijian     | "phonology"      | 0           | 51                | 4
+  guarani    | "morphology"     | 0           | 90                | 4
+  hausa      | "semantics"      | 0           | 20                | 5
+}
+
+// A closed contest of 180 minutes, with each Sample. Ann chairs it, Di wrote the puzzles, and Bo
+// was a tester.
+data Closed { ann: TestClient, bo: TestClient, di: TestClient, contest: Text, ids: List<Text> }
+
+fn Closed.new() -> Closed {
+  (ann, di) = (sign_up("ann"), sign_up("di"))
+  contest = create_contest(ann, minutes: 180)
+  _ = add_writer(ann, contest, di)
+  (bo, cy) = (enlist(ann, contest, "bo"), enlist(ann, contest, "cy"))
+  ids = Sample.all.map(it => submit(di, contest, it.name, it.name, it.topic))
+  start_testing(ann, contest)
+  for at, it in Sample.all {
+    first = if it == :guarani { "simba" } else if it.blanks < 2 { "mbwa" } else { "" }
+    answers = [first, if it.blanks == 0 { "a cat" } else { "" }]
+    _ = record(bo, contest, ids[at], answers, it.half_minutes / 2, it.enjoyment)
+    if it == :hausa { continue }
+    _ = record(cy, contest, ids[at], answers, it.half_minutes.ceil_div(2), it.enjoyment)
+  }
+
+  close_testing(ann, contest)
+  Closed { ann, bo, di, contest, ids }
+}
+
+fn Closed.id(self, sample: Sample) -> Text { @ids[Int(sample)] }
+fn Closed.get(self, route: Str) -> Reply { @ann.get("{@contest}/{route}") }
+
+fn Closed.plan(self, count: Int? = none, pinned: [Sample] = [], barred: [Sample] = []) -> Reply {
+  body = json.object()
+    .put("count", count)
+    .put("pinned", pinned.map(it => @id(it)))
+    .put("barred", barred.map(it => @id(it)))
+  @ann.put("{@contest}/paper/plan", body.finish())
+}
+
+fn Closed.set_minutes(self, minutes: Int) -> Reply {
+  @ann.patch(@contest, json.object().put("minutes", minutes).finish())
+}
+
+fn Closed.dismiss_flag(self) -> Reply { resolve(@ann, @contest, @id(:guarani), "dismissed") }
+
+fn Closed.reopen_flag(self) -> Reply {
+  @ann.delete("{@contest}/puzzles/{@id(:guarani)}/flags/1/ruling")
+}
+
+fn Closed.selected(self) -> Text {
+  paper = @get("paper")
+  titles = List.filled_by(paper.int_at("selected.size"), i => {
+    paper.text_at("selected.{i}.puzzle.title")
+  })
+
+  "{titles.join(" ")} in {paper.json_at("total_median_minutes")}"
+}
+
+fn Closed.left_out(self, reason: Str) -> Text {
+  paper = json.parse(@get("paper").body)
+  found = paper.at("left_out").items().filter(it => it.at("reason").as_text() == reason)
+  found.map(it => it.at("title").text()).join(" ")
+}
+
+fn is_saved(reply: Reply) -> Bool { reply.status() == 204 }
+
+fn is_conflict(reply: Reply, error: Str, mentioned: Str = "") -> Bool {
+  reply.status() == 409
+    and reply.text_at("error") == error
+    and reply.text_at("message").contains(mentioned)
+}
+
+const empty_plan = `{"count":null,"pinned":[],"barred":[]}`
+
+test "a contest starts with the empty plan, and a saved plan reads back as it was given" {
+  with_server(() => {
+    it = Closed()
+    expect it.get("paper/plan").body == empty_plan
+    expect it.selected() == "ainu fijian basque ewe cree in 165.5"
+    expect it.left_out("no_time_left") == "dyirbal"
+
+    expect is_saved(it.plan(200, [:ewe, :ainu], [:hausa, :cree]))
+    kill()
+    start([])
+    expect it.get("paper/plan").body
+      == json.object()
+        .put("count", 200)
+        .put("pinned", [it.id(:ewe), it.id(:ainu)])
+        .put("barred", [it.id(:hausa), it.id(:cree)])
+        .finish()
+    expect is_saved(it.ann.put("{it.contest}/paper/plan", `{}`))
+    expect it.get("paper/plan").body == empty_plan
+  })
+}
+
+// Sends a well-formed request to each route under /paper.
+fn try_shaping(client: TestClient, contest: Str) -> List<Reply> {
+  [
+    client.put("{contest}/paper/plan", `{"count":3,"pinned":["unknown"]}`),
+    client.get("{contest}/paper/plan"),
+  ]
+}
+
+test "only the chair shapes the paper, and only after closing" {
+  with_server(() => {
+    Closed { ann, bo, contest, .. } = Closed()
+    for reply in try_shaping(bo, contest) {
+      expect reply.status() == 403 and reply.text_at("error") == "chair_only"
+    }
+
+    for reply in try_shaping(sign_up("eve"), contest) { expect reply.status() == 404 }
+    testing = create_contest(ann)
+    _ = submit(ann, testing, "Zulu")
+    start_testing(ann, testing)
+    for reply in try_shaping(ann, testing) { expect is_conflict(reply, "wrong_phase") }
+  })
+}
+
+test "the paper is the best mix that meets the plan" {
+  with_server(() => {
+    it = Closed()
+    expect is_saved(it.plan(3)) and it.selected() == "fijian ewe cree in 115.5"
+    expect it.left_out("no_place_left") == "ainu basque dyirbal"
+    expect it.left_out("unresolved_flag") == "guarani" and it.left_out("too_few_results") == "hausa"
+
+    expect is_saved(it.plan(3, barred: [:fijian, :hausa]))
+    expect it.selected() == "ainu basque dyirbal in 160" and it.left_out("barred") == "fijian hausa"
+
+    expect is_saved(it.plan(pinned: [:dyirbal]))
+    expect it.selected() == "fijian basque dyirbal in 165.5"
+    expect it.left_out("no_time_left") == "ainu cree ewe"
+  })
+}
+
+test "an invalid plan is refused, and the old one stays" {
+  with_server(() => {
+    it = Closed()
+    foreign = submit(it.ann, create_contest(it.ann), "Zulu")
+    expect is_saved(it.plan(3))
+    for reply in [
+      it.plan(0),
+      it.plan(201),
+      it.plan(pinned: [:ainu, :ainu]),
+      it.plan(barred: [:ainu, :ainu]),
+      it.plan(pinned: [:ainu], barred: [:ainu]),
+      it.plan(1, [:ainu, :cree]),
+      it.ann.put("{it.contest}/paper/plan", json.object().put("barred", [foreign]).finish()),
+      it.ann.put("{it.contest}/paper/plan", json.object().put("pinned", [foreign]).finish()),
+      it.ann.put(
+        "{it.contest}/paper/plan",
+        json.object().put("pinned", ["a".repeat(60_000)]).finish(),
+      ),
+    ] {
+      expect reply.status() == 400
+    }
+
+    expect it.get("paper/plan").body == `{"count":3,"pinned":[],"barred":[]}`
+  })
+}
+
+test "a plan that no paper meets is saved, and the paper's refusal says why" {
+  with_server(() => {
+    it = Closed()
+    expect is_saved(it.plan(7, [:guarani]))
+    expect is_conflict(it.get("paper"), "pinned_not_ready", it.id(:guarani))
+    expect is_saved(it.plan(pinned: [:ainu, :hausa, :guarani]))
+    expect is_conflict(it.get("paper"), "pinned_not_ready", it.id(:hausa))
+    expect is_saved(it.plan(7)) and is_conflict(it.get("paper"), "too_few_puzzles")
+    expect is_saved(it.plan(pinned: [:cree, :dyirbal, :ewe]))
+    expect is_conflict(it.get("paper"), "over_time", " 200 ")
+    expect is_saved(it.plan(6)) and is_conflict(it.get("paper"), "over_time", " 275.5 ")
+    expect is_saved(it.set_minutes(275)) and is_conflict(it.get("paper"), "over_time", " 275.5 ")
+    expect is_saved(it.set_minutes(276))
+    expect it.selected() == "ainu fijian basque ewe cree dyirbal in 275.5"
+  })
+}
+
 // ## A plain model
 
 // Each puzzle has two parts, whose answer is "yes". Only the second is case-sensitive.
@@ -1116,6 +1303,9 @@ fn set_up_customer(name: Str) -> Customer {
   expect resolve(chair, closed, flagged, "accepted").status() == 204
   expect chair.delete("{closed}/puzzles/{flagged}/flags/1/ruling").status() == 204
   _ = resolve(chair, closed, flagged, "dismissed")
+  plan = json.object().put("count", 1).put("pinned", [flagged]).finish()
+  expect chair.put("{closed}/paper/plan", plan).status() == 204
+  _ = chair.get("{closed}/paper/plan")
   _ = chair.get("{closed}/paper")
   Customer {
     people: [chair, writer],

@@ -1,4 +1,5 @@
 // Selecting the puzzles for a contest's paper.
+import error
 import ./contest { Minutes }
 import ./findings { Findings }
 import ./languages
@@ -31,6 +32,22 @@ pub type Shortfall =
   | pinned_not_ready(puzzle_id: Text)
   | too_few_puzzles
   | over_time(shortest_half_minutes: Int)
+
+pub fn Shortfall.refusal(self) -> error.Error {
+  match self {
+    :pinned_not_ready(id) => error.conflict(
+      // The server made this id, since a plan is only saved with those of its contest's puzzles.
+      error.any_text("The pinned puzzle {id} has too few results or an unresolved flag."),
+      code: "pinned_not_ready",
+    )
+    :too_few_puzzles =>
+      error.conflict("Too few puzzles qualify for the plan.", code: "too_few_puzzles")
+    :over_time(half_minutes) => error.conflict(
+      "The shortest paper that meets the plan takes {F64(half_minutes) / 2.0} minutes.",
+      code: "over_time",
+    )
+  }
+}
 
 // Returns the positions of the selected puzzles, from the easiest to the hardest. It takes the
 // pinned ones first, then those at the `preferred` positions, and then any others that still fit.

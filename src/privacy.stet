@@ -20,6 +20,8 @@ pub proof fn reads_keep_secrets(a: State, b: State, viewer: Viewer, id: Str) {
   claim identical(a.own_sheet(viewer, id), b.own_sheet(viewer, id))
   claim viewer.contest.phase == :closed
     or identical(outcome(() => a.findings(viewer, id)), outcome(() => b.findings(viewer, id)))
+  claim (viewer.is_chair() and viewer.contest.phase == :closed)
+    or identical(outcome(() => a.plan(viewer)), outcome(() => b.plan(viewer)))
 
   prove a.shows_same_puzzle(b, viewer, id)
 }

@@ -12,6 +12,7 @@ import ./findings {
   Findings, Flag, Ruling, Verdict, has_verdict, standing_rulings, twice_median_of,
 }
 import ./languages { Languages }
+import ./plan { Plan }
 import ./puzzle { Answer, AnswerText, Puzzle, Rating, Sheet, current_key }
 
 const max_contests_per_chair = 100
@@ -47,6 +48,7 @@ pub type State {
   vacated_places: store.Table<(Text, Text), Int> = store.Table(),
   // by contest, puzzle, and the flag's part and answer, which `flag_of` reads
   rulings: store.Table<(Text, Text, Int, Text), Ruling> = store.Table(),
+  plans: store.Table<Text, Plan> = store.Table(),  // by contest
 }
 
 pub State is store.Tables
@@ -67,7 +69,7 @@ pub State is saved_state.Stored {
   // This runs after every change. If a rule is broken, nothing is saved.
   fn rules(before: State, after: State, edit tx: Tx) {
     // A new table won't compile until it's listed here.
-    State { contests, writers, submissions, trials, sheets, vacated_places, rulings } = after
+    State { contests, writers, submissions, trials, sheets, vacated_places, rulings, plans } = after
 
     by_chair = contests.all_changes(before.contests, (_, old_contest, new_contest) => {
       new_contest?.chair_id == tx.user_id
@@ -184,6 +186,10 @@ pub State is saved_state.Stored {
     kept_ruled = tx.keeps_rule("only the chair resolves a flag, after closing", ruled)
     proved require kept_ruled
 
+    shaped = plans.all_changes(before.plans, (id, _, _) => after.may_shape_paper(id, tx.user_id))
+    kept_shaped = tx.keeps_rule("only the chair shapes the paper, after closing", shaped)
+    proved require kept_shaped
+
     if not tx.skips_proof {
       // Answers are compared by their keys, so no route may save one with the wrong key.
       proved require after.saved_only_keyed_answers(before)
@@ -199,6 +205,10 @@ fn State.is_chair(self, contest_id: Str, member_id: Str) -> Bool {
 }
 
 fn State.phase_of(self, contest_id: Str) -> Phase? { @contests.get(contest_id)?.phase }
+
+fn State.may_shape_paper(self, contest_id: Str, member_id: Str) -> Bool {
+  @is_chair(contest_id, member_id) and @phase_of(contest_id) == :closed
+}
 
 fn State.is_impartial(self, contest_id: Str, puzzle_id: Str, member_id: Str) -> Bool {
   @submissions.get((contest_id, puzzle_id)) is some(submission)

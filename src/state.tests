@@ -257,3 +257,10 @@ test "only the chair resolves a flag, after closing" {
   is_allowed = name == "ann" and phase == :closed
   expect broken == if is_allowed { "" } else { "only the chair resolves a flag, after closing" }
 }
+
+test "only the chair shapes the paper, after closing" {
+  (name, phase) = (each("ann", "bo"), each(Phase.all))
+  broken = broken_rule(sample_in(phase), name, state => state.plans.put("c", Plan { count: 1 }))
+  is_allowed = name == "ann" and phase == :closed
+  expect broken == if is_allowed { "" } else { "only the chair shapes the paper, after closing" }
+}

@@ -100,12 +100,13 @@ pub fn record(
   puzzle_id: Str,
   answers: [Str] = ["mbwa", "the cat"],
   minutes: Int = 30,
+  enjoyment: Int = 4,
 ) -> Reply {
   body = json.object()
     .put("answers", answers.map(answer => "{answer}"))
     .put("minutes", minutes)
     .put("difficulty", 2)
-    .put("enjoyment", 4)
+    .put("enjoyment", enjoyment)
   tester.put("{contest}/assignments/{puzzle_id}/result", body.finish())
 }
 

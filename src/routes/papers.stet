@@ -1,7 +1,7 @@
-// The route that proposes a contest's paper. A paper isn't stored, so it can't be out of date after
-// a flag is reopened or the contest is shortened.
+// The routes that plan and propose a contest's paper. A paper isn't stored, so it can't be out of
+// date after a flag is reopened or the contest is shortened.
 import json { Json }
-import server/http { Request, SignedIn }
+import server/http { Request, Response, SignedIn }
 import server/verbs { Verbs }
 import /src/findings { Findings, Level }
 import /src/paper
@@ -10,11 +10,30 @@ import /src/state { State, Viewer, database, findings_speak_for_rows }
 import ./puzzles { PuzzleView }
 
 pub fn add_routes(edit router: http.Router<Text>) {
+  // allow(mass-assignment): the chair sets all of a plan.
+  router.write("PUT /contests/:contest/paper/plan", set_plan)
+  router.read("GET /contests/:contest/paper/plan", show_plan)
+
   // The rulings of the largest contest take more than the default.
   router.with(http.Options { memory: 1 << 30 }, group => {
     group.read("GET /contests/:contest/paper", show)
   })
 }
+
+// ## The plan
+
+fn set_plan(caller: SignedIn<Text>, request: Request, contest: Str, plan: Plan) -> Response {
+  database.write(request, caller, (state, tx) => {
+    state.set_plan(tx, contest, plan)
+    http.empty(204)
+  })
+}
+
+fn show_plan(caller: SignedIn<Text>, request: Request, contest: Str) -> Plan {
+  database.read(request, state => state.plan(state.viewer(caller, contest)))
+}
+
+// ## The chair's copy
 
 data Paper is Json {
   minutes: Int,
@@ -26,14 +45,14 @@ data Paper is Json {
 
 data Selected { median_minutes: F64, level: Level, puzzle: PuzzleView }
 data LeftOut { id: Text, title: Text, reason: Reason }
-type Reason = too_few_results | unresolved_flag | no_time_left
+type Reason = barred | too_few_results | unresolved_flag | no_time_left | no_place_left
 
 fn show(caller: SignedIn<Text>, request: Request, contest: Str) -> Paper {
   database.read(request, state => propose(state, state.viewer(caller, contest)))
 }
 
 fn propose(state: State, viewer: Viewer) -> Paper {
-  claim succeeds == (viewer.is_chair() and viewer.contest.phase == :closed)
+  claim if succeeds { viewer.is_chair() and viewer.contest.phase == :closed }
   claim if succeeds {
     every it in result.selected { state.is_cleared(viewer.contest_id, it.puzzle.id) }
   }
@@ -44,10 +63,11 @@ fn propose(state: State, viewer: Viewer) -> Paper {
 
   claim if succeeds { result.selected.all_distinct(it => it.puzzle.id) }
 
-  // No puzzle is left out that could have been added.
-  claim if succeeds {
+  // Without a count, no puzzle is left out that could have been added.
+  claim if succeeds and state.plan(viewer).count is none {
     every found in state.all_findings(viewer) {
       if found.is_selectable()
+          and not state.plan(viewer).barred.has(found.puzzle_id)
           and (every it in result.selected { it.puzzle.id != found.puzzle_id }) {
         result.twice_saved_total(state, viewer) + found.twice_median() > 2 * viewer.contest.minutes
       }
@@ -62,15 +82,15 @@ fn propose(state: State, viewer: Viewer) -> Paper {
     findings_speak_for_rows(state, viewer.contest_id, found)
   }
 
-  minutes = viewer.contest.minutes
-  mix = paper.best_mix(all, minutes, Plan {})
-  positions = paper.select(all, minutes, Plan {}, mix.positions) catch _ {
-    panic("the empty plan can always be met")
+  (minutes, plan) = (viewer.contest.minutes, state.plan(viewer))
+  mix = paper.best_mix(all, minutes, plan)
+  positions = paper.select(all, minutes, plan, mix.positions) catch shortfall {
+    fail shortfall.refusal()
   }
 
   var left_out = List<LeftOut>()
   for at, findings in all {
-    if not positions.has(at) { left_out.push(as_left_out(findings)) }
+    if not positions.has(at) { left_out.push(as_left_out(findings, plan)) }
   }
 
   selected = positions.map(at => as_selected(all[at]))
@@ -102,11 +122,12 @@ fn as_selected(findings: Findings) -> Selected {
   }
 }
 
-fn as_left_out(findings: Findings) -> LeftOut {
+fn as_left_out(findings: Findings, plan: Plan) -> LeftOut {
   reason: Reason = match findings.obstacle() {
+    _ if plan.barred.has(findings.puzzle_id) => :barred
     some(:too_few_results) => :too_few_results
     some(:unresolved_flag) => :unresolved_flag
-    none => :no_time_left
+    none => if plan.count is none { :no_time_left } else { :no_place_left }
   }
 
   LeftOut { id: findings.puzzle_id, title: findings.puzzle.title, reason }
