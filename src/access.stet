@@ -245,3 +245,26 @@ pub fn State.plan(self, viewer: Viewer) -> Plan {
   viewer.check_may_see_paper()
   @plans.get(viewer.contest_id) else Plan {}
 }
+
+pub fn State.final_paper(self, viewer: Viewer) -> FinalPaper? {
+  claim succeeds == (viewer.is_chair() and viewer.contest.phase == :closed)
+
+  viewer.check_may_see_paper()
+  @final_papers.get(viewer.contest_id)
+}
+
+// What was proposed for a contest at one revision. Only this module can make or read one.
+pub type Proposal { contest_id: Text, revision: Int, proposed: Proposed }
+type Proposed = met(puzzle_ids: List<Text>, is_best_mix: Bool) | unmet(Shortfall)
+
+pub fn State.proposal(self, viewer: Viewer) -> Proposal {
+  (all, plan, minutes) = (@all_findings(viewer), @plan(viewer), viewer.contest.minutes)
+  (contest_id, revision) = (viewer.contest_id, @revision(viewer.contest_id))
+  mix = paper.best_mix(all, minutes, plan)
+  positions = paper.select(all, minutes, plan, mix.positions) catch shortfall {
+    return Proposal { contest_id, revision, proposed: :unmet(shortfall) }
+  }
+
+  puzzle_ids = positions.map(at => all[at].puzzle_id)
+  Proposal { contest_id, revision, proposed: :met(puzzle_ids, mix.is_best) }
+}

@@ -24,6 +24,7 @@ pub fn State.create_contest(
 
 pub fn State.amend_contest(edit self, tx: Tx, contest_id: Str, title: Title?, minutes: Minutes?) {
   @admit(tx.user_id, contest_id).check_is_chair()
+  @begin_revision(contest_id)
   _ = @contests.update(contest_id, contest => {
     if title is some(new_title) { contest.title = new_title }
     if minutes is some(new_minutes) { contest.minutes = new_minutes }
@@ -223,6 +224,7 @@ pub fn State.set_ruling(
   viewer.check_is_chair()
   flags = @findings(viewer, puzzle_id).flags()
   if not (1 <= flag_number <= flags.size) { fail error.not_found() }
+  @begin_revision(contest_id)
   flag = flags[flag_number - 1]
   for key in @rulings.all().under((contest_id, puzzle_id, flag.part)).keys() {
     if flag_of(key) == flag { @rulings.remove(key) }
@@ -244,5 +246,51 @@ pub fn State.set_plan(edit self, tx: Tx, contest_id: Str, plan: Plan) {
     fail error.bad_request("The plan names a puzzle that isn't here.", code: "no_such_puzzle")
   }
 
+  @begin_revision(contest_id)
   @plans.put(contest_id, plan)
+}
+
+// In a large contest, proposing a paper takes longer than a change may. So the caller brings an
+// `earlier` proposal, and another is only made here if that's out of date.
+pub fn State.make_final(
+  edit self,
+  tx: Tx,
+  contest_id: Str,
+  puzzle_ids: PuzzleIds,
+  earlier: Proposal,
+) {
+  claim if succeeds { @final_papers.row(contest_id)?.puzzle_ids == puzzle_ids }
+
+  viewer = @admit(tx.user_id, contest_id)
+  viewer.check_may_see_paper()
+  @check_not_final(contest_id)
+  is_current = earlier.contest_id == contest_id and earlier.revision == @revision(contest_id)
+  proposal = if is_current { earlier } else { @proposal(viewer) }
+  match proposal.proposed {
+    :unmet(shortfall) => fail shortfall.refusal()
+    :met(proposed_ids, is_best_mix) => {
+      if proposed_ids.sorted() != puzzle_ids.sorted() {
+        fail error.conflict("Those aren't the puzzles that are proposed.", code: "paper_changed")
+      }
+
+      @final_papers.insert(contest_id, FinalPaper { puzzle_ids, is_best_mix })
+    }
+  }
+}
+
+pub fn State.reopen_paper(edit self, tx: Tx, contest_id: Str) {
+  @admit(tx.user_id, contest_id).check_may_see_paper()
+  @final_papers.remove(contest_id)
+}
+
+// Call this before any edit that could change the contest's paper.
+fn State.begin_revision(edit self, contest_id: Str) {
+  @check_not_final(contest_id)
+  @revisions.put(contest_id, @revision(contest_id) + 1)
+}
+
+fn State.check_not_final(self, contest_id: Str) {
+  if @final_papers.has(contest_id) {
+    fail error.conflict("The paper is final until it's reopened.", code: "paper_is_final")
+  }
 }

@@ -394,6 +394,7 @@ test "a tester can't tell who wrote a puzzle or what its answers are, even if th
       for tester in [ann, di] {
         expect record(tester, contest, id).status() == 204
         try_editing(tester, contest, id)
+        _ = try_shaping(tester, contest, id)
       }
     },
     except: ["POST /contests/:contest/close"],
@@ -538,7 +539,10 @@ test "before closing, nobody else can tell what's in a result" {
         () => record(cy, contest, id, ["mbwa", "a cat"], 20),
       )
 
-      for outsider in [ann, bo, di] { try_editing(outsider, contest, id) }
+      for outsider in [ann, bo, di] {
+        try_editing(outsider, contest, id)
+        _ = try_shaping(outsider, contest, id)
+      }
     },
     except: ["POST /contests/:contest/close"],
   )
@@ -960,10 +964,12 @@ test "a contest starts with the empty plan, and a saved plan reads back as it wa
 }
 
 // Sends a well-formed request to each route under /paper.
-fn try_shaping(client: TestClient, contest: Str) -> List<Reply> {
+fn try_shaping(client: TestClient, contest: Str, id: Str = "unknown") -> List<Reply> {
   [
-    client.put("{contest}/paper/plan", `{"count":3,"pinned":["unknown"]}`),
+    client.put("{contest}/paper/plan", json.object().put("pinned", [id]).finish()),
     client.get("{contest}/paper/plan"),
+    client.put("{contest}/paper/final", json.object().put("puzzles", [id]).finish()),
+    client.delete("{contest}/paper/final"),
   ]
 }
 
@@ -1038,6 +1044,127 @@ test "a plan that no paper meets is saved, and the paper's refusal says why" {
     expect is_saved(it.set_minutes(275)) and is_conflict(it.get("paper"), "over_time", " 275.5 ")
     expect is_saved(it.set_minutes(276))
     expect it.selected() == "ainu fijian basque ewe cree dyirbal in 275.5"
+  })
+}
+
+// ## The final paper
+
+fn Closed.make_final(self, puzzles: [Sample]) -> Reply {
+  body = json.object().put("puzzles", puzzles.map(it => @id(it)))
+  @ann.put("{@contest}/paper/final", body.finish())
+}
+
+fn Closed.reopen_paper(self) -> Reply { @ann.delete("{@contest}/paper/final") }
+fn Closed.is_final(self) -> Bool { json.parse(@get("paper").body).at("is_final").bool() }
+
+test "only the puzzles that are proposed can be made final, once each" {
+  with_server(() => {
+    it = Closed()
+    expect is_saved(it.plan(3)) and it.make_final([]).status() == 400
+    expect it.make_final([:cree, :fijian, :ewe, :ewe]).status() == 400
+    expect is_conflict(it.make_final([:cree, :fijian]), "paper_changed")
+    expect is_conflict(it.make_final([:cree, :fijian, :ewe, :ainu]), "paper_changed")
+    expect is_conflict(it.ann.put("{it.contest}/paper/final", `{"puzzles":[""]}`), "paper_changed")
+    expect is_saved(it.plan(7)) and is_conflict(it.make_final([:cree]), "too_few_puzzles")
+    expect is_saved(it.plan(6)) and is_conflict(it.make_final([:cree]), "over_time", " 275.5 ")
+  })
+}
+
+test "a paper isn't made final once a longer contest or a reopened flag has changed it" {
+  with_server(() => {
+    it = Closed()
+    expect is_saved(it.plan(3, [:guarani])) and is_saved(it.dismiss_flag())
+    expect it.selected() == "fijian guarani cree in 110.5"
+    expect is_saved(it.set_minutes(181))
+    expect is_conflict(it.make_final([:fijian, :guarani, :cree]), "paper_changed")
+    expect it.selected() == "fijian guarani dyirbal in 180.5" and not it.is_final()
+    expect is_saved(it.reopen_flag())
+    for reply in [it.get("paper"), it.make_final([:fijian, :guarani, :dyirbal])] {
+      expect is_conflict(reply, "pinned_not_ready", it.id(:guarani))
+    }
+  })
+}
+
+test "a final paper keeps the chair's order, and outlasts other requests and a crash" {
+  with_server(() => {
+    it = Closed()
+    expect is_saved(it.plan(3))
+    expect is_saved(it.make_final([:cree, :fijian, :ewe]))
+    expect it.selected() == "cree fijian ewe in 115.5" and it.is_final()
+    expect it.left_out("no_place_left") == "ainu basque dyirbal"
+    paper = it.get("paper").body
+    for reply in [
+      it.plan(4),
+      it.set_minutes(100),
+      it.ann.patch(it.contest, `{"title":"Other"}`),
+      it.dismiss_flag(),
+      it.reopen_flag(),
+      it.make_final([:cree, :fijian, :ewe]),
+      it.make_final([:ainu]),
+    ] {
+      expect is_conflict(reply, "paper_is_final")
+    }
+
+    expect it.ann.put("{it.contest}/paper/plan", `{"pinned":["unknown"]}`).status() == 400
+    expect it.bo.patch(it.contest, `{"minutes":100}`).status() == 403
+    expect resolve(it.ann, it.contest, it.id(:guarani), "dismissed", flag: 2).status() == 404
+
+    _ = add_writer(it.ann, it.contest, sign_up("eve"))
+    remove_writer(it.ann, it.contest, it.di)
+    kill()
+    start([])
+    expect it.get("paper").body == paper
+  })
+}
+
+test "reopening a final paper makes it a proposal again, and keeps the plan" {
+  with_server(() => {
+    it = Closed()
+    expect is_saved(it.plan(3)) and is_saved(it.make_final([:cree, :fijian, :ewe]))
+    for _ in 0..2 { expect is_saved(it.reopen_paper()) }
+    kill()
+    start([])
+    expect it.selected() == "fijian ewe cree in 115.5" and not it.is_final()
+    expect it.get("paper/plan").int_at("count") == 3 and is_saved(it.dismiss_flag())
+  })
+}
+
+test "a retry of making the paper final gets its first reply, whatever has happened since" {
+  with_server(() => {
+    it = Closed()
+    keyed = Closed { ..it, ann: it.ann.with_header("idempotency-key", "k") }
+    expect is_saved(it.plan(3))
+    for _ in 0..2 { expect is_saved(keyed.make_final([:cree, :fijian, :ewe])) }
+    expect is_saved(it.reopen_paper()) and is_saved(it.plan(7))
+    expect is_saved(keyed.make_final([:cree, :fijian, :ewe]))
+    expect is_conflict(it.get("paper"), "too_few_puzzles")
+  })
+}
+
+type Rival = reopens_flag | shortens | bars | reorders | renames
+
+test "a change that's sent just as the paper is made final can't spoil it" {
+  set_time_limit(5m)
+  rival = each(Rival.all)
+  with_server(() => {
+    it = Closed()
+    expect is_saved(it.plan(3, [:guarani])) and is_saved(it.dismiss_flag())
+    replies = simulate(only: [], () => tasks.map_index(2, i => match rival {
+      _ if i == 0 => it.make_final([:cree, :guarani, :fijian])
+      :reopens_flag => it.reopen_flag()
+      :shortens => it.set_minutes(100)
+      :bars => it.plan(3, barred: [:cree])
+      :reorders => it.make_final([:fijian, :cree, :guarani])
+      :renames => it.ann.patch(it.contest, `{"title":"Other"}`)
+    }))
+
+    if is_saved(replies[0]) {
+      expect it.selected() == "cree guarani fijian in 110.5" and it.is_final()
+      expect is_conflict(replies[1], "paper_is_final")
+        or (rival == :renames and is_saved(replies[1]))
+    } else {
+      expect replies[0].status() == 409 and is_saved(replies[1]) and rival != :renames
+    }
   })
 }
 
@@ -1293,9 +1420,11 @@ fn set_up_customer(name: Str) -> Customer {
   _ = add_writer(chair, closed, second)
   for tester in [writer, second] { declare(tester, closed, []) }
   flagged = submit(chair, closed, "{name}i")
+  (solved, untested) = (submit(chair, closed, "{name}o"), submit(chair, closed, "{name}u"))
   start_testing(chair, closed)
   for tester in [writer, second] {
     _ = record(tester, closed, flagged, ["{name} slip", "a cat"])
+    _ = record(tester, closed, solved)
   }
 
   close_testing(chair, closed)
@@ -1303,8 +1432,11 @@ fn set_up_customer(name: Str) -> Customer {
   expect resolve(chair, closed, flagged, "accepted").status() == 204
   expect chair.delete("{closed}/puzzles/{flagged}/flags/1/ruling").status() == 204
   _ = resolve(chair, closed, flagged, "dismissed")
-  plan = json.object().put("count", 1).put("pinned", [flagged]).finish()
-  expect chair.put("{closed}/paper/plan", plan).status() == 204
+  plan = json.object().put("count", 2).put("pinned", [flagged, solved]).put("barred", [untested])
+  expect chair.put("{closed}/paper/plan", plan.finish()).status() == 204
+  final = json.object().put("puzzles", [solved, flagged])
+  expect chair.put("{closed}/paper/final", final.finish()).status() == 204
+  expect chair.delete("{closed}/paper/final").status() == 204
   _ = chair.get("{closed}/paper/plan")
   _ = chair.get("{closed}/paper")
   Customer {

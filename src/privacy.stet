@@ -22,6 +22,8 @@ pub proof fn reads_keep_secrets(a: State, b: State, viewer: Viewer, id: Str) {
     or identical(outcome(() => a.findings(viewer, id)), outcome(() => b.findings(viewer, id)))
   claim (viewer.is_chair() and viewer.contest.phase == :closed)
     or identical(outcome(() => a.plan(viewer)), outcome(() => b.plan(viewer)))
+  claim (viewer.is_chair() and viewer.contest.phase == :closed)
+    or identical(outcome(() => a.final_paper(viewer)), outcome(() => b.final_paper(viewer)))
 
   prove a.shows_same_puzzle(b, viewer, id)
 }

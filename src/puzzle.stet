@@ -100,7 +100,7 @@ pub AnswerV1 is store.Row
 
 // Ignores spacing, invisible characters, a final full stop, and how an accent or an apostrophe was
 // typed. Accents and other punctuation count, since they often write sounds. Keys are stored, so a
-// change needs a migration.
+// change needs a migration, which has to allow for final papers (NOTES.md).
 pub fn answer_key(typed: Str, is_case_sensitive: Bool) -> Text {
   without_spaces_at_marks(plain_words(typed, is_case_sensitive))
 }

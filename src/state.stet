@@ -12,7 +12,8 @@ import ./findings {
   Findings, Flag, Ruling, Verdict, has_verdict, standing_rulings, twice_median_of,
 }
 import ./languages { Languages }
-import ./plan { Plan }
+import ./paper { Shortfall }
+import ./plan { Plan, PuzzleIds }
 import ./puzzle { Answer, AnswerText, Puzzle, Rating, Sheet, current_key }
 
 const max_contests_per_chair = 100
@@ -24,6 +25,10 @@ data Submission { author_id: Text, puzzle: Frozen<Puzzle> }
 // A trial is kept after it ends, so that its tester isn't given the same puzzle again. If they were
 // removed from the contest, any result stays, and if it was withdrawn, there's none.
 type Trial = assigned | withdrawn | removed
+
+// A final paper's puzzles, in the chair's order. The rest of what it shows is worked out from rows
+// that can't change while it's final.
+pub data FinalPaper { puzzle_ids: PuzzleIds, is_best_mix: Bool }
 
 data ContestIndexes { chair: store.Index<Text> }
 
@@ -48,7 +53,9 @@ pub type State {
   vacated_places: store.Table<(Text, Text), Int> = store.Table(),
   // by contest, puzzle, and the flag's part and answer, which `flag_of` reads
   rulings: store.Table<(Text, Text, Int, Text), Ruling> = store.Table(),
-  plans: store.Table<Text, Plan> = store.Table(),  // by contest
+  plans: store.Table<Text, Plan> = store.Table(),               // by contest
+  final_papers: store.Table<Text, FinalPaper> = store.Table(),  // by the same
+  revisions: store.Table<Text, Int> = store.Table(),            // by the same, for `revision`
 }
 
 pub State is store.Tables
@@ -69,7 +76,18 @@ pub State is saved_state.Stored {
   // This runs after every change. If a rule is broken, nothing is saved.
   fn rules(before: State, after: State, edit tx: Tx) {
     // A new table won't compile until it's listed here.
-    State { contests, writers, submissions, trials, sheets, vacated_places, rulings, plans } = after
+    State {
+      contests,
+      writers,
+      submissions,
+      trials,
+      sheets,
+      vacated_places,
+      rulings,
+      plans,
+      final_papers,
+      revisions,
+    } = after
 
     by_chair = contests.all_changes(before.contests, (_, old_contest, new_contest) => {
       new_contest?.chair_id == tx.user_id
@@ -187,8 +205,32 @@ pub State is saved_state.Stored {
     proved require kept_ruled
 
     shaped = plans.all_changes(before.plans, (id, _, _) => after.may_shape_paper(id, tx.user_id))
+      and final_papers.all_changes(before.final_papers, (id, _, _) => {
+        after.may_shape_paper(id, tx.user_id)
+      })
+
     kept_shaped = tx.keeps_rule("only the chair shapes the paper, after closing", shaped)
     proved require kept_shaped
+
+    // The rules above keep a closed contest's puzzles and results as they are.
+    settled = final_papers.all_changes(before.final_papers, (_, old_paper, new_paper) => {
+      old_paper is none or new_paper is none
+    })
+      and after.all_revised(
+        before,
+        id => not before.final_papers.has(id) and not final_papers.has(id),
+      )
+
+    kept_settled = tx.keeps_rule("a final paper doesn't change until it's reopened", settled)
+    proved require kept_settled
+
+    counted = after.all_revised(before, id => after.revision(id) > before.revision(id))
+      and revisions.all_changes(before.revisions, (id, _, _) => {
+        after.revision(id) > before.revision(id)
+      })
+
+    kept_counted = tx.keeps_rule("whatever could change a paper raises its revision", counted)
+    proved require kept_counted
 
     if not tx.skips_proof {
       // Answers are compared by their keys, so no route may save one with the wrong key.
@@ -209,6 +251,16 @@ fn State.phase_of(self, contest_id: Str) -> Phase? { @contests.get(contest_id)?.
 fn State.may_shape_paper(self, contest_id: Str, member_id: Str) -> Bool {
   @is_chair(contest_id, member_id) and @phase_of(contest_id) == :closed
 }
+
+// Tests each closed contest whose title, length, plan or rulings have changed since `before`.
+inline fn State.all_revised(self, before: State, rule: fn(Str) -> Bool) -> Bool {
+  @contests.all_changes(before.contests, (id, _, _) => before.phase_of(id) != :closed or rule(id))
+    and @plans.all_changes(before.plans, (id, _, _) => rule(id))
+    and @rulings.all_changes(before.rulings, (key, _, _) => rule(key.0))
+}
+
+// While a closed contest's revision stays the same, so does the paper that's proposed for it.
+fn State.revision(self, contest_id: Str) -> Int { @revisions.get(contest_id) else 0 }
 
 fn State.is_impartial(self, contest_id: Str, puzzle_id: Str, member_id: Str) -> Bool {
   @submissions.get((contest_id, puzzle_id)) is some(submission)

@@ -252,15 +252,82 @@ test "only a puzzle's testers have results for it" {
 test "only the chair resolves a flag, after closing" {
   (name, phase) = (each("ann", "bo"), each(Phase.all))
   ruling = Ruling { verdict: :dismissed, reason: "" }
-  broken =
-    broken_rule(sample_in(phase), name, state => state.rulings.put(("c", "p", 0, "no"), ruling))
+  broken = broken_rule(sample_in(phase), name, state => {
+    state.revisions.put("c", 1)
+    state.rulings.put(("c", "p", 0, "no"), ruling)
+  })
+
   is_allowed = name == "ann" and phase == :closed
   expect broken == if is_allowed { "" } else { "only the chair resolves a flag, after closing" }
 }
 
+fn State.put_final(edit self, puzzle_ids: PuzzleIds) {
+  @final_papers.put("c", FinalPaper { puzzle_ids, is_best_mix: true })
+}
+
+type Revised = title | minutes | plan | ruling
+
+fn State.revise(edit self, revised: Revised) {
+  match revised {
+    :title => @edit_contest(it => it.title = "Other")
+    :minutes => @edit_contest(it => it.minutes = 90)
+    :plan => @plans.put("c", Plan { count: 1 })
+    :ruling => @rulings.put(("c", "p", 0, "no"), Ruling { verdict: :dismissed, reason: "" })
+  }
+}
+
 test "only the chair shapes the paper, after closing" {
   (name, phase) = (each("ann", "bo"), each(Phase.all))
-  broken = broken_rule(sample_in(phase), name, state => state.plans.put("c", Plan { count: 1 }))
+  (is_final, is_plan) = each((false, true), (false, false), (true, false))
+  var before = sample_in(phase)
+  if is_final { before.put_final(["p"]) }
+  broken = broken_rule(before, name, state => {
+    state.revisions.put("c", 1)
+    if is_plan {
+      state.revise(:plan)
+    } else if is_final {
+      state.final_papers.remove("c")
+    } else {
+      state.put_final(["p"])
+    }
+  })
+
   is_allowed = name == "ann" and phase == :closed
   expect broken == if is_allowed { "" } else { "only the chair shapes the paper, after closing" }
+}
+
+test "a final paper doesn't change until it's reopened" {
+  rule = "a final paper doesn't change until it's reopened"
+  var before = sample_in(:closed)
+  before.put_final(["p", "q"])
+  expect broken_rule(before, "ann", state => state.revise(each(Revised.all))) == rule
+  expect broken_rule(before, "ann", state => state.put_final(["q", "p"])) == rule
+  expect broken_rule(before, "ann", state => state.final_papers.remove("c")) == ""
+}
+
+test "whatever could change a paper raises its revision" {
+  rule = "whatever could change a paper raises its revision"
+  var before = sample_in(:closed)
+  before.revisions.put("c", 1)
+  expect broken_rule(before, "ann", state => state.revise(each(Revised.all))) == rule
+  expect broken_rule(before, "ann", state => state.revisions.remove("c")) == rule
+}
+
+test "a paper is made final as it's proposed now, and not as it was when the request began" {
+  var state = sample_in(:closed)
+  state.submit("bo", "Zulu", "q")
+  sheet = Frozen.of(Sheet { answers: [], minutes: 30, difficulty: 1, enjoyment: 1 })
+  for id in ["p", "q"] {
+    for tester in ["ann", "cy"] { state.sheets.put(("c", id, tester), sheet) }
+  }
+
+  earlier = state.proposal(state.admit("ann", "c"))
+  tx = saved_state.fake_tx("ann", Moment.epoch())
+  state.set_plan(tx, "c", Plan { barred: ["p"] })
+  expect state.make_final(tx, "c", ["p", "q"], earlier) fails error.Error {
+    code: "paper_changed",
+    ..,
+  }
+
+  expect state.make_final(tx, "c", ["q"], earlier) succeeds
 }

@@ -1,22 +1,25 @@
-// The routes that plan and propose a contest's paper. A paper isn't stored, so it can't be out of
-// date after a flag is reopened or the contest is shortened.
+// The routes that plan and propose a contest's paper, and make it final. A proposal isn't stored,
+// so it can't be out of date after a flag is reopened or the contest is shortened.
 import json { Json }
 import server/http { Request, Response, SignedIn }
 import server/verbs { Verbs }
 import /src/findings { Findings, Level }
+import /src/mix { Mix }
 import /src/paper
-import /src/plan { Plan }
-import /src/state { State, Viewer, database, findings_speak_for_rows }
+import /src/plan { Plan, PuzzleIds }
+import /src/state { FinalPaper, State, Viewer, database, findings_speak_for_rows }
 import ./puzzles { PuzzleView }
 
 pub fn add_routes(edit router: http.Router<Text>) {
   // allow(mass-assignment): the chair sets all of a plan.
   router.write("PUT /contests/:contest/paper/plan", set_plan)
   router.read("GET /contests/:contest/paper/plan", show_plan)
+  router.write("DELETE /contests/:contest/paper/final", reopen)
 
   // The rulings of the largest contest take more than the default.
   router.with(http.Options { memory: 1 << 30 }, group => {
     group.read("GET /contests/:contest/paper", show)
+    group.write("PUT /contests/:contest/paper/final", make_final)
   })
 }
 
@@ -33,12 +36,33 @@ fn show_plan(caller: SignedIn<Text>, request: Request, contest: Str) -> Plan {
   database.read(request, state => state.plan(state.viewer(caller, contest)))
 }
 
+// ## Making it final
+
+type FinalIds = PuzzleIds where not it.is_empty(), "can't be empty"
+data NewFinal is Json { puzzles: FinalIds }
+
+fn make_final(caller: SignedIn<Text>, request: Request, contest: Str, new: NewFinal) -> Response {
+  proposal = database.read(request, state => state.proposal(state.viewer(caller, contest)))
+  database.write(request, caller, (state, tx) => {
+    state.make_final(tx, contest, new.puzzles, proposal)
+    http.empty(204)
+  })
+}
+
+fn reopen(caller: SignedIn<Text>, request: Request, contest: Str) -> Response {
+  database.write(request, caller, (state, tx) => {
+    state.reopen_paper(tx, contest)
+    http.empty(204)
+  })
+}
+
 // ## The chair's copy
 
 data Paper is Json {
   minutes: Int,
   total_median_minutes: F64,
   is_best_mix: Bool,
+  is_final: Bool,
   selected: List<Selected>,
   left_out: List<LeftOut>,
 }
@@ -83,9 +107,16 @@ fn propose(state: State, viewer: Viewer) -> Paper {
   }
 
   (minutes, plan) = (viewer.contest.minutes, state.plan(viewer))
-  mix = paper.best_mix(all, minutes, plan)
-  positions = paper.select(all, minutes, plan, mix.positions) catch shortfall {
+  final = state.final_paper(viewer)
+  mix = if final is some(saved) { mix_of(saved, all) } else { paper.best_mix(all, minutes, plan) }
+  var positions = paper.select(all, minutes, plan, mix.positions) catch shortfall {
     fail shortfall.refusal()
+  }
+
+  // A final paper goes through `select` too, so that it's never shown if it breaks a rule.
+  if final is some(saved) {
+    positions.sort_by(at => saved.puzzle_ids.find(all[at].puzzle_id) else final_paper_is_broken())
+    if positions.map(at => all[at].puzzle_id) != saved.puzzle_ids { final_paper_is_broken() }
   }
 
   var left_out = List<LeftOut>()
@@ -102,10 +133,20 @@ fn propose(state: State, viewer: Viewer) -> Paper {
     minutes,
     total_median_minutes: selected.sum(it => it.median_minutes),
     is_best_mix: mix.is_best,
+    is_final: final is not none,
     selected,
     left_out,
   }
 }
+
+fn mix_of(final: FinalPaper, all: [Findings]) -> Mix {
+  positions = final.puzzle_ids.map(
+    id => Size(all.find_where(found => found.puzzle_id == id) else final_paper_is_broken())
+  )
+  Mix { positions, is_best: final.is_best_mix }
+}
+
+fn final_paper_is_broken() -> never { panic("nothing that a final paper depends on can change") }
 
 spec fn Paper.twice_saved_total(self, state: State, viewer: Viewer) -> Int {
   @selected.sum(it => state.twice_saved_median(viewer.contest_id, it.puzzle.id))
