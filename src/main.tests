@@ -9,8 +9,8 @@ import server/scenarios {
 }
 import server/two_worlds
 import ./steps {
-  add_writer, close_testing, create_contest, declare, enlist, is_testing, log_in, puzzle_json,
-  record, remove_writer, resolve, sign_up, start_testing, submit,
+  add_writer, close_testing, create_contest, declare, enlist, is_testing, log_in, make_final,
+  puzzle_json, record, remove_writer, resolve, sign_up, start_testing, submit,
 }
 
 with scenarios
@@ -597,7 +597,10 @@ test "removing a tester doesn't tell anyone else whose a result is" {
     )
 
     remove_writer(ann, contest, cy)
-    for outsider in [ann, eve] { try_editing(outsider, contest, ids[0]) }
+    for outsider in [ann, eve] {
+      try_editing(outsider, contest, ids[0])
+      _ = make_final(outsider, contest, [ids[0]])
+    }
   })
 }
 
@@ -759,6 +762,7 @@ test "after closing, nobody else can tell what's in a lone result" {
     for outsider in [ann, bo] {
       try_editing(outsider, contest, id)
       _ = outsider.delete("{contest}/assignments/{id}")
+      _ = make_final(outsider, contest, [id])
     }
   })
 }
@@ -968,8 +972,9 @@ fn try_shaping(client: TestClient, contest: Str, id: Str = "unknown") -> List<Re
   [
     client.put("{contest}/paper/plan", json.object().put("pinned", [id]).finish()),
     client.get("{contest}/paper/plan"),
-    client.put("{contest}/paper/final", json.object().put("puzzles", [id]).finish()),
+    make_final(client, contest, [id]),
     client.delete("{contest}/paper/final"),
+    client.get("{contest}/paper/questions"),
   ]
 }
 
@@ -1050,8 +1055,7 @@ test "a plan that no paper meets is saved, and the paper's refusal says why" {
 // ## The final paper
 
 fn Closed.make_final(self, puzzles: [Sample]) -> Reply {
-  body = json.object().put("puzzles", puzzles.map(it => @id(it)))
-  @ann.put("{@contest}/paper/final", body.finish())
+  make_final(@ann, @contest, puzzles.map(it => @id(it)))
 }
 
 fn Closed.reopen_paper(self) -> Reply { @ann.delete("{@contest}/paper/final") }
@@ -1088,11 +1092,11 @@ test "a paper isn't made final once a longer contest or a reopened flag has chan
 test "a final paper keeps the chair's order, and outlasts other requests and a crash" {
   with_server(() => {
     it = Closed()
-    expect is_saved(it.plan(3))
+    expect is_saved(it.plan(3)) and is_conflict(it.get("paper/questions"), "paper_not_final")
     expect is_saved(it.make_final([:cree, :fijian, :ewe]))
     expect it.selected() == "cree fijian ewe in 115.5" and it.is_final()
     expect it.left_out("no_place_left") == "ainu basque dyirbal"
-    paper = it.get("paper").body
+    (paper, questions) = (it.get("paper").body, it.get("paper/questions").body)
     for reply in [
       it.plan(4),
       it.set_minutes(100),
@@ -1113,7 +1117,26 @@ test "a final paper keeps the chair's order, and outlasts other requests and a c
     remove_writer(it.ann, it.contest, it.di)
     kill()
     start([])
-    expect it.get("paper").body == paper
+    expect it.get("paper").body == paper and it.get("paper/questions").body == questions
+  })
+}
+
+test "the students' copy numbers the final puzzles, and has only what their testers saw" {
+  with_server(() => {
+    it = Closed()
+    expect is_saved(it.plan(3)) and is_saved(it.make_final([:cree, :fijian, :ewe]))
+    puzzles = [(1, "cree"), (2, "fijian"), (3, "ewe")].map(((number, name)) => {
+      json.object()
+        .put("number", number)
+        .put("title", name)
+        .put("languages", [name])
+        .put("statement", "The data for {name}")
+        .put("questions", ["Translate: dog", "Translate: paka"])
+        .finish()
+    })
+
+    expect it.get("paper/questions").body
+      == `{"title":"ann's olympiad","minutes":180,"puzzles":[` + puzzles.join(",") + "]}"
   })
 }
 
@@ -1125,6 +1148,7 @@ test "reopening a final paper makes it a proposal again, and keeps the plan" {
     kill()
     start([])
     expect it.selected() == "fijian ewe cree in 115.5" and not it.is_final()
+    expect is_conflict(it.get("paper/questions"), "paper_not_final")
     expect it.get("paper/plan").int_at("count") == 3 and is_saved(it.dismiss_flag())
   })
 }
@@ -1434,8 +1458,8 @@ fn set_up_customer(name: Str) -> Customer {
   _ = resolve(chair, closed, flagged, "dismissed")
   plan = json.object().put("count", 2).put("pinned", [flagged, solved]).put("barred", [untested])
   expect chair.put("{closed}/paper/plan", plan.finish()).status() == 204
-  final = json.object().put("puzzles", [solved, flagged])
-  expect chair.put("{closed}/paper/final", final.finish()).status() == 204
+  expect make_final(chair, closed, [solved, flagged]).status() == 204
+  _ = chair.get("{closed}/paper/questions")
   expect chair.delete("{closed}/paper/final").status() == 204
   _ = chair.get("{closed}/paper/plan")
   _ = chair.get("{closed}/paper")

@@ -120,3 +120,7 @@ pub fn resolve(
   body = json.object().put("verdict", verdict).put("reason", "{chair.name} has checked it")
   chair.put("{contest}/puzzles/{puzzle_id}/flags/{flag}/ruling", body.finish())
 }
+
+pub fn make_final(chair: TestClient, contest: Str, puzzle_ids: List<Text>) -> Reply {
+  chair.put("{contest}/paper/final", json.object().put("puzzles", puzzle_ids).finish())
+}

@@ -1,5 +1,6 @@
 // The routes that plan and propose a contest's paper, and make it final. A proposal isn't stored,
 // so it can't be out of date after a flag is reopened or the contest is shortened.
+import error
 import json { Json }
 import server/http { Request, Response, SignedIn }
 import server/verbs { Verbs }
@@ -20,6 +21,7 @@ pub fn add_routes(edit router: http.Router<Text>) {
   router.with(http.Options { memory: 1 << 30 }, group => {
     group.read("GET /contests/:contest/paper", show)
     group.write("PUT /contests/:contest/paper/final", make_final)
+    group.read("GET /contests/:contest/paper/questions", show_questions)
   })
 }
 
@@ -172,4 +174,44 @@ fn as_left_out(findings: Findings, plan: Plan) -> LeftOut {
   }
 
   LeftOut { id: findings.puzzle_id, title: findings.puzzle.title, reason }
+}
+
+// ## The students' copy
+
+data StudentsCopy is Json { title: Text, minutes: Int, puzzles: List<NumberedPuzzle> }
+
+data NumberedPuzzle {
+  number: Int,
+  title: Text,
+  languages: List<Text>,
+  statement: Text,
+  questions: List<Text>,
+}
+
+fn show_questions(caller: SignedIn<Text>, request: Request, contest: Str) -> StudentsCopy {
+  database.read(request, state => students_copy(state, state.viewer(caller, contest)))
+}
+
+// It's made from the chair's copy, so the two always have the same puzzles.
+fn students_copy(state: State, viewer: Viewer) -> StudentsCopy {
+  if state.final_paper(viewer) is none {
+    fail error.conflict("The paper isn't final.", code: "paper_not_final")
+  }
+
+  selected = propose(state, viewer).selected
+  StudentsCopy {
+    title: viewer.contest.title,
+    minutes: viewer.contest.minutes,
+    puzzles: List.filled_by(selected.size, i => numbered(i + 1, selected[i].puzzle)),
+  }
+}
+
+fn numbered(number: Int, puzzle: PuzzleView) -> NumberedPuzzle {
+  NumberedPuzzle {
+    number,
+    title: puzzle.title,
+    languages: puzzle.languages,
+    statement: puzzle.statement,
+    questions: puzzle.parts.map(part => part.question),
+  }
 }
