@@ -3,7 +3,7 @@
 import exec
 import json { Json }
 import tasks
-import /test/support/calls { check, join, read, send, start }
+import /test/support/calls { check, join, read, selected_ids, send, start }
 
 const puzzle_count = 200
 const part_count = 100
@@ -66,5 +66,13 @@ fn main() {
 
   paper = read(chair, "/contests/{id}/paper")
   check(paper.at("selected").items().count() == puzzle_count, "a puzzle was left out")
+  order = selected_ids(paper).reversed()
+  send(chair, "PUT", "/contests/{id}/paper/final", json.object().put("puzzles", order).finish())
+  check(selected_ids(read(chair, "/contests/{id}/paper")) == order, "the final paper changed")
+  questions = read(chair, "/contests/{id}/paper/questions")
+  check(
+    questions.at("puzzles").items().count() == puzzle_count,
+    "the students' copy lacks a puzzle",
+  )
   check(exec.stop(server, :term, 10s) is :exited(0), "the server didn't stop cleanly")
 }

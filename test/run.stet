@@ -3,7 +3,7 @@
 import exec
 import json { Json }
 import web
-import ./support/calls { check, join, read, send, start }
+import ./support/calls { check, join, read, selected_ids, send, start }
 
 const writer_count = 100
 const puzzle_count = 200
@@ -147,6 +147,26 @@ fn main() {
         paper.at("left_out").items().filter(it => it.at("reason").as_text() == "unresolved_flag")
       check(flagged.size == puzzle_count / 4, "a flagged puzzle wasn't left out")
     })
+  }
+
+  // The flagged puzzles are barred, and the others are pinned or left to the search.
+  numbers = List.filled_by(puzzle_count, number => number)
+  barred = numbers.filter(number => number % 4 == 0).map(number => puzzle_ids[number])
+  ready = puzzle_ids.filter(puzzle_id => not barred.has(puzzle_id))
+  for (count, pins) in [(5, 0), (75, 1), (149, 0), (150, 150)] {
+    plan = json.object().put("count", count).put("pinned", copy ready[..pins]).put("barred", barred)
+    send(chair, "PUT", "/contests/{id}/paper/plan", plan.finish())
+    order = selected_ids(read(chair, "/contests/{id}/paper")).reversed()
+    timed("making it final", () => {
+      send(chair, "PUT", "/contests/{id}/paper/final", json.object().put("puzzles", order).finish())
+    })
+
+    timed("students' copy", () => {
+      questions = read(chair, "/contests/{id}/paper/questions")
+      check(questions.at("puzzles").items().count() == count, "the paper has the wrong count")
+    })
+
+    send(chair, "DELETE", "/contests/{id}/paper/final")
   }
 
   check(exec.stop(server, :term, 10s) is :exited(0), "the server didn't stop cleanly")

@@ -7,10 +7,11 @@ import json { Json }
 import web
 import ./support/calls { check, log_in, read, send, start }
 
-const old_data = embed "old_data/"        // in the layout of saved/0001
-const later_data = embed "later_data/"    // in that of saved/0004
-const barred_data = embed "barred_data/"  // in the same
-const spaced_data = embed "spaced_data/"  // in that of saved/0006
+const old_data = embed "old_data/"              // in the layout of saved/0001
+const later_data = embed "later_data/"          // in that of saved/0004
+const barred_data = embed "barred_data/"        // in the same
+const spaced_data = embed "spaced_data/"        // in that of saved/0006
+const unplanned_data = embed "unplanned_data/"  // in that of saved/0007
 
 data Contest { title: Text, chair: web.Client, id: Text, puzzle_id: Text }
 
@@ -289,9 +290,28 @@ fn upgrade_barred_data() {
   stop_and_clear(server)
 }
 
+// This contest has closed, with the eight puzzles of `Sample` in src/main.tests.
+fn upgrade_unplanned_data() {
+  server = start_on(unplanned_data)
+  Contest { chair, id, .. } = find(log_in("ann"), "eight puzzles")
+  plan = read(chair, "/contests/{id}/paper/plan")
+  check(plan.root().json() == `{"count":null,"pinned":[],"barred":[]}`, "the plan isn't empty")
+
+  paper = read(chair, "/contests/{id}/paper")
+  titles = paper.at("selected").items().map(it => it.at("puzzle").at("title").text())
+  check(titles.join(" ") == "Ainu Fijian Basque Ewe Cree", "the paper has changed")
+  check(paper.at("total_median_minutes").json() == "165.5", "the total has changed")
+  check(not paper.at("is_final").bool(), "the paper is final")
+  reasons =
+    paper.at("left_out").items().map(it => "{it.at("title").text()} {it.at("reason").text()}")
+  check(reasons.has("Dyirbal no_time_left"), "a reason has changed")
+  stop_and_clear(server)
+}
+
 fn main() {
   upgrade_old_data()
   upgrade_later_data()
   upgrade_spaced_data()
   upgrade_barred_data()
+  upgrade_unplanned_data()
 }

@@ -39,3 +39,7 @@ pub fn send(client: web.Client, method: Str, path: Url, body: Str = "\{}") {
 pub fn read(client: web.Client, path: Url) -> json.Doc {
   json.parse(client.request(path, web.Request { max_body: 1 << 30 }).body)
 }
+
+pub fn selected_ids(paper: json.Doc) -> List<Text> {
+  paper.at("selected").items().map(it => it.at("puzzle").at("id").text())
+}

@@ -1,0 +1,2 @@
+
+2578898635 14397 38 2 4967
