@@ -241,6 +241,7 @@ fn Viewer.check_may_see_paper(self) {
 
 pub fn State.plan(self, viewer: Viewer) -> Plan {
   claim succeeds == (viewer.is_chair() and viewer.contest.phase == :closed)
+  claim if succeeds { result == (@plans.row(viewer.contest_id) else Plan {}) }
 
   viewer.check_may_see_paper()
   @plans.get(viewer.contest_id) else Plan {}
@@ -248,6 +249,7 @@ pub fn State.plan(self, viewer: Viewer) -> Plan {
 
 pub fn State.final_paper(self, viewer: Viewer) -> FinalPaper? {
   claim succeeds == (viewer.is_chair() and viewer.contest.phase == :closed)
+  claim if succeeds { result == @final_papers.row(viewer.contest_id) }
 
   viewer.check_may_see_paper()
   @final_papers.get(viewer.contest_id)
@@ -258,6 +260,8 @@ pub type Proposal { contest_id: Text, revision: Int, proposed: Proposed }
 type Proposed = met(puzzle_ids: List<Text>, is_best_mix: Bool) | unmet(Shortfall)
 
 pub fn State.proposal(self, viewer: Viewer) -> Proposal {
+  claim succeeds == (viewer.is_chair() and viewer.contest.phase == :closed)
+
   (all, plan, minutes) = (@all_findings(viewer), @plan(viewer), viewer.contest.minutes)
   (contest_id, revision) = (viewer.contest_id, @revision(viewer.contest_id))
   mix = paper.best_mix(all, minutes, plan)

@@ -57,6 +57,11 @@ pub fn select(puzzles: [Findings], minutes: Minutes, plan: Plan, preferred: [Siz
   claim if succeeds { is_paper(puzzles, plan, result) }
   claim if succeeds { twice_total(puzzles, result) <= 2 * minutes }
 
+  // A plan is called impossible only when it is.
+  claim if fails and puzzles.all_distinct(it => it.puzzle_id) {
+    not can_be_met(puzzles, minutes, plan)
+  }
+
   // Without a count, no puzzle is left out that could have been added.
   claim if succeeds and plan.count is none {
     every at in 0..puzzles.size {
@@ -72,13 +77,22 @@ pub fn select(puzzles: [Findings], minutes: Minutes, plan: Plan, preferred: [Siz
   needed = half_minutes_of(puzzles, shortest)
   if needed > 2 * minutes { fail Shortfall.over_time(needed) }
 
+  spec pinned = pins
   var selection = Selection {
     positions: pins,
     half_minutes_left: 2 * minutes - half_minutes_of(puzzles, pins),
   }
 
   offers = preferred.filter(at => eligible.has(at)) + eligible
-  for at in offers {
+  for done, at in offers {
+    invariant selection.is_sound(puzzles, minutes, plan)
+    invariant every pin in pinned { selection.positions.has(pin) }
+    invariant every i in 0..done {
+      if plan.count is none and not selection.positions.has(offers[i]) {
+        puzzles[offers[i]].twice_median() > selection.half_minutes_left
+      }
+    }
+
     if plan.count != selection.positions.size { selection.offer(at, puzzles[at]) }
   }
 
@@ -88,14 +102,27 @@ pub fn select(puzzles: [Findings], minutes: Minutes, plan: Plan, preferred: [Siz
 }
 
 fn eligible_positions(puzzles: [Findings], plan: Plan) -> List<Size> {
+  claim are_all_eligible(puzzles, plan, result)
+
   List
     .filled_by(puzzles.size, at => Size(at))
     .filter(at => not plan.barred.has(puzzles[at].puzzle_id) and puzzles[at].obstacle() is none)
 }
 
 fn pinned_positions(puzzles: [Findings], plan: Plan, eligible: [Size]) -> List<Size> {
+  proved require are_all_eligible(puzzles, plan, eligible)
+  claim if succeeds { are_pins(puzzles, plan, result) }
+  claim if fails {
+    every paper: List<Size> { not is_paper(puzzles, plan, paper) }
+  }
+
   var pins = List<Size>()
-  for id in plan.pinned {
+  for done, id in plan.pinned {
+    invariant pins.size == done
+    invariant every i, at in pins {
+      is_eligible(puzzles, plan, at) and puzzles[at].puzzle_id == plan.pinned[i]
+    }
+
     pin = eligible.first_where(at => puzzles[at].puzzle_id == id)
       else fail Shortfall.pinned_not_ready(id)
     pins.push(pin)
@@ -106,14 +133,45 @@ fn pinned_positions(puzzles: [Findings], plan: Plan, eligible: [Size]) -> List<S
 
 // The pins, and as many of the shortest others as the count calls for.
 fn shortest_paper(puzzles: [Findings], plan: Plan, eligible: [Size], pins: [Size]) -> List<Size> {
+  proved require are_all_eligible(puzzles, plan, eligible) and are_pins(puzzles, plan, pins)
+  claim if succeeds { is_paper(puzzles, plan, result) }
+  claim if succeeds { twice_total(puzzles, pins) <= twice_total(puzzles, result) }
+  claim every paper: List<Size> {
+    if puzzles.all_distinct(it => it.puzzle_id) and is_paper(puzzles, plan, paper) {
+      succeeds and twice_total(puzzles, result) <= twice_total(puzzles, paper)
+    }
+  }
+
   others = eligible.filter(at => not pins.has(at))
   ranked = pins + others.sorted_by(at => puzzles[at].median_half_minutes())
   size = if plan.count is some(count) { Int(count) } else { pins.size }
+  prove ranked.all_distinct(at => at)
+  prove every at in ranked { is_eligible(puzzles, plan, at) }
+  prove every at in eligible { ranked.has(at) }
+  prove is_ranked(puzzles, ranked, pins.size)
+  prove every paper: List<Size> {
+    if puzzles.all_distinct(it => it.puzzle_id) and is_paper(puzzles, plan, paper) {
+      size <= ranked.size and twice_total(puzzles, ranked[..size]) <= twice_total(puzzles, paper)
+    }
+  } by {
+    prove every i in 0..pins.size { paper.has(pins[i]) } by {
+      prove any at in paper { puzzles[at].puzzle_id == plan.pinned[i] }
+    }
+
+    first_ranked_are_shortest(puzzles, ranked, pins.size, paper)
+    fewer_are_shorter(puzzles, ranked, size, paper.size)
+  }
+
   if ranked.size < size { fail Shortfall.too_few_puzzles }
+  proof fewer_are_shorter(puzzles, ranked, pins.size, size)
+  prove ranked[..pins.size] == pins
+  prove every i, id in plan.pinned { puzzles[ranked[..size][i]].puzzle_id == id }
   copy ranked[..size]
 }
 
 fn half_minutes_of(puzzles: [Findings], positions: [Size]) -> Int {
+  claim result == twice_total(puzzles, positions)
+
   positions.sum(at => puzzles[at].median_half_minutes())
 }
 
@@ -147,5 +205,92 @@ pub spec fn is_paper(puzzles: [Findings], plan: Plan, positions: [Size]) -> Bool
 }
 
 pub spec fn twice_total(puzzles: [Findings], positions: [Size]) -> Int {
-  positions.sum(at => if at < puzzles.size { puzzles[at].twice_median() } else { 0 })
+  positions.sum(at => twice_median_at(puzzles, at))
+}
+
+spec fn twice_median_at(puzzles: [Findings], at: Size) -> Int {
+  claim result >= 0
+
+  if at < puzzles.size { puzzles[at].twice_median() } else { 0 }
+}
+
+pub spec fn can_be_met(puzzles: [Findings], minutes: Int, plan: Plan) -> Bool {
+  any paper: List<Size> {
+    is_paper(puzzles, plan, paper) and twice_total(puzzles, paper) <= 2 * minutes
+  }
+}
+
+pub proof fn only_pins_or_a_count_can_fail(puzzles: [Findings], minutes: Minutes, plan: Plan) {
+  require plan.pinned.is_empty() and plan.count is none
+  claim can_be_met(puzzles, minutes, plan)
+
+  prove is_paper(puzzles, plan, []) and twice_total(puzzles, []) == 0
+}
+
+spec fn are_all_eligible(puzzles: [Findings], plan: Plan, positions: [Size]) -> Bool {
+  positions.all_distinct(at => at)
+    and (every at in positions { is_eligible(puzzles, plan, at) })
+    and every at in 0..puzzles.size {
+      if is_eligible(puzzles, plan, at) { positions.has(at) }
+    }
+}
+
+spec fn are_pins(puzzles: [Findings], plan: Plan, pins: [Size]) -> Bool {
+  pins.size == plan.pinned.size and pins.all_distinct(at => at) and every i, at in pins {
+    is_eligible(puzzles, plan, at) and puzzles[at].puzzle_id == plan.pinned[i]
+  }
+}
+
+spec fn Selection.is_sound(self, puzzles: [Findings], minutes: Int, plan: Plan) -> Bool {
+  (every at in @positions { is_eligible(puzzles, plan, at) })
+    and @positions.all_distinct(at => at)
+    and @half_minutes_left >= 0
+    and @half_minutes_left == 2 * minutes - twice_total(puzzles, @positions)
+}
+
+// After the pins, they run from the shortest to the longest.
+spec fn is_ranked(puzzles: [Findings], ranked: [Size], pin_count: Int) -> Bool {
+  0 <= pin_count <= ranked.size
+    and ranked.all_distinct(at => at)
+    and every j in pin_count..ranked.size {
+      every i in pin_count..j {
+        twice_median_at(puzzles, ranked[i]) <= twice_median_at(puzzles, ranked[j])
+      }
+    }
+}
+
+// A paper with every pin takes at least as long as that many of the first ranked puzzles do.
+proof fn first_ranked_are_shortest(
+  puzzles: [Findings],
+  ranked: [Size],
+  pin_count: Int,
+  paper: [Size],
+) {
+  require is_ranked(puzzles, ranked, pin_count), paper.all_distinct(at => at)
+  require every at in paper { ranked.has(at) }
+  require every i in 0..pin_count { paper.has(ranked[i]) }
+  claim pin_count <= paper.size <= ranked.size
+  claim twice_total(puzzles, ranked[..paper.size]) <= twice_total(puzzles, paper)
+  decreases ranked.size
+
+  if ranked.last() is some(last) {
+    rest = ranked[..ranked.size - 1]
+    if paper.find(last) is some(place) {
+      distinct_without(paper, place, at => at)
+      sum_without(paper, place, at => twice_median_at(puzzles, at))
+      first_ranked_are_shortest(puzzles, rest, min(pin_count, rest.size), paper.without(place))
+      prove ranked[..paper.size] == rest[..paper.size - 1] + [ranked[paper.size - 1]]
+      prove twice_median_at(puzzles, ranked[paper.size - 1]) <= twice_median_at(puzzles, last)
+    } else {
+      first_ranked_are_shortest(puzzles, rest, pin_count, paper)
+      prove ranked[..paper.size] == rest[..paper.size]
+    }
+  } else {
+    prove if paper.size > 0 { ranked.has(paper[0]) }
+  }
+}
+
+proof fn fewer_are_shorter(puzzles: [Findings], ranked: [Size], fewer: Int, more: Int) {
+  require 0 <= fewer <= more <= ranked.size
+  claim twice_total(puzzles, ranked[..fewer]) <= twice_total(puzzles, ranked[..more])
 }

@@ -89,6 +89,19 @@ fn propose(state: State, viewer: Viewer) -> Paper {
 
   claim if succeeds { result.selected.all_distinct(it => it.puzzle.id) }
 
+  // It meets the chair's plan.
+  claim if succeeds { result.meets(state.plan(viewer)) }
+
+  // After closing, the chair is only refused if no paper meets the plan.
+  claim if fails and viewer.is_chair() and viewer.contest.phase == :closed {
+    not paper.can_be_met(state.all_findings(viewer), viewer.contest.minutes, state.plan(viewer))
+  }
+
+  claim if succeeds { result.is_final == (state.final_paper(viewer) is not none) }
+  claim if succeeds and state.final_paper(viewer) is some(saved) {
+    result.selected.map(it => it.puzzle.id) == saved.puzzle_ids
+  }
+
   // Without a count, no puzzle is left out that could have been added.
   claim if succeeds and state.plan(viewer).count is none {
     every found in state.all_findings(viewer) {
@@ -111,15 +124,17 @@ fn propose(state: State, viewer: Viewer) -> Paper {
   (minutes, plan) = (viewer.contest.minutes, state.plan(viewer))
   final = state.final_paper(viewer)
   mix = if final is some(saved) { mix_of(saved, all) } else { paper.best_mix(all, minutes, plan) }
-  var positions = paper.select(all, minutes, plan, mix.positions) catch shortfall {
+  by_level = paper.select(all, minutes, plan, mix.positions) catch shortfall {
     fail shortfall.refusal()
   }
 
+  spec chosen = by_level
+
   // A final paper goes through `select` too, so that it's never shown if it breaks a rule.
-  if final is some(saved) {
-    positions.sort_by(at => saved.puzzle_ids.find(all[at].puzzle_id) else final_paper_is_broken())
-    if positions.map(at => all[at].puzzle_id) != saved.puzzle_ids { final_paper_is_broken() }
-  }
+  positions = if final is some(saved) { in_final_order(saved, all, by_level) } else { by_level }
+  prove paper.twice_total(all, positions) == paper.twice_total(all, chosen)
+  prove every at in chosen { positions.has(at) }
+  prove paper.is_paper(all, plan, positions)
 
   var left_out = List<LeftOut>()
   for at, findings in all {
@@ -148,7 +163,26 @@ fn mix_of(final: FinalPaper, all: [Findings]) -> Mix {
   Mix { positions, is_best: final.is_best_mix }
 }
 
+fn in_final_order(final: FinalPaper, all: [Findings], positions: [Size]) -> List<Size> {
+  claim is_permutation(result, positions)
+  claim paper.twice_total(all, result) == paper.twice_total(all, positions)
+  claim result.map(at => all[at].puzzle_id) == final.puzzle_ids
+
+  ordered =
+    positions.sorted_by(at => final.puzzle_ids.find(all[at].puzzle_id) else final_paper_is_broken())
+  if ordered.map(at => all[at].puzzle_id) != final.puzzle_ids { final_paper_is_broken() }
+  ordered
+}
+
 fn final_paper_is_broken() -> never { panic("nothing that a final paper depends on can change") }
+
+spec fn Paper.meets(self, plan: Plan) -> Bool {
+  (every id in plan.pinned {
+    any it in @selected { it.puzzle.id == id }
+  })
+    and (every it in @selected { not plan.barred.has(it.puzzle.id) })
+    and if plan.count is some(count) { @selected.size == count }
+}
 
 spec fn Paper.twice_saved_total(self, state: State, viewer: Viewer) -> Int {
   @selected.sum(it => state.twice_saved_median(viewer.contest_id, it.puzzle.id))
@@ -194,6 +228,11 @@ fn show_questions(caller: SignedIn<Text>, request: Request, contest: Str) -> Stu
 
 // It's made from the chair's copy, so the two always have the same puzzles.
 fn students_copy(state: State, viewer: Viewer) -> StudentsCopy {
+  claim if succeeds { viewer.is_chair() and viewer.contest.phase == :closed }
+  claim if succeeds {
+    state.final_paper(viewer)?.puzzle_ids.size == result.puzzles.size
+  }
+
   if state.final_paper(viewer) is none {
     fail error.conflict("The paper isn't final.", code: "paper_not_final")
   }
