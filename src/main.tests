@@ -1463,6 +1463,7 @@ fn set_up_customer(name: Str) -> Customer {
   expect chair.delete("{closed}/paper/final").status() == 204
   _ = chair.get("{closed}/paper/plan")
   _ = chair.get("{closed}/paper")
+  leave_a_final_paper(chair, [writer, second])
   Customer {
     people: [chair, writer],
     leavers: [
@@ -1470,6 +1471,20 @@ fn set_up_customer(name: Str) -> Customer {
       (leaver, chair.new_request("DELETE", leavers_seat, "")),
     ],
   }
+}
+
+fn leave_a_final_paper(chair: TestClient, testers: [TestClient]) {
+  contest = create_contest(chair)
+  id = submit(chair, contest, "{chair.name}e")
+  start_testing(chair, contest)
+  for tester in testers {
+    _ = add_writer(chair, contest, tester)
+    declare(tester, contest, [])
+    _ = record(tester, contest, id)
+  }
+
+  close_testing(chair, contest)
+  expect make_final(chair, contest, [id]).status() == 204
 }
 
 test "each route keeps contests apart" {
