@@ -2,7 +2,8 @@
 
 An HTTP service in which problem writers blindly test each other's language puzzles. At closing it
 measures each part's difficulty, flags wrong answers that testers share, and proposes a balanced
-paper that fits the contest's length.
+paper that fits the contest's length. The chair can shape that paper, make it final, and get a copy
+for the students.
 
 ## Running it
 
@@ -17,7 +18,7 @@ Without it, anyone who can reach the service can sign up. Make it random, since 
 limited. If it has under 16 bytes, or is empty, the server says so and exits with 2, before it opens
 the data. Setting or changing it takes a restart, and existing accounts and tokens keep working.
 
-This takes one puzzle from submission to the paper:
+This takes one puzzle from submission to the students' copy:
 
 ```sh
 url=http://127.0.0.1:8080 code=glottal-stop-2027
@@ -47,7 +48,10 @@ call $cy PUT $result '{"answers":["Wati."],"minutes":25,"difficulty":3,"enjoymen
 call $ann POST $contest/close
 call $ann GET $contest/puzzles/$puzzle/report
 call $ann PUT $contest/puzzles/$puzzle/flags/1/ruling '{"verdict":"dismissed","reason":"ki- becomes vi-"}'
+call $ann PUT $contest/paper/plan "{\"count\":1,\"pinned\":[\"$puzzle\"]}"
 call $ann GET $contest/paper
+call $ann PUT $contest/paper/final "{\"puzzles\":[\"$puzzle\"]}"
+call $ann GET $contest/paper/questions
 ```
 
 ## The API
@@ -80,7 +84,11 @@ and are 404 to anyone who isn't one of its writers. The chair is a writer too.
 | `POST /close` | chair | Ends testing, and unseals the reports |
 | `GET /puzzles/:puzzle/report` | author, chair | Shows the flags, and as `measures` the median time, ratings and each part's difficulty. With fewer than two results, `measures` is `null` |
 | `PUT`, `DELETE /puzzles/:puzzle/flags/:flag/ruling` | chair | Resolves a flag with a `verdict` and a `reason`, or reopens it. An `accepted` answer counts as right from then on, and a `dismissed` one stays wrong |
-| `GET /paper` | chair | Proposes the paper, from easy to hard, and says why each other puzzle was left out |
+| `GET /paper` | chair | Proposes the paper, from easy to hard, and says why each other puzzle was left out. While `is_final` is true, it shows the final paper, in the chair's order |
+| `PUT`, `GET /paper/plan` | chair | Replaces or reads the plan: a `count` of puzzles (1 to 200, or `null` for any), and the ids that are `pinned` and `barred`. Each may be left out |
+| `PUT /paper/final` | chair | Makes the proposed paper final. `puzzles` has its ids, in the order in which students will meet them |
+| `DELETE /paper/final` | chair | Makes it a proposal again, and keeps the plan |
+| `GET /paper/questions` | chair | Gives the students' copy: the contest's `title` and `minutes`, and each puzzle's `number`, `title`, `languages`, `statement` and `questions` |
 
 A puzzle's `languages` should have every name of each language that would give it away. Its `topic`
 is `phonology`, `morphology`, `syntax`, `semantics`, `writing_system`, `number_system`, `kinship` or
@@ -117,9 +125,24 @@ puzzle and their result, unless the contest has closed. A closed contest keeps s
 **A part or a puzzle** is easy if under a third of its answers missed, and hard if two thirds or more
 did. Otherwise it's medium.
 
-**The paper** has the highest number of topics × difficulty levels × language families that fits. A
-tie goes to the highest total of mean enjoyment ratings. If there are too many ways to choose, it's
-the best that was found, and `is_best_mix` is false.
+**The paper** and its routes are open after closing. It has the highest number of topics × difficulty
+levels × language families that fits and meets the plan. A tie goes to the highest total of mean
+enjoyment ratings. If there are too many ways to choose, it's the best that was found, and
+`is_best_mix` is false. A puzzle is left out as `barred`, `too_few_results` or `unresolved_flag`, or
+else as `no_time_left`, which is `no_place_left` if the plan has a count.
+
+**A plan** is 400 if it names a puzzle twice or one that isn't in the contest, or has more pins than
+its count. A pin excuses nothing. A plan that no paper meets is still saved, and the paper is then
+409, with the first of these that applies:
+1. `pinned_not_ready`: a pin has too few results or an unresolved flag. The message has the first's id.
+2. `too_few_puzzles`: fewer than `count` qualify and aren't barred.
+3. `over_time`: even the shortest paper is too long. The message has its minutes.
+
+**A final paper** needs exactly the ids that are proposed at that moment, or it's 409 `paper_changed`.
+An empty list or a repeated id is 400, and a plan that can't be met gets its own 409. Until the paper
+is reopened, setting the plan, amending the contest, making or reopening a ruling, and making it final
+again are 409 `paper_is_final`. Writers can still come and go. While it isn't final, the students'
+copy is 409 `paper_not_final`.
 
 **Limits:** a request has up to 64 KiB, and a member chairs up to 100 contests. A contest lasts up to
 a week, with 100 writers and 200 puzzles. A writer declares up to 300 languages. A puzzle has up to
@@ -148,6 +171,9 @@ doesn't cover a member who types it somewhere else, as in a title.
   it if they've declared the puzzle's language.
 - Only its author changes a puzzle, and only before testing starts.
 - Only the chair adds writers, moves the contest to its next phase, or resolves a flag.
+- Only the chair sets the plan, makes the paper final or reopens it, and only after closing.
+- While a paper is final, nothing changes its saved puzzles and their order, or the contest's title,
+  length, plan or rulings.
 
 It's also proved that every route saves an answer with the comparable form that its part calls for,
 that a valid result is accepted and saved as it was given, and that a valid declaration is saved with
@@ -167,10 +193,16 @@ earlier version's data is only tested too.
 - A puzzle's findings have each of its results once, and no others.
 - The flags are exactly the wrong answers, other than blanks, that two or more testers gave to a part.
 - A flag is resolved exactly if it has saved rulings and their verdicts agree.
-- Only the chair is given a paper, and only after closing, when it's never refused.
+- Only the chair is given a paper, and only after closing. It's then refused only if no set of
+  puzzles that qualify meets the plan and fits, and so never without a pin or a count.
+- That paper has every pinned puzzle, no barred one, and exactly the plan's count if it has one.
 - No puzzle in that paper has a wrong answer that two testers share, unless it's resolved.
-- Its puzzles' median times add up to no more than the contest's length. None is selected twice, and
-  none that qualifies and would still fit is left out.
+- Its puzzles' median times add up to no more than the contest's length. None is selected twice.
+  Without a count, none that qualifies, isn't barred and would still fit is left out.
+
+Those hold of a final paper too, because it's selected anew from its saved puzzles. That this gives
+just those puzzles, in the chair's order, is **checked on every read,** which would get 500 otherwise.
+It's proved that only the chair gets a students' copy, and only of a final paper.
 
 **Proved of just the function that does it:** a selected puzzle has at least two results, and is shown
 with its median time. A flag's ruling is one of those that were saved, and an answer that the author
@@ -178,14 +210,20 @@ lists has none.
 
 **Only tested,** against a plain model: the paper's total and its reasons for leaving a puzzle out,
 the flags and the median as a report shows them, and that a ruling goes to the flag with that number.
+So are which reason an impossible plan is given, and the id or the minutes that go with it.
+
+**Only tested,** by examples: that a plan's ids are the contest's; the reasons `barred` and
+`no_place_left`; that only the paper proposed at that moment is made final, even while other requests
+race with it; that it then reads the same after a crash; and what's in the students' copy.
 
 ### Secrets
 **Proved of the functions by which routes read a contest,** refusals included:
 - A puzzle's questions go only to its testers, its answers only to its author or, after closing, the
-  chair, and its findings only to those two after closing.
-- Apart from those findings, nothing that a writer reads depends on who else tests a puzzle or on
-  their results, except through its counts of testers and results. Nor does it depend on which other
-  writer wrote a puzzle, or on answers that they may not see.
+  chair, and its findings only to those two after closing. The plan and the final paper go only to
+  the chair.
+- Apart from those findings and the chair's paper, nothing that a writer reads depends on who else
+  tests a puzzle or on their results, except through its counts of testers and results. Nor does it
+  depend on which other writer wrote a puzzle, or on answers that they may not see.
 
 **Proved of the findings:** the order of their results, which is all that says whose they are, changes
 no count, median or mean rating, nor which answers are flagged.
@@ -213,7 +251,8 @@ difficulties and ratings; the quality of the mix, against trying every subset; t
 crashes and a failing disk; the largest contest that the limits allow, with ten results for each
 puzzle; and that the work on a puzzle doesn't grow with the square of its results.
 
-The paper is also tested with 100,000 rulings, by a script that `stet test --scripts` doesn't run:
+The paper is also proposed and made final with 100,000 rulings, by a script that
+`stet test --scripts` doesn't run:
 
     stet build
     DATA=$(mktemp -d) PROGRAM=$PWD/tmp/main PORT=8091 URL=http://127.0.0.1:8091 stet run slow/rulings.stet
