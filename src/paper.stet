@@ -119,9 +119,6 @@ fn pinned_positions(puzzles: [Findings], plan: Plan, eligible: [Size]) -> List<S
   var pins = List<Size>()
   for done, id in plan.pinned {
     invariant pins.size == done
-    invariant every i, at in pins {
-      is_eligible(puzzles, plan, at) and puzzles[at].puzzle_id == plan.pinned[i]
-    }
 
     pin = eligible.first_where(at => puzzles[at].puzzle_id == id)
       else fail Shortfall.pinned_not_ready(id)
@@ -147,25 +144,18 @@ fn shortest_paper(puzzles: [Findings], plan: Plan, eligible: [Size], pins: [Size
   size = if plan.count is some(count) { Int(count) } else { pins.size }
   prove ranked.all_distinct(at => at)
   prove every at in ranked { is_eligible(puzzles, plan, at) }
-  prove every at in eligible { ranked.has(at) }
-  prove is_ranked(puzzles, ranked, pins.size)
+
+  // No paper is shorter, and there's none at all if too few are ranked.
   prove every paper: List<Size> {
     if puzzles.all_distinct(it => it.puzzle_id) and is_paper(puzzles, plan, paper) {
       size <= ranked.size and twice_total(puzzles, ranked[..size]) <= twice_total(puzzles, paper)
     }
   } by {
-    prove every i in 0..pins.size { paper.has(pins[i]) } by {
-      prove any at in paper { puzzles[at].puzzle_id == plan.pinned[i] }
-    }
-
     first_ranked_are_shortest(puzzles, ranked, pins.size, paper)
-    fewer_are_shorter(puzzles, ranked, size, paper.size)
   }
 
   if ranked.size < size { fail Shortfall.too_few_puzzles }
   proof fewer_are_shorter(puzzles, ranked, pins.size, size)
-  prove ranked[..pins.size] == pins
-  prove every i, id in plan.pinned { puzzles[ranked[..size][i]].puzzle_id == id }
   copy ranked[..size]
 }
 
@@ -223,8 +213,6 @@ pub spec fn can_be_met(puzzles: [Findings], minutes: Int, plan: Plan) -> Bool {
 pub proof fn only_pins_or_a_count_can_fail(puzzles: [Findings], minutes: Minutes, plan: Plan) {
   require plan.pinned.is_empty() and plan.count is none
   claim can_be_met(puzzles, minutes, plan)
-
-  prove is_paper(puzzles, plan, []) and twice_total(puzzles, []) == 0
 }
 
 spec fn are_all_eligible(puzzles: [Findings], plan: Plan, positions: [Size]) -> Bool {
@@ -276,17 +264,13 @@ proof fn first_ranked_are_shortest(
   if ranked.last() is some(last) {
     rest = ranked[..ranked.size - 1]
     if paper.find(last) is some(place) {
-      distinct_without(paper, place, at => at)
-      sum_without(paper, place, at => twice_median_at(puzzles, at))
       first_ranked_are_shortest(puzzles, rest, min(pin_count, rest.size), paper.without(place))
-      prove ranked[..paper.size] == rest[..paper.size - 1] + [ranked[paper.size - 1]]
+
+      // Putting `last` back adds at least as much as the next ranked puzzle would.
       prove twice_median_at(puzzles, ranked[paper.size - 1]) <= twice_median_at(puzzles, last)
     } else {
       first_ranked_are_shortest(puzzles, rest, pin_count, paper)
-      prove ranked[..paper.size] == rest[..paper.size]
     }
-  } else {
-    prove if paper.size > 0 { ranked.has(paper[0]) }
   }
 }
 
