@@ -1,9 +1,9 @@
 # Notes
 
 ## Open questions
-- If a later upgrade changes which answers match, it could raise a flag on a puzzle in a final paper,
-  and rules 2 and 12 would clash. Should that upgrade reopen the paper? None does this today. As it
-  stands, the paper and the students' copy would get 500 until the chair reopened it.
+- Should the chair ever test a carried puzzle? They can read the original's answers, so that would
+  break rule 5, and hiding the original would break rule 13. So they never do, even once its author
+  has revised it, since it may keep some answers. That can leave it a tester short.
 
 ## Rules that must always hold
 1. Nobody tests their own puzzle, or one in a language that they've declared they know.
@@ -23,7 +23,11 @@
    log or the saved data.
 10. A report never shows measures for a puzzle that has only one result.
 11. Every paper meets the chair's plan, and a plan is called impossible only when it is.
-12. A final paper never changes until the chair reopens it.
+12. A final paper never changes until the chair reopens it. An upgrade never reopens one. An upgrade
+    that could flag a puzzle in it must refuse that paper and its students' copy with a 409, until the
+    chair reopens it. None does today.
+13. Carrying a puzzle, and whatever then happens to the copy, changes nothing in the contest that it
+    came from.
 
 ## Other rules
 - "Several" testers are two or more. So a puzzle also needs two results to be selected, since one
@@ -43,7 +47,11 @@
   and added again has to declare again.
 - A tester who loses a puzzle, by declining, declaring or being removed, never gets it back.
   Declining also discards their result.
-- Only its author withdraws a puzzle. The chair can't.
+- Only its author withdraws a puzzle. The chair can't, even one that they carried. So a copy whose
+  author isn't a writer there stays, unless the chair adds them and they withdraw it.
+- A carried copy is a puzzle of its new contest. So its testers read it, even if they're outside the
+  first contest and the original is in a final paper, and only their declarations in the new one count.
+- A copy stays a copy however it's revised, so it still makes `already_carried`.
 - The chair is trusted not to hunt for testers, by watching a puzzle's counts or by removing writers.
 - A removed writer's puzzles and recorded results stay. The chair can't leave or be replaced.
 - A removed tester is replaced whether or not they'd finished, so a puzzle can end up with more
