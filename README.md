@@ -77,6 +77,7 @@ and are 404 to anyone who isn't one of its writers. The chair is a writer too.
 | `GET /puzzles` | writer | Lists yours, or all for the chair, with counts of testers and results |
 | `PUT`, `DELETE /puzzles/:puzzle` | author | Revises or withdraws it, while collecting |
 | `GET /puzzles/:puzzle` | author, or chair once closed | Shows it with its answers |
+| `POST /puzzles/:puzzle/carry` | chair of both contests | Once closed, copies it to the contest whose id is `to`, which has to be collecting. Answers 201 with the copy's `id` |
 | `POST /start` | chair | Fixes the puzzles, and gives each to the least busy writers who may test it |
 | `GET /assignments` | writer | Lists the puzzles that you're testing |
 | `GET`, `DELETE /assignments/:puzzle` | tester | Shows its questions, or declines it |
@@ -143,6 +144,14 @@ An empty list or a repeated id is 400, and a plan that can't be met gets its own
 is reopened, setting the plan, amending the contest, making or reopening a ruling, and making it final
 again are 409 `paper_is_final`. Writers can still come and go. While it isn't final, the students'
 copy is 409 `paper_not_final`.
+
+**A carried puzzle** is a new puzzle of the second contest, by the same author, with the text and
+answers that they last gave. No testers, results, rulings or accepted answers come with it. Any puzzle
+can be carried, even a flagged one or one in a final paper. Carrying doesn't make its author a writer
+there, but if they are one, they can revise or withdraw it as usual. The first contest is checked,
+then the puzzle, and then the second contest, with 404, 403 `chair_only` or 409 `wrong_phase`. Then
+it's 409 `already_carried` if the second still has a copy made directly from this puzzle, and last 409
+`too_many_puzzles`.
 
 **Limits:** a request has up to 64 KiB, and a member chairs up to 100 contests. A contest lasts up to
 a week, with 100 writers and 200 puzzles. A writer declares up to 300 languages. A puzzle has up to

@@ -115,13 +115,45 @@ pub fn State.submit_puzzle(
   keyed: puzzle.KeyedPuzzle,
 ) -> Text {
   @admit(tx.user_id, contest_id).check_phase(:collecting)
+  @add_submission(edit tx, contest_id, Submission { author_id: tx.user_id, puzzle: keyed.puzzle })
+}
+
+// Copies a closed contest's puzzle to one that's collecting, and returns the copy's id.
+pub fn State.carry_puzzle(
+  edit self,
+  edit tx: Tx,
+  from_id: Str,
+  puzzle_id: Str,
+  to_id: Str,
+) -> Text {
+  from = @admit(tx.user_id, from_id)
+  from.check_is_chair()
+  from.check_phase(:closed)
+  source: (Text, Text) = (from_id, puzzle_id)
+  original = error.found(@submissions.get(source))
+
+  to = @admit(tx.user_id, to_id)
+  to.check_is_chair()
+  to.check_phase(:collecting)
+  if @submissions.keys_in(:under(to_id)).any(key => @submissions.get(key)?.carried_from == source) {
+    fail error.conflict("That contest already has a copy of this puzzle.", code: "already_carried")
+  }
+
+  @add_submission(edit tx, to_id, Submission { ..original, carried_from: source })
+}
+
+fn State.add_submission(
+  edit self,
+  edit tx: Tx,
+  contest_id: Str,
+  take submission: Submission,
+) -> Text {
   if @submissions.count_under(contest_id) >= max_puzzles_per_contest {
     fail error.conflict("The contest has too many puzzles.", code: "too_many_puzzles")
   }
 
   id = tx.new_id()
-  @submissions.insert((contest_id, id), Submission { author_id: tx.user_id, puzzle: keyed.puzzle })
-
+  @submissions.insert((contest_id, id), submission)
   id
 }
 
@@ -135,10 +167,7 @@ pub fn State.revise_puzzle(
   viewer = @admit(tx.user_id, contest_id)
   @check_is_author(viewer, puzzle_id)
   viewer.check_phase(:collecting)
-  @submissions.put((contest_id, puzzle_id), Submission {
-    author_id: tx.user_id,
-    puzzle: keyed.puzzle,
-  })
+  _ = @submissions.update((contest_id, puzzle_id), row => { row.puzzle = keyed.puzzle })
 }
 
 pub fn State.withdraw_puzzle(edit self, tx: Tx, contest_id: Str, puzzle_id: Str) {

@@ -9,7 +9,7 @@ import server/scenarios {
 }
 import server/two_worlds
 import ./steps {
-  add_writer, close_testing, create_contest, declare, enlist, is_testing, log_in, make_final,
+  add_writer, carry, close_testing, create_contest, declare, enlist, is_testing, log_in, make_final,
   puzzle_json, record, remove_writer, resolve, sign_up, start_testing, submit,
 }
 
@@ -395,6 +395,7 @@ test "a tester can't tell who wrote a puzzle or what its answers are, even if th
         expect record(tester, contest, id).status() == 204
         try_editing(tester, contest, id)
         _ = try_shaping(tester, contest, id)
+        _ = carry(tester, contest, id, contest)
       }
     },
     except: ["POST /contests/:contest/close"],
@@ -542,6 +543,7 @@ test "before closing, nobody else can tell what's in a result" {
       for outsider in [ann, bo, di] {
         try_editing(outsider, contest, id)
         _ = try_shaping(outsider, contest, id)
+        _ = carry(outsider, contest, id, contest)
       }
     },
     except: ["POST /contests/:contest/close"],
@@ -600,6 +602,7 @@ test "removing a tester doesn't tell anyone else whose a result is" {
     for outsider in [ann, eve] {
       try_editing(outsider, contest, ids[0])
       _ = make_final(outsider, contest, [ids[0]])
+      _ = carry(outsider, contest, ids[0], contest)
     }
   })
 }
@@ -759,10 +762,12 @@ test "after closing, nobody else can tell what's in a lone result" {
     )
 
     close_testing(ann, contest)
+    next = create_contest(ann)
     for outsider in [ann, bo] {
       try_editing(outsider, contest, id)
       _ = outsider.delete("{contest}/assignments/{id}")
       _ = make_final(outsider, contest, [id])
+      _ = carry(outsider, contest, id, next)
     }
   })
 }
@@ -1192,6 +1197,246 @@ test "a change that's sent just as the paper is made final can't spoil it" {
   })
 }
 
+// ## Carrying a puzzle
+
+// Ann chairs `past`, which is closed, and `next`, which is collecting. The others have declared in
+// both. Bo wrote Ainu in the first, where Cy and Di answered "kamui", and Ann accepted that.
+data Seasons {
+  ann: TestClient,
+  bo: TestClient,
+  cy: TestClient,
+  di: TestClient,
+  past: Text,
+  next: Text,
+  ainu: Text,
+}
+
+fn ainu_json(title: Str = "Ainu") -> Text {
+  puzzle_json(title, "Ainu", "Ainu", parts: `[{"question":"Translate: god","answers":["kamuy"]}]`)
+}
+
+fn Seasons.new() -> Seasons {
+  ann = sign_up("ann")
+  (past, next) = (create_contest(ann), create_contest(ann))
+  (bo, cy, di) = (enlist(ann, past, "bo"), enlist(ann, past, "cy"), enlist(ann, past, "di"))
+  for writer in [bo, cy, di] {
+    _ = add_writer(ann, next, writer)
+    declare(writer, next, [])
+  }
+
+  ainu = bo.post("{past}/puzzles", ainu_json()).text_at("id")
+  start_testing(ann, past)
+  _ = record(cy, past, ainu, ["kamui"], 20)
+  _ = record(di, past, ainu, ["kamui"], 30)
+  close_testing(ann, past)
+  expect is_saved(resolve(ann, past, ainu, "accepted"))
+  Seasons { ann, bo, cy, di, past, next, ainu }
+}
+
+fn Seasons.carry_to(self, contest: Str) -> Reply { carry(@ann, @past, @ainu, contest) }
+
+fn created_id(reply: Reply) -> Text {
+  expect reply.status() == 201
+  reply.text_at("id")
+}
+
+// What the chair, the author and a tester are shown of the first contest, or their refusals.
+fn Seasons.read_past(self) -> List<Text> {
+  routes: List<Text> = [
+    "",
+    "/writers",
+    "/languages",
+    "/puzzles",
+    "/puzzles/{@ainu}",
+    "/puzzles/{@ainu}/report",
+    "/assignments",
+    "/assignments/{@ainu}/result",
+    "/paper",
+    "/paper/plan",
+    "/paper/questions",
+  ]
+
+  [@ann, @bo, @cy].flat_map(reader => routes.map(route => reader.get("{@past}{route}").body))
+}
+
+test "a copy is its author's, and has no accepted answers, testers or results" {
+  with_server(() => {
+    Seasons { ann, bo, cy, past, next, ainu, .. } = Seasons()
+    id = created_id(carry(ann, past, ainu, next))
+    shown = bo.get("{next}/puzzles/{id}")
+    expect id != ainu and shown.body == bo.get("{past}/puzzles/{ainu}").body.replace(ainu, id)
+    expect shown.json_at("parts.0.answers") == `["kamuy"]`
+    expect bo.get("{next}/puzzles").json_at("puzzles.0.is_mine") == "true"
+    expect ann.get("{next}/puzzles").json_at("puzzles")
+      == `[{"id":"` + id + `","title":"Ainu","is_mine":false,"testers":0,"results":0}]`
+    for other in [ann, cy] { expect other.get("{next}/puzzles/{id}").status() == 404 }
+  })
+}
+
+test "a copy is tested and ruled on afresh, even by the original's testers" {
+  with_server(() => {
+    it = Seasons()
+    Seasons { ann, cy, di, past, next, ainu, .. } = it
+    earlier = it.read_past()
+    id = created_id(it.carry_to(next))
+    start_testing(ann, next)
+    expect is_saved(record(cy, next, id, ["kamui"], 40))
+    expect is_saved(record(di, next, id, ["kamui"], 50))
+    close_testing(ann, next)
+    report = ann.get("{next}/puzzles/{id}/report")
+    expect report.int_at("results") == 2 and report.int_at("measures.median_minutes") == 45
+    expect report.json_at("flags")
+      == `[{"flag":1,"part":1,"answer":"kamui","testers":2,"ruling":null}]`
+    expect ann.get("{next}/paper").text_at("left_out.0.reason") == "unresolved_flag"
+
+    expect is_saved(resolve(ann, next, id, "dismissed")) and is_saved(make_final(ann, next, [id]))
+    original = ann.get("{past}/puzzles/{ainu}/report")
+    expect original.int_at("measures.median_minutes") == 25
+    expect original.text_at("flags.0.ruling.verdict") == "accepted" and it.read_past() == earlier
+  })
+}
+
+test "a puzzle isn't carried to a contest again until its copy there is withdrawn" {
+  with_server(() => {
+    it = Seasons()
+    Seasons { bo, past, next, ainu, .. } = it
+    first = "{next}/puzzles/{created_id(it.carry_to(next))}"
+    expect is_saved(bo.put(first, ainu_json("Ainu verbs")))
+    expect bo.get(first).text_at("title") == "Ainu verbs"
+    expect bo.get("{past}/puzzles/{ainu}").text_at("title") == "Ainu"
+    expect is_conflict(it.carry_to(next), "already_carried")
+    kill()
+    start([])
+    expect is_conflict(it.carry_to(next), "already_carried")
+    expect is_saved(bo.delete(first))
+    expect bo.get("{next}/puzzles/{created_id(it.carry_to(next))}").text_at("title") == "Ainu"
+  })
+}
+
+test "a copy of a copy has the author's revision, and isn't a copy of the first puzzle" {
+  with_server(() => {
+    Seasons { ann, bo, past, next, ainu, .. } = Seasons()
+    id = created_id(carry(ann, past, ainu, next))
+    expect is_saved(bo.put("{next}/puzzles/{id}", ainu_json("Ainu verbs")))
+    start_testing(ann, next)
+    close_testing(ann, next)
+    third = create_contest(ann)
+    expect carry(ann, next, id, third).status() == 201
+    expect ann.get("{third}/puzzles").text_at("puzzles.0.title") == "Ainu verbs"
+    expect is_conflict(carry(ann, next, id, third), "already_carried")
+    expect carry(ann, past, ainu, third).status() == 201
+  })
+}
+
+fn is_chair_only(reply: Reply) -> Bool {
+  reply.status() == 403 and reply.text_at("error") == "chair_only"
+}
+
+test "carrying checks the first contest, the puzzle and then the second, and a refusal copies nothing" {
+  with_server(() => {
+    it = Seasons()
+    Seasons { ann, bo, cy, past, next, ainu, .. } = it
+    (foreign, cys, testing) = (create_contest(cy), create_contest(cy), create_contest(ann))
+    _ = add_writer(cy, cys, ann)
+    (zulu, welsh) = (submit(ann, testing, "Zulu"), submit(bo, next, "Welsh"))
+    start_testing(ann, testing)
+
+    expect is_chair_only(carry(bo, past, ainu, next)) and is_chair_only(carry(cy, past, ainu, cys))
+    expect carry(sign_up("eve"), past, ainu, next).status() == 404
+    expect ann.post("{past}/puzzles/{ainu}/carry", `{}`).status() == 400
+    for id in ["unknown", zulu] { expect carry(ann, past, id, next).status() == 404 }
+    for to in [foreign, "", "{next}\u{0}", "a".repeat(60_000)] {
+      expect it.carry_to(to).status() == 404
+    }
+
+    expect is_chair_only(it.carry_to(cys))
+    for to in [past, testing] { expect is_conflict(it.carry_to(to), "wrong_phase") }
+    expect is_conflict(carry(ann, next, welsh, next), "wrong_phase")
+    expect is_conflict(carry(ann, testing, zulu, next), "wrong_phase")
+
+    // Each of these has several faults.
+    expect is_chair_only(carry(bo, next, "unknown", foreign))
+    expect is_conflict(carry(ann, next, "unknown", cys), "wrong_phase")
+    for to in [cys, testing] { expect carry(ann, past, "unknown", to).status() == 404 }
+
+    for contest in [foreign, cys] {
+      expect cy.get("{contest}/puzzles").int_at("puzzles.size") == 0
+    }
+
+    for contest in [past, next, testing] {
+      expect ann.get("{contest}/puzzles").int_at("puzzles.size") == 1
+    }
+  })
+}
+
+test "a copy takes one of a contest's 200 places, and a full contest is the last refusal" {
+  with_server(() => {
+    it = Seasons()
+    Seasons { ann, bo, next, .. } = it
+    for _ in 0..199 { _ = submit(bo, next, "Zulu") }
+    id = created_id(it.carry_to(next))
+    expect is_conflict(bo.post("{next}/puzzles", ainu_json()), "too_many_puzzles")
+    expect is_conflict(it.carry_to(next), "already_carried")
+    expect is_saved(bo.delete("{next}/puzzles/{id}"))
+    _ = submit(bo, next, "Zulu")
+    expect is_conflict(it.carry_to(next), "too_many_puzzles")
+    expect ann.get("{next}/puzzles").int_at("puzzles.size") == 200
+  })
+}
+
+test "a puzzle is carried to a contest where its author isn't a writer, and doesn't make them one" {
+  with_server(() => {
+    Seasons { ann, bo, past, next, ainu, .. } = Seasons()
+    third = create_contest(ann)
+    expect carry(ann, past, ainu, next).status() == 201
+    id = created_id(carry(ann, past, ainu, third))
+    expect bo.get(third).status() == 404 and bo.get("{third}/puzzles/{id}").status() == 404
+    _ = add_writer(ann, third, bo)
+    listed = bo.get("{third}/puzzles")
+    expect listed.text_at("puzzles.0.id") == id and listed.json_at("puzzles.0.is_mine") == "true"
+  })
+}
+
+test "a puzzle that's flagged or in a final paper is carried, and revising the copy leaves it alone" {
+  is_final = each(false, true)
+  with_server(() => {
+    it = Seasons()
+    Seasons { ann, bo, past, next, ainu, .. } = it
+    if is_final {
+      expect is_saved(make_final(ann, past, [ainu]))
+    } else {
+      expect is_saved(ann.delete("{past}/puzzles/{ainu}/flags/1/ruling"))
+    }
+
+    earlier = it.read_past()
+    carried = "{next}/puzzles/{created_id(it.carry_to(next))}"
+    revised = ainu_json().replace("The data", "More data").replace("kamuy", "pirka")
+    expect is_saved(bo.put(carried, revised)) and it.read_past() == earlier
+    expect is_saved(bo.delete(carried)) and it.read_past() == earlier
+  })
+}
+
+test "requests that race with each other and the start of testing make at most one copy, which is tested" {
+  set_time_limit(5m)
+  with_server(() => {
+    it = Seasons()
+    _ = submit(it.bo, it.next, "Zulu")
+    replies = simulate(only: [], () => tasks.map_index(3, i => {
+      if i < 2 { it.carry_to(it.next) } else { it.ann.post("{it.next}/start", "") }
+    }))
+
+    refused = replies[..2].filter(reply => reply.status() != 201)
+    expect is_saved(replies[2]) and not refused.is_empty()
+    for reply in refused {
+      expect is_conflict(reply, "wrong_phase")
+        or (refused.size == 1 and is_conflict(reply, "already_carried"))
+    }
+
+    expect it.ann.get("{it.next}/puzzles").int_at("puzzles.size") == 3 - refused.size
+    expect it.cy.get("{it.next}/assignments").int_at("assignments.size") == 3 - refused.size
+  })
+}
+
 // ## A plain model
 
 // Each puzzle has two parts, whose answer is "yes". Only the second is case-sensitive.
@@ -1463,6 +1708,7 @@ fn set_up_customer(name: Str) -> Customer {
   expect chair.delete("{closed}/paper/final").status() == 204
   _ = chair.get("{closed}/paper/plan")
   _ = chair.get("{closed}/paper")
+  expect carry(chair, closed, flagged, contest).status() == 201
   leave_a_final_paper(chair, [writer, second])
   Customer {
     people: [chair, writer],

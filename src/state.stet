@@ -20,7 +20,8 @@ const max_contests_per_chair = 100
 const max_writers_per_contest = 100
 const max_puzzles_per_contest = 200
 
-data Submission { author_id: Text, puzzle: Frozen<Puzzle> }
+// If it's a copy, `carried_from` has the contest and the puzzle that it was made directly from.
+data Submission { author_id: Text, puzzle: Frozen<Puzzle>, carried_from: (Text, Text)? = none }
 
 // A trial is kept after it ends, so that its tester isn't given the same puzzle again. If they were
 // removed from the contest, any result stays, and if it was withdrawn, there's none.
@@ -126,12 +127,32 @@ pub State is saved_state.Stored {
     proved require kept_self_declared
 
     by_author = submissions.all_changes(before.submissions, (_, old_row, new_row) => {
+      // The next rule covers a new copy.
+      if old_row is none and new_row?.carried_from is not none { return true }
       (old_row is none or old_row?.author_id == tx.user_id)
         and (new_row is none or new_row?.author_id == tx.user_id)
     })
 
     kept_by_author = tx.keeps_rule("only its author changes a puzzle", by_author)
     proved require kept_by_author
+
+    copied = submissions.all_changes(before.submissions, ((contest_id, _), old_row, new_row) => {
+      row = new_row else return true
+      if old_row is some(earlier) { return row.carried_from == earlier.carried_from }
+      source = row.carried_from else return true
+      before.submissions.get(source) is some(original)
+        and row.author_id == original.author_id
+        and row.puzzle == original.puzzle
+        and before.phase_of(source.0) == :closed
+        and before.is_chair(source.0, tx.user_id)
+        and before.is_chair(contest_id, tx.user_id)
+    })
+
+    kept_copied = tx.keeps_rule(
+      "only the chair of both contests carries a puzzle, as it was at closing",
+      copied,
+    )
+    proved require kept_copied
 
     fixed = submissions.all_changes(before.submissions, ((contest_id, _), _, _) => {
       after.phase_of(contest_id) == :collecting
@@ -277,7 +298,10 @@ fn State.knows_language(self, contest_id: Str, puzzle_id: Str, member_id: Str) -
 spec fn State.saved_only_keyed_answers(self, before: State) -> Bool {
   (every key: (Text, Text) {
     identical(@submissions.row(key), before.submissions.row(key))
-      or if @submissions.row(key) is some(submission) { submission.puzzle.is_keyed() }
+      or if @submissions.row(key) is some(submission) {
+        submission.puzzle.is_keyed()
+          or (before.submissions.row(key) is none and before.has_original_of(submission))
+      }
   })
     and every key: (Text, Text, Text) {
       identical(@sheets.row(key), before.sheets.row(key))
@@ -286,6 +310,13 @@ spec fn State.saved_only_keyed_answers(self, before: State) -> Bool {
             and sheet.is_keyed_for(submission.puzzle)
         }
     }
+}
+
+// A new copy has the very keys that were saved with its original.
+spec fn State.has_original_of(self, carried: Submission) -> Bool {
+  carried.carried_from is some(source)
+    and @submissions.row(source) is some(original)
+    and identical(original.puzzle, carried.puzzle)
 }
 
 spec fn State.has_impartial_testers(self) -> Bool {

@@ -89,6 +89,54 @@ test "puzzles don't change once testing starts" {
   expect broken_rule(before, "bo", state => state.submissions.remove(("c", "p"))) == rule
 }
 
+// Adds the contest "d", which is collecting.
+fn State.add_next_contest(edit self, chair_id: Str) {
+  @contests.put("d", Contest { chair_id, title: "Next", minutes: 60, testers_per_puzzle: 2 })
+}
+
+fn sample_copy() -> Submission {
+  original = sample().submissions.get(("c", "p")) else panic("the sample has it")
+  Submission { ..original, carried_from: ("c", "p") }
+}
+
+const carrying_rule = "only the chair of both contests carries a puzzle, as it was at closing"
+
+test "only the chair of both contests carries a puzzle, after closing" {
+  (name, next_chair, phase) = (each("ann", "bo"), each("ann", "bo"), each(Phase.all))
+  var before = sample_in(phase)
+  before.add_next_contest(next_chair)
+  broken = broken_rule(before, name, state => state.submissions.put(("d", "q"), sample_copy()))
+  is_allowed = name == "ann" and next_chair == "ann" and phase == :closed
+  expect broken == if is_allowed { "" } else { carrying_rule }
+}
+
+test "a copy has its original's author and text, and replaces no puzzle" {
+  var before = sample_in(:closed)
+  before.add_next_contest("ann")
+  before.submit("bo", "Zulu", "other")
+  forged = each(
+    Submission { ..sample_copy(), author_id: "ann" },
+    Submission { ..sample_copy(), carried_from: ("c", "other") },
+    Submission { ..sample_copy(), carried_from: ("c", "unknown") },
+  )
+
+  expect broken_rule(before, "ann", state => state.submissions.put(("d", "q"), forged))
+    == carrying_rule
+  before.submissions.put(("d", "q"), forged)
+  expect broken_rule(before, "ann", state => state.submissions.put(("d", "q"), sample_copy()))
+    == "only its author changes a puzzle"
+}
+
+test "a revision can't change where a puzzle came from" {
+  var before = sample_in(:closed)
+  before.add_next_contest("ann")
+  plain = Submission { ..sample_copy(), carried_from: none }
+  (first, second) = each((plain, sample_copy()), (sample_copy(), plain))
+  before.submissions.put(("d", "q"), first)
+  expect broken_rule(before, "bo", state => state.submissions.put(("d", "q"), second))
+    == carrying_rule
+}
+
 fn State.assign(edit self, name: Str) { @trials.put(("c", "p", name), :assigned) }
 
 test "nobody tests their own puzzle or a language they know" {

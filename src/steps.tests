@@ -66,6 +66,12 @@ pub fn submit(
   author.post("{contest}/puzzles", puzzle_json(language, language, family, topic)).text_at("id")
 }
 
+// `from` and `to` are contests' paths.
+pub fn carry(chair: TestClient, from: Str, puzzle_id: Str, to: Str) -> Reply {
+  body = json.object().put("to", to.trim_prefix("/contests/"))
+  chair.post("{from}/puzzles/{puzzle_id}/carry", body.finish())
+}
+
 pub fn start_testing(chair: TestClient, contest: Str) {
   expect chair.post("{contest}/start", "").status() == 204
 }

@@ -1,4 +1,4 @@
-// The routes by which authors submit puzzles.
+// The routes by which authors submit puzzles, and a chair carries one to another contest.
 import json { Json }
 import server/http { Created, Reply, Request, Response, SignedIn }
 import server/verbs { Verbs }
@@ -13,6 +13,7 @@ pub fn add_routes(edit router: http.Router<Text>) {
   router.read("GET /contests/:contest/puzzles/:puzzle", show)
   router.write("PUT /contests/:contest/puzzles/:puzzle", revise)
   router.write("DELETE /contests/:contest/puzzles/:puzzle", withdraw)
+  router.write("POST /contests/:contest/puzzles/:puzzle/carry", carry)
 }
 
 type Prose = Text where not it.is_blank(), "can't be blank"
@@ -76,6 +77,20 @@ fn withdraw(caller: SignedIn<Text>, request: Request, contest: Str, puzzle: Str)
   database.write(request, caller, (state, tx) => {
     state.withdraw_puzzle(tx, contest, puzzle)
     http.empty(204)
+  })
+}
+
+data Destination is Json { to: Text }
+
+fn carry(
+  caller: SignedIn<Text>,
+  request: Request,
+  contest: Str,
+  puzzle: Str,
+  destination: Destination,
+) -> Response {
+  database.write(request, caller, (state, tx) => {
+    Created(NewId { id: state.carry_puzzle(edit tx, contest, puzzle, destination.to) }).respond()
   })
 }
 
