@@ -153,6 +153,9 @@ then the puzzle, and then the second contest, with 404, 403 `chair_only` or 409 
 it's 409 `already_carried` if the second still has a copy made directly from this puzzle, and last 409
 `too_many_puzzles`.
 
+The original's testers may test the copy. The chair never does, since they can read the original's
+answers.
+
 **Limits:** a request has up to 64 KiB, and a member chairs up to 100 contests. A contest lasts up to
 a week, with 100 writers and 200 puzzles. A writer declares up to 300 languages. A puzzle has up to
 20 language names and 100 parts, each with 50 answers of 500 bytes. One member can store about 8 GB

@@ -83,6 +83,9 @@ fn State.available_writers(self, contest_id: Str, puzzle_id: Str) -> List<Text> 
 fn State.is_available(self, contest_id: Str, puzzle_id: Str, member_id: Str) -> Bool {
   submission = @submissions.get((contest_id, puzzle_id)) else return false
   known = @writers.get((contest_id, member_id))?.known else return false
+
+  // The chair can read its answers in the contest that it came from.
+  if submission.carried_from is not none and @is_chair(contest_id, member_id) { return false }
   submission.author_id != member_id
     and not known.has_any(submission.puzzle.languages)
     and not @trials.has((contest_id, puzzle_id, member_id))

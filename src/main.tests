@@ -1296,6 +1296,28 @@ test "a copy is tested and ruled on afresh, even by the original's testers" {
   })
 }
 
+test "the chair can read the original's answers, and so never tests a copy, even a revised one" {
+  is_revised = each(false, true)
+  with_server(() => {
+    Seasons { ann, bo, cy, di, past, next, ainu } = Seasons()
+    declare(ann, next, [])
+    declare(di, next, ["Ainu"])
+    (id, other) = (created_id(carry(ann, past, ainu, next)), submit(bo, next, "Ainu"))
+    if is_revised {
+      expect is_saved(bo.put("{next}/puzzles/{id}", ainu_json("Ainu verbs")))
+    }
+
+    start_testing(ann, next)
+    expect ann.get("{past}/puzzles/{ainu}").contains("kamuy")
+    expect [ann, bo, cy, di].map(it => is_testing(it, next, id)) == [false, false, true, false]
+    expect is_testing(ann, next, other)
+
+    // Nor does she take a place that opens later.
+    expect is_saved(cy.delete("{next}/assignments/{id}")) and not is_testing(ann, next, id)
+    expect is_testing(enlist(ann, next, "eve"), next, id)
+  })
+}
+
 test "a puzzle isn't carried to a contest again until its copy there is withdrawn" {
   with_server(() => {
     it = Seasons()

@@ -185,6 +185,15 @@ pub State is saved_state.Stored {
       tx.keeps_rule("nobody tests their own puzzle or a language they know", impartial)
     proved require kept_impartial
 
+    blind = trials.all_changes(before.trials, ((contest_id, puzzle_id, tester_id), _, trial) => {
+      trial != :assigned
+        or submissions.get((contest_id, puzzle_id))?.carried_from is none
+        or not after.is_chair(contest_id, tester_id)
+    })
+
+    kept_blind = tx.keeps_rule("the chair never tests a carried puzzle", blind)
+    proved require kept_blind
+
     in_testing = trials.all_changes(before.trials, ((contest_id, _, _), _, _) => {
       after.phase_of(contest_id) == :testing
     })

@@ -158,6 +158,15 @@ test "nobody tests their own puzzle or a language they know" {
   expect broken_rule(before, "cy", state => state.declare("cy", "Swahili")) == rule
 }
 
+test "the chair never tests a carried puzzle" {
+  (name, is_carried) = (each("ann", "cy"), each(false, true))
+  var before = sample_in(:testing)
+  before.declare(name, "Welsh")
+  if is_carried { before.submissions.put(("c", "p"), sample_copy()) }
+  expect broken_rule(before, "ann", state => state.assign(name))
+    == if is_carried and name == "ann" { "the chair never tests a carried puzzle" } else { "" }
+}
+
 test "testers change only while testing goes on" {
   var before = sample_in(each(:collecting, :closed))
   before.declare("cy", "Welsh")
