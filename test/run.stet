@@ -3,7 +3,7 @@
 import exec
 import json { Json }
 import web
-import ./support/calls { check, join, read, selected_ids, send, start }
+import ./support/calls { carry, check, join, read, selected_ids, send, start }
 
 const writer_count = 100
 const puzzle_count = 200
@@ -168,6 +168,14 @@ fn main() {
 
     send(chair, "DELETE", "/contests/{id}/paper/final")
   }
+
+  next = chair.post_json<NewId>("/contests", `{"title":"Next","minutes":300}`).id
+  timed("carrying them all", () => {
+    for puzzle_id in puzzle_ids { _ = carry(chair, id, puzzle_id, next) }
+  })
+
+  carried = read(chair, "/contests/{next}/puzzles")
+  check(carried.at("puzzles").items().count() == puzzle_count, "a copy is missing")
 
   check(exec.stop(server, :term, 10s) is :exited(0), "the server didn't stop cleanly")
 }

@@ -5,21 +5,26 @@ import exec
 import io
 import json { Json }
 import web
-import ./support/calls { check, log_in, read, send, start }
+import ./support/calls { carry, check, log_in, read, send, start }
 
 const old_data = embed "old_data/"              // in the layout of saved/0001
 const later_data = embed "later_data/"          // in that of saved/0004
 const barred_data = embed "barred_data/"        // in the same
 const spaced_data = embed "spaced_data/"        // in that of saved/0006
 const unplanned_data = embed "unplanned_data/"  // in that of saved/0007
+const uncarried_data = embed "uncarried_data/"  // in that of saved/0008
 
 data Contest { title: Text, chair: web.Client, id: Text, puzzle_id: Text }
 
-fn find(chair: web.Client, title: Str) -> Contest {
+fn contest_id(chair: web.Client, title: Str) -> Text {
   list = read(chair, "/contests")
   found = list.at("contests").items().first_where(it => it.at("title").as_text() == title)
     else panic("a contest was lost")
-  id = found.at("id").text()
+  found.at("id").text()
+}
+
+fn find(chair: web.Client, title: Str) -> Contest {
+  id = contest_id(chair, title)
   puzzle_id = read(chair, "/contests/{id}/puzzles").at("puzzles").item(0).at("id").text()
   Contest { title, chair, id, puzzle_id }
 }
@@ -308,10 +313,46 @@ fn upgrade_unplanned_data() {
   stop_and_clear(server)
 }
 
+// Old and New are the contests of `Seasons` in src/main.tests.
+fn upgrade_uncarried_data() {
+  var server = start_on(uncarried_data)
+  (ann, bo, cy) = (log_in("ann"), log_in("bo"), log_in("cy"))
+  (past, next) = (find(ann, "Old"), contest_id(ann, "New"))
+  id = carry(ann, past.id, past.puzzle_id, next)
+  check(id != past.puzzle_id, "the copy's id isn't new")
+  crash_and_restart(edit server)
+
+  path: Url = "/contests/{next}/puzzles/{id}"
+  (original, carried) = (read(bo, "/contests/{past.id}/puzzles/{past.puzzle_id}"), read(bo, path))
+  check(
+    carried.root().json() == original.root().json().replace(past.puzzle_id, id),
+    "the copy differs",
+  )
+  check(
+    carried.at("parts").item(0).at("answers").json() == `["kamuy"]`,
+    "the copy has other answers",
+  )
+  check(cy.send(path, web.Request {}).status() == 404, "another writer can read the copy")
+  for (reader, is_mine) in [(bo, true), (ann, false)] {
+    line = json.object()
+      .put("id", id)
+      .put("title", "Ainu")
+      .put("is_mine", is_mine)
+      .put("testers", 0)
+      .put("results", 0)
+    listed = read(reader, "/contests/{next}/puzzles")
+    check(listed.at("puzzles").json() == "[{line.finish()}]", "the copy is listed wrongly")
+  }
+
+  past.shows(`solved by 2; 2 gave kamui, accepted (Earlier); selected ["kamuy","kamui"]`)
+  stop_and_clear(server)
+}
+
 fn main() {
   upgrade_old_data()
   upgrade_later_data()
   upgrade_spaced_data()
   upgrade_barred_data()
   upgrade_unplanned_data()
+  upgrade_uncarried_data()
 }

@@ -6,6 +6,7 @@ import web
 
 data Login is Json { name: Text, password: Text }
 data Joined is Json { token: Text }
+data Carried is Json { id: Text }
 
 // Starts the server, and waits until it says that it's ready.
 pub fn start() -> exec.Child {
@@ -38,6 +39,12 @@ pub fn send(client: web.Client, method: Str, path: Url, body: Str = "\{}") {
 
 pub fn read(client: web.Client, path: Url) -> json.Doc {
   json.parse(client.request(path, web.Request { max_body: 1 << 30 }).body)
+}
+
+// Returns the copy's id.
+pub fn carry(chair: web.Client, from_id: Str, puzzle_id: Str, to_id: Str) -> Text {
+  body = json.object().put("to", to_id).finish()
+  chair.post_json<Carried>("/contests/{from_id}/puzzles/{puzzle_id}/carry", body).id
 }
 
 pub fn selected_ids(paper: json.Doc) -> List<Text> {

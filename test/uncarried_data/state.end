@@ -1,0 +1,2 @@
+
+696153802 11477 29 2 5407
