@@ -181,15 +181,23 @@ doesn't cover a member who types it somewhere else, as in a title.
   a puzzle's testers, and those who were removed from the contest since, have results for it.
 - A result changes only before closing, and only by its tester, except that the server may discard
   it if they've declared the puzzle's language.
-- Only its author changes a puzzle, and only before testing starts.
+- Only its author submits, revises or withdraws a puzzle, and none is added or changed once testing starts.
+- Only the chair of both contests carries a puzzle, and only from one that's closed. The copy starts
+  with the original's author, text and answers, and no revision changes where it came from.
+- The chair is never made a tester of a carried puzzle.
 - Only the chair adds writers, moves the contest to its next phase, or resolves a flag.
 - Only the chair sets the plan, makes the paper final or reopens it, and only after closing.
 - While a paper is final, nothing changes its saved puzzles and their order, or the contest's title,
   length, plan or rulings.
 
 It's also proved that every route saves an answer with the comparable form that its part calls for,
-that a valid result is accepted and saved as it was given, and that a valid declaration is saved with
-one spelling of each name.
+or in a new copy, the form that was saved with the original; that a valid result is accepted and saved
+as it was given; and that a valid declaration is saved with one spelling of each name.
+
+It's proved that carrying a puzzle changes nothing that's saved for the first contest. Nor does any
+later change to the copy's contest, since no change touches two contests. A puzzle is carried exactly
+if none of the refusals above applies. Which refusal is given, and that a copy starts with no testers,
+results or rulings, are only tested.
 
 An upgrade can make two names match, so the server checks each contest that's in testing as it
 starts. It's proved that the check finds and mends every one in which a tester has declared their

@@ -45,7 +45,8 @@ spec fn State.only_gained_testers(self, before: State, contest_id: Str) -> Bool 
         and @trials.row(key) == :assigned
         and @contests.row(key.0)?.phase == :testing
         and @writers.row((key.0, key.2))?.known is not none
-        and @may_test(key))
+        and @may_test(key)
+        and (@submissions.row((key.0, key.1))?.carried_from is none or not @is_chair(key.0, key.2)))
   }
 }
 
@@ -201,6 +202,10 @@ pub fn State.enforce_declarations(edit self, contest_id: Str) {
       or (@sheets.row(key) is none
         and @phase_of(key.0) == :testing
         and @knows_language(key.0, key.1, key.2))
+  }
+
+  claim every id: Text {
+    if @differs_in(old self, id) { id == contest_id }
   }
 
   barred = @barred_trials(contest_id)

@@ -126,6 +126,16 @@ pub fn State.carry_puzzle(
   puzzle_id: Str,
   to_id: Str,
 ) -> Text {
+  claim succeeds == (old self).may_carry(tx.user_id, from_id, puzzle_id, to_id)
+  claim if succeeds {
+    (old @submissions).row((to_id, result)) is none
+      and @submissions.row((to_id, result))?.carried_from is some(recorded)
+      and recorded.0 == from_id
+      and recorded.1 == puzzle_id
+  }
+
+  claim not @differs_in(old self, from_id)
+
   from = @admit(tx.user_id, from_id)
   from.check_is_chair()
   from.check_phase(:closed)
@@ -140,6 +150,22 @@ pub fn State.carry_puzzle(
   }
 
   @add_submission(edit tx, to_id, Submission { ..original, carried_from: source })
+}
+
+spec fn State.may_carry(self, member_id: Str, from_id: Str, puzzle_id: Str, to_id: Str) -> Bool {
+  @writers.has((from_id, member_id))
+    and @is_chair(from_id, member_id)
+    and @phase_of(from_id) == :closed
+    and @submissions.has((from_id, puzzle_id))
+    and @writers.has((to_id, member_id))
+    and @is_chair(to_id, member_id)
+    and @phase_of(to_id) == :collecting
+    and @submissions.count_in(:under(to_id)) < 200
+    and every key: (Text, Text) {
+      if key.0 == to_id and @submissions.row(key)?.carried_from is some(source) {
+        source.0 != from_id or source.1 != puzzle_id
+      }
+    }
 }
 
 fn State.add_submission(

@@ -268,6 +268,11 @@ pub State is saved_state.Stored {
 
       // The rules above only look at what changed. This is about every trial that there is.
       proved require if before.has_impartial_testers() { after.has_impartial_testers() }
+
+      // No change touches two contests, so whatever happens to a copy leaves its original's alone.
+      proved require every one: Text, other: Text {
+        if after.differs_in(before, one) and after.differs_in(before, other) { one == other }
+      }
     }
   }
 }
@@ -302,6 +307,28 @@ fn State.knows_language(self, contest_id: Str, puzzle_id: Str, member_id: Str) -
   @submissions.get((contest_id, puzzle_id)) is some(submission)
     and @writers.get((contest_id, member_id))?.known is some(known)
     and known.has_any(submission.puzzle.languages)
+}
+
+// One of the contest's rows, in any table, has changed since `before`.
+spec fn State.differs_in(self, before: State, contest_id: Str) -> Bool {
+  @contests.row(contest_id) != before.contests.row(contest_id)
+    or @plans.row(contest_id) != before.plans.row(contest_id)
+    or @final_papers.row(contest_id) != before.final_papers.row(contest_id)
+    or @revisions.row(contest_id) != before.revisions.row(contest_id)
+    or (any key: (Text, Text) {
+      key.0 == contest_id
+        and not (identical(@writers.row(key), before.writers.row(key))
+          and identical(@submissions.row(key), before.submissions.row(key))
+          and @vacated_places.row(key) == before.vacated_places.row(key))
+    })
+    or (any key: (Text, Text, Text) {
+      key.0 == contest_id
+        and not (@trials.row(key) == before.trials.row(key)
+          and identical(@sheets.row(key), before.sheets.row(key)))
+    })
+    or any key: (Text, Text, Int, Text) {
+      key.0 == contest_id and @rulings.row(key) != before.rulings.row(key)
+    }
 }
 
 spec fn State.saved_only_keyed_answers(self, before: State) -> Bool {
