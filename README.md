@@ -164,8 +164,17 @@ one writer can use up a contest's 200 places, and removing that writer doesn't f
 
 ## What's proved, and what's tested
 The proofs trust sign-in and the store. They say nothing of a request that panics, or of the time and
-memory that one takes. Reading a request into a function's arguments, and writing its reply as JSON,
-are only tested.
+memory that one takes. Reading a request into a function's arguments, passing the signed-in member on
+to a read, and writing the reply as JSON are only tested.
+
+Each answer and language name is saved with a **comparable form**, which leaves out the differences
+that don't count. The proofs go by those forms. Which spellings get the same form is only tested, on
+each case and normal form of every character to U+1FFFF, and on drawn words in drawn spellings.
+Upgrading an earlier version's data is only tested too, and REVIEWS.md has a rare answer whose form
+comes out wrong.
+
+The proofs treat a carried copy as a new puzzle. Its original's results and flags, and declarations
+in the first contest, don't count for it. Two copies of one puzzle can be in the same paper.
 
 ### Signing up
 **Proved:** while the server has a code, `POST /join` goes on to sign someone up exactly if the code
@@ -177,8 +186,9 @@ doesn't cover a member who types it somewhere else, as in a title.
 
 ### Changes
 **Proved for every route,** and also checked at each change:
-- Nobody is a tester of their own puzzle, or of one in a language that's in their declaration. Only
-  a puzzle's testers, and those who were removed from the contest since, have results for it.
+- Nobody is a tester of their own puzzle, or of one in a language that's in their latest declaration
+  in that contest.
+- Only a puzzle's testers, and those who were removed from the contest since, have results for it.
 - A result changes only before closing, and only by its tester, except that the server may discard
   it if they've declared the puzzle's language.
 - Only its author submits, revises or withdraws a puzzle, and none is added or changed once testing starts.
@@ -190,23 +200,20 @@ doesn't cover a member who types it somewhere else, as in a title.
 - While a paper is final, nothing changes its saved puzzles and their order, or the contest's title,
   length, plan or rulings.
 
-It's also proved that every route saves an answer with the comparable form that its part calls for,
-or in a new copy, the form that was saved with the original; that a valid result is accepted and saved
-as it was given; and that a valid declaration is saved with one spelling of each name.
+**Also proved:**
+- A valid result is accepted and saved as it was given. A valid declaration is saved with one spelling
+  of each name.
+- Every route saves an answer with the comparable form that its part calls for. A new copy keeps its
+  original's forms instead.
+- A puzzle is carried exactly if none of the refusals under "A carried puzzle" applies.
+- Carrying changes nothing that's saved for the first contest. Nor does any later change to the copy's
+  contest, since no change touches two contests.
+- An upgrade can make two names match, so the server checks each contest that's in testing as it
+  starts. The check takes every tester off the puzzles whose language they've declared, and discards
+  nobody else's result.
 
-It's proved that carrying a puzzle changes nothing that's saved for the first contest. Nor does any
-later change to the copy's contest, since no change touches two contests. A puzzle is carried exactly
-if none of the refusals above applies. Which refusal is given, and that a copy starts with no testers,
-results or rulings, are only tested.
-
-An upgrade can make two names match, so the server checks each contest that's in testing as it
-starts. It's proved that the check finds and mends every one in which a tester has declared their
-puzzle's language, and that mending one leaves no such tester, and discards nobody else's result.
-That a start makes this check, and saves what it mends, is only tested.
-
-**Only tested:** which spellings of a language or an answer are the same. That's tried on each case
-and normal form of every character to U+1FFFF, and on drawn words in drawn spellings. Upgrading an
-earlier version's data is only tested too.
+**Only tested:** which refusal a carry is given; that a copy starts with no testers, results or
+rulings; and that the server makes that check as it starts, and saves what it mends.
 
 ### Findings and the paper
 **Proved, from the saved results and rulings:**
@@ -234,13 +241,14 @@ So are which reason an impossible plan is given, and the id or the minutes that 
 
 **Only tested,** by examples: that a plan's ids are the contest's; the reasons `barred` and
 `no_place_left`; that only the paper proposed at that moment is made final, even while other requests
-race with it; that it then reads the same after a crash; and what's in the students' copy.
+race with it; that it then reads the same after a crash; the text and answers that the paper shows;
+and what's in the students' copy.
 
 ### Secrets
 **Proved of the functions by which routes read a contest,** refusals included:
-- A puzzle's questions go only to its testers, its answers only to its author or, after closing, the
-  chair, and its findings only to those two after closing. The plan and the final paper go only to
-  the chair.
+- A puzzle with its answers goes only to its author or, after closing, the chair. Its findings go
+  only to those two, after closing. Anyone else who asks for its questions has to be its tester.
+- The plan and the final paper go only to the chair.
 - Apart from those findings and the chair's paper, nothing that a writer reads depends on who else
   tests a puzzle or on their results, except through its counts of testers and results. Nor does it
   depend on which other writer wrote a puzzle, or on answers that they may not see.
@@ -251,10 +259,13 @@ no count, median or mean rating, nor which answers are flagged.
 **Proved of the function that makes a report from them:** it has measures exactly if there are two or
 more results. With fewer, it has no flags either, and says only how many, and that they're too few.
 
-**Only tested:** that the same goes for the order of the flags, a puzzle's level and the paper; that
-`GET /contests` and the replies to writes give nothing away; that removing a writer changes neither
-the chair's counts nor the chair's assignments; that it tells nobody whether they had a result; and
-that the chair's list of writers leaves out their languages.
+**Only tested:**
+- The order of the results doesn't change the order of the flags, a puzzle's level or the paper.
+- A writer's lists have only the puzzles that they wrote or are testing, unless they're the chair.
+- `GET /contests` and the replies to writes give nothing away.
+- Removing a writer changes neither the chair's counts nor the chair's assignments, and tells nobody
+  whether that writer had a result.
+- The chair's list of writers leaves out their languages.
 
 **Not hidden:** in a very small contest, or one that the chair has made small, people can work out
 who the testers must have been. The counts move as writers declare, decline and record, so someone
@@ -264,6 +275,10 @@ writer could be the chair's second account, so the chair is trusted not to hunt 
 puzzle's id shows when it was submitted, which may point to its author. A chair who gave one of a
 puzzle's two results can work out the other's time and ratings from the report. Languages and times
 are taken on trust.
+
+The secrets are proved for one contest at a time, and carrying crosses that line. The chair can read a
+copy's answers in its original while the copy is being tested. Its testers see its questions even if
+they're outside the first contest, and the original is in a final paper.
 
 ### The rest
 **Only tested:** that puzzles get all the testers they can, with the work shared evenly; the
