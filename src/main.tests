@@ -237,6 +237,29 @@ test "a writer is an existing member who is added once, and the chair can't leav
   })
 }
 
+test "a member is added by whichever name they log in with, even an email address" {
+  (name, typed) = each(
+    ("bo@example.org", "BO@example.org"),
+    ("Bo @ Leiden", "Bo @ Leiden"),
+    ("Bø@home", " bØ@HOME "),
+    ("Zoë", "zoe\u{308}"),
+    ("@bo", "@bo"),
+  )
+  with_server(() => {
+    ann = sign_up("ann")
+    contest = create_contest(ann)
+    login = json.object().put("name", name).put("password", "a long password").finish()
+    expect anonymous().post("/join", login).status() == 200
+    bo = as_user("bo").with_login(anonymous().post("/login", login.replace(name, typed)))
+
+    body = json.object().put("name", typed).finish()
+    expect ann.post("{contest}/writers", body).status() == 201 and bo.get(contest).status() == 200
+    expect is_conflict(ann.post("{contest}/writers", body), "already_a_writer")
+    unknown = ann.post("{contest}/writers", `{"name":"nobody@example.org"}`)
+    expect unknown.status() == 400 and unknown.text_at("error") == "no_such_member"
+  })
+}
+
 test "a writer declares their languages, and the chair sees only that they have" {
   with_server(() => {
     (ann, bo) = (sign_up("ann"), sign_up("bo"))
