@@ -59,6 +59,9 @@ call $ann GET $contest/paper/questions
 `POST /logout` ends. If `JOIN_CODE` is set, `POST /join` also needs exactly that as its `code`, or
 else it gets 403 `bad_join_code`, whether or not the name is taken. Otherwise a `code` is ignored.
 
+An email address is only a name here, and **nothing checks who owns it.** So before you add a writer
+by one, ask them whether that account is theirs.
+
 `POST /contests` takes a `title`, `minutes` and `testers_per_puzzle` (2 to 10, or 3 if it's left
 out), and makes you its chair. `GET /contests` lists yours, in pages (`?limit=`, and `?from=` with
 the last page's `next`).
@@ -70,7 +73,7 @@ and are 404 to anyone who isn't one of its writers. The chair is a writer too.
 |-|-|-|
 | `GET` | writer | Shows the contest and its phase |
 | `PATCH` | chair | Changes its `title` or `minutes` |
-| `POST`, `GET /writers` | chair | Adds a member by `name`, or lists the writers |
+| `POST`, `GET /writers` | chair | Adds a member by the `name` that they log in with, or lists the writers |
 | `DELETE /writers/:writer` | chair, or that writer | Removes them, and gives the puzzles that they were testing to other writers. Their results stay |
 | `PUT`, `GET /languages` | writer | Declares the `languages` that you know. You test nothing until you have |
 | `POST /puzzles` | writer | Submits a puzzle, while collecting |

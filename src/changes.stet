@@ -55,7 +55,9 @@ pub fn State.close_testing(edit self, tx: Tx, contest_id: Str) {
 // Returns the new writer's member id.
 pub fn State.add_writer(edit self, tx: Tx, contest_id: Str, name: Str) -> Text {
   @admit(tx.user_id, contest_id).check_is_chair()
-  member = tx.members.by_name(name)
+
+  // An email address is only a name here, and nothing ever confirms one.
+  member = tx.members.any_by_name(name)
     else fail error.bad_request("Nobody has that name.", code: "no_such_member")
   if @writers.has((contest_id, member.id)) {
     fail error.conflict("They're already a writer here.", code: "already_a_writer")
