@@ -374,6 +374,27 @@ test "a puzzle goes to writers who have declared, didn't write it and don't know
   })
 }
 
+test "nobody tests a language that's a piece of a name, whether it's theirs or the puzzle's" {
+  with_server(() => {
+    ann = sign_up("ann")
+    contest = create_contest(ann, minutes: 180, testers: 3)
+    bo = enlist(ann, contest, "bo")
+    cy = enlist(ann, contest, "cy", ["Welsh (basic)"])
+    di = enlist(ann, contest, "di", ["English, Welsh"])
+    ed = enlist(ann, contest, "ed", ["Swahili", "Malayalam"])
+    ids = ["Welsh", "Swahili (Kiswahili)", "Malay"].map(language => submit(bo, contest, language))
+    start_testing(ann, contest)
+    expect ids.map(id => [cy, di, ed].filter(it => is_testing(it, contest, id)).map(it => it.name))
+      == [["ed"], ["cy", "di"], ["cy", "di", "ed"]]
+    expect cy.get("{contest}/languages").json_at("languages") == `["Welsh (basic)"]`
+
+    expect record(ed, contest, ids[0]).status() == 204
+    declare(ed, contest, ["Swahili", "Malayalam", "Breton/Welsh"])
+    expect ids.map(id => is_testing(ed, contest, id)) == [false, false, true]
+    expect ann.get("{contest}/puzzles").int_at("puzzles.0.results") == 0
+  })
+}
+
 test "a tester sees the questions, and neither the author nor the answers" {
   with_server(() => {
     ann = sign_up("ann")
