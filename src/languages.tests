@@ -23,7 +23,7 @@ test "a name's case, accents, spaces and punctuation don't matter" {
   expect Languages([one]).has_any(Languages([other]))
 }
 
-test "one name in common is enough, and part of a name isn't" {
+test "one name in common is enough, and the start of a name isn't" {
   known = Languages(["English", "Farsi", "Malay"])
   expect known.has_any(Languages(["Persian", "Farsi"]))
   expect not known.has_any(Languages(["Malayalam"]))
@@ -137,6 +137,75 @@ test "two lists share a language exactly if the same name was meant, however it 
   of_puzzle = Languages(used.map(it => it.name(words)))
   expect Languages(names).has_any(of_puzzle) == is_shared
 }
+
+// ## Pieces of names
+
+const dividers: List<Text> = ["(", ") ", ", ", " ;", "/", "(?)"]
+type Divider = Int where 0 <= it < 6
+
+// A name of one or more words. Each later one follows a divider, or just a space.
+data Phrase {
+  first: Typing,
+  second: (Divider?, Typing)?,
+  third: (Divider?, Typing)?,
+  end: Divider?,
+}
+
+fn Phrase.later(self) -> List<(Divider?, Typing)> { [@second, @third].filter_map(it => it) }
+
+fn Phrase.name(self, words: [Word]) -> Name? {
+  var typed = "{@first.name(words)}"
+  for (divider, word) in @later() {
+    typed.add("{divider.map(it => dividers[it]) else " "}{word.name(words)}")
+  }
+
+  Name.of(typed + (@end.map(it => dividers[it]) else ""))
+}
+
+// The letters of each of its pieces, and of the whole.
+fn Phrase.meanings(self, words: [Word]) -> List<List<Letter>> {
+  var pieces: List<List<Letter>> = [words[@first.word]]
+  for (divider, word) in @later() {
+    if divider is not none { pieces.push([]) }
+    pieces[pieces.size - 1].extend(words[word.word])
+  }
+
+  pieces + [pieces.flat_map(piece => piece)]
+}
+
+test "two lists share a language exactly if one was meant in both, as a name or a piece of one" (
+  words: [Word; 3],
+  known: List<Phrase>,
+  used: List<Phrase>,
+) {
+  names = [known, used].map(phrases => Languages(phrases.filter_map(it => it.name(words))))
+  meant = [known, used].map(phrases => {
+    Set.of(phrases.filter(it => it.name(words) is not none).flat_map(it => it.meanings(words)))
+  })
+
+  expect names[0].has_any(names[1]) == meant[0].has_any(meant[1])
+}
+
+test "just five marks divide a name" {
+  welsh = Languages(["Welsh"])
+  for code in 0..=0xffff {
+    c = Char.of(u32(code)) else continue
+    expect Languages([Name("English{c}Welsh")]).has_any(welsh) == (c is '(' | ')' | ',' | ';' | '/')
+  }
+}
+
+test "a piece matches whatever it says, unless it has no letter or digit" {
+  expect Languages(["Sami (Northern)"]).has_any(Languages(["Sotho (Northern)"]))
+  expect not Languages(["basic Welsh"]).has_any(Languages(["Welsh"]))
+  expect not Languages(["Welsh (?), ꞌ"]).has_any(Languages(["Zulu (?), ꞌ", "ꞌ"]))
+}
+
+test "a name's pieces count even if it isn't shown, because a later name matches it" {
+  known = Languages(["English, Welsh", "English Welsh"])
+  expect known.names() == ["English Welsh"] and known.has_any(Languages(["Welsh"]))
+}
+
+// ## Upgrades
 
 test "a name that an earlier version saved matches as a new one does" {
   (key, name, other) = each(
