@@ -6,7 +6,8 @@
   has revised it, since it may keep some answers. That can leave it a tester short.
 
 ## Rules that must always hold
-1. Nobody tests their own puzzle, or one in a language that they've declared they know.
+1. Nobody tests their own puzzle, or one whose language matches a name that they declared, whole or
+   by a piece.
 2. A puzzle with an unresolved shared wrong answer is never selected, even if it's pinned, the paper is
    final, or the contest was saved earlier.
 3. The selected puzzles' median solving times never add up to more than the contest's length, pinned
@@ -38,7 +39,9 @@
   punctuation. A stroke, hook, tail or curl on a Latin letter, as in `ø`, `ł` or `ɗ`, is an accent,
   and `ı` is `i`. The service doesn't know that Farsi is Persian, so an author lists every name.
 - A vowel sign in a name is an accent, so `मुंडा` (Munda) matches `मांडे` (Mande).
-- Where several names in one list match, as `Võro` and `Voro` do, only the last is shown.
+- Where several names in one list match, as `Võro` and `Voro` do, only the last is shown. The pieces
+  of the others still count, unless an earlier version saved the list, since it kept only that one.
+- Only the ASCII `(` `)` `,` `;` and `/` divide a name, so `（` and `，` don't.
 - Until closing, a tester who declares a language late loses the puzzles in that language, and any
   result that they recorded for one is discarded.
 - If a tester's declaration first matches after an upgrade, they lose the puzzle and their result,
@@ -69,7 +72,7 @@
   count beside the first, and not beside the second.
 - Where case is ignored, the single letter `ŉ` (U+0149) matches `'n`, since its capital is `ʼN`.
 - Where case is ignored, `I` in an answer is `i`, even in Turkish. So `ı` and `İ` match neither.
-- Language families are compared as language names are.
+- Language families are compared as whole language names are.
 - Signing up checks the code first, so a request without it gets 403 even if its name or password is
   bad too. A `code` that can't be read counts as missing, as when it isn't text or is given twice.
 - The first pin that isn't ready is the first in the plan's own order.

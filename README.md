@@ -102,6 +102,12 @@ is `phonology`, `morphology`, `syntax`, `semantics`, `writing_system`, `number_s
 vowel sign is an accent, so `मुंडा` (Munda) matches `मांडे` (Mande). That can cost a puzzle a tester, or
 merge two families.
 
+A language's name, declared or a puzzle's, also stands for each piece into which `(` `)` `,` `;` and
+`/` divide it, unless the piece has no letter or digit. So `Welsh (basic)` and `English, Welsh` both
+match `Welsh`. Any piece will do, so `Sami (Northern)` matches `Sotho (Northern)`. But `basic Welsh`
+doesn't match `Welsh`, nor do look-alike letters from different keyboards, such as a Cyrillic and a
+Latin `ă`. A family's name has no pieces.
+
 **Answers** are compared without regard to extra spaces, a final `.`, the style of apostrophe, or
 case, unless the part has `"is_case_sensitive": true`. Accents and word breaks count. Invisible
 characters don't, such as soft hyphens, zero-width spaces and direction marks, apart from joiners

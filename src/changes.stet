@@ -96,6 +96,7 @@ pub fn State.declare_languages(edit self, tx: Tx, contest_id: Str, known: Langua
   claim if succeeds {
     @writers.row((contest_id, tx.user_id))?.known is some(saved)
       and saved.names_by_key == known.names_by_key
+      and saved.keys == known.keys
   }
 
   viewer = @admit(tx.user_id, contest_id)

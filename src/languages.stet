@@ -70,15 +70,39 @@ table plain_letter(c: Char) -> Char {
   else                                   => c
 }
 
-// The languages that a writer knows, or that a puzzle is in.
-pub type Languages { pub readonly names_by_key: Map<Text, Text> }
+const dividing_marks = ascii_set("(),;/")
+
+// A language's name stands for itself and for each of its pieces, as in "Welsh (basic)".
+pub fn keys_of(name: Str) -> List<Text> {
+  claim result.has(key_of(name))
+
+  var keys =
+    name.split_in(dividing_marks).map(piece => key_of(piece)).filter(key => not key.is_empty())
+  keys.push(key_of(name))
+  keys
+}
+
+// The languages that a writer knows, or that a puzzle is in. `names_by_key` has the names that are
+// shown, and `keys` has all that the given names stand for.
+pub type Languages { pub readonly names_by_key: Map<Text, Text>, pub readonly keys: Set<Text> }
 
 pub Languages is store.Row {
+  version = 4
+  fn upgrade(take old: LanguagesV3) -> Languages {
+    keys = Set.of(old.names_by_key.values().flat_map(name => keys_of(name)))
+    Languages { names_by_key: old.names_by_key, keys }
+  }
+}
+
+// It has no keys for its names' pieces.
+data LanguagesV3 { names_by_key: Map<Text, Text> }
+
+pub LanguagesV3 is store.Row {
   version = 3
-  fn upgrade(take old: LanguagesV2) -> Languages {
+  fn upgrade(take old: LanguagesV2) -> LanguagesV3 {
     var names_by_key = Map<Text, Text>()
     for key, name in old.names_by_key { names_by_key[with_plain_letters(key)] = name }
-    Languages { names_by_key }
+    LanguagesV3 { names_by_key }
   }
 }
 
@@ -102,15 +126,23 @@ pub fn Languages.new(names: [Name]) -> Languages {
     key == key_of(name) and names.any(it => it == name)
   }
 
-  var names_by_key = Map<Text, Text>()
-  for name in names { names_by_key[key_of(name)] = name }
-  Languages { names_by_key }
+  claim every name in names {
+    every key in keys_of(name) { result.keys.has(key) }
+  }
+
+  var names_by_key = Map<Text, Text>(), keys = Set<Text>()
+  for name in names {
+    names_by_key[key_of(name)] = name
+    keys.extend(keys_of(name))
+  }
+
+  Languages { names_by_key, keys }
 }
 
 pub fn Languages.names(self) -> List<Text> { @names_by_key.values() }
 
 pub fn Languages.has_any(self, others: Languages) -> Bool {
-  claim result == any key, _ in others.names_by_key { @names_by_key.has(key) }
+  claim result == any key in others.keys { @keys.has(key) }
 
-  others.names_by_key.any((key, _) => @names_by_key.has(key))
+  others.keys.any(key => @keys.has(key))
 }

@@ -213,8 +213,9 @@ test "a name that an earlier version saved matches as a new one does" {
     ("kırgız", "Kırgız", "KIRGIZ"),
     ("maraʈhi", "Maraʈhi", "Marathi"),
     ("maori", "Māori", "Maori"),
+    ("englishmaraʈhi", "English, Maraʈhi", "Marathi (basic)"),
   )
   saved = LanguagesV1 { names_by_key: Map.of_pairs([(key, name)]) }
-  upgraded = Languages.upgrade(LanguagesV2.upgrade(saved))
+  upgraded = Languages.upgrade(LanguagesV3.upgrade(LanguagesV2.upgrade(saved)))
   expect upgraded.has_any(Languages([other])) and upgraded.names() == [name]
 }

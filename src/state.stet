@@ -368,9 +368,7 @@ spec fn State.may_test(self, key: (Text, Text, Text)) -> Bool {
   @submissions.row((key.0, key.1)) is some(submission)
     and submission.author_id != key.2
     and if @writers.row((key.0, key.2))?.known is some(known) {
-      every language, _ in submission.puzzle.languages.names_by_key {
-        not known.names_by_key.has(language)
-      }
+      every language in submission.puzzle.languages.keys { not known.keys.has(language) }
     }
 }
 

@@ -13,6 +13,7 @@ const barred_data = embed "barred_data/"        // in the same
 const spaced_data = embed "spaced_data/"        // in that of saved/0006
 const unplanned_data = embed "unplanned_data/"  // in that of saved/0007
 const uncarried_data = embed "uncarried_data/"  // in that of saved/0008
+const folded_data = embed "folded_data/"        // in that of saved/0009
 
 data Contest { title: Text, chair: web.Client, id: Text, puzzle_id: Text }
 
@@ -348,6 +349,37 @@ fn upgrade_uncarried_data() {
   stop_and_clear(server)
 }
 
+// Cy and Di solved each puzzle. He had declared "Welsh (basic)" where it's in Welsh, and Swahili
+// where it's in "Swahili (Kiswahili)".
+fn check_pieces_of_names(ann: web.Client) {
+  (cy, di) = (log_in("cy"), log_in("di"))
+  for title in ["piece declared", "piece of the puzzle"] {
+    contest = find(ann, title)
+    check(not contest.is_tested_by(cy), "a tester who knows the language kept the puzzle")
+    check(contest.is_tested_by(di), "another tester lost the puzzle")
+    contest.advance("close")
+    contest.shows("1 unmeasured; too_few_results")
+  }
+
+  find(ann, "piece, closed").shows(`solved by 2; selected ["x"]`)
+}
+
+fn check_member_named_by_address(ann: web.Client) {
+  id = contest_id(ann, "piece, closed")
+  send(ann, "POST", "/contests/{id}/writers", `{"name":"BO@example.org"}`)
+  _ = read(log_in("bo@example.org"), "/contests/{id}")
+}
+
+// Bo wrote these puzzles, whose answer is "x" unless a test says otherwise, and their testers are
+// Cy, Di and Ed. Where case is ignored, a key has ss for ß, and ι for an iota subscript.
+fn upgrade_folded_data() {
+  server = start_on(folded_data)
+  ann = log_in("ann")
+  check_pieces_of_names(ann)
+  check_member_named_by_address(ann)
+  stop_and_clear(server)
+}
+
 fn main() {
   upgrade_old_data()
   upgrade_later_data()
@@ -355,4 +387,5 @@ fn main() {
   upgrade_barred_data()
   upgrade_unplanned_data()
   upgrade_uncarried_data()
+  upgrade_folded_data()
 }

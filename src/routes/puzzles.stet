@@ -35,6 +35,9 @@ data NewPuzzle is Json {
 
 fn NewPuzzle.to_puzzle(self) -> Puzzle {
   claim every name in @languages { result.languages.names_by_key.has(languages.key_of(name)) }
+  claim every name in @languages {
+    every key in languages.keys_of(name) { result.languages.keys.has(key) }
+  }
 
   Puzzle {
     title: @title,
