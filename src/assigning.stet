@@ -14,10 +14,12 @@ fn State.assign_testers(edit self, contest_id: Str) {
     if trial == :assigned { loads.increment(tester_id) }
   }
 
-  for (puzzle_id, lacking) in @vacancies(contest_id, contest.testers_per_puzzle) {
+  for Vacancy { puzzle_id, lacking, available } in @vacancies(
+    contest_id, contest.testers_per_puzzle,
+  ) {
     invariant @only_gained_testers(old self, contest_id)
 
-    var pool = @available_writers(contest_id, puzzle_id)
+    var pool = copy available
 
     // The chair knows who was removed, and so would know whose place they were taking.
     if @listed_testers(contest_id, puzzle_id) == contest.testers_per_puzzle {
@@ -50,18 +52,26 @@ spec fn State.only_gained_testers(self, before: State, contest_id: Str) -> Bool 
   }
 }
 
-// Each puzzle that lacks testers, and how many. Those with the least choice of writers come first,
-// so that the others can even out the work.
-fn State.vacancies(self, contest_id: Str, wanted: Int) -> List<(Text, Size)> {
-  var found = List<(Size, Text, Size)>()
+// How many testers a puzzle lacks, and the writers who may test it.
+data Vacancy { puzzle_id: Text, lacking: Size, available: List<Text> }
+
+// Those with the least choice of writers come first, so that the others can even out the work.
+fn State.vacancies(self, contest_id: Str, wanted: Int) -> List<Vacancy> {
+  claim every it in result {
+    every id in it.available { @is_available(contest_id, it.puzzle_id, id) }
+  }
+
+  var found = List<Vacancy>()
   for (_, puzzle_id) in @submissions.keys_in(:under(contest_id)) {
     lacking = wanted - @tester_count(contest_id, puzzle_id)
     if lacking > 0 {
-      found.push((@available_writers(contest_id, puzzle_id).size, puzzle_id, lacking))
+      available = @available_writers(contest_id, puzzle_id)
+      found.push(Vacancy { puzzle_id, lacking, available })
     }
   }
 
-  found.sorted().map(((_, puzzle_id, lacking)) => (puzzle_id, lacking))
+  found.sort_by(it => it.available.size)
+  found
 }
 
 fn State.tester_count(self, contest_id: Str, puzzle_id: Str) -> Int {

@@ -19,9 +19,11 @@ fn is_refused(client: web.Client, path: Url, body: Str) -> Bool {
     == 409
 }
 
-// Names of 100 bytes.
+// Names of 100 bytes, each with 20 pieces that no other has.
 fn languages(first: Int, count: Size) -> List<Text> {
-  List.filled_by(count, i => "{first + i}".pad_start(100, 'x'))
+  List.filled_by(count, i => {
+    List.filled_by(20, piece => "{(20 * (first + i) + piece).to_radix(36, 4)}/").join("")
+  })
 }
 
 // An answer of 500 bytes.
