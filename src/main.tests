@@ -1727,6 +1727,61 @@ test "a list's marks count, and so do its other word breaks" {
   })
 }
 
+// ## Accepted answers
+
+// A closed contest with three testers for a puzzle. Ann chairs it, and Bo wrote its puzzles.
+data Tested { ann: TestClient, testers: List<TestClient>, contest: Text, ids: List<Text> }
+
+data Given { answers: List<Text>, minutes: Int = 30 }
+
+// Each puzzle has a part for each of `answers`, and a list of results from Cy, Di and Ed.
+fn Tested.new(answers: [Str], puzzles: [List<Given>], minutes: Int = 180) -> Tested {
+  ann = sign_up("ann")
+  contest = create_contest(ann, minutes, testers: 3)
+  bo = enlist(ann, contest, "bo")
+  testers = ["cy", "di", "ed"].map(name => enlist(ann, contest, name))
+  parts = answers.map(it => json.object().put("question", "?").put("answers", [it]).finish())
+  body = puzzle_json("Words", "Greek", parts: "[{parts.join(",")}]")
+  ids = puzzles.map(_ => bo.post("{contest}/puzzles", body).text_at("id"))
+  start_testing(ann, contest)
+  for at, results in puzzles {
+    for i, given in results {
+      typed = given.answers.map(it => it[..])
+      expect is_saved(record(testers[i], contest, ids[at], typed, given.minutes))
+    }
+  }
+
+  close_testing(ann, contest)
+  Tested { ann, testers, contest, ids }
+}
+
+fn Tested.report(self, at: Int = 0) -> Reply { @ann.get("{@contest}/puzzles/{@ids[at]}/report") }
+fn Tested.paper(self) -> Reply { @ann.get("{@contest}/paper") }
+
+test "a paper shows an accepted answer as it was most often typed, whether or not it's final" {
+  with_server(() => {
+    it = Tested(["x"; 4], [
+      [
+        Given { answers: ["λόγος", "straße.", "τῇ ἡμέρᾳ", "so..."] },
+        Given { answers: ["λόγος", "Straße", "τῇ ἡμέρᾳ", "so..."] },
+        Given { answers: ["ΛΌΓΟΣ", "x", "x", "x"] },
+      ],
+    ])
+
+    for flag in 1..=4 {
+      expect is_saved(resolve(it.ann, it.contest, it.ids[0], "accepted", flag))
+    }
+
+    proposed = it.paper()
+    expect is_saved(make_final(it.ann, it.contest, it.ids))
+    for paper in [proposed, it.paper()] {
+      for part, typed in ["λόγος", "Straße", "τῇ ἡμέρᾳ", "so..."] {
+        expect paper.json_at("selected.0.puzzle.parts.{part}.answers") == json.encode(["x", typed])
+      }
+    }
+  })
+}
+
 // ## Every route
 
 // A customer here is a contest with its people.
