@@ -133,3 +133,40 @@ test "an answer is right or shared by the word that was meant, however its apost
   expect findings.flags().map(flag => flag.answer) == expected.keys().sorted()
   expect (findings.obstacle() == :unresolved_flag) == not expected.is_empty()
 }
+
+// ## Accepted answers
+
+// Each row has four ways to type one answer. In UTF-16, the last row would sort another way.
+const typings: List<List<Text>> = [
+  ["λόγος", "ΛΌΓΟΣ", " λόγος", "λο\u{301}γος."],
+  ["k’a + b...", "K'a+b...", "kʻa  +b...", "k\u{ad}'a+b..."],
+  ["\u{10428}", "\u{feff}\u{10428}", "\u{10400}", "\u{10428}\n"],
+]
+
+type Way = Int where 0 <= it < 4
+
+test "a part gains just its accepted answers, each as it was most often typed there" (
+  first: [(WordChoice, Way); 2],
+  others: List<[(WordChoice, Way); 2]>,
+  verdicts: [[Verdict?; 3]; 2],
+) {
+  given = others + [first]
+  lines = given.map(both => both.map(((word, way)) => typings[word][way]).join(","))
+  var findings = findings_of(lines.map(it => it[..]), lines.map(_ => Minutes(30)))
+  var expected: List<List<Text>> = [["yes"], ["yes"]]
+  for flag in findings.flags() {
+    word = typings.find_where(row => Answer(row[0], false).key == flag.answer) else panic("unknown")
+    verdict = verdicts[flag.part][word] else continue
+    findings.rulings[flag] = Ruling { verdict, reason: "" }
+    if verdict == :dismissed { continue }
+
+    ranked = List.filled_by(4, way => {
+      (-given.count(both => both[flag.part] == (word, way)), typings[word][way].char_list())
+    })
+
+    expected[flag.part].push(ranked.sorted()[0].1.map(c => "{c}").join(""))
+  }
+
+  expect findings.with_accepted_answers().parts.map(part => part.answers.map(it => it.typed))
+    == expected
+}
