@@ -141,6 +141,9 @@ enjoyment ratings. If there are too many ways to choose, it's the best that was 
 `is_best_mix` is false. A puzzle is left out as `barred`, `too_few_results` or `unresolved_flag`, or
 else as `no_time_left`, which is `no_place_left` if the plan has a count.
 
+After a part's own answers, the paper has those that were accepted, each exactly as it was most often
+typed for that part. A tie goes to the first in order of code points. A flag shows the compared form.
+
 **A plan** is 400 if it names a puzzle twice or one that isn't in the contest, or has more pins than
 its count. A pin excuses nothing. A plan that no paper meets is still saved, and the paper is then
 409, with the first of these that applies:
@@ -282,8 +285,9 @@ who knows when a writer did so learns more, and the chair can see when each firs
 who takes over a puzzle, and knows who was just removed, learns that they had been testing it. That
 writer could be the chair's second account, so the chair is trusted not to hunt for testers. A
 puzzle's id shows when it was submitted, which may point to its author. A chair who gave one of a
-puzzle's two results can work out the other's time and ratings from the report. Languages and times
-are taken on trust.
+puzzle's two results can work out the other's time and ratings from the report. The paper shows
+an accepted answer as a tester typed it, and their way of typing may point to them. Languages and
+times are taken on trust.
 
 The secrets are proved for one contest at a time, and carrying crosses that line. The chair can read a
 copy's answers in its original while the copy is being tested. Its testers see its questions even if

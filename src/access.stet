@@ -192,7 +192,7 @@ fn State.rulings_of(self, contest_id: Str, puzzle_id: Str) -> List<(Flag, Ruling
   }
 
   rows = @rulings.all().under((contest_id, puzzle_id)).to_list()
-  var saved = rows.map(((key, ruling)) => (flag_of(key), ruling))
+  saved = rows.map(((key, ruling)) => (flag_of(key), ruling))
   prove every row in rows { flag_of(row.0) returns _ }
   prove every i, row in rows {
     row.0.0 == contest_id
@@ -207,7 +207,6 @@ fn State.rulings_of(self, contest_id: Str, puzzle_id: Str) -> List<(Flag, Ruling
     }
   }
 
-  saved.sort_by(((flag, _)) => (flag.part, flag.answer[..]))  // The paper lists them in this order.
   saved
 }
 

@@ -123,13 +123,31 @@ pub spec fn has_verdict(saved: [(Flag, Ruling)], flag: Flag, verdict: Verdict) -
 // The puzzle, with each accepted answer added to its part's.
 pub fn Findings.with_accepted_answers(self) -> Puzzle {
   var puzzle = Puzzle { ..@puzzle }
-  for flag, ruling in @rulings {
-    if ruling.verdict == :accepted and flag.answer != "" {
-      puzzle.parts[flag.part].answers.push(Answer { typed: flag.answer, key: flag.answer })
-    }
-  }
+  for part in 0..puzzle.parts.size { puzzle.parts[part].answers.append(@accepted_answers(part)) }
 
   puzzle
+}
+
+// They're in the order of their flags, and each is as it was most often typed. A tie goes to the
+// first in order of code points, so the choice doesn't depend on who typed which.
+fn Findings.accepted_answers(self, part: Int) -> List<Answer> {
+  var accepted = List<Answer>(), times = Map<Text, Int>()
+  for sheet in @sheets {
+    answer = sheet.answers[part]
+    if answer.key == "" or not @is_accepted(part, answer.key) { continue }
+    if not times.has(answer.typed) { accepted.push(answer) }
+    times.increment(answer.typed)
+  }
+
+  accepted.sort_by(
+    it => (it.key[..], -(times.get(it.typed) else panic("it was counted")), it.typed[..])
+  )
+  accepted.dedup_by(it => it.key[..])
+  accepted
+}
+
+fn Findings.is_accepted(self, part: Int, answer: Str) -> Bool {
+  @rulings.get(Flag { part, answer })?.verdict == :accepted
 }
 
 // ## Difficulty and ratings
@@ -140,7 +158,7 @@ pub fn Findings.solved_by(self, part: Int) -> Size {
   @sheets.count(sheet => {
     answer = sheet.answers[part].key
     if answer == "" { return false }
-    @is_listed(part, answer) or @rulings.get(Flag { part, answer })?.verdict == :accepted
+    @is_listed(part, answer) or @is_accepted(part, answer)
   })
 }
 

@@ -860,7 +860,7 @@ test "a flagged puzzle is in the chair's paper only while its flag is resolved a
     proposed = ann.get(paper)
     expect proposed.json_at("total_median_minutes") == "40.5"
       and proposed.int_at("left_out.size") == 0
-    expect proposed.json_at("selected.0.puzzle.parts.1.answers") == `["the cat","a cat","cats"]`
+    expect proposed.json_at("selected.0.puzzle.parts.1.answers") == `["the cat","a cat","Cats"]`
 
     _ = ann.patch(contest, `{"minutes":40}`)
     expect ann.get(paper).text_at("left_out.0.reason") == "no_time_left"

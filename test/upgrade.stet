@@ -123,12 +123,12 @@ fn read_closed_contests(ann: web.Client) {
   find(ann, "odd keys").shows(
     "solved by 6; 2 gave 'a., accepted (About ‘a.); "
       + "2 gave 'n, accepted (About ʼn); 2 gave b, accepted (About b); "
-      + `selected ["hale","'a.","'n","b"]`
+      + `selected ["hale","‘a..","ŉ","b"]`
   )
 
   find(ann, "case-sensitive").shows(
     "solved by 2; 2 gave K'a, accepted (About KꞋa); "
-      + `2 gave k'a, dismissed (About kꞌa); selected ["hale","K'a"]`
+      + `2 gave k'a, dismissed (About kꞌa); selected ["hale","KꞋa"]`
   )
 }
 
@@ -253,7 +253,7 @@ fn check_spaces_in_closed_contests(ann: web.Client) {
     .shows(`solved by 0; 4 gave a,b, dismissed (About a, b); selected ["b, a"]`)
   find(ann, "disputed").shows("solved by 0; 4 gave a,b; unresolved_flag")
   find(ann, "one ruling")
-    .shows(`solved by 4; 4 gave a,b, accepted (About a, b); selected ["b, a","a,b"]`)
+    .shows(`solved by 4; 4 gave a,b, accepted (About a, b); selected ["b, a","a, b"]`)
 
   // So did this, where the first was accepted and the second dismissed.
   find(ann, "now right").shows(`solved by 4; selected ["a ,b"]`)
@@ -261,7 +261,7 @@ fn check_spaces_in_closed_contests(ann: web.Client) {
   // Its part is case-sensitive, and testers typed "A + b.." and "a + b".
   find(ann, "odd keys").shows(
     "solved by 2; 2 gave A+b., accepted (About A + b.); "
-      + `2 gave a+b, dismissed (About a + b); selected ["b, a","A+b."]`
+      + `2 gave a+b, dismissed (About a + b); selected ["b, a","A + b.."]`
   )
 }
 
@@ -276,7 +276,7 @@ fn upgrade_spaced_data() {
   find(ann, "disputed").rule("accepted")
   crash_and_restart(edit server)
   find(ann, "both dismissed").shows("solved by 0; 4 gave a,b; unresolved_flag")
-  find(ann, "disputed").shows(`solved by 4; 4 gave a,b, accepted (Anew); selected ["b, a","a,b"]`)
+  find(ann, "disputed").shows(`solved by 4; 4 gave a,b, accepted (Anew); selected ["b, a","a, b"]`)
   stop_and_clear(server)
 }
 
