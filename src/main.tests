@@ -1782,6 +1782,35 @@ test "a paper shows an accepted answer as it was most often typed, whether or no
   })
 }
 
+// ## Giving up
+
+fn took(minutes: Int, answers: List<Text>) -> Given { Given { answers, minutes } }
+
+test "a result that's all blank takes its puzzle's longest time, and can't alone qualify it" {
+  with_server(() => {
+    puzzles: List<List<Given>> = [
+      [took(5, ["", ""]), took(5, ["", ""]), took(120, ["x", "x"])],
+      [took(20, ["x", "x"]), took(30, ["x", "x"]), took(90, ["", ""])],
+      [took(5, ["", "x"]), took(10, ["", "x"]), took(120, ["x", "x"])],
+      [took(5, ["", ""]), took(8, [" ", "  "])],
+    ]
+
+    it = Tested(["x", "x"], puzzles, minutes: 10)
+    for at, median in [120, 30, 10, 8] {
+      expect it.report(at).int_at("measures.median_minutes") == median
+      result = it.testers[0].get("{it.contest}/assignments/{it.ids[at]}/result")
+      expect result.int_at("minutes") == puzzles[at][0].minutes
+    }
+
+    expect it.report(0).text_at("measures.level") == "hard"
+    expect it.report(3).text_at("obstacle") == "too_few_results"
+    paper = it.paper()
+    expect paper.int_at("selected.size") == 1 and paper.text_at("selected.0.puzzle.id") == it.ids[2]
+    expect List.filled_by(3, i => paper.text_at("left_out.{i}.reason"))
+      == ["no_time_left", "no_time_left", "too_few_results"]
+  })
+}
+
 // ## Every route
 
 // A customer here is a contest with its people.
