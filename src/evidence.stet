@@ -74,11 +74,15 @@ spec fn State.gave_wrongly(self, key: (Text, Text, Text), flag: Flag) -> Bool {
 pub spec fn State.twice_saved_median(self, contest_id: Str, puzzle_id: Str) -> Int {
   opaque
   keys = @sheets.keys_in(:under((contest_id, puzzle_id)))
-  twice_median_of(keys.map(key => if @sheets.row(key) is some(sheet) {
-    Int(sheet.minutes)
+  twice_median_of(keys.map(key => @saved_time(key)))
+}
+
+spec fn State.saved_time(self, key: (Text, Text, Text)) -> (Int, Bool) {
+  if @sheets.row(key) is some(sheet) {
+    (Int(sheet.minutes), sheet.has_no_answer())
   } else {
-    0
-  }))
+    (0, false)
+  }
 }
 
 pub proof fn findings_speak_for_rows(state: State, contest_id: Str, found: Findings) {
@@ -87,8 +91,8 @@ pub proof fn findings_speak_for_rows(state: State, contest_id: Str, found: Findi
   claim if found.is_selectable() { state.is_cleared(contest_id, found.puzzle_id) }
 
   keys = state.sheets.keys_in(:under((contest_id, found.puzzle_id)))
-  prove keys.map(key => if state.sheets.row(key) is some(sheet) { Int(sheet.minutes) } else { 0 })
-    == found.sheets.map(sheet => Int(sheet.minutes))
+  prove keys.map(key => state.saved_time(key))
+    == found.sheets.map(sheet => (Int(sheet.minutes), sheet.has_no_answer()))
   prove every one: Text, other: Text, flag: Flag {
     if one != other
         and state.gave_wrongly((contest_id, found.puzzle_id, one), flag)

@@ -188,11 +188,13 @@ pub fn Findings.mean_in_hundredths(self, rating: fn(Sheet) -> Rating) -> Int {
 
 // Twice the median of the testers' minutes, which is always a whole number.
 pub spec fn Findings.twice_median(self) -> Int {
-  twice_median_of(@sheets.map(sheet => Int(sheet.minutes)))
+  twice_median_of(@sheets.map(sheet => (Int(sheet.minutes), sheet.has_no_answer())))
 }
 
-pub spec fn twice_median_of(minutes: [Int]) -> Int {
-  times = minutes.sorted()
+// Each result is its minutes, and whether it has no answer. If so, it takes the longest time.
+pub spec fn twice_median_of(results: [(Int, Bool)]) -> Int {
+  longest = results.map(it => it.0).max() else 0
+  times = results.map(it => if it.1 { longest } else { it.0 }).sorted()
   if times.size == 0 { 0 } else { times[(times.size - 1) / 2] + times[times.size / 2] }
 }
 
@@ -212,7 +214,7 @@ pub fn Findings.median_minutes(self) -> F64 { F64(@median_half_minutes()) / 2.0 
 pub type Obstacle = too_few_results | unresolved_flag
 
 pub spec fn Findings.is_selectable(self) -> Bool {
-  @sheets.size >= 2 and every flag: Flag {
+  @sheets.size >= 2 and (any sheet in @sheets { not sheet.has_no_answer() }) and every flag: Flag {
     if @is_shared_wrong_answer(flag) { @rulings.has(flag) }
   }
 }

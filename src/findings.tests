@@ -58,17 +58,35 @@ test "a mean rating is rounded to the nearest hundredth" {
   expect findings.mean_in_hundredths(sheet => Rating(sheet.minutes)) == 167
 }
 
-expect findings_of(["", "", ""], [90, 10, 20]).median_half_minutes() == 40
-expect findings_of(["", "", "", ""], [21, 500, 1, 20]).median_half_minutes() == 41
+expect findings_of(["a", "b", "c"], [90, 10, 20]).median_half_minutes() == 40
+expect findings_of(["a", "b", "c", "d"], [21, 500, 1, 20]).median_half_minutes() == 41
 
 test "at least half of the testers took no more than the median, and half no less" (
   first: Minutes,
   others: List<Minutes>,
 ) {
   times = others + [first]
-  median = findings_of(times.map(_ => ""), times).median_half_minutes()
+  median = findings_of(times.map(_ => "yes"), times).median_half_minutes()
   expect 2 * times.count(time => 2 * time <= median) >= times.size
   expect 2 * times.count(time => 2 * time >= median) >= times.size
+}
+
+const efforts: List<Text> = ["yes,yes", "no,", ",yes", ",", " , . ", "\u{200b},"]
+type Effort = Int where 0 <= it < 6
+type BlankEffort = Int where 3 <= it < 6
+
+fn median_of(results: [(Effort, Minutes)]) -> Int {
+  findings_of(results.map(it => efforts[it.0][..]), results.map(it => it.1)).median_half_minutes()
+}
+
+test "a tester who answers nothing never shortens the median" (
+  first: (Effort, Minutes),
+  others: List<(Effort, Minutes)>,
+  blank: BlankEffort,
+  minutes: Minutes,
+) {
+  results = others + [first]
+  expect median_of(results + [(blank, minutes)]) >= median_of(results)
 }
 
 type Guess = yes | no | maybe

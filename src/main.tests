@@ -1522,6 +1522,8 @@ type Length = Int where 1 <= it <= 20
 
 data Attempt { guesses: [Guess; 2], minutes: Time }
 
+fn Attempt.is_blank(self) -> Bool { @guesses.all(guess => guess == :blank) }
+
 // One puzzle's results. The chair dismisses all of its flags, except any that `left_open` picks.
 data Trial { first: Attempt, second: Attempt, third: Attempt?, left_open: u8? }
 
@@ -1548,8 +1550,14 @@ fn Trial.open_flag(self) -> Int? {
   if count == 0 { none } else { Int(try @left_open) % count }
 }
 
+fn Trial.obstacle(self) -> Str? {
+  if @attempts().all(it => it.is_blank()) { return "too_few_results" }
+  if @open_flag() is none { none } else { "unresolved_flag" }
+}
+
 fn Trial.median(self) -> F64 {
-  times = @attempts().map(it => Int(it.minutes)).sorted()
+  longest = @attempts().map(it => Int(it.minutes)).max() else panic("there are two or three")
+  times = @attempts().map(it => if it.is_blank() { longest } else { Int(it.minutes) }).sorted()
   if times.size == 3 { F64(times[1]) } else { F64(times[0] + times[1]) / 2.0 }
 }
 
@@ -1601,7 +1609,7 @@ fn check_paper(paper: Reply, trials: [Trial], ids: [Text], minutes: F64) {
     is_selected = paper.json_at("selected").contains(ids[at])
     expect is_selected != paper.json_at("left_out").contains(ids[at])
     if is_selected {
-      expect trial.open_flag() is none
+      expect trial.obstacle() is none
       total += trial.median()
     }
   }
@@ -1609,10 +1617,8 @@ fn check_paper(paper: Reply, trials: [Trial], ids: [Text], minutes: F64) {
   expect total <= minutes and paper.json_at("total_median_minutes") == "{total}"
   for i in 0..paper.int_at("left_out.size") {
     trial = trials[ids.find(paper.text_at("left_out.{i}.id")) else panic("an unknown puzzle")]
-    is_flagged = trial.open_flag() is not none
-    expect paper.text_at("left_out.{i}.reason")
-      == if is_flagged { "unresolved_flag" } else { "no_time_left" }
-    expect is_flagged or total + trial.median() > minutes
+    expect paper.text_at("left_out.{i}.reason") == (trial.obstacle() else "no_time_left")
+    expect trial.obstacle() is not none or total + trial.median() > minutes
   }
 }
 

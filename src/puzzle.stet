@@ -33,6 +33,10 @@ pub type Rating = Int where 1 <= it <= 5
 // One tester's result, with an answer for each of the puzzle's parts. It doesn't say whose it is.
 pub data Sheet { answers: List<Answer>, minutes: Minutes, difficulty: Rating, enjoyment: Rating }
 
+pub spec fn Sheet.has_no_answer(self) -> Bool {
+  every answer in @answers { answer.key == "" }
+}
+
 spec fn Answer.is_keyed_for(self, part: Part) -> Bool {
   if answer_key(@typed, part.is_case_sensitive) returns key { @key == key }
 }
