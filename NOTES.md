@@ -29,12 +29,15 @@
     chair reopens it. None does today.
 13. Carrying a puzzle, and whatever then happens to the copy, changes nothing in the contest that it
     came from.
+14. A tester who answers nothing never shortens a puzzle's median time.
 
 ## Other rules
 - "Several" testers are two or more. So a puzzle also needs two results to be selected, since one
   result could never show a shared wrong answer.
 - Only the contest's chair resolves a shared wrong answer, even on a puzzle that they wrote.
-- Every recorded time counts toward the median, even if its tester didn't solve every part.
+- A result with any answer counts toward the median at its own time, even if none of it is right.
+- A result that's all blank still counts as one of the two that a puzzle needs. An answer is blank if
+  nothing is left of it to compare, as with spaces, a lone `.` or an invisible character.
 - Two languages are the same when they share a name, whatever its case, accents, spaces or
   punctuation. A stroke, hook, tail or curl on a Latin letter, as in `ø`, `ł` or `ɗ`, is an accent,
   and `ı` is `i`. The service doesn't know that Farsi is Persian, so an author lists every name.

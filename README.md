@@ -135,6 +135,10 @@ puzzle and their result, unless the contest has closed. A closed contest keeps s
 **A part or a puzzle** is easy if under a third of its answers missed, and hard if two thirds or more
 did. Otherwise it's medium.
 
+**For the median time** alone, a result whose answers are all blank takes the longest time in any of
+that puzzle's results. A puzzle with only such results doesn't qualify, as `too_few_results`, but with
+two or more it still has measures.
+
 **The paper** and its routes are open after closing. It has the highest number of topics × difficulty
 levels × language families that fits and meets the plan. A tie goes to the highest total of mean
 enjoyment ratings. If there are too many ways to choose, it's the best that was found, and

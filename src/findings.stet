@@ -202,7 +202,8 @@ pub fn Findings.median_half_minutes(self) -> Int {
   require not @sheets.is_empty()
   claim result == @twice_median() and result >= 2
 
-  times = @sheets.map(sheet => Int(sheet.minutes)).sorted()
+  longest = @sheets.map(sheet => Int(sheet.minutes)).max() else panic("there's a result")
+  times = @sheets.map(sheet => if sheet.is_blank() { longest } else { Int(sheet.minutes) }).sorted()
   middle = times.size / 2
   if times.size % 2 == 1 { 2 * times[middle] } else { times[middle - 1] + times[middle] }
 }
@@ -223,7 +224,7 @@ pub spec fn Findings.is_selectable(self) -> Bool {
 pub fn Findings.obstacle(self) -> Obstacle? {
   claim (result is none) == @is_selectable()
 
-  if @sheets.size < several { return :too_few_results }
+  if @sheets.size < several or @sheets.all(sheet => sheet.is_blank()) { return :too_few_results }
   if @flags().any(flag => not @rulings.has(flag)) { return :unresolved_flag }
   none
 }

@@ -41,6 +41,11 @@ test "a puzzle is held back until it has two results" {
   expect findings_of(["yes"]).obstacle() == :too_few_results
 }
 
+test "a puzzle is held back until one of its results has an answer" {
+  expect findings_of([",", " ,.", ","]).obstacle() == :too_few_results
+  expect findings_of([",", ",no", ","]).obstacle() is none
+}
+
 test "an accepted answer counts as right for its own part, and a dismissed one doesn't" {
   var findings = findings_of(["no,no", "no,no"])
   flag = Flag { part: 0, answer: "no" }

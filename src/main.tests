@@ -877,20 +877,23 @@ test "the paper mixes topics, levels and families" {
     ann = sign_up("ann")
     contest = create_contest(ann, minutes: 70)
     testers = [enlist(ann, contest, "bo"), enlist(ann, contest, "cy")]
-    (right, wrong, blank) = (["mbwa", "a cat"], ["wolf", "lion"], ["", ""])
+    (right, wrong) = ([["mbwa", "a cat"]; 2], [["wolf", "lion"]; 2])
+    missed = [["wolf", ""], ["", ""]]
 
     // Two fit. Only Basque differs from Swahili in all three ways and has no flag.
     trials = [
       (submit(ann, contest, "Ainu", "Ainu", "kinship"), wrong),
-      (submit(ann, contest, "Zulu", "BANTU", "phonology"), blank),
-      (submit(ann, contest, "Welsh", "Celtic", "syntax"), blank),
-      (submit(ann, contest, "Basque", "Basque", "phonology"), blank),
+      (submit(ann, contest, "Zulu", "BANTU", "phonology"), missed),
+      (submit(ann, contest, "Welsh", "Celtic", "syntax"), missed),
+      (submit(ann, contest, "Basque", "Basque", "phonology"), missed),
       (submit(ann, contest, "Swahili", "Bantu", "syntax"), right),
     ]
 
     start_testing(ann, contest)
     for (id, answers) in trials {
-      for tester in testers { expect record(tester, contest, id, answers).status() == 204 }
+      for i, tester in testers {
+        expect record(tester, contest, id, answers[i]).status() == 204
+      }
     }
 
     close_testing(ann, contest)
@@ -913,9 +916,9 @@ test "a puzzle that only one tester finished is left out" {
 
 // ## The chair's plan
 
-// Testers leave `blanks` of the two parts blank, so 0 is easy and 2 is hard. They share a wrong
+// Both testers miss `misses` of the two parts, so 0 is easy and 2 is hard. They share a wrong
 // answer to Guarani, and only one finishes Hausa.
-table Sample | topic: Str       | blanks: Int | half_minutes: Int | enjoyment: Int {
+table Sample | topic: Str       | misses: Int | half_minutes: Int | enjoyment: Int {
   ainu       | "syntax"         | 0           | 40                | 2
   basque     | "number_system"  | 1           | 60                | 3
   cree       | "writing_system" | 2           | 80                | 4
@@ -938,11 +941,11 @@ fn Closed.new() -> Closed {
   ids = Sample.all.map(it => submit(di, contest, it.name, it.name, it.topic))
   start_testing(ann, contest)
   for at, it in Sample.all {
-    first = if it == :guarani { "simba" } else if it.blanks < 2 { "mbwa" } else { "" }
-    answers = [first, if it.blanks == 0 { "a cat" } else { "" }]
-    _ = record(bo, contest, ids[at], answers, it.half_minutes / 2, it.enjoyment)
+    first = if it == :guarani { "simba" } else if it.misses < 2 { "mbwa" } else { "" }
+    (bos, cys) = if it.misses == 0 { ("a cat", "a cat") } else { ("wolf", "lion") }
+    _ = record(bo, contest, ids[at], [first, bos], it.half_minutes / 2, it.enjoyment)
     if it == :hausa { continue }
-    _ = record(cy, contest, ids[at], answers, it.half_minutes.ceil_div(2), it.enjoyment)
+    _ = record(cy, contest, ids[at], [first, cys], it.half_minutes.ceil_div(2), it.enjoyment)
   }
 
   close_testing(ann, contest)

@@ -33,6 +33,12 @@ pub type Rating = Int where 1 <= it <= 5
 // One tester's result, with an answer for each of the puzzle's parts. It doesn't say whose it is.
 pub data Sheet { answers: List<Answer>, minutes: Minutes, difficulty: Rating, enjoyment: Rating }
 
+pub fn Sheet.is_blank(self) -> Bool {
+  claim result == @has_no_answer()
+
+  @answers.all(answer => answer.key.is_empty())
+}
+
 pub spec fn Sheet.has_no_answer(self) -> Bool {
   every answer in @answers { answer.key == "" }
 }

@@ -1,5 +1,6 @@
 // These tests break each rule in `State.rules` on purpose. The routes never do, so nothing else
 // would notice if a rule were weakened or removed.
+import ./puzzle { Part }
 
 // Returns the rule that `user_id` would break by this edit, or "" if it's allowed.
 fn broken_rule(before: State, user_id: Str, make_edit: fn(edit State)) -> Text {
@@ -26,7 +27,7 @@ fn State.submit(edit self, author_id: Str, language: languages.Name, id: Str = "
     family: "Bantu",
     topic: :syntax,
     statement: "",
-    parts: [],
+    parts: [Part { question: "?", answers: [Answer("yes", false)], is_case_sensitive: false }],
   }
 
   @submissions.put(("c", id), Submission { author_id, puzzle: Frozen.of(puzzle) })
@@ -223,7 +224,7 @@ test "removing writers changes neither the chair's list of puzzles nor the chair
   for (_, puzzle_id, tester_id) in state.trials.all().keys() {
     if finished.any(writer => "{writer}" == tester_id) {
       tx = saved_state.fake_tx(tester_id, Moment.epoch())
-      state.record_result(tx, "c", puzzle_id, [], 30, 1, 1)
+      state.record_result(tx, "c", puzzle_id, ["yes"], 30, 1, 1)
     }
   }
 
@@ -245,7 +246,7 @@ test "a start takes just the puzzles and results of those who know the language,
   var before = assigned(known.map(_ => List<Few>()), puzzles, wanted)
   for (_, puzzle_id, tester_id) in before.trials.all().keys() {
     tx = saved_state.fake_tx(tester_id, Moment.epoch())
-    before.record_result(tx, "c", puzzle_id, [], 30, 1, 1)
+    before.record_result(tx, "c", puzzle_id, ["yes"], 30, 1, 1)
   }
 
   before.writers = assigned(known, [], wanted).writers
@@ -373,7 +374,8 @@ test "whatever could change a paper raises its revision" {
 test "a paper is made final as it's proposed now, and not as it was when the request began" {
   var state = sample_in(:closed)
   state.submit("bo", "Zulu", "q")
-  sheet = Frozen.of(Sheet { answers: [], minutes: 30, difficulty: 1, enjoyment: 1 })
+  sheet =
+    Frozen.of(Sheet { answers: [Answer("yes", false)], minutes: 30, difficulty: 1, enjoyment: 1 })
   for id in ["p", "q"] {
     for tester in ["ann", "cy"] { state.sheets.put(("c", id, tester), sheet) }
   }

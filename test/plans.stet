@@ -20,9 +20,9 @@ fn puzzle(number: Int) -> Text {
     .finish()
 }
 
-fn result(number: Int) -> Text {
+fn result(number: Int, wrong_answer: Str) -> Text {
   json.object()
-    .put("answers", [if number % 7 == 0 { "" } else { "yes" }])
+    .put("answers", [if number % 7 == 0 { wrong_answer } else { "yes" }])
     .put("minutes", number)
     .put("difficulty", 3)
     .put("enjoyment", 1 + number % 5)
@@ -42,7 +42,7 @@ fn closed_contest() -> Contest {
     send(chair, "POST", "/contests/{id}/writers", json.object().put("name", name).finish())
     send(tester, "PUT", "/contests/{id}/languages", `{"languages":[]}`)
     for i, puzzle_id in puzzle_ids {
-      send(tester, "PUT", "/contests/{id}/assignments/{puzzle_id}/result", result(i + 1))
+      send(tester, "PUT", "/contests/{id}/assignments/{puzzle_id}/result", result(i + 1, name))
     }
   }
 

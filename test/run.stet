@@ -43,7 +43,7 @@ fn puzzle(number: Int) -> Text {
 }
 
 // On every fourth puzzle, testers share wrong answers in pairs, which raises the most flags. On the
-// others, they leave up to all of the parts blank.
+// others, they leave up to all but one of the parts blank.
 fn result(number: Int, earlier_results: Int) -> Text {
   answers = List.filled_by(part_count, part => {
     if number % 4 == 0 { return answer(1 + earlier_results / 2) }

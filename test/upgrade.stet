@@ -212,8 +212,8 @@ fn check_invisible_characters(ann: web.Client) {
   find(ann, "disputed").shows("solved by 0; 4 gave aina; unresolved_flag")
 
   // Testers gave "" or "_", which was accepted in the first, and is the answer in the second.
-  find(ann, "blank accepted").shows(`solved by 0; selected ["hale"]`)
-  find(ann, "blank listed").shows("solved by 0; selected [\"\u{200b}\"]")
+  find(ann, "blank accepted").shows("solved by 0; too_few_results")
+  find(ann, "blank listed").shows("solved by 0; too_few_results")
 }
 
 fn upgrade_later_data() {
@@ -296,7 +296,8 @@ fn upgrade_barred_data() {
   stop_and_clear(server)
 }
 
-// This contest has closed, with the eight puzzles of `Sample` in src/main.tests.
+// This contest has closed, with the eight puzzles of `Sample` in src/main.tests. But here
+// every result for Cree and Dyirbal is all blank.
 fn upgrade_unplanned_data() {
   server = start_on(unplanned_data)
   Contest { chair, id, .. } = find(log_in("ann"), "eight puzzles")
@@ -305,12 +306,15 @@ fn upgrade_unplanned_data() {
 
   paper = read(chair, "/contests/{id}/paper")
   titles = paper.at("selected").items().map(it => it.at("puzzle").at("title").text())
-  check(titles.join(" ") == "Ainu Fijian Basque Ewe Cree", "the paper has changed")
-  check(paper.at("total_median_minutes").json() == "165.5", "the total has changed")
+  check(titles.join(" ") == "Ainu Fijian Basque Ewe", "the paper has changed")
+  check(paper.at("total_median_minutes").json() == "125.5", "the total has changed")
   check(not paper.at("is_final").bool(), "the paper is final")
   reasons =
     paper.at("left_out").items().map(it => "{it.at("title").text()} {it.at("reason").text()}")
-  check(reasons.has("Dyirbal no_time_left"), "a reason has changed")
+  for title in ["Cree", "Dyirbal"] {
+    check(reasons.has("{title} too_few_results"), "a puzzle that nobody answered qualifies")
+  }
+
   stop_and_clear(server)
 }
 
