@@ -24,9 +24,9 @@
    log or the saved data.
 10. A report never shows measures for a puzzle that has only one result.
 11. Every paper meets the chair's plan, and a plan is called impossible only when it is.
-12. A final paper never changes until the chair reopens it. An upgrade never reopens one. An upgrade
-    that could flag a puzzle in it must refuse that paper and its students' copy with a 409, until the
-    chair reopens it. None does today.
+12. A final paper never changes until the chair reopens it, except that an upgrade may correct its
+    measures and answers. An upgrade never reopens one, or changes its puzzles or their order. If it
+    outdates one, that paper and its students' copy are refused until the chair reopens it.
 13. Carrying a puzzle, and whatever then happens to the copy, changes nothing in the contest that it
     came from.
 14. A tester who answers nothing never shortens a puzzle's median time.
@@ -82,5 +82,7 @@
 - While a paper is final, a request that would get 400, 403 or 404 still does. Any other request to
   set the plan, amend the contest, rule or make it final gets `paper_is_final`, even if it would change
   nothing, or lists other puzzles as final.
+- A final paper keeps the `is_best_mix` that it was made final with, even if an upgrade changes its
+  measures.
 - An id that isn't one of the contest's puzzles is 400 in a plan, but `paper_changed` in a final list.
 - Contests and accounts can't be deleted.

@@ -161,6 +161,12 @@ is reopened, setting the plan, amending the contest, making or reopening a rulin
 again are 409 `paper_is_final`. Writers can still come and go. While it isn't final, the students'
 copy is 409 `paper_not_final`.
 
+After an upgrade, a final paper keeps its puzzles and their order, and shows the corrected measures
+and answers. But it and its students' copy are 409 `paper_outdated`, until the chair reopens it, if now:
+- one of its puzzles doesn't qualify;
+- it's too long; or
+- the plan has no count, and another puzzle qualifies, isn't barred and still fits.
+
 **A carried puzzle** is a new puzzle of the second contest, by the same author, with the text and
 answers that they last gave. No testers, results, rulings or accepted answers come with it. Any puzzle
 can be carried, even a flagged one or one in a final paper. Carrying doesn't make its author a writer

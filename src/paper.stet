@@ -176,7 +176,47 @@ fn Selection.offer(edit self, at: Size, findings: Findings) {
   }
 }
 
+// An upgrade can change the findings under a final paper, whose puzzles have these ids.
+pub fn is_outdated(puzzles: [Findings], minutes: Minutes, plan: Plan, ids: [Text]) -> Bool {
+  claim result == not still_stands(puzzles, minutes, plan, ids)
+
+  var half_minutes_left = 2 * minutes
+  for done, it in puzzles {
+    invariant half_minutes_left == 2 * minutes - twice_total_of_ids(puzzles[..done], ids)
+
+    if not ids.has(it.puzzle_id) { continue }
+    if it.obstacle() is not none { return true }
+    half_minutes_left -= it.median_half_minutes()
+  }
+
+  if half_minutes_left < 0 { return true }
+  plan.count is none and puzzles.any(it => {
+    not ids.has(it.puzzle_id)
+      and not plan.barred.has(it.puzzle_id)
+      and it.obstacle() is none
+      and it.median_half_minutes() <= half_minutes_left
+  })
+}
+
 // ## Terms for claims
+
+// The puzzles with these ids all qualify and fit. Without a count, no other could be added.
+pub spec fn still_stands(puzzles: [Findings], minutes: Int, plan: Plan, ids: [Text]) -> Bool {
+  total = twice_total_of_ids(puzzles, ids)
+  total <= 2 * minutes and every it in puzzles {
+    if ids.has(it.puzzle_id) {
+      it.is_selectable()
+    } else if plan.count is none and it.is_selectable() and not plan.barred.has(it.puzzle_id) {
+      total + it.twice_median() > 2 * minutes
+    } else {
+      true
+    }
+  }
+}
+
+spec fn twice_total_of_ids(puzzles: [Findings], ids: [Text]) -> Int {
+  puzzles.sum(it => if ids.has(it.puzzle_id) { it.twice_median() } else { 0 })
+}
 
 pub spec fn is_eligible(puzzles: [Findings], plan: Plan, at: Int) -> Bool {
   0 <= at < puzzles.size

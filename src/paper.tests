@@ -107,3 +107,35 @@ test "a preferred puzzle that leaves no time to reach the count gives way to the
   expect select(puzzles, 40, Plan { count: 2 }, [2]) == [0, 2]
   expect select(puzzles, 39, Plan { count: 2 }, [2]) == [0, 1]
 }
+
+// ## Final papers
+
+test "a final paper is outdated exactly if selecting it again wouldn't give just its puzzles" (
+  before: [Entry; 6],
+  changes: [(Time, Testing)?; 6],
+  minutes: Length,
+  count: Place,
+) {
+  places = List.filled_by(6, at => Size(at))
+  pinned =
+    places.filter(at => before[at].wish == :pinned and before[at].is_ready()).map(at => "{at}")
+  barred = places.filter(at => before[at].wish == :barred).map(at => "{at}")
+  wanted = Plan {
+    count: if count < pinned.size { none } else { PuzzleCount.of(count) },
+    pinned,
+    barred,
+  }
+
+  earlier = places.map(at => before[at].findings("{at}"))
+  final = select(earlier, minutes, wanted, []) catch _ { return }
+  ids = final.map(at => "{at}")
+  expect not is_outdated(earlier, minutes, wanted, ids)
+
+  puzzles = places.map(at => {
+    (time, testing) = changes[at] else return earlier[at]
+    Entry { ..before[at], minutes: time, testing }.findings("{at}")
+  })
+
+  again = some(select(puzzles, minutes, wanted, final).sorted()) catch _ { none }
+  expect is_outdated(puzzles, minutes, wanted, ids) == (again != final.sorted())
+}

@@ -28,7 +28,7 @@ data Submission { author_id: Text, puzzle: Frozen<Puzzle>, carried_from: (Text, 
 type Trial = assigned | withdrawn | removed
 
 // A final paper's puzzles, in the chair's order. The rest of what it shows is worked out from rows
-// that can't change while it's final.
+// that only an upgrade can change while it's final.
 pub data FinalPaper { puzzle_ids: PuzzleIds, is_best_mix: Bool }
 
 data ContestIndexes { chair: store.Index<Text> }

@@ -78,6 +78,14 @@ fn Contest.shows(self, expected: Str) {
   check(summary == expected, "a saved contest is marked wrongly")
 }
 
+// The error with which the chair is refused.
+fn Contest.conflict(self, method: Str, route: Url, body: Str = "") -> Text {
+  request = web.Request { method, body: :bytes("application/json", body) }
+  :response(reply) = @chair.send(route, request) else panic("no reply")
+  check(reply.status == 409, "a request wasn't refused")
+  json.parse(reply.body).at("error").text()
+}
+
 fn finish_open_contests(ann: web.Client) {
   (first, second) = (log_in("tester1"), log_in("tester2"))
 
@@ -374,13 +382,56 @@ fn check_member_named_by_address(ann: web.Client) {
   _ = read(log_in("bo@example.org"), "/contests/{id}")
 }
 
+fn Contest.check_outdated(self) {
+  paths: List<Url> = ["/contests/{@id}/paper", "/contests/{@id}/paper/questions"]
+  for path in paths {
+    check(@conflict("GET", path) == "paper_outdated", "a paper isn't outdated")
+  }
+
+  amending = @conflict("PATCH", "/contests/{@id}", `{"minutes":500}`)
+  check(amending == "paper_is_final", "an outdated paper isn't final")
+}
+
+fn Contest.check_final(self, titles: List<Text>, total_minutes: Int) {
+  paper = read(@chair, "/contests/{@id}/paper")
+  check(paper.at("is_final").bool(), "a paper was reopened")
+  check(paper.at("total_median_minutes").int() == total_minutes, "a final paper's total is wrong")
+  shown = paper.at("selected").items().map(it => it.at("puzzle").at("title").text())
+  check(shown == titles, "a final paper's puzzles have changed")
+}
+
+// Each of these was final.
+fn check_final_papers(ann: web.Client) {
+  // The results are blank in 5, blank in 5 and right in 120, for contests of 10 and 180 minutes.
+  find(ann, "now too long").check_outdated()
+  fits = find(ann, "still fits")
+  fits.check_final(["First"], 120)
+  expected = `{"title":"still fits","minutes":180,"puzzles":[{"number":1,"title":"First",`
+    + `"languages":["Swahili"],"statement":"The data","questions":["?"]}]}`
+  questions = read(ann, "/contests/{fits.id}/paper/questions")
+  check(questions.root().json() == expected, "the students' copy has changed")
+
+  find(ann, "all blank").check_outdated()
+  find(ann, "reordered").check_final(["Second", "First"], 40)
+}
+
+fn reopen_outdated_papers(ann: web.Client) {
+  too_long = find(ann, "now too long")
+  send(ann, "DELETE", "/contests/{too_long.id}/paper/final")
+  too_long.shows("solved by 1; no_time_left")
+}
+
 // Bo wrote these puzzles, whose answer is "x" unless a test says otherwise, and their testers are
 // Cy, Di and Ed. Where case is ignored, a key has ss for ß, and ι for an iota subscript.
 fn upgrade_folded_data() {
-  server = start_on(folded_data)
+  var server = start_on(folded_data)
   ann = log_in("ann")
   check_pieces_of_names(ann)
   check_member_named_by_address(ann)
+  check_final_papers(ann)
+  crash_and_restart(edit server)
+  check_final_papers(ann)
+  reopen_outdated_papers(ann)
   stop_and_clear(server)
 }
 

@@ -92,9 +92,17 @@ fn propose(state: State, viewer: Viewer) -> Paper {
   // It meets the chair's plan.
   claim if succeeds { result.meets(state.plan(viewer)) }
 
-  // After closing, the chair is only refused if no paper meets the plan.
+  // After closing, the chair is only refused if no paper meets the plan, or the final one is
+  // outdated.
   claim if fails and viewer.is_chair() and viewer.contest.phase == :closed {
     not paper.can_be_met(state.all_findings(viewer), viewer.contest.minutes, state.plan(viewer))
+      or (state.final_paper(viewer) is some(saved)
+        and not paper.still_stands(
+          state.all_findings(viewer),
+          viewer.contest.minutes,
+          state.plan(viewer),
+          saved.puzzle_ids,
+        ))
   }
 
   claim if succeeds { result.is_final == (state.final_paper(viewer) is not none) }
@@ -123,6 +131,10 @@ fn propose(state: State, viewer: Viewer) -> Paper {
 
   (minutes, plan) = (viewer.contest.minutes, state.plan(viewer))
   final = state.final_paper(viewer)
+  if final is some(saved) and paper.is_outdated(all, minutes, plan, saved.puzzle_ids) {
+    fail error.conflict("An upgrade has outdated the paper, so reopen it.", code: "paper_outdated")
+  }
+
   mix = if final is some(saved) { mix_of(saved, all) } else { paper.best_mix(all, minutes, plan) }
   by_level = paper.select(all, minutes, plan, mix.positions) catch shortfall {
     fail shortfall.refusal()
@@ -174,7 +186,7 @@ fn in_final_order(final: FinalPaper, all: [Findings], positions: [Size]) -> List
   ordered
 }
 
-fn final_paper_is_broken() -> never { panic("nothing that a final paper depends on can change") }
+fn final_paper_is_broken() -> never { panic("a final paper that isn't outdated is selected again") }
 
 spec fn Paper.meets(self, plan: Plan) -> Bool {
   (every id in plan.pinned {
