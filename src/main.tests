@@ -1777,8 +1777,9 @@ test "a paper shows an accepted answer as it was most often typed, whether or no
       ],
     ])
 
-    for flag in 1..=4 {
-      expect is_saved(resolve(it.ann, it.contest, it.ids[0], "accepted", flag))
+    for i, compared in ["λόγοσ", "straße", "τῇ ἡμέρᾳ", "so.."] {
+      expect it.report().text_at("flags.{i}.answer") == compared
+      expect is_saved(resolve(it.ann, it.contest, it.ids[0], "accepted", i + 1))
     }
 
     proposed = it.paper()
@@ -1788,6 +1789,30 @@ test "a paper shows an accepted answer as it was most often typed, whether or no
         expect paper.json_at("selected.0.puzzle.parts.{part}.answers") == json.encode(["x", typed])
       }
     }
+  })
+}
+
+// ## Ignoring case
+
+test "ignoring case doesn't take one word for another" {
+  with_server(() => {
+    it = Tested(
+      ["ἡμέρᾳ", "in Maßen", "λόγος", "ᾠδή"],
+      [
+        [
+          Given { answers: ["ἡμέραι", "in Massen", "ΛΌΓΟΣ", "ᾨδή"] },
+          Given { answers: ["Ἡμέραι", "IN MAẞEN", "λόγος", "ᾠδή"] },
+        ],
+      ],
+    )
+
+    report = it.report()
+    expect List.filled_by(4, part => report.int_at("measures.parts.{part}.solved_by"))
+      == [0, 1, 2, 2]
+    expect report.text_at("measures.level") == "medium"
+    expect report.json_at("flags")
+      == `[{"flag":1,"part":1,"answer":"ἡμέραι","testers":2,"ruling":null}]`
+    expect it.paper().text_at("left_out.0.reason") == "unresolved_flag"
   })
 }
 
