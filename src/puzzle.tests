@@ -51,6 +51,40 @@ test "an answer is the same in each normal form, and in each case unless its par
   }
 }
 
+// Each of these is written as one character, but is read as two or three.
+const ligatures = "ŉẚﬀﬁﬂﬃﬄﬅﬆևﬓﬔﬕﬖﬗ"
+
+fn letter_count(text: Str) -> Int {
+  unicode.nfd(text).char_list().count(c => unicode.is_letter(c))
+}
+
+test "ignoring case adds a letter only to a ligature" {
+  for code in 0..=0x1ffff {
+    c = Char.of(u32(code)) else continue
+    is_longer = letter_count(answer_key("{c}", false)) > letter_count(answer_key("{c}", true))
+    expect is_longer == (ligatures.contains("{c}") and c != 'ŉ')  // Its apostrophe is no letter.
+  }
+}
+
+// Each row has four ways to type one letter, and the first is the one that's compared.
+const cased_letters: List<List<Text>> = [
+  ["s", "S", "ſ", "s"],
+  ["ß", "ẞ", "ß", "ẞ"],
+  ["α", "Α", "α", "Α"],
+  ["ι", "Ι", "\u{1fbe}", "ι"],
+  ["ᾳ", "ᾼ", "α\u{345}", "Α\u{345}"],
+  ["ᾄ", "ᾌ", "α\u{345}\u{313}\u{301}", "ᾈ\u{301}"],
+  ["σ", "Σ", "ς", "σ"],
+  ["fi", "FI", "ﬁ", "Fi"],
+]
+
+type CasedLetter = Int where 0 <= it < 8
+
+test "ignoring case leaves just the letters that were meant" (word: List<(CasedLetter, Style)>) {
+  typed = word.map(((letter, style)) => cased_letters[letter][style]).join("")
+  expect answer_key(typed, false) == word.map(((letter, _)) => cased_letters[letter][0]).join("")
+}
+
 // Unicode's invisible formatting characters, but for the three that say how letters join.
 fn is_unseen(c: Char) -> Bool {
   unicode.is_default_ignorable(c)
