@@ -74,6 +74,7 @@
 - `=` with a combining slash (U+0338) is `≠`, and the Greek question mark (U+037E) is `;`. So spaces
   count beside the first, and not beside the second.
 - Where case is ignored, the single letter `ŉ` (U+0149) matches `'n`, since its capital is `ʼN`.
+- Where case is ignored, a ligature such as `ﬁ` or `և` matches its letters.
 - Where case is ignored, `I` in an answer is `i`, even in Turkish. So `ı` and `İ` match neither.
 - Language families are compared as whole language names are.
 - Signing up checks the code first, so a request without it gets 403 even if its name or password is

@@ -114,6 +114,9 @@ characters don't, such as soft hyphens, zero-width spaces and direction marks, a
 and variation selectors, which change the shapes of letters. A final `。` counts, and so do the
 styles of hyphens and double quotes. No part can make a final `.` count, so `.-.` matches `.-`.
 
+Ignoring case doesn't turn `ß` or `ẞ` into `ss`, or an iota subscript into `ι`. So `IN MAẞEN` matches
+`in Maßen`, but `STRASSE` misses `Straße`, and `ἡμέραι` misses `ἡμέρᾳ`.
+
 Spaces just before or after `,` `;` `+` `×` or `=` don't count, even in a case-sensitive part, and a
 flag shows none there. So `1A, 2C` matches `1A,2C`, but not `1A 2C` or `1A; 2C`. Spaces do count
 beside other marks, such as `-`, `≠` or `，`.

@@ -122,11 +122,7 @@ pub fn current_key(saved: Str) -> Text { without_spaces_at_marks(saved_words(sav
 fn plain_words(typed: Str, is_case_sensitive: Bool) -> Text {
   spaced = unicode.words(without_invisibles(typed)).join(" ")
   trimmed = unicode.trim(spaced.trim_suffix("."))
-  normal = if is_case_sensitive {
-    unicode.nfc(trimmed)
-  } else {
-    unicode.nfc(unicode.name_key(trimmed))
-  }
+  normal = if is_case_sensitive { unicode.nfc(trimmed) } else { unicode.nfc(without_case(trimmed)) }
 
   // This comes last, since ignoring case can make an apostrophe: ŉ becomes ʼn.
   with_plain_apostrophes(normal)
@@ -138,6 +134,20 @@ fn saved_words(saved: Str) -> Text {
 
   // Its case is already settled, and if it ends in a full stop, that wasn't the final one.
   plain_words(if saved.ends_with(".") { "{saved}." } else { "{saved}" }, is_case_sensitive: true)
+}
+
+const iota_subscript = "\u{345}"
+
+// Unicode would also turn ß into ss, and an iota subscript into ι, which can make another word. So
+// only what's between those is folded.
+fn without_case(text: Str) -> Text {
+  unicode.nfd(text)
+    .replace("ẞ", "ß")
+    .split_text("ß")
+    .map(
+      run => run.split_text(iota_subscript).map(it => unicode.fold_full(it)).join(iota_subscript)
+    )
+    .join("ß")
 }
 
 // The marks of lists and equations, beside which a space isn't a word break.

@@ -46,7 +46,10 @@ test "an answer is the same in each normal form, and in each case unless its par
       expect (answer_key(other, true) == answer_key(typed, true)) == apostrophes.has(c)
 
       // I is the capital of both ı and i, which are different sounds. It's taken for i.
-      expect (answer_key(other, false) == answer_key(typed, false)) == (c != 'ı')
+      // Unicode's capitals for ß and an iota subscript are SS and Ι, which are other letters.
+      is_respelled = c == 'ß' or unicode.nfd(typed).contains("\u{345}")
+      is_other = c == 'ı' or (is_respelled and other == unicode.upper(typed))
+      expect (answer_key(other, false) == answer_key(typed, false)) == not is_other
     }
   }
 }
@@ -63,6 +66,14 @@ test "ignoring case adds a letter only to a ligature" {
     c = Char.of(u32(code)) else continue
     is_longer = letter_count(answer_key("{c}", false)) > letter_count(answer_key("{c}", true))
     expect is_longer == (ligatures.contains("{c}") and c != 'ŉ')  // Its apostrophe is no letter.
+  }
+}
+
+test "every other character loses its case as Unicode says" {
+  for code in 0..=0x1ffff {
+    c = Char.of(u32(code)) else continue
+    if c is 'ß' | 'ẞ' or c.is_space() or unicode.nfd("{c}").contains("\u{345}") { continue }
+    expect unicode.nfc(without_case("{c}")) == unicode.nfc(unicode.name_key("{c}"))
   }
 }
 
