@@ -382,6 +382,18 @@ fn check_member_named_by_address(ann: web.Client) {
   _ = read(log_in("bo@example.org"), "/contests/{id}")
 }
 
+fn check_saved_answers(ann: web.Client) {
+  // The answer is "Maße", and Cy gave "Masse".
+  testing = find(ann, "testing")
+  testing.record(log_in("di"), "MASSE")
+  testing.advance("close")
+  testing.shows("solved by 0; 2 gave masse; unresolved_flag")
+
+  // The answer is "straße".
+  find(ann, "case-sensitive")
+    .shows(`solved by 3; 2 gave Straße, accepted (Earlier); selected ["straße","Straße"]`)
+}
+
 fn Contest.check_outdated(self) {
   paths: List<Url> = ["/contests/{@id}/paper", "/contests/{@id}/paper/questions"]
   for path in paths {
@@ -412,6 +424,16 @@ fn check_final_papers(ann: web.Client) {
   check(questions.root().json() == expected, "the students' copy has changed")
 
   find(ann, "all blank").check_outdated()
+
+  // The answer is "ἡμέρᾳ", and both testers gave "ἡμέραι".
+  for title in ["now flagged", "pinned and now flagged"] { find(ann, title).check_outdated() }
+
+  // Both puzzles take 30 minutes. The second was left out, since "Maße" and "Masse" made a flag.
+  find(ann, "room for another").check_outdated()
+  for title in ["no room for another", "no place for another", "the other is barred"] {
+    find(ann, title).check_final(["First"], 30)
+  }
+
   find(ann, "reordered").check_final(["Second", "First"], 40)
 }
 
@@ -419,6 +441,14 @@ fn reopen_outdated_papers(ann: web.Client) {
   too_long = find(ann, "now too long")
   send(ann, "DELETE", "/contests/{too_long.id}/paper/final")
   too_long.shows("solved by 1; no_time_left")
+
+  flagged = find(ann, "now flagged")
+  send(ann, "DELETE", "/contests/{flagged.id}/paper/final")
+  flagged.shows("solved by 0; 2 gave ἡμέραι; unresolved_flag")
+  flagged.rule("dismissed")
+  body = json.object().put("puzzles", [flagged.puzzle_id]).finish()
+  send(ann, "PUT", "/contests/{flagged.id}/paper/final", body)
+  flagged.check_final(["First"], 30)
 }
 
 // Bo wrote these puzzles, whose answer is "x" unless a test says otherwise, and their testers are
@@ -428,6 +458,7 @@ fn upgrade_folded_data() {
   ann = log_in("ann")
   check_pieces_of_names(ann)
   check_member_named_by_address(ann)
+  check_saved_answers(ann)
   check_final_papers(ann)
   crash_and_restart(edit server)
   check_final_papers(ann)
