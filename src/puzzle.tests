@@ -251,3 +251,70 @@ test "an equals sign with a combining slash is ≠, beside which a space counts"
   expect answer_key(each("a=\u{338}b", "a= \u{338}b"), false) == "a≠b"
   expect answer_key("a =\u{338} b", false) == "a ≠ b"
 }
+
+// ## Upgrades
+
+type Version = Int where 1 <= it <= 4
+
+// The key that each earlier version of Answer was saved with.
+fn key_in(version: Version, typed: Str, is_case_sensitive: Bool) -> Text {
+  visible = if version >= 3 { without_invisibles(typed) } else { "{typed}" }
+  spaced = unicode.words(visible).join(" ")
+  trimmed = unicode.trim(spaced.trim_suffix("."))
+  var key = unicode.nfc(if is_case_sensitive { "{trimmed}" } else { unicode.name_key(trimmed) })
+  if version >= 2 { key = with_plain_apostrophes(key) }
+  if version >= 4 { without_spaces_at_marks(key) } else { key }
+}
+
+fn upgraded(version: Version, typed: Str, is_case_sensitive: Bool) -> Answer {
+  var key = key_in(version, typed, is_case_sensitive)
+  if version <= 1 { key = AnswerV2.upgrade(AnswerV1 { typed, key }).key }
+  if version <= 2 { key = AnswerV3.upgrade(AnswerV2 { typed, key }).key }
+  if version <= 3 { key = Answer.upgrade(AnswerV3 { typed, key }).key }
+  Answer { typed, key }
+}
+
+const awkward: List<Text> = [
+  "ß",
+  "ẞ",
+  "S",
+  "ᾳ",
+  "ᾼ",
+  "ς",
+  "İ",
+  "ŉ",
+  "Ꞌ",
+  "’",
+  ".",
+  " ",
+  "=",
+  "\u{338}",
+  "\u{301}",
+  "\u{200e}",
+]
+
+type Awkward = Int where 0 <= it < 16
+
+test "an answer has the same key whichever version saved it" (text: List<Awkward>) {
+  (version, is_case_sensitive) = (each(1..5), each(false, true))
+  typed = text.map(it => awkward[it]).join("")
+  expect upgraded(Version(version), typed, is_case_sensitive).key
+    == answer_key(typed, is_case_sensitive)
+}
+
+test "so does one whose invisible character hid a full stop or parted two marks" {
+  (version, is_case_sensitive) = (each(1..5), each(false, true))
+  typed = each("at 5 p.m.\u{200e}.", "k\u{1fb3}\u{ad}\u{338}")
+  expect upgraded(Version(version), typed, is_case_sensitive).key
+    == answer_key(typed, is_case_sensitive)
+}
+
+test "so does every character that has a case" {
+  is_case_sensitive = each(false, true)
+  for code in 0..=0x1ffff {
+    c = Char.of(u32(code)) else continue
+    typed = "{c}"
+    if unicode.upper(typed) == typed and unicode.name_key(typed) == typed { continue }
+    expect upgraded(4, typed, is_case_sensitive).key == answer_key(typed, is_case_sensitive)
+  }
+}
