@@ -30,6 +30,7 @@
 13. Carrying a puzzle, and whatever then happens to the copy, changes nothing in the contest that it
     came from.
 14. A tester who answers nothing never shortens a puzzle's median time.
+15. An answer is marked the same whichever version saved it.
 
 ## Other rules
 - "Several" testers are two or more. So a puzzle also needs two results to be selected, since one

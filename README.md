@@ -126,8 +126,9 @@ U+0027 `'`, U+2018 `‘`, U+2019 `’`, U+02BB `ʻ`, U+02BC `ʼ`, U+A78B `Ꞌ` a
 can't use two of them for different sounds. Other marks count, such as `ʿ`, `ʾ`, `ʔ` and `ˈ`. Authors
 and testers read their own answers back as they typed them.
 
-A contest that was saved by an earlier version is marked this way too, and a ruling stays with its
-answer. Where several of its flags become one, that shows one of their rulings, unless their verdicts
+A contest that was saved by an earlier version is marked as if each answer had been typed today. A
+ruling stays with its flag, but goes if that flag's answers no longer all match.
+Where several of its flags become one, that shows one of their rulings, unless their verdicts
 disagree. Then it's unresolved until the chair rules again. A flag whose answer now matches one of
 the author's goes, with its ruling. Take a backup before you upgrade, since an earlier version can't
 open the data afterward.
@@ -195,8 +196,8 @@ to a read, and writing the reply as JSON are only tested.
 Each answer and language name is saved with a **comparable form**, which leaves out the differences
 that don't count. The proofs go by those forms. Which spellings get the same form is only tested, on
 each case and normal form of every character to U+1FFFF, and on drawn words in drawn spellings.
-Upgrading an earlier version's data is only tested too, and REVIEWS.md has a rare answer whose form
-comes out wrong.
+Upgrading an earlier version's data is only tested too, on saved contests and on drawn answers as each
+version saved them.
 
 The proofs treat a carried copy as a new puzzle. Its original's results and flags, and declarations
 in the first contest, don't count for it. Two copies of one puzzle can be in the same paper.

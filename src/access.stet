@@ -167,7 +167,7 @@ pub fn State.findings(self, viewer: Viewer, puzzle_id: Str) -> Findings {
   viewer.check_phase(:closed)
   puzzle = @whole_puzzle(viewer, puzzle_id)
   sheets = @sheets_of(viewer.contest_id, puzzle_id)
-  rulings = standing_rulings(puzzle, @rulings_of(viewer.contest_id, puzzle_id))
+  rulings = standing_rulings(puzzle, @rulings_of(viewer.contest_id, puzzle_id, sheets))
   Findings { puzzle_id, puzzle, sheets, rulings }
 }
 
@@ -178,7 +178,13 @@ fn State.sheets_of(self, contest_id: Str, puzzle_id: Str) -> List<Frozen<Sheet>>
   keys.map(key => @sheets.get(key) else panic("each key has a row"))
 }
 
-fn State.rulings_of(self, contest_id: Str, puzzle_id: Str) -> List<(Flag, Ruling)> {
+fn State.rulings_of(
+  self,
+  contest_id: Str,
+  puzzle_id: Str,
+  sheets: [Frozen<Sheet>],
+) -> List<(Flag, Ruling)> {
+  proved require @are_saved_sheets(contest_id, puzzle_id, sheets)
   claim every row in result {
     @has_saved_verdict(contest_id, puzzle_id, row.0, row.1.verdict)
   }
@@ -192,18 +198,10 @@ fn State.rulings_of(self, contest_id: Str, puzzle_id: Str) -> List<(Flag, Ruling
   }
 
   rows = @rulings.all().under((contest_id, puzzle_id)).to_list()
-  saved = rows.map(((key, ruling)) => (flag_of(key), ruling))
-  prove every row in rows { flag_of(row.0) returns _ }
-  prove every i, row in rows {
-    row.0.0 == contest_id
-      and row.0.1 == puzzle_id
-      and @rulings.row(row.0)?.verdict == saved[i].1.verdict
-      and is_about(row.0, saved[i].0)
-  }
-
-  prove every key: (Text, Text, Int, Text) {
-    if key.0 == contest_id and key.1 == puzzle_id and @rulings.row(key) is not none {
-      any row in rows { row.0 == key }
+  var saved = List<(Flag, Ruling)>(), now = Map<Int, Map<Text, Text>>()
+  for (key, ruling) in rows {
+    if flag_of(key, now.get_or_insert_by(key.2, () => current_keys(sheets, key.2))) is some(flag) {
+      saved.push((flag, ruling))
     }
   }
 

@@ -266,7 +266,7 @@ pub fn State.set_ruling(
   ruling: Ruling?,
 ) {
   // It never rules on another puzzle, or in another way.
-  claim every key: (Text, Text, Int, Text) {
+  claim every key: RulingKey {
     if not identical(@rulings.row(key), (old @rulings).row(key)) {
       key.0 == contest_id
         and key.1 == puzzle_id
@@ -280,16 +280,19 @@ pub fn State.set_ruling(
 
   viewer = @admit(tx.user_id, contest_id)
   viewer.check_is_chair()
-  flags = @findings(viewer, puzzle_id).flags()
+  findings = @findings(viewer, puzzle_id)
+  flags = findings.flags()
   if not (1 <= flag_number <= flags.size) { fail error.not_found() }
   @begin_revision(contest_id)
   flag = flags[flag_number - 1]
+  now = current_keys(findings.sheets, flag.part)
   for key in @rulings.all().under((contest_id, puzzle_id, flag.part)).keys() {
-    if flag_of(key) == flag { @rulings.remove(key) }
+    if flag_of(key, now) == flag { @rulings.remove(key) }
   }
 
   if ruling is some(given) {
-    @rulings.put((contest_id, puzzle_id, flag.part, flag.answer), given)
+    answer = RuledAnswer { key: flag.answer, is_former: false }
+    @rulings.put((contest_id, puzzle_id, flag.part, answer), given)
   }
 }
 

@@ -20,16 +20,25 @@ spec fn State.has_saved_verdict(
   flag: Flag,
   verdict: Verdict,
 ) -> Bool {
-  any key: (Text, Text, Int, Text) {
+  any key: RulingKey {
     key.0 == contest_id
       and key.1 == puzzle_id
       and @rulings.row(key)?.verdict == verdict
-      and is_about(key, flag)
+      and is_about(key, flag, @saved_sheets(contest_id, puzzle_id))
   }
 }
 
-spec fn is_about(key: (Text, Text, Int, Text), flag: Flag) -> Bool {
-  key.2 == flag.part and current_key(key.3) == flag.answer
+spec fn State.saved_sheets(self, contest_id: Str, puzzle_id: Str) -> [Frozen<Sheet>] {
+  @sheets.keys_in(:under((contest_id, puzzle_id))).filter_map(key => @sheets.row(key))
+}
+
+spec fn is_about(key: RulingKey, flag: Flag, sheets: [Frozen<Sheet>]) -> Bool {
+  key.2 == flag.part
+    and if key.3.is_former {
+      has_become(sheets, flag.part, former_key_of(key.3.key), flag.answer)
+    } else {
+      key.3.key == flag.answer
+    }
 }
 
 // The findings have the saved puzzle and all of its results, and resolve just the flags whose saved

@@ -81,6 +81,32 @@ fn Findings.is_listed(self, part: Int, answer: Str) -> Bool { @puzzle.parts[part
 
 // ## Rulings
 
+// For each key that the answers to a part had before an upgrade, the one that they all have now. It
+// leaves out those that no longer all match.
+pub fn current_keys(sheets: [Frozen<Sheet>], part: Int) -> Map<Text, Text> {
+  claim every former: Text, key: Text {
+    (result.get(former) == key) == has_become(sheets, part, former, key)
+  }
+
+  var keys = Map<Text, Text>(), split = Set<Text>()
+  for sheet in sheets {
+    answer = sheet.answers[part]
+    if keys.get_or_insert(answer.former_key(), answer.key) != answer.key {
+      split.add(answer.former_key())
+    }
+  }
+
+  keys.retain((former, _) => not split.has(former))
+  keys
+}
+
+// Some answers to the part had the `former` key, and they all have this one now.
+pub spec fn has_become(sheets: [Frozen<Sheet>], part: Int, former: Str, key: Str) -> Bool {
+  (any sheet in sheets { sheet.had_key(part, former) }) and every sheet in sheets {
+    if sheet.had_key(part, former) { sheet.answers[part].key == key }
+  }
+}
+
 // One ruling for each flag whose `saved` rulings agree, unless its answer is one of the author's.
 pub fn standing_rulings(puzzle: Puzzle, saved: [(Flag, Ruling)]) -> Map<Flag, Ruling> {
   claim every flag: Flag {

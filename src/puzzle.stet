@@ -43,6 +43,10 @@ pub spec fn Sheet.has_no_answer(self) -> Bool {
   every answer in @answers { answer.key == "" }
 }
 
+pub spec fn Sheet.had_key(self, part: Int, former: Str) -> Bool {
+  0 <= part < @answers.size and (@answers[part].replaced_key else @answers[part].key) == former
+}
+
 spec fn Answer.is_keyed_for(self, part: Part) -> Bool {
   if answer_key(@typed, part.is_case_sensitive) returns key { @key == key }
 }
@@ -70,17 +74,37 @@ pub fn KeyedPuzzle.new(take puzzle: Puzzle) -> KeyedPuzzle {
 
 pub type AnswerText = Text where it.size <= 500, "must be at most 500 bytes"
 
-// Two answers are the same if they have the same key, and a blank one's is empty.
-pub data Answer { typed: Text, key: Text }
+// Two answers are the same if they have the same key, and a blank one's is empty. If the upgrade
+// to version 5 changed its key, it keeps the old one, by which its flag's ruling was saved.
+pub data Answer { typed: Text, key: Text, replaced_key: Text? = none }
+
+pub fn Answer.former_key(self) -> Str {
+  if @replaced_key is some(replaced) { replaced } else { @key }
+}
 
 pub fn Answer.new(typed: Str, is_case_sensitive: Bool) -> Answer {
   Answer { typed, key: answer_key(typed, is_case_sensitive) }
 }
 
 pub Answer is store.Row {
+  version = 5
+  fn upgrade(take old: AnswerV4) -> Answer {
+    // An answer doesn't say whether its part is case-sensitive. It is if folding would change the
+    // old key. If not, then either case was ignored, or ignoring it makes no difference.
+    decomposed = unicode.nfd(old.key)
+    key = answer_key(old.typed, is_case_sensitive: unicode.fold_full(decomposed) != decomposed)
+    replaced_key: Text? = if key == old.key { none } else { old.key }
+    Answer { typed: old.typed, key, replaced_key }
+  }
+}
+
+// Its key may have ss for ß, or ι for an iota subscript.
+data AnswerV4 { typed: Text, key: Text }
+
+pub AnswerV4 is store.Row {
   version = 4
-  fn upgrade(take old: AnswerV3) -> Answer {
-    Answer { typed: old.typed, key: without_spaces_at_marks(old.key) }
+  fn upgrade(take old: AnswerV3) -> AnswerV4 {
+    AnswerV4 { typed: old.typed, key: without_spaces_at_marks(old.key) }
   }
 }
 
@@ -115,8 +139,8 @@ pub fn answer_key(typed: Str, is_case_sensitive: Bool) -> Text {
   without_spaces_at_marks(plain_words(typed, is_case_sensitive))
 }
 
-// What a key that any version saved would be today.
-pub fn current_key(saved: Str) -> Text { without_spaces_at_marks(saved_words(saved)) }
+// What a key that any earlier version saved had become by version 4, as `Answer.former_key` has it.
+pub fn former_key_of(saved: Str) -> Text { without_spaces_at_marks(saved_words(saved)) }
 
 // An answer's words in the form that's compared, with one space between them.
 fn plain_words(typed: Str, is_case_sensitive: Bool) -> Text {

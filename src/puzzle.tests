@@ -137,12 +137,12 @@ test "a saved key loses its invisible characters, and any final full stop that t
     ("e\u{ad}\u{301}", "é"),
     ("‘a.", "'a."),
   )
-  expect current_key(saved) == current
+  expect former_key_of(saved) == current
 }
 
-test "a new key is already current" (pasted: Pasted, is_case_sensitive: Bool) {
+test "a key that needs no upgrade is left as it is" (pasted: Pasted, is_case_sensitive: Bool) {
   key = answer_key(pasted.typed(), is_case_sensitive)
-  expect current_key(key) == key
+  expect former_key_of(key) == key
 }
 
 // Each row has four ways to type one letter, two in lower case and then two in capitals.
@@ -244,7 +244,7 @@ test "nor do they matter in a key that was saved with them" (
   (left, right) = (answer_key(before.typed(), true), answer_key(after.typed(), true))
   spaced = each(" {terms[mark]}", "{terms[mark]} ", " {terms[mark]} ")
   key = left + terms[mark] + right
-  expect current_key(left + spaced + right) == key and current_key(key) == key
+  expect former_key_of(left + spaced + right) == key and former_key_of(key) == key
 }
 
 test "an equals sign with a combining slash is ≠, beside which a space counts" {
@@ -270,8 +270,8 @@ fn upgraded(version: Version, typed: Str, is_case_sensitive: Bool) -> Answer {
   var key = key_in(version, typed, is_case_sensitive)
   if version <= 1 { key = AnswerV2.upgrade(AnswerV1 { typed, key }).key }
   if version <= 2 { key = AnswerV3.upgrade(AnswerV2 { typed, key }).key }
-  if version <= 3 { key = Answer.upgrade(AnswerV3 { typed, key }).key }
-  Answer { typed, key }
+  if version <= 3 { key = AnswerV4.upgrade(AnswerV3 { typed, key }).key }
+  Answer.upgrade(AnswerV4 { typed, key })
 }
 
 const awkward: List<Text> = [

@@ -9,12 +9,13 @@ import server/saved_state { Tx }
 import server/store
 import ./contest { Contest, Minutes, Phase, TesterCount, Title, Writer }
 import ./findings {
-  Findings, Flag, Ruling, Verdict, has_verdict, standing_rulings, twice_median_of,
+  Findings, Flag, Ruling, Verdict, current_keys, has_become, has_verdict, standing_rulings,
+  twice_median_of,
 }
 import ./languages { Languages }
 import ./paper { Shortfall }
 import ./plan { Plan, PuzzleIds }
-import ./puzzle { Answer, AnswerText, Puzzle, Rating, Sheet, current_key }
+import ./puzzle { Answer, AnswerText, Puzzle, Rating, Sheet, former_key_of }
 
 const max_contests_per_chair = 100
 const max_writers_per_contest = 100
@@ -30,6 +31,14 @@ type Trial = assigned | withdrawn | removed
 // A final paper's puzzles, in the chair's order. The rest of what it shows is worked out from rows
 // that only an upgrade can change while it's final.
 pub data FinalPaper { puzzle_ids: PuzzleIds, is_best_mix: Bool }
+
+// If it `is_former`, the ruling was saved by an earlier version, with the key that its answer had
+// then.
+data RuledAnswer { key: Text, is_former: Bool }
+RuledAnswer is Ordered
+
+// A contest, a puzzle, and a flag's part and answer, which `flag_of` reads.
+type RulingKey = (Text, Text, Int, RuledAnswer)
 
 data ContestIndexes { chair: store.Index<Text> }
 
@@ -52,21 +61,26 @@ pub type State {
   sheets: store.Table<(Text, Text, Text), Frozen<Sheet>> = store.Table(),  // by the same
   // by contest and puzzle, for `listed_testers`
   vacated_places: store.Table<(Text, Text), Int> = store.Table(),
-  // by contest, puzzle, and the flag's part and answer, which `flag_of` reads
-  rulings: store.Table<(Text, Text, Int, Text), Ruling> = store.Table(),
+  rulings: store.Table<RulingKey, Ruling> = store.Table(),
   plans: store.Table<Text, Plan> = store.Table(),               // by contest
   final_papers: store.Table<Text, FinalPaper> = store.Table(),  // by the same
   revisions: store.Table<Text, Int> = store.Table(),            // by the same, for `revision`
 }
 
-pub State is store.Tables
+pub State is store.Tables { rulings as store.key_version(2, by: as_former) }
 
-// The flag that a ruling is about. Older rulings are saved under the keys that answers had then,
-// so one flag can have several, which an upgrade of the table's keys couldn't merge.
-fn flag_of(key: (Text, Text, Int, Text)) -> Flag {
-  claim is_about(key, result)
+fn as_former(old: (Text, Text, Int, Text)) -> RulingKey? {
+  (old.0, old.1, old.2, RuledAnswer { key: old.3, is_former: true })
+}
 
-  Flag { part: key.2, answer: current_key(key.3) }
+// The flag that a ruling is about, given its part's `current_keys`. A former ruling follows its
+// flag's answers, so one flag can have several, and it's about none if they no longer all match.
+fn flag_of(key: RulingKey, now: Map<Text, Text>) -> Flag? {
+  (_, _, part, ruled) = key
+  Flag {
+    part,
+    answer: if ruled.is_former { try now.get(former_key_of(ruled.key)) } else { ruled.key },
+  }
 }
 
 pub const database = saved_state.Database<State>.new()
@@ -326,7 +340,7 @@ spec fn State.differs_in(self, before: State, contest_id: Str) -> Bool {
         and not (@trials.row(key) == before.trials.row(key)
           and identical(@sheets.row(key), before.sheets.row(key)))
     })
-    or any key: (Text, Text, Int, Text) {
+    or any key: RulingKey {
       key.0 == contest_id and @rulings.row(key) != before.rulings.row(key)
     }
 }

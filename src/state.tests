@@ -307,12 +307,14 @@ test "only a puzzle's testers have results for it" {
   expect broken_rule(before, "cy", state => state.trials.put(("c", "p", "cy"), :withdrawn)) == rule
 }
 
+fn ruling_key() -> RulingKey { ("c", "p", 0, RuledAnswer { key: "no", is_former: false }) }
+
 test "only the chair resolves a flag, after closing" {
   (name, phase) = (each("ann", "bo"), each(Phase.all))
   ruling = Ruling { verdict: :dismissed, reason: "" }
   broken = broken_rule(sample_in(phase), name, state => {
     state.revisions.put("c", 1)
-    state.rulings.put(("c", "p", 0, "no"), ruling)
+    state.rulings.put(ruling_key(), ruling)
   })
 
   is_allowed = name == "ann" and phase == :closed
@@ -330,7 +332,7 @@ fn State.revise(edit self, revised: Revised) {
     :title => @edit_contest(it => it.title = "Other")
     :minutes => @edit_contest(it => it.minutes = 90)
     :plan => @plans.put("c", Plan { count: 1 })
-    :ruling => @rulings.put(("c", "p", 0, "no"), Ruling { verdict: :dismissed, reason: "" })
+    :ruling => @rulings.put(ruling_key(), Ruling { verdict: :dismissed, reason: "" })
   }
 }
 

@@ -394,6 +394,23 @@ fn check_saved_answers(ann: web.Client) {
     .shows(`solved by 3; 2 gave Straße, accepted (Earlier); selected ["straße","Straße"]`)
 }
 
+// Ann had accepted each flag.
+fn check_saved_rulings(ann: web.Client) {
+  // All three gave "Straße" to the first part, and they gave "Maße", "Maße" and "Masse" to the
+  // second.
+  two = find(ann, "two flags")
+  two.shows("solved by 3; 3 gave straße, accepted (Earlier); 2 gave maße; unresolved_flag")
+  report = read(ann, "/contests/{two.id}/puzzles/{two.puzzle_id}/report")
+  check(report.at("measures").at("parts").item(1).at("solved_by").int() == 0, "a ruling stayed")
+
+  // They gave "Masse", "Masse" and "Maße", so the new flag has the very key that was ruled on.
+  find(ann, "split").shows("solved by 0; 2 gave masse; unresolved_flag")
+
+  reordered =
+    read(ann, "/contests/{contest_id(ann, "reordered")}/paper").at("selected").item(1).json()
+  check(reordered.contains(`"answers":["x","τῇ ἡμέρᾳ"]`), "a final paper misspells an answer")
+}
+
 fn Contest.check_outdated(self) {
   paths: List<Url> = ["/contests/{@id}/paper", "/contests/{@id}/paper/questions"]
   for path in paths {
@@ -459,10 +476,18 @@ fn upgrade_folded_data() {
   check_pieces_of_names(ann)
   check_member_named_by_address(ann)
   check_saved_answers(ann)
-  check_final_papers(ann)
-  crash_and_restart(edit server)
-  check_final_papers(ann)
+  for _ in 0..2 {
+    check_saved_rulings(ann)
+    check_final_papers(ann)
+    crash_and_restart(edit server)
+  }
+
   reopen_outdated_papers(ann)
+  find(ann, "two flags").rule(none)
+  find(ann, "split").rule("accepted")
+  crash_and_restart(edit server)
+  find(ann, "two flags").shows("solved by 0; 3 gave straße; 2 gave maße; unresolved_flag")
+  find(ann, "split").shows(`solved by 2; 2 gave masse, accepted (Anew); selected ["x","Masse"]`)
   stop_and_clear(server)
 }
 
