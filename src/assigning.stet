@@ -14,9 +14,8 @@ fn State.assign_testers(edit self, contest_id: Str) {
     if trial == :assigned { loads.increment(tester_id) }
   }
 
-  for Vacancy { puzzle_id, lacking, available } in @vacancies(
-    contest_id, contest.testers_per_puzzle,
-  ) {
+  vacancies = @vacancies(contest_id, contest.testers_per_puzzle)
+  for Vacancy { puzzle_id, lacking, available } in vacancies {
     invariant @only_gained_testers(old self, contest_id)
 
     var pool = copy available

@@ -84,12 +84,30 @@ fn Findings.is_listed(self, part: Int, answer: Str) -> Bool { @puzzle.parts[part
 // For each key that the answers to a part had before an upgrade, the one that they all have now. It
 // leaves out those that no longer all match.
 pub fn current_keys(sheets: [Frozen<Sheet>], part: Int) -> Map<Text, Text> {
-  claim every former: Text, key: Text {
-    (result.get(former) == key) == has_become(sheets, part, former, key)
-  }
+  claim are_current_keys(result, sheets, part)
 
   var keys = Map<Text, Text>(), split = Set<Text>()
-  for sheet in sheets {
+  for done, sheet in sheets {
+    invariant every former, key in keys {
+      any i in 0..done {
+        sheets[i].had_key(part, former) and sheets[i].answers[part].key == key
+      }
+    }
+
+    invariant every former in split {
+      keys.has(former) and any i in 0..done {
+        sheets[i].had_key(part, former) and keys.get(former) != sheets[i].answers[part].key
+      }
+    }
+
+    invariant every i in 0..done {
+      every former: Text {
+        if sheets[i].had_key(part, former) {
+          split.has(former) or keys.get(former) == sheets[i].answers[part].key
+        }
+      }
+    }
+
     answer = sheet.answers[part]
     if keys.get_or_insert(answer.former_key(), answer.key) != answer.key {
       split.add(answer.former_key())
@@ -98,6 +116,12 @@ pub fn current_keys(sheets: [Frozen<Sheet>], part: Int) -> Map<Text, Text> {
 
   keys.retain((former, _) => not split.has(former))
   keys
+}
+
+pub spec fn are_current_keys(keys: Map<Text, Text>, sheets: [Frozen<Sheet>], part: Int) -> Bool {
+  every former: Text, key: Text {
+    (keys.get(former) == key) == has_become(sheets, part, former, key)
+  }
 }
 
 // Some answers to the part had the `former` key, and they all have this one now.
@@ -266,7 +290,11 @@ pub fn order_of_results_is_hidden(a: Findings, b: Findings, flag: Flag) -> Bool 
   claim result
 
   proof permutation_size(a.sheets, b.sheets)
-  proof permutation_map(a.sheets, b.sheets, sheet => Int(sheet.minutes))
+  proof permutation_map(a.sheets, b.sheets, sheet => (Int(sheet.minutes), sheet.has_no_answer()))
+  proof median_ignores_order(
+    a.sheets.map(sheet => (Int(sheet.minutes), sheet.has_no_answer())),
+    b.sheets.map(sheet => (Int(sheet.minutes), sheet.has_no_answer())),
+  )
   prove a.twice_median() == b.twice_median()
   prove every it: Flag { a.is_shared_wrong_answer(it) == b.is_shared_wrong_answer(it) }
   (a.tally(flag.part).get(flag.answer) else 0) == (b.tally(flag.part).get(flag.answer) else 0)
@@ -276,4 +304,14 @@ pub fn order_of_results_is_hidden(a: Findings, b: Findings, flag: Flag) -> Bool 
     and a.mean_in_hundredths(it => it.enjoyment) == b.mean_in_hundredths(it => it.enjoyment)
     and a.flags().has(flag) == b.flags().has(flag)
     and a.obstacle() == b.obstacle()
+}
+
+proof fn median_ignores_order(a: [(Int, Bool)], b: [(Int, Bool)]) {
+  require is_permutation(a, b)
+  claim twice_median_of(a) == twice_median_of(b)
+
+  permutation_map(a, b, it => it.0)
+  longest = a.map(it => it.0).max() else 0
+  prove longest == (b.map(it => it.0).max() else 0)
+  permutation_map(a, b, it => if it.1 { longest } else { it.0 })
 }

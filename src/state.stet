@@ -9,8 +9,8 @@ import server/saved_state { Tx }
 import server/store
 import ./contest { Contest, Minutes, Phase, TesterCount, Title, Writer }
 import ./findings {
-  Findings, Flag, Ruling, Verdict, current_keys, has_become, has_verdict, standing_rulings,
-  twice_median_of,
+  Findings, Flag, Ruling, Verdict, are_current_keys, current_keys, has_become, has_verdict,
+  standing_rulings, twice_median_of,
 }
 import ./languages { Languages }
 import ./paper { Shortfall }
