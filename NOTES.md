@@ -1,9 +1,8 @@
 # Notes
 
 ## Open questions
-- Should the chair ever test a carried puzzle? They can read the original's answers, so that would
-  break rule 5, and hiding the original would break rule 13. So they never do, even once its author
-  has revised it, since it may keep some answers. That can leave it a tester short.
+- Should the full-width `（` `）` `，` `；` and `／` divide a name too? Only the ASCII marks do, so a
+  writer who declares `中文（粵語）` can be given a `粵語` puzzle.
 
 ## Rules that must always hold
 1. Nobody tests their own puzzle, or one whose language matches a name that they declared, whole or
@@ -31,6 +30,7 @@
     came from.
 14. A tester who answers nothing never shortens a puzzle's median time.
 15. An answer is marked the same whichever version saved it.
+16. The chair never tests a carried puzzle, even a revised one.
 
 ## Other rules
 - "Several" testers are two or more. So a puzzle also needs two results to be selected, since one
@@ -45,7 +45,6 @@
 - A vowel sign in a name is an accent, so `मुंडा` (Munda) matches `मांडे` (Mande).
 - Where several names in one list match, as `Võro` and `Voro` do, only the last is shown. The pieces
   of the others still count, unless an earlier version saved the list, since it kept only that one.
-- Only the ASCII `(` `)` `,` `;` and `/` divide a name, so `（` and `，` don't.
 - Until closing, a tester who declares a language late loses the puzzles in that language, and any
   result that they recorded for one is discarded.
 - If a tester's declaration first matches after an upgrade, they lose the puzzle and their result,
@@ -71,7 +70,6 @@
 - No ways of typing an answer match but those in README.md. A final `。`, joiners, and the styles of
   hyphens and double quotes count. A final `.` never does, so `.-.` matches `.-`.
 - A blank answer is a miss, but is never flagged.
-- A flag shows its answer in the form that's compared, and not as any tester typed it.
 - `=` with a combining slash (U+0338) is `≠`, and the Greek question mark (U+037E) is `;`. So spaces
   count beside the first, and not beside the second.
 - Where case is ignored, the single letter `ŉ` (U+0149) matches `'n`, since its capital is `ʼN`.

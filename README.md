@@ -127,11 +127,11 @@ can't use two of them for different sounds. Other marks count, such as `ʿ`, `ʾ
 and testers read their own answers back as they typed them.
 
 A contest that was saved by an earlier version is marked as if each answer had been typed today. A
-ruling stays with its flag, but goes if that flag's answers no longer all match.
-Where several of its flags become one, that shows one of their rulings, unless their verdicts
-disagree. Then it's unresolved until the chair rules again. A flag whose answer now matches one of
-the author's goes, with its ruling. Take a backup before you upgrade, since an earlier version can't
-open the data afterward.
+ruling stays with its flag, but goes if that flag's answers no longer all match. Where several flags
+become one, that shows one of their rulings, unless their verdicts disagree. Then it's unresolved
+until the chair rules again. A flag whose answer now matches one of the author's goes, with its
+ruling. Take a backup before you upgrade, since an earlier version can't open the data afterward.
+The first start marks every answer again, which takes about 15 s for the largest contest.
 
 If an upgrade first matches a tester's declaration with their puzzle's language, they lose that
 puzzle and their result, unless the contest has closed. A closed contest keeps such a result.
@@ -179,8 +179,8 @@ then the puzzle, and then the second contest, with 404, 403 `chair_only` or 409 
 it's 409 `already_carried` if the second still has a copy made directly from this puzzle, and last 409
 `too_many_puzzles`.
 
-The original's testers may test the copy. The chair never does, since they can read the original's
-answers.
+The original's testers may test the copy. The chair never does, even once it's revised, since they can
+read the original's answers.
 
 **Limits:** a request has up to 64 KiB, and a member chairs up to 100 contests. A contest lasts up to
 a week, with 100 writers and 200 puzzles. A writer declares up to 300 languages. A puzzle has up to
@@ -195,9 +195,9 @@ to a read, and writing the reply as JSON are only tested.
 
 Each answer and language name is saved with a **comparable form**, which leaves out the differences
 that don't count. The proofs go by those forms. Which spellings get the same form is only tested, on
-each case and normal form of every character to U+1FFFF, and on drawn words in drawn spellings.
-Upgrading an earlier version's data is only tested too, on saved contests and on drawn answers as each
-version saved them.
+each case and normal form of every character to U+1FFFF, and on drawn words in drawn spellings. So
+is how a name is divided into pieces. Upgrading an earlier version's data is only tested too, on
+saved contests and on drawn answers as each version saved them.
 
 The proofs treat a carried copy as a new puzzle. Its original's results and flags, and declarations
 in the first contest, don't count for it. Two copies of one puzzle can be in the same paper.
@@ -213,7 +213,7 @@ doesn't cover a member who types it somewhere else, as in a title.
 ### Changes
 **Proved for every route,** and also checked at each change:
 - Nobody is a tester of their own puzzle, or of one in a language that's in their latest declaration
-  in that contest.
+  in that contest, as a name or a piece of one.
 - Only a puzzle's testers, and those who were removed from the contest since, have results for it.
 - A result changes only before closing, and only by its tester, except that the server may discard
   it if they've declared the puzzle's language.
@@ -228,7 +228,7 @@ doesn't cover a member who types it somewhere else, as in a title.
 
 **Also proved:**
 - A valid result is accepted and saved as it was given. A valid declaration is saved with one spelling
-  of each name.
+  of each name, and the forms of all its names and their pieces.
 - Every route saves an answer with the comparable form that its part calls for. A new copy keeps its
   original's forms instead.
 - A puzzle is carried exactly if none of the refusals under "A carried puzzle" applies.
@@ -245,30 +245,35 @@ rulings; and that the server makes that check as it starts, and saves what it me
 **Proved, from the saved results and rulings:**
 - A puzzle's findings have each of its results once, and no others.
 - The flags are exactly the wrong answers, other than blanks, that two or more testers gave to a part.
-- A flag is resolved exactly if it has saved rulings and their verdicts agree.
-- Only the chair is given a paper, and only after closing. It's then refused only if no set of
-  puzzles that qualify meets the plan and fits, and so never without a pin or a count.
+- A flag is resolved exactly if it has saved rulings and their verdicts agree. One that an earlier
+  version saved counts only if the answers that it was about all have that flag's form now.
+- Only the chair is given a paper, and only after closing. It's then refused only if it's final and
+  outdated, or if no set of puzzles that qualify meets the plan and fits, which takes a pin or a count.
 - That paper has every pinned puzzle, no barred one, and exactly the plan's count if it has one.
 - No puzzle in that paper has a wrong answer that two testers share, unless it's resolved.
-- Its puzzles' median times add up to no more than the contest's length. None is selected twice.
-  Without a count, none that qualifies, isn't barred and would still fit is left out.
+- Its puzzles' median times add up to no more than the contest's length, with an all-blank result
+  counted at its puzzle's longest time. None is selected twice. Without a count, none that
+  qualifies, isn't barred and would still fit is left out.
 
 Those hold of a final paper too, because it's selected anew from its saved puzzles. That this gives
 just those puzzles, in the chair's order, is **checked on every read,** which would get 500 otherwise.
 It's proved that only the chair gets a students' copy, and only of a final paper.
 
-**Proved of just the function that does it:** a selected puzzle has at least two results, and is shown
-with its median time. A flag's ruling is one of those that were saved, and an answer that the author
-lists has none.
+**Proved of just the function that does it:** a selected puzzle has at least two results, not all of
+them blank, and is shown with its median time. A flag's ruling is one of those that were saved, and an
+answer that the author lists has none. A final paper is called outdated exactly in the three cases
+above.
 
 **Only tested,** against a plain model: the paper's total and its reasons for leaving a puzzle out,
-the flags and the median as a report shows them, and that a ruling goes to the flag with that number.
-So are which reason an impossible plan is given, and the id or the minutes that go with it.
+the flags and the median as a report shows them, and that a ruling goes to the flag with that
+number. So are which reason an impossible plan is given, and the id or the minutes that go with it,
+and how a paper spells an accepted answer. That a blank result never shortens a median is tested on
+drawn results.
 
 **Only tested,** by examples: that a plan's ids are the contest's; the reasons `barred` and
-`no_place_left`; that only the paper proposed at that moment is made final, even while other requests
-race with it; that it then reads the same after a crash; the text and answers that the paper shows;
-and what's in the students' copy.
+`no_place_left`; that only the paper proposed at that moment is made final, even while other
+requests race with it; that it then reads the same after a crash; that an outdated one gets
+`paper_outdated`; the text and answers that the paper shows; and what's in the students' copy.
 
 ### Secrets
 **Proved of the functions by which routes read a contest,** refusals included:
@@ -299,19 +304,20 @@ who knows when a writer did so learns more, and the chair can see when each firs
 who takes over a puzzle, and knows who was just removed, learns that they had been testing it. That
 writer could be the chair's second account, so the chair is trusted not to hunt for testers. A
 puzzle's id shows when it was submitted, which may point to its author. A chair who gave one of a
-puzzle's two results can work out the other's time and ratings from the report. The paper shows
-an accepted answer as a tester typed it, and their way of typing may point to them. Languages and
-times are taken on trust.
+puzzle's two results can work out the other's time and ratings from the report. The paper shows an
+accepted answer as a tester typed it, and their way of typing may point to them. Languages and times
+are taken on trust.
 
 The secrets are proved for one contest at a time, and carrying crosses that line. The chair can read a
 copy's answers in its original while the copy is being tested. Its testers see its questions even if
 they're outside the first contest, and the original is in a final paper.
 
 ### The rest
-**Only tested:** that puzzles get all the testers they can, with the work shared evenly; the
-difficulties and ratings; the quality of the mix, against trying every subset; that results survive
-crashes and a failing disk; the largest contest that the limits allow, with ten results for each
-puzzle; and that the work on a puzzle doesn't grow with the square of its results.
+**Only tested:** that a member can be added by any name that logs them in; that puzzles get all the
+testers they can, with the work shared evenly; the difficulties and ratings; the quality of the mix,
+against trying every subset; that results survive crashes and a failing disk; the largest contest
+that the limits allow, with ten results for each puzzle; and that the work on a puzzle doesn't grow
+with the square of its results.
 
 The paper is also proposed and made final with 100,000 rulings, by a script that
 `stet test --scripts` doesn't run:
