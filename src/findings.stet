@@ -290,12 +290,10 @@ pub fn order_of_results_is_hidden(a: Findings, b: Findings, flag: Flag) -> Bool 
   claim result
 
   proof permutation_size(a.sheets, b.sheets)
-  proof permutation_map(a.sheets, b.sheets, sheet => (Int(sheet.minutes), sheet.has_no_answer()))
   proof median_ignores_order(
     a.sheets.map(sheet => (Int(sheet.minutes), sheet.has_no_answer())),
     b.sheets.map(sheet => (Int(sheet.minutes), sheet.has_no_answer())),
   )
-  prove a.twice_median() == b.twice_median()
   prove every it: Flag { a.is_shared_wrong_answer(it) == b.is_shared_wrong_answer(it) }
   (a.tally(flag.part).get(flag.answer) else 0) == (b.tally(flag.part).get(flag.answer) else 0)
     and a.solved_by(flag.part) == b.solved_by(flag.part)
