@@ -106,7 +106,8 @@ A language's name, declared or a puzzle's, also stands for each piece into which
 `/` divide it, unless the piece has no letter or digit. So `Welsh (basic)` and `English, Welsh` both
 match `Welsh`. Any piece will do, so `Sami (Northern)` matches `Sotho (Northern)`. But `basic Welsh`
 doesn't match `Welsh`, nor do look-alike letters from different keyboards, such as a Cyrillic and a
-Latin `ă`. A family's name has no pieces.
+Latin `ă`. A family's name has no pieces. Full-width marks such as `（` and `，` don't divide a name,
+so a writer who declares `中文（粵語）` can be given a `粵語` puzzle.
 
 **Answers** are compared without regard to extra spaces, a final `.`, the style of apostrophe, or
 case, unless the part has `"is_case_sensitive": true`. Accents and word breaks count. Invisible
