@@ -8,6 +8,7 @@ import server/scenarios {
   set_disk_fault, start,
 }
 import server/two_worlds
+import ./replies { created_id, is_bad_code, is_bad_request, is_chair_only, is_conflict, is_saved }
 import ./steps {
   add_writer, carry, close_testing, create_contest, declare, enlist, is_testing, log_in, make_final,
   puzzle_json, record, remove_writer, resolve, sign_up, start_testing, submit,
@@ -34,10 +35,6 @@ fn join_with(given: Str?) -> Reply {
   join_with_json(json.quote(given else return anonymous().post("/join", flo_login)))
 }
 
-fn is_bad_code(reply: Reply) -> Bool {
-  reply.status() == 403 and reply.text_at("error") == "bad_join_code"
-}
-
 fn signs_in(reply: Reply) -> Bool {
   as_user("Flo").with_login(reply).get("/contests").status() == 200
 }
@@ -48,8 +45,7 @@ test "signing up takes the code, and an account outlasts a change of it" {
     expect anonymous().post("/login", flo_login).status() == 401
     joined = join_with(code)
     expect signs_in(joined) and is_bad_code(join_with(none))
-    again = join_with(code)
-    expect again.status() == 409 and again.text_at("error") == "taken"
+    expect is_conflict(join_with(code), "taken")
 
     start(["JOIN_CODE=uvular-trill-2028"])
     expect signs_in(joined) and signs_in(anonymous().post("/login", flo_login))
@@ -175,7 +171,7 @@ test "a member chairs at most 100 contests" {
     ann = sign_up("ann")
     for _ in 0..100 { _ = create_contest(ann) }
     refusal = ann.post("/contests", `{"title":"Final","minutes":60}`)
-    expect refusal.text_at("error") == "too_many_contests"
+    expect is_conflict(refusal, "too_many_contests")
   })
 }
 
@@ -184,10 +180,10 @@ test "only the chair changes a contest's title and length" {
     (ann, bo) = (sign_up("ann"), sign_up("bo"))
     contest = create_contest(ann)
     _ = add_writer(ann, contest, bo)
-    expect bo.patch(contest, `{"minutes":10}`).status() == 403
-    expect ann.patch(contest, `{"minutes":90}`).status() == 204
+    expect is_chair_only(bo.patch(contest, `{"minutes":10}`))
+    expect is_saved(ann.patch(contest, `{"minutes":90}`))
     expect bo.get(contest).text_at("title") == "ann's olympiad"
-    expect ann.patch(contest, `{"title":"Final"}`).status() == 204
+    expect is_saved(ann.patch(contest, `{"title":"Final"}`))
     expect bo.get(contest).text_at("title") == "Final" and bo.get(contest).int_at("minutes") == 90
   })
 }
@@ -212,13 +208,13 @@ test "a contest is seen only by those whom its chair adds, until they're removed
     expect bo.get(contest).status() == 404
     bos_seat = add_writer(ann, contest, bo)
     expect bo.get(contest).json_at("is_chair") == "false"
-    expect bo.post("{contest}/writers", `{"name":"cy"}`).status() == 403
-    expect bo.get("{contest}/writers").status() == 403
+    expect is_chair_only(bo.post("{contest}/writers", `{"name":"cy"}`))
+    expect is_chair_only(bo.get("{contest}/writers"))
 
     cys_seat = add_writer(ann, contest, cy)
     expect ann.get("{contest}/writers").int_at("writers.size") == 3
-    expect bo.delete(cys_seat).status() == 403
-    expect ann.delete(cys_seat).status() == 204 and bo.delete(bos_seat).status() == 204
+    expect is_chair_only(bo.delete(cys_seat))
+    expect is_saved(ann.delete(cys_seat)) and is_saved(bo.delete(bos_seat))
     for gone in [bo, cy] {
       expect gone.get(contest).status() == 404
         and gone.get("/contests").int_at("contests.size") == 0
@@ -230,10 +226,10 @@ test "a writer is an existing member who is added once, and the chair can't leav
   with_server(() => {
     ann = sign_up("ann")
     contest = create_contest(ann)
-    expect ann.post("{contest}/writers", `{"name":"bo"}`).text_at("error") == "no_such_member"
-    expect ann.post("{contest}/writers", `{"name":"Ann"}`).text_at("error") == "already_a_writer"
+    expect is_bad_request(ann.post("{contest}/writers", `{"name":"bo"}`), "no_such_member")
+    expect is_conflict(ann.post("{contest}/writers", `{"name":"Ann"}`), "already_a_writer")
     id = ann.get("{contest}/writers").text_at("writers.0.id")
-    expect ann.delete("{contest}/writers/{id}").text_at("error") == "chair_stays"
+    expect is_conflict(ann.delete("{contest}/writers/{id}"), "chair_stays")
   })
 }
 
@@ -256,7 +252,7 @@ test "a member is added by whichever name they log in with, even an email addres
     expect ann.post("{contest}/writers", body).status() == 201 and bo.get(contest).status() == 200
     expect is_conflict(ann.post("{contest}/writers", body), "already_a_writer")
     unknown = ann.post("{contest}/writers", `{"name":"nobody@example.org"}`)
-    expect unknown.status() == 400 and unknown.text_at("error") == "no_such_member"
+    expect is_bad_request(unknown, "no_such_member")
   })
 }
 
@@ -291,12 +287,12 @@ test "only its author reads, revises or withdraws a puzzle, and the chair sees j
       expect other.put(puzzle, revised).status() == 404 and other.delete(puzzle).status() == 404
     }
 
-    expect bo.put(puzzle, revised).status() == 204
+    expect is_saved(bo.put(puzzle, revised))
     expect bo.get(puzzle).json_at("parts.1.answers") == `["the cat","a cat"]`
     expect bo.get("{contest}/puzzles").json_at("puzzles.0.is_mine") == "true"
     expect ann.get("{contest}/puzzles").text_at("puzzles.0.title") == "Pets"
     expect cy.get("{contest}/puzzles").int_at("puzzles.size") == 0
-    expect bo.delete(puzzle).status() == 204 and bo.get(puzzle).status() == 404
+    expect is_saved(bo.delete(puzzle)) and bo.get(puzzle).status() == 404
   })
 }
 
@@ -324,18 +320,18 @@ test "the chair starts testing and then closes it, once each" {
     (ann, bo) = (sign_up("ann"), sign_up("bo"))
     contest = create_contest(ann)
     _ = add_writer(ann, contest, bo)
-    expect ann.post("{contest}/start", "").text_at("error") == "no_puzzles"
+    expect is_conflict(ann.post("{contest}/start", ""), "no_puzzles")
     _ = submit(bo, contest, "Swahili")
-    expect ann.post("{contest}/close", "").text_at("error") == "wrong_phase"
+    expect is_conflict(ann.post("{contest}/close", ""), "wrong_phase")
 
     for (step, phase) in [("start", "testing"), ("close", "closed")] {
-      expect bo.post("{contest}/{step}", "").status() == 403
-      expect ann.post("{contest}/{step}", "").status() == 204
+      expect is_chair_only(bo.post("{contest}/{step}", ""))
+      expect is_saved(ann.post("{contest}/{step}", ""))
       expect bo.get(contest).text_at("phase") == phase
-      expect ann.post("{contest}/start", "").text_at("error") == "wrong_phase"
+      expect is_conflict(ann.post("{contest}/start", ""), "wrong_phase")
     }
 
-    expect ann.post("{contest}/close", "").text_at("error") == "wrong_phase"
+    expect is_conflict(ann.post("{contest}/close", ""), "wrong_phase")
   })
 }
 
@@ -346,11 +342,12 @@ test "puzzles are fixed once testing starts, and declarations once it closes" {
     puzzle = "{contest}/puzzles/{submit(ann, contest, "Swahili")}"
     start_testing(ann, contest)
     body = puzzle_json("Pets", "Zulu")
-    expect ann.post("{contest}/puzzles", body).status() == 409
-    expect ann.put(puzzle, body).status() == 409 and ann.delete(puzzle).status() == 409
+    expect is_conflict(ann.post("{contest}/puzzles", body), "wrong_phase")
+    expect is_conflict(ann.put(puzzle, body), "wrong_phase")
+      and is_conflict(ann.delete(puzzle), "wrong_phase")
     declare(ann, contest, [])
     close_testing(ann, contest)
-    expect ann.put("{contest}/languages", `{"languages":["Zulu"]}`).status() == 409
+    expect is_conflict(ann.put("{contest}/languages", `{"languages":["Zulu"]}`), "wrong_phase")
   })
 }
 
@@ -388,7 +385,7 @@ test "nobody tests a language that's a piece of a name, whether it's theirs or t
       == [["ed"], ["cy", "di"], ["cy", "di", "ed"]]
     expect cy.get("{contest}/languages").json_at("languages") == `["Welsh (basic)"]`
 
-    expect record(ed, contest, ids[0]).status() == 204
+    expect is_saved(record(ed, contest, ids[0]))
     declare(ed, contest, ["Swahili", "Malayalam", "Breton/Welsh"])
     expect ids.map(id => is_testing(ed, contest, id)) == [false, false, true]
     expect ann.get("{contest}/puzzles").int_at("puzzles.0.results") == 0
@@ -436,7 +433,7 @@ test "a tester can't tell who wrote a puzzle or what its answers are, even if th
 
       start_testing(ann, contest)
       for tester in [ann, di] {
-        expect record(tester, contest, id).status() == 204
+        expect is_saved(record(tester, contest, id))
         try_editing(tester, contest, id)
         _ = try_shaping(tester, contest, id)
         _ = carry(tester, contest, id, contest)
@@ -462,16 +459,16 @@ test "a tester who drops out is replaced, and isn't given that puzzle again" {
     expect is_testing(bo, contest, id) and not is_testing(di, contest, id)
 
     match exit {
-      :declines => expect bo.delete("{contest}/assignments/{id}").status() == 204
+      :declines => expect is_saved(bo.delete("{contest}/assignments/{id}"))
       :declares_language => declare(bo, contest, ["SWAHILI"])
       :is_removed => {
-        expect ann.delete(bos_seat).status() == 204
+        expect is_saved(ann.delete(bos_seat))
         _ = add_writer(ann, contest, bo)
       }
     }
 
     expect is_testing(di, contest, id) and not is_testing(bo, contest, id)
-    expect cy.delete("{contest}/assignments/{id}").status() == 204
+    expect is_saved(cy.delete("{contest}/assignments/{id}"))
     declare(bo, contest, [])
     expect not is_testing(bo, contest, id)
   })
@@ -518,8 +515,8 @@ test "only a tester records a result, and can read and replace it until closing"
     Cast { ann, bo, cy, di, contest, id } = under_way()
     result = "{contest}/assignments/{id}/result"
     expect record(ann, contest, id).status() == 404 and record(bo, contest, id).status() == 404
-    expect record(cy, contest, id).status() == 204
-    expect record(cy, contest, id, ["Mbwa.", ""], 45).status() == 204
+    expect is_saved(record(cy, contest, id))
+    expect is_saved(record(cy, contest, id, ["Mbwa.", ""], 45))
     expect cy.get(result).body
       == `{"answers":["Mbwa.",""],"minutes":45,"difficulty":2,"enjoyment":4}`
     expect cy.get("{contest}/assignments").json_at("assignments.0.has_result") == "true"
@@ -527,8 +524,8 @@ test "only a tester records a result, and can read and replace it until closing"
     for other in [ann, bo, di] { expect other.get(result).status() == 404 }
 
     close_testing(ann, contest)
-    expect record(cy, contest, id).status() == 409
-    expect cy.delete("{contest}/assignments/{id}").status() == 409
+    expect is_conflict(record(cy, contest, id), "wrong_phase")
+    expect is_conflict(cy.delete("{contest}/assignments/{id}"), "wrong_phase")
     expect cy.get(result).int_at("minutes") == 45
   })
 }
@@ -536,8 +533,8 @@ test "only a tester records a result, and can read and replace it until closing"
 test "a result needs an answer for each question, a time, and ratings from 1 to 5" {
   with_server(() => {
     Cast { cy, contest, id, .. } = under_way()
-    expect record(cy, contest, id, ["mbwa"]).text_at("error") == "wrong_answer_count"
-    expect record(cy, contest, id, ["a", "b", "c"]).text_at("error") == "wrong_answer_count"
+    expect is_bad_request(record(cy, contest, id, ["mbwa"]), "wrong_answer_count")
+    expect is_bad_request(record(cy, contest, id, ["a", "b", "c"]), "wrong_answer_count")
     expect record(cy, contest, id, minutes: 0).status() == 400
     body = `{"answers":["",""],"minutes":5,"difficulty":6,"enjoyment":1}`
     expect cy.put("{contest}/assignments/{id}/result", body).text_at("field") == "difficulty"
@@ -551,9 +548,9 @@ test "a result is kept if its tester is removed, but not if they decline or know
     _ = record(cy, contest, id)
     cys_id = ann.get("{contest}/writers").text_at("writers.2.id")
     match exit {
-      :declines => expect cy.delete("{contest}/assignments/{id}").status() == 204
+      :declines => expect is_saved(cy.delete("{contest}/assignments/{id}"))
       :declares_language => declare(cy, contest, ["Swahili"])
-      :is_removed => expect ann.delete("{contest}/writers/{cys_id}").status() == 204
+      :is_removed => expect is_saved(ann.delete("{contest}/writers/{cys_id}"))
     }
 
     expect cy.get("{contest}/assignments/{id}/result").status() == 404
@@ -659,7 +656,7 @@ test "a chair who removes writers one at a time doesn't find a puzzle's only tes
     (bo, cy) = (enlist(ann, contest, "bo", ["Swahili"]), enlist(ann, contest, "cy"))
     id = submit(ann, contest, "Swahili")
     start_testing(ann, contest)
-    if has_result { expect record(cy, contest, id).status() == 204 }
+    if has_result { expect is_saved(record(cy, contest, id)) }
 
     listed = ann.get("{contest}/puzzles").body
     for writer in [bo, cy] {
@@ -680,7 +677,7 @@ test "the chair takes over from a tester who declines, but not from one who is r
     remove_writer(ann, contest, cy)
     declare(ann, contest, [])
     expect not is_testing(ann, contest, id)
-    expect di.delete("{contest}/assignments/{id}").status() == 204
+    expect is_saved(di.delete("{contest}/assignments/{id}"))
     expect is_testing(ann, contest, id)
   })
 }
@@ -690,7 +687,7 @@ test "a declined place is listed as open, even after a removed tester was replac
     Cast { ann, cy, di, contest, id, .. } = under_way()
     _ = enlist(ann, contest, "eve")
     remove_writer(ann, contest, cy)
-    expect di.delete("{contest}/assignments/{id}").status() == 204
+    expect is_saved(di.delete("{contest}/assignments/{id}"))
     expect ann.get("{contest}/puzzles").int_at("puzzles.0.testers") == 1
   })
 }
@@ -702,7 +699,7 @@ test "a removed tester's result counts, unless they come back and declare the la
     eve = enlist(ann, contest, "eve")
     _ = record(cy, contest, id)
     remove_writer(ann, contest, cy)
-    for tester in [di, eve] { expect record(tester, contest, id).status() == 204 }
+    for tester in [di, eve] { expect is_saved(record(tester, contest, id)) }
 
     _ = add_writer(ann, contest, cy)
     declare(cy, contest, if knows_it { ["Swahili"] } else { [] })
@@ -721,7 +718,8 @@ test "at closing, the author and the chair get a report that names nobody" {
     report = "{contest}/puzzles/{id}/report"
     _ = record(cy, contest, id, ["Simba", "a cat"], 20)
     _ = record(di, contest, id, ["simba.", "the mouse"], 45)
-    expect ann.get(report).status() == 409 and bo.get(report).status() == 409
+    expect is_conflict(ann.get(report), "wrong_phase")
+      and is_conflict(bo.get(report), "wrong_phase")
     expect ann.get("{contest}/puzzles/{id}").status() == 404
 
     close_testing(ann, contest)
@@ -738,7 +736,7 @@ test "at closing, the author and the chair get a report that names nobody" {
 }
 
 fn record_both(quick: TestClient, slow: TestClient, contest: Str, id: Str) -> Reply {
-  expect record(quick, contest, id, ["Simba", "a cat"], 20).status() == 204
+  expect is_saved(record(quick, contest, id, ["Simba", "a cat"], 20))
   record(slow, contest, id, ["simba.", ""], 50)
 }
 
@@ -760,7 +758,7 @@ test "after closing, nobody else can tell which tester gave which result" {
     close_testing(ann, contest)
     try_editing(ann, contest, id)
     _ = ann.delete("{contest}/assignments/{id}")
-    expect resolve(ann, contest, id, "accepted").status() == 204
+    expect is_saved(resolve(ann, contest, id, "accepted"))
   })
 }
 
@@ -821,22 +819,22 @@ test "after closing, the chair dismisses, accepts or reopens a flag" {
     Cast { ann, bo, cy, di, contest, id } = under_way()
     report = "{contest}/puzzles/{id}/report"
     for tester in [cy, di] { _ = record(tester, contest, id, ["mbwa", "cats"]) }
-    expect resolve(ann, contest, id, "accepted").status() == 409
+    expect is_conflict(resolve(ann, contest, id, "accepted"), "wrong_phase")
     close_testing(ann, contest)
-    expect resolve(bo, contest, id, "accepted").status() == 403
+    expect is_chair_only(resolve(bo, contest, id, "accepted"))
     for flag in [0, 2, Int.min_value()] {
       expect resolve(ann, contest, id, "accepted", flag).status() == 404
     }
 
     for (verdict, solved_by) in [("dismissed", 0), ("accepted", 2)] {
-      expect resolve(ann, contest, id, verdict).status() == 204
+      expect is_saved(resolve(ann, contest, id, verdict))
       reply = bo.get(report)
       expect reply.text_at("flags.0.ruling.verdict") == verdict
         and reply.json_at("obstacle") == "null"
       expect reply.int_at("measures.parts.1.solved_by") == solved_by
     }
 
-    expect ann.delete("{contest}/puzzles/{id}/flags/1/ruling").status() == 204
+    expect is_saved(ann.delete("{contest}/puzzles/{id}/flags/1/ruling"))
     expect bo.get(report).text_at("obstacle") == "unresolved_flag"
   })
 }
@@ -849,9 +847,9 @@ test "a flagged puzzle is in the chair's paper only while its flag is resolved a
     paper = "{contest}/paper"
     _ = record(cy, contest, id, ["mbwa", "cats"], 40)
     _ = record(di, contest, id, ["mbwa", "Cats"], 41)
-    expect ann.get(paper).status() == 409
+    expect is_conflict(ann.get(paper), "wrong_phase")
     close_testing(ann, contest)
-    expect bo.get(paper).status() == 403
+    expect is_chair_only(bo.get(paper))
     expect ann.get(paper).text_at("left_out.0.reason") == "unresolved_flag"
 
     _ = resolve(ann, contest, id, "accepted")
@@ -891,9 +889,7 @@ test "the paper mixes topics, levels and families" {
 
     start_testing(ann, contest)
     for (id, answers) in trials {
-      for i, tester in testers {
-        expect record(tester, contest, id, answers[i]).status() == 204
-      }
+      for i, tester in testers { expect is_saved(record(tester, contest, id, answers[i])) }
     }
 
     close_testing(ann, contest)
@@ -988,14 +984,6 @@ fn Closed.left_out(self, reason: Str) -> Text {
   found.map(it => it.at("title").text()).join(" ")
 }
 
-fn is_saved(reply: Reply) -> Bool { reply.status() == 204 }
-
-fn is_conflict(reply: Reply, error: Str, mentioned: Str = "") -> Bool {
-  reply.status() == 409
-    and reply.text_at("error") == error
-    and reply.text_at("message").contains(mentioned)
-}
-
 const empty_plan = `{"count":null,"pinned":[],"barred":[]}`
 
 test "a contest starts with the empty plan, and a saved plan reads back as it was given" {
@@ -1033,9 +1021,7 @@ fn try_shaping(client: TestClient, contest: Str, id: Str = "unknown") -> List<Re
 test "only the chair shapes the paper, and only after closing" {
   with_server(() => {
     Closed { ann, bo, contest, .. } = Closed()
-    for reply in try_shaping(bo, contest) {
-      expect reply.status() == 403 and reply.text_at("error") == "chair_only"
-    }
+    for reply in try_shaping(bo, contest) { expect is_chair_only(reply) }
 
     for reply in try_shaping(sign_up("eve"), contest) { expect reply.status() == 404 }
     testing = create_contest(ann)
@@ -1162,7 +1148,7 @@ test "a final paper keeps the chair's order, and outlasts other requests and a c
     }
 
     expect it.ann.put("{it.contest}/paper/plan", `{"pinned":["unknown"]}`).status() == 400
-    expect it.bo.patch(it.contest, `{"minutes":100}`).status() == 403
+    expect is_chair_only(it.bo.patch(it.contest, `{"minutes":100}`))
     expect resolve(it.ann, it.contest, it.id(:guarani), "dismissed", flag: 2).status() == 404
 
     _ = add_writer(it.ann, it.contest, sign_up("eve"))
@@ -1282,11 +1268,6 @@ fn Seasons.new() -> Seasons {
 
 fn Seasons.carry_to(self, contest: Str) -> Reply { carry(@ann, @past, @ainu, contest) }
 
-fn created_id(reply: Reply) -> Text {
-  expect reply.status() == 201
-  reply.text_at("id")
-}
-
 // What the chair, the author and a tester are shown of the first contest, or their refusals.
 fn Seasons.read_past(self) -> List<Text> {
   routes: List<Text> = [
@@ -1395,10 +1376,6 @@ test "a copy of a copy has the author's revision, and isn't a copy of the first 
     expect is_conflict(carry(ann, next, id, third), "already_carried")
     expect carry(ann, past, ainu, third).status() == 201
   })
-}
-
-fn is_chair_only(reply: Reply) -> Bool {
-  reply.status() == 403 and reply.text_at("error") == "chair_only"
 }
 
 test "carrying checks the first contest, the puzzle and then the second, and a refusal copies nothing" {
@@ -1576,7 +1553,7 @@ test "reports and the paper agree with a plain model" (trials: [Trial; 3], minut
     for at, trial in trials {
       for i, attempt in trial.attempts() {
         answers = attempt.guesses.map(guess => guess.typed)
-        expect record(testers[i], contest, ids[at], answers, attempt.minutes).status() == 204
+        expect is_saved(record(testers[i], contest, ids[at], answers, attempt.minutes))
       }
     }
 
@@ -1584,7 +1561,7 @@ test "reports and the paper agree with a plain model" (trials: [Trial; 3], minut
     for at, trial in trials {
       for i in 0..trial.flags().size {
         if trial.open_flag() != i {
-          expect resolve(ann, contest, ids[at], "dismissed", i + 1).status() == 204
+          expect is_saved(resolve(ann, contest, ids[at], "dismissed", i + 1))
         }
       }
     }
@@ -1642,9 +1619,7 @@ fn mark(answer: Str, given: [Str], is_case_sensitive: Bool = false) -> Marked {
   body = puzzle_json("Words", "Hawaiian", parts: "[{part.finish()}]")
   id = ann.post("{contest}/puzzles", body).text_at("id")
   start_testing(ann, contest)
-  for i, tester in testers {
-    expect record(tester, contest, id, [given[i]]).status() == 204
-  }
+  for i, tester in testers { expect is_saved(record(tester, contest, id, [given[i]])) }
 
   close_testing(ann, contest)
   Marked {
@@ -1865,7 +1840,7 @@ fn set_up_customer(name: Str) -> Customer {
   expect is_testing(writer, tested, kept)
   _ = record(writer, tested, kept, ["{name} guess", "the cat"])
   _ = writer.get("{tested}/assignments/{kept}/result")
-  expect writer.delete("{tested}/assignments/{declined}").status() == 204
+  expect is_saved(writer.delete("{tested}/assignments/{declined}"))
 
   closed = create_contest(chair)
   _ = add_writer(chair, closed, writer)
@@ -1882,14 +1857,14 @@ fn set_up_customer(name: Str) -> Customer {
 
   close_testing(chair, closed)
   _ = chair.get("{closed}/puzzles/{flagged}/report")
-  expect resolve(chair, closed, flagged, "accepted").status() == 204
-  expect chair.delete("{closed}/puzzles/{flagged}/flags/1/ruling").status() == 204
+  expect is_saved(resolve(chair, closed, flagged, "accepted"))
+  expect is_saved(chair.delete("{closed}/puzzles/{flagged}/flags/1/ruling"))
   _ = resolve(chair, closed, flagged, "dismissed")
   plan = json.object().put("count", 2).put("pinned", [flagged, solved]).put("barred", [untested])
-  expect chair.put("{closed}/paper/plan", plan.finish()).status() == 204
-  expect make_final(chair, closed, [solved, flagged]).status() == 204
+  expect is_saved(chair.put("{closed}/paper/plan", plan.finish()))
+  expect is_saved(make_final(chair, closed, [solved, flagged]))
   _ = chair.get("{closed}/paper/questions")
-  expect chair.delete("{closed}/paper/final").status() == 204
+  expect is_saved(chair.delete("{closed}/paper/final"))
   _ = chair.get("{closed}/paper/plan")
   _ = chair.get("{closed}/paper")
   expect carry(chair, closed, flagged, contest).status() == 201
@@ -1914,7 +1889,7 @@ fn leave_a_final_paper(chair: TestClient, testers: [TestClient]) {
   }
 
   close_testing(chair, contest)
-  expect make_final(chair, contest, [id]).status() == 204
+  expect is_saved(make_final(chair, contest, [id]))
 }
 
 test "each route keeps contests apart" {

@@ -1,6 +1,7 @@
 // The requests that scenes are made of.
 import json
 import server/scenarios { Reply, TestClient, anonymous, as_user }
+import ./replies { created_id, is_saved }
 
 pub fn sign_up(name: Str) -> TestClient { enter("/join", name) }
 pub fn log_in(name: Str) -> TestClient { enter("/login", name) }
@@ -15,25 +16,25 @@ pub fn create_contest(chair: TestClient, minutes: Int = 300, testers: Int = 2) -
     .put("title", "{chair.name}'s olympiad")
     .put("minutes", minutes)
     .put("testers_per_puzzle", testers)
-  "/contests/{chair.post("/contests", body.finish()).text_at("id")}"
+  "/contests/{created_id(chair.post("/contests", body.finish()))}"
 }
 
 // Returns the writer's path.
 pub fn add_writer(chair: TestClient, contest: Str, writer: TestClient) -> Text {
   reply = chair.post("{contest}/writers", json.object().put("name", writer.name).finish())
-  "{contest}/writers/{reply.text_at("id")}"
+  "{contest}/writers/{created_id(reply)}"
 }
 
 pub fn remove_writer(chair: TestClient, contest: Str, writer: TestClient) {
   roster = json.parse(chair.get("{contest}/writers").body)
   seat = roster.at("writers").items().first_where(it => it.at("name").as_text() == writer.name)
     else panic("they aren't a writer")
-  expect chair.delete("{contest}/writers/{seat.at("id").text()}").status() == 204
+  expect is_saved(chair.delete("{contest}/writers/{seat.at("id").text()}"))
 }
 
 pub fn declare(writer: TestClient, contest: Str, languages: List<Text>) {
   body = json.object().put("languages", languages).finish()
-  expect writer.put("{contest}/languages", body).status() == 204
+  expect is_saved(writer.put("{contest}/languages", body))
 }
 
 const pet_parts = `[{"question":"Translate: dog","answers":["mbwa"]},`
@@ -63,7 +64,7 @@ pub fn submit(
   family: Str = "Bantu",
   topic: Str = "syntax",
 ) -> Text {
-  author.post("{contest}/puzzles", puzzle_json(language, language, family, topic)).text_at("id")
+  created_id(author.post("{contest}/puzzles", puzzle_json(language, language, family, topic)))
 }
 
 // `from` and `to` are contests' paths.
@@ -73,11 +74,11 @@ pub fn carry(chair: TestClient, from: Str, puzzle_id: Str, to: Str) -> Reply {
 }
 
 pub fn start_testing(chair: TestClient, contest: Str) {
-  expect chair.post("{contest}/start", "").status() == 204
+  expect is_saved(chair.post("{contest}/start", ""))
 }
 
 pub fn close_testing(chair: TestClient, contest: Str) {
-  expect chair.post("{contest}/close", "").status() == 204
+  expect is_saved(chair.post("{contest}/close", ""))
 }
 
 // Signs someone up as a writer who knows these languages.
