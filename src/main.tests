@@ -8,10 +8,11 @@ import server/scenarios {
   set_disk_fault, start,
 }
 import server/two_worlds
+import ./cast { Cast, Entry, Given, set_up }
 import ./replies { created_id, is_bad_code, is_bad_request, is_chair_only, is_conflict, is_saved }
 import ./steps {
   add_writer, carry, close_testing, create_contest, declare, enlist, is_testing, log_in, make_final,
-  puzzle_json, record, remove_writer, resolve, sign_up, start_testing, submit,
+  parts_json, puzzle_json, record, remove_writer, resolve, sign_up, start_testing, submit,
 }
 
 with scenarios
@@ -177,9 +178,7 @@ test "a member chairs at most 100 contests" {
 
 test "only the chair changes a contest's title and length" {
   with_server(() => {
-    (ann, bo) = (sign_up("ann"), sign_up("bo"))
-    contest = create_contest(ann)
-    _ = add_writer(ann, contest, bo)
+    Cast { ann, bo, contest, .. } = set_up(:collecting)
     expect is_chair_only(bo.patch(contest, `{"minutes":10}`))
     expect is_saved(ann.patch(contest, `{"minutes":90}`))
     expect bo.get(contest).text_at("title") == "ann's olympiad"
@@ -277,10 +276,8 @@ test "a writer declares their languages, and the chair sees only that they have"
 
 test "only its author reads, revises or withdraws a puzzle, and the chair sees just its title" {
   with_server(() => {
-    (ann, bo, cy) = (sign_up("ann"), sign_up("bo"), sign_up("cy"))
-    contest = create_contest(ann)
-    for writer in [bo, cy] { _ = add_writer(ann, contest, writer) }
-    puzzle = "{contest}/puzzles/{submit(bo, contest, "Swahili")}"
+    Cast { ann, bo, cy, contest, id, .. } = set_up(:collecting)
+    puzzle = "{contest}/puzzles/{id}"
     revised = puzzle_json("Pets", "Swahili")
     for other in [ann, cy] {
       expect other.get(puzzle).status() == 404
@@ -298,8 +295,7 @@ test "only its author reads, revises or withdraws a puzzle, and the chair sees j
 
 test "a puzzle needs a language, a known topic and an answer to each part" {
   with_server(() => {
-    ann = sign_up("ann")
-    contest = create_contest(ann)
+    Cast { ann, contest, .. } = set_up(:collecting)
     for (good, bad) in [
       (`["Swahili"]`, "[]"),
       ("syntax", "cookery"),
@@ -317,9 +313,7 @@ test "a puzzle needs a language, a known topic and an answer to each part" {
 
 test "the chair starts testing and then closes it, once each" {
   with_server(() => {
-    (ann, bo) = (sign_up("ann"), sign_up("bo"))
-    contest = create_contest(ann)
-    _ = add_writer(ann, contest, bo)
+    Cast { ann, bo, contest, .. } = set_up(:collecting, [])
     expect is_conflict(ann.post("{contest}/start", ""), "no_puzzles")
     _ = submit(bo, contest, "Swahili")
     expect is_conflict(ann.post("{contest}/close", ""), "wrong_phase")
@@ -337,10 +331,8 @@ test "the chair starts testing and then closes it, once each" {
 
 test "puzzles are fixed once testing starts, and declarations once it closes" {
   with_server(() => {
-    ann = sign_up("ann")
-    contest = create_contest(ann)
-    puzzle = "{contest}/puzzles/{submit(ann, contest, "Swahili")}"
-    start_testing(ann, contest)
+    Cast { ann, contest, id, .. } = set_up(:testing, author: :ann)
+    puzzle = "{contest}/puzzles/{id}"
     body = puzzle_json("Pets", "Zulu")
     expect is_conflict(ann.post("{contest}/puzzles", body), "wrong_phase")
     expect is_conflict(ann.put(puzzle, body), "wrong_phase")
@@ -355,17 +347,14 @@ test "puzzles are fixed once testing starts, and declarations once it closes" {
 
 test "a puzzle goes to writers who have declared, didn't write it and don't know its language" {
   with_server(() => {
-    ann = sign_up("ann")  // She declares nothing.
-    contest = create_contest(ann, testers: 4)
-    (bo, cy) = (enlist(ann, contest, "bo"), enlist(ann, contest, "cy", ["maori"]))
-    di = enlist(ann, contest, "di", ["Zulu"])
-    id = submit(bo, contest, "Māori")
+    Cast { ann, bo, cy, di, contest, id, .. } =
+      set_up(:collecting, [Entry { language: "Māori" }], known: [("cy", "maori"), ("di", "Zulu")])
     expect not is_testing(di, contest, id)
     start_testing(ann, contest)
     expect [ann, bo, cy, di].map(it => is_testing(it, contest, id)) == [false, false, false, true]
     expect ann.get("{contest}/puzzles").int_at("puzzles.0.testers") == 1
 
-    // A latecomer fills one of the places that are left.
+    // A latecomer fills the place that's left.
     declare(ann, contest, [])
     expect is_testing(ann, contest, id)
   })
@@ -373,14 +362,16 @@ test "a puzzle goes to writers who have declared, didn't write it and don't know
 
 test "nobody tests a language that's a piece of a name, whether it's theirs or the puzzle's" {
   with_server(() => {
-    ann = sign_up("ann")
-    contest = create_contest(ann, minutes: 180, testers: 3)
-    bo = enlist(ann, contest, "bo")
-    cy = enlist(ann, contest, "cy", ["Welsh (basic)"])
-    di = enlist(ann, contest, "di", ["English, Welsh"])
-    ed = enlist(ann, contest, "ed", ["Swahili", "Malayalam"])
-    ids = ["Welsh", "Swahili (Kiswahili)", "Malay"].map(language => submit(bo, contest, language))
-    start_testing(ann, contest)
+    entries = ["Welsh", "Swahili (Kiswahili)", "Malay"].map(language => Entry { language })
+    known = [
+      ("cy", "Welsh (basic)"),
+      ("di", "English, Welsh"),
+      ("ed", "Swahili"),
+      ("ed", "Malayalam"),
+    ]
+    Cast { ann, cy, di, testers, contest, ids, .. } =
+      set_up(:testing, entries, testers: 3, known: known)
+    ed = testers[2]
     expect ids.map(id => [cy, di, ed].filter(it => is_testing(it, contest, id)).map(it => it.name))
       == [["ed"], ["cy", "di"], ["cy", "di", "ed"]]
     expect cy.get("{contest}/languages").json_at("languages") == `["Welsh (basic)"]`
@@ -394,12 +385,8 @@ test "nobody tests a language that's a piece of a name, whether it's theirs or t
 
 test "a tester sees the questions, and neither the author nor the answers" {
   with_server(() => {
-    ann = sign_up("ann")
-    contest = create_contest(ann)
-    bo = enlist(ann, contest, "bo")
-    id = submit(ann, contest, "Swahili")
-    start_testing(ann, contest)
-    expect bo.get("{contest}/assignments/{id}").body
+    Cast { cy, contest, id, .. } = set_up(:testing)
+    expect cy.get("{contest}/assignments/{id}").body
       == json.object()
         .put("id", id)
         .put("title", "Swahili")
@@ -407,7 +394,7 @@ test "a tester sees the questions, and neither the author nor the answers" {
         .put("statement", "The data for Swahili")
         .put("questions", ["Translate: dog", "Translate: paka"])
         .finish()
-    expect bo.get("{contest}/puzzles/{id}").status() == 404
+    expect cy.get("{contest}/puzzles/{id}").status() == 404
   })
 }
 
@@ -416,11 +403,9 @@ test "a tester can't tell who wrote a puzzle or what its answers are, even if th
   two_worlds.run(
     with_server,
     worlds => {
-      ann = sign_up("ann")
-      contest = create_contest(ann)
+      Cast { ann, bo, cy, di, contest, .. } =
+        set_up(:collecting, [], known: [("bo", "Swahili"), ("cy", "Swahili")])
       declare(ann, contest, [])
-      (bo, cy) = (enlist(ann, contest, "bo", ["Swahili"]), enlist(ann, contest, "cy", ["Swahili"]))
-      di = enlist(ann, contest, "di")
       body = puzzle_json("Pets", "Swahili")
       id = worlds
         .secretly_either(
@@ -448,71 +433,42 @@ type Exit = declines | declares_language | is_removed
 test "a tester who drops out is replaced, and isn't given that puzzle again" {
   exit = each(Exit.all)
   with_server(() => {
-    ann = sign_up("ann")
-    contest = create_contest(ann)
-    (bo, cy) = (sign_up("bo"), enlist(ann, contest, "cy"))
-    bos_seat = add_writer(ann, contest, bo)
-    declare(bo, contest, [])
-    id = submit(ann, contest, "Swahili")
-    start_testing(ann, contest)
-    di = enlist(ann, contest, "di")
-    expect is_testing(bo, contest, id) and not is_testing(di, contest, id)
+    Cast { ann, cy, di, contest, id, .. } = set_up(:testing)
+    eve = enlist(ann, contest, "eve")
+    expect is_testing(cy, contest, id) and not is_testing(eve, contest, id)
 
     match exit {
-      :declines => expect is_saved(bo.delete("{contest}/assignments/{id}"))
-      :declares_language => declare(bo, contest, ["SWAHILI"])
+      :declines => expect is_saved(cy.delete("{contest}/assignments/{id}"))
+      :declares_language => declare(cy, contest, ["SWAHILI"])
       :is_removed => {
-        expect is_saved(ann.delete(bos_seat))
-        _ = add_writer(ann, contest, bo)
+        remove_writer(ann, contest, cy)
+        _ = add_writer(ann, contest, cy)
       }
     }
 
-    expect is_testing(di, contest, id) and not is_testing(bo, contest, id)
-    expect is_saved(cy.delete("{contest}/assignments/{id}"))
-    declare(bo, contest, [])
-    expect not is_testing(bo, contest, id)
+    expect is_testing(eve, contest, id) and not is_testing(cy, contest, id)
+    expect is_saved(di.delete("{contest}/assignments/{id}"))
+    declare(cy, contest, [])
+    expect not is_testing(cy, contest, id)
   })
 }
 
 test "a language that's declared just as testing starts isn't tested" {
   with_server(() => {
-    ann = sign_up("ann")
-    contest = create_contest(ann)
-    bo = enlist(ann, contest, "bo")
-    id = submit(ann, contest, "Swahili")
+    Cast { ann, cy, contest, id, .. } = set_up(:collecting)
     _ = simulate(only: [], () => tasks.map_index(2, i => {
-      if i == 0 { start_testing(ann, contest) } else { declare(bo, contest, ["Swahili"]) }
+      if i == 0 { start_testing(ann, contest) } else { declare(cy, contest, ["Swahili"]) }
     }))
 
-    expect not is_testing(bo, contest, id)
+    expect not is_testing(cy, contest, id)
   })
 }
 
 // ## Results
 
-// Ann chairs the contest, Bo wrote its one puzzle, and Cy and Di are testing that.
-data Cast {
-  ann: TestClient,
-  bo: TestClient,
-  cy: TestClient,
-  di: TestClient,
-  contest: Text,
-  id: Text,
-}
-
-fn under_way() -> Cast {
-  ann = sign_up("ann")
-  contest = create_contest(ann)
-  bo = enlist(ann, contest, "bo")
-  (cy, di) = (enlist(ann, contest, "cy"), enlist(ann, contest, "di"))
-  id = submit(bo, contest, "Swahili")
-  start_testing(ann, contest)
-  Cast { ann, bo, cy, di, contest, id }
-}
-
 test "only a tester records a result, and can read and replace it until closing" {
   with_server(() => {
-    Cast { ann, bo, cy, di, contest, id } = under_way()
+    Cast { ann, bo, cy, di, contest, id, .. } = set_up(:testing)
     result = "{contest}/assignments/{id}/result"
     expect record(ann, contest, id).status() == 404 and record(bo, contest, id).status() == 404
     expect is_saved(record(cy, contest, id))
@@ -532,7 +488,7 @@ test "only a tester records a result, and can read and replace it until closing"
 
 test "a result needs an answer for each question, a time, and ratings from 1 to 5" {
   with_server(() => {
-    Cast { cy, contest, id, .. } = under_way()
+    Cast { cy, contest, id, .. } = set_up(:testing)
     expect is_bad_request(record(cy, contest, id, ["mbwa"]), "wrong_answer_count")
     expect is_bad_request(record(cy, contest, id, ["a", "b", "c"]), "wrong_answer_count")
     expect record(cy, contest, id, minutes: 0).status() == 400
@@ -544,13 +500,12 @@ test "a result needs an answer for each question, a time, and ratings from 1 to 
 test "a result is kept if its tester is removed, but not if they decline or know the language" {
   exit = each(Exit.all)
   with_server(() => {
-    Cast { ann, cy, contest, id, .. } = under_way()
+    Cast { ann, cy, contest, id, .. } = set_up(:testing)
     _ = record(cy, contest, id)
-    cys_id = ann.get("{contest}/writers").text_at("writers.2.id")
     match exit {
       :declines => expect is_saved(cy.delete("{contest}/assignments/{id}"))
       :declares_language => declare(cy, contest, ["Swahili"])
-      :is_removed => expect is_saved(ann.delete("{contest}/writers/{cys_id}"))
+      :is_removed => remove_writer(ann, contest, cy)
     }
 
     expect cy.get("{contest}/assignments/{id}/result").status() == 404
@@ -572,7 +527,7 @@ test "before closing, nobody else can tell what's in a result" {
   two_worlds.run(
     with_server,
     worlds => {
-      Cast { ann, bo, cy, di, contest, id } = under_way()
+      Cast { ann, bo, cy, di, contest, id, .. } = set_up(:testing)
       _ = record(di, contest, id, ["simba", "the cat"])
       _ = worlds.secretly_either(
         owner: cy,
@@ -594,7 +549,7 @@ test "before closing, nobody else can tell what's in a result" {
 test "whatever fails, a result that was acknowledged is kept" {
   set_time_limit(5m)
   with_server(() => {
-    Cast { cy, di, contest, id, .. } = under_way()
+    Cast { cy, di, contest, id, .. } = set_up(:testing)
     testers = [cy, di]
     replies = simulate(() => tasks.map_index(2, i => record(testers[i], contest, id)))
     for i, reply in replies {
@@ -607,7 +562,7 @@ test "whatever fails, a result that was acknowledged is kept" {
 
 test "a result that's sent just as testing closes is either counted or refused" {
   with_server(() => {
-    Cast { ann, cy, di, contest, id, .. } = under_way()
+    Cast { ann, cy, di, contest, id, .. } = set_up(:testing)
     statuses = simulate(only: [], () => tasks.map_index(3, i => match i {
       0 => record(cy, contest, id).status()
       1 => record(di, contest, id).status()
@@ -626,11 +581,8 @@ test "removing a tester doesn't tell anyone else whose a result is" {
   set_time_limit(5m)
   two_worlds.run(with_server, worlds => {
     // Cy and Di test both puzzles, and Eve could take over only the first.
-    ann = sign_up("ann")
-    contest = create_contest(ann)
-    (cy, di) = (enlist(ann, contest, "cy"), enlist(ann, contest, "di"))
-    ids = [submit(ann, contest, "Swahili"), submit(ann, contest, "Zulu")]
-    start_testing(ann, contest)
+    Cast { ann, cy, di, contest, ids, .. } =
+      set_up(:testing, [Entry {}, Entry { language: "Zulu" }], author: :ann)
     eve = enlist(ann, contest, "eve", ["Zulu"])
     _ = worlds.secretly_either(
       owner: di,
@@ -651,28 +603,25 @@ test "removing a tester doesn't tell anyone else whose a result is" {
 test "a chair who removes writers one at a time doesn't find a puzzle's only tester" {
   has_result = each(false, true)
   with_server(() => {
-    ann = sign_up("ann")
-    contest = create_contest(ann)
-    (bo, cy) = (enlist(ann, contest, "bo", ["Swahili"]), enlist(ann, contest, "cy"))
-    id = submit(ann, contest, "Swahili")
-    start_testing(ann, contest)
+    Cast { ann, cy, di, contest, id, .. } =
+      set_up(:testing, known: [("di", "Swahili")], author: :ann)
     if has_result { expect is_saved(record(cy, contest, id)) }
 
     listed = ann.get("{contest}/puzzles").body
-    for writer in [bo, cy] {
+    for writer in [di, cy] {
       remove_writer(ann, contest, writer)
       expect ann.get("{contest}/puzzles").body == listed
     }
 
     // A latecomer adds to the count, just as if Cy were still there.
-    _ = enlist(ann, contest, "di")
+    _ = enlist(ann, contest, "eve")
     expect ann.get("{contest}/puzzles").int_at("puzzles.0.testers") == 2
   })
 }
 
 test "the chair takes over from a tester who declines, but not from one who is removed" {
   with_server(() => {
-    Cast { ann, cy, di, contest, id, .. } = under_way()
+    Cast { ann, cy, di, contest, id, .. } = set_up(:testing)
     declare(ann, contest, [])
     remove_writer(ann, contest, cy)
     declare(ann, contest, [])
@@ -684,7 +633,7 @@ test "the chair takes over from a tester who declines, but not from one who is r
 
 test "a declined place is listed as open, even after a removed tester was replaced" {
   with_server(() => {
-    Cast { ann, cy, di, contest, id, .. } = under_way()
+    Cast { ann, cy, di, contest, id, .. } = set_up(:testing)
     _ = enlist(ann, contest, "eve")
     remove_writer(ann, contest, cy)
     expect is_saved(di.delete("{contest}/assignments/{id}"))
@@ -695,7 +644,7 @@ test "a declined place is listed as open, even after a removed tester was replac
 test "a removed tester's result counts, unless they come back and declare the language" {
   knows_it = each(false, true)
   with_server(() => {
-    Cast { ann, cy, di, contest, id, .. } = under_way()
+    Cast { ann, cy, di, contest, id, .. } = set_up(:testing)
     eve = enlist(ann, contest, "eve")
     _ = record(cy, contest, id)
     remove_writer(ann, contest, cy)
@@ -714,7 +663,7 @@ test "a removed tester's result counts, unless they come back and declare the la
 
 test "at closing, the author and the chair get a report that names nobody" {
   with_server(() => {
-    Cast { ann, bo, cy, di, contest, id } = under_way()
+    Cast { ann, bo, cy, di, contest, id, .. } = set_up(:testing)
     report = "{contest}/puzzles/{id}/report"
     _ = record(cy, contest, id, ["Simba", "a cat"], 20)
     _ = record(di, contest, id, ["simba.", "the mouse"], 45)
@@ -743,11 +692,7 @@ fn record_both(quick: TestClient, slow: TestClient, contest: Str, id: Str) -> Re
 test "after closing, nobody else can tell which tester gave which result" {
   set_time_limit(5m)
   two_worlds.run(with_server, worlds => {
-    ann = sign_up("ann")
-    contest = create_contest(ann)
-    (cy, di) = (enlist(ann, contest, "cy"), enlist(ann, contest, "di"))
-    id = submit(ann, contest, "Swahili")
-    start_testing(ann, contest)
+    Cast { ann, cy, di, contest, id, .. } = set_up(:testing, author: :ann)
     _ = worlds.secretly_either(
       owner: cy,
       outsiders: [ann],
@@ -764,25 +709,19 @@ test "after closing, nobody else can tell which tester gave which result" {
 
 test "a puzzle with no results has no measures" {
   with_server(() => {
-    Cast { ann, contest, id, .. } = under_way()
-    close_testing(ann, contest)
-    expect ann.get("{contest}/puzzles/{id}/report").body
+    expect set_up(:closed).report().body
       == `{"results":0,"measures":null,"flags":[],"obstacle":"too_few_results"}`
   })
 }
 
 test "a report has measures with two results, but not with one, even for the chair" {
   with_server(() => {
-    ann = sign_up("ann")
-    contest = create_contest(ann)
-    bo = enlist(ann, contest, "bo")
-    (cy, di) = (enlist(ann, contest, "cy"), enlist(ann, contest, "di"))
-    (lone, paired) = (submit(bo, contest, "Swahili"), submit(bo, contest, "Zulu"))
-    start_testing(ann, contest)
-    _ = record(cy, contest, lone)
-    _ = record(cy, contest, paired, minutes: 20)
-    _ = record(di, contest, paired, minutes: 25)
-    close_testing(ann, contest)
+    Cast { ann, bo, contest, ids, .. } = set_up(:closed, [
+      Entry { results: [Given {}] },
+      Entry { language: "Zulu", results: [Given { minutes: 20 }, Given { minutes: 25 }] },
+    ])
+
+    (lone, paired) = (ids[0], ids[1])
     for reader in [ann, bo] {
       expect reader.get("{contest}/puzzles/{lone}/report").body
         == `{"results":1,"measures":null,"flags":[],"obstacle":"too_few_results"}`
@@ -795,7 +734,7 @@ test "a report has measures with two results, but not with one, even for the cha
 test "after closing, nobody else can tell what's in a lone result" {
   set_time_limit(5m)
   two_worlds.run(with_server, worlds => {
-    Cast { ann, bo, cy, contest, id, .. } = under_way()
+    Cast { ann, bo, cy, contest, id, .. } = set_up(:testing)
     _ = worlds.secretly_either(
       owner: cy,
       outsiders: [ann, bo],
@@ -816,7 +755,7 @@ test "after closing, nobody else can tell what's in a lone result" {
 
 test "after closing, the chair dismisses, accepts or reopens a flag" {
   with_server(() => {
-    Cast { ann, bo, cy, di, contest, id } = under_way()
+    Cast { ann, bo, cy, di, contest, id, .. } = set_up(:testing)
     report = "{contest}/puzzles/{id}/report"
     for tester in [cy, di] { _ = record(tester, contest, id, ["mbwa", "cats"]) }
     expect is_conflict(resolve(ann, contest, id, "accepted"), "wrong_phase")
@@ -843,7 +782,7 @@ test "after closing, the chair dismisses, accepts or reopens a flag" {
 
 test "a flagged puzzle is in the chair's paper only while its flag is resolved and it fits" {
   with_server(() => {
-    Cast { ann, bo, cy, di, contest, id } = under_way()
+    Cast { ann, bo, cy, di, contest, id, .. } = set_up(:testing)
     paper = "{contest}/paper"
     _ = record(cy, contest, id, ["mbwa", "cats"], 40)
     _ = record(di, contest, id, ["mbwa", "Cats"], 41)
@@ -872,28 +811,19 @@ test "a flagged puzzle is in the chair's paper only while its flag is resolved a
 
 test "the paper mixes topics, levels and families" {
   with_server(() => {
-    ann = sign_up("ann")
-    contest = create_contest(ann, minutes: 70)
-    testers = [enlist(ann, contest, "bo"), enlist(ann, contest, "cy")]
-    (right, wrong) = ([["mbwa", "a cat"]; 2], [["wolf", "lion"]; 2])
-    missed = [["wolf", ""], ["", ""]]
+    (right, wrong) = (List.filled(2, Given {}), List.filled(2, Given { answers: ["wolf", "lion"] }))
+    missed: List<Given> = [Given { answers: ["wolf", ""] }, Given { answers: ["", ""] }]
 
     // Two fit. Only Basque differs from Swahili in all three ways and has no flag.
-    trials = [
-      (submit(ann, contest, "Ainu", "Ainu", "kinship"), wrong),
-      (submit(ann, contest, "Zulu", "BANTU", "phonology"), missed),
-      (submit(ann, contest, "Welsh", "Celtic", "syntax"), missed),
-      (submit(ann, contest, "Basque", "Basque", "phonology"), missed),
-      (submit(ann, contest, "Swahili", "Bantu", "syntax"), right),
+    entries = [
+      Entry { language: "Ainu", family: "Ainu", topic: "kinship", results: wrong },
+      Entry { language: "Zulu", family: "BANTU", topic: "phonology", results: missed },
+      Entry { language: "Welsh", family: "Celtic", topic: "syntax", results: missed },
+      Entry { language: "Basque", family: "Basque", topic: "phonology", results: missed },
+      Entry { language: "Swahili", family: "Bantu", topic: "syntax", results: right },
     ]
 
-    start_testing(ann, contest)
-    for (id, answers) in trials {
-      for i, tester in testers { expect is_saved(record(tester, contest, id, answers[i])) }
-    }
-
-    close_testing(ann, contest)
-    paper = ann.get("{contest}/paper")
+    paper = set_up(:closed, entries, minutes: 70).get("paper")
     expect paper.text_at("selected.0.puzzle.title") == "Swahili"
     expect paper.text_at("selected.1.puzzle.title") == "Basque"
     expect paper.int_at("total_median_minutes") == 60 and paper.json_at("is_best_mix") == "true"
@@ -903,10 +833,8 @@ test "the paper mixes topics, levels and families" {
 
 test "a puzzle that only one tester finished is left out" {
   with_server(() => {
-    Cast { ann, cy, contest, id, .. } = under_way()
-    _ = record(cy, contest, id)
-    close_testing(ann, contest)
-    expect ann.get("{contest}/paper").text_at("left_out.0.reason") == "too_few_results"
+    it = set_up(:closed, [Entry { results: [Given {}] }])
+    expect it.left_out("too_few_results") == "Swahili"
   })
 }
 
@@ -925,70 +853,41 @@ table Sample | topic: Str       | misses: Int | half_minutes: Int | enjoyment: I
   hausa      | "semantics"      | 0           | 20                | 5
 }
 
-// A closed contest of 180 minutes, with each Sample. Ann chairs it, Di wrote the puzzles, and Bo
-// was a tester.
-data Closed { ann: TestClient, bo: TestClient, di: TestClient, contest: Text, ids: List<Text> }
+fn Sample.entry(self) -> Entry {
+  first = if self == :guarani { "simba" } else if @misses < 2 { "mbwa" } else { "" }
+  (cys, dis) = if @misses == 0 { ("a cat", "a cat") } else { ("wolf", "lion") }
+  var results: List<Given> = [
+    Given { answers: [first, cys], minutes: @half_minutes / 2, enjoyment: @enjoyment },
+    Given { answers: [first, dis], minutes: @half_minutes.ceil_div(2), enjoyment: @enjoyment },
+  ]
 
-fn Closed.new() -> Closed {
-  (ann, di) = (sign_up("ann"), sign_up("di"))
-  contest = create_contest(ann, minutes: 180)
-  _ = add_writer(ann, contest, di)
-  (bo, cy) = (enlist(ann, contest, "bo"), enlist(ann, contest, "cy"))
-  ids = Sample.all.map(it => submit(di, contest, it.name, it.name, it.topic))
-  start_testing(ann, contest)
-  for at, it in Sample.all {
-    first = if it == :guarani { "simba" } else if it.misses < 2 { "mbwa" } else { "" }
-    (bos, cys) = if it.misses == 0 { ("a cat", "a cat") } else { ("wolf", "lion") }
-    _ = record(bo, contest, ids[at], [first, bos], it.half_minutes / 2, it.enjoyment)
-    if it == :hausa { continue }
-    _ = record(cy, contest, ids[at], [first, cys], it.half_minutes.ceil_div(2), it.enjoyment)
-  }
-
-  close_testing(ann, contest)
-  Closed { ann, bo, di, contest, ids }
+  if self == :hausa { results.truncate(1) }
+  Entry { language: @name, family: @name, topic: @topic, results }
 }
 
-fn Closed.id(self, sample: Sample) -> Text { @ids[Int(sample)] }
-fn Closed.get(self, route: Str) -> Reply { @ann.get("{@contest}/{route}") }
+fn samples() -> List<Entry> { Sample.all.map(it => it.entry()) }
 
-fn Closed.plan(self, count: Int? = none, pinned: [Sample] = [], barred: [Sample] = []) -> Reply {
+fn Cast.id_of(self, sample: Sample) -> Text { @ids[Int(sample)] }
+
+fn Cast.plan(self, count: Int? = none, pinned: [Sample] = [], barred: [Sample] = []) -> Reply {
   body = json.object()
     .put("count", count)
-    .put("pinned", pinned.map(it => @id(it)))
-    .put("barred", barred.map(it => @id(it)))
+    .put("pinned", pinned.map(it => @id_of(it)))
+    .put("barred", barred.map(it => @id_of(it)))
   @ann.put("{@contest}/paper/plan", body.finish())
 }
 
-fn Closed.set_minutes(self, minutes: Int) -> Reply {
-  @ann.patch(@contest, json.object().put("minutes", minutes).finish())
-}
+fn Cast.dismiss_flag(self) -> Reply { resolve(@ann, @contest, @id_of(:guarani), "dismissed") }
 
-fn Closed.dismiss_flag(self) -> Reply { resolve(@ann, @contest, @id(:guarani), "dismissed") }
-
-fn Closed.reopen_flag(self) -> Reply {
-  @ann.delete("{@contest}/puzzles/{@id(:guarani)}/flags/1/ruling")
-}
-
-fn Closed.selected(self) -> Text {
-  paper = @get("paper")
-  titles = List.filled_by(paper.int_at("selected.size"), i => {
-    paper.text_at("selected.{i}.puzzle.title")
-  })
-
-  "{titles.join(" ")} in {paper.json_at("total_median_minutes")}"
-}
-
-fn Closed.left_out(self, reason: Str) -> Text {
-  paper = json.parse(@get("paper").body)
-  found = paper.at("left_out").items().filter(it => it.at("reason").as_text() == reason)
-  found.map(it => it.at("title").text()).join(" ")
+fn Cast.reopen_flag(self) -> Reply {
+  @ann.delete("{@contest}/puzzles/{@id_of(:guarani)}/flags/1/ruling")
 }
 
 const empty_plan = `{"count":null,"pinned":[],"barred":[]}`
 
 test "a contest starts with the empty plan, and a saved plan reads back as it was given" {
   with_server(() => {
-    it = Closed()
+    it = set_up(:closed, samples())
     expect it.get("paper/plan").body == empty_plan
     expect it.selected() == "ainu fijian basque ewe cree in 165.5"
     expect it.left_out("no_time_left") == "dyirbal"
@@ -999,8 +898,8 @@ test "a contest starts with the empty plan, and a saved plan reads back as it wa
     expect it.get("paper/plan").body
       == json.object()
         .put("count", 200)
-        .put("pinned", [it.id(:ewe), it.id(:ainu)])
-        .put("barred", [it.id(:hausa), it.id(:cree)])
+        .put("pinned", [it.id_of(:ewe), it.id_of(:ainu)])
+        .put("barred", [it.id_of(:hausa), it.id_of(:cree)])
         .finish()
     expect is_saved(it.ann.put("{it.contest}/paper/plan", `{}`))
     expect it.get("paper/plan").body == empty_plan
@@ -1020,20 +919,17 @@ fn try_shaping(client: TestClient, contest: Str, id: Str = "unknown") -> List<Re
 
 test "only the chair shapes the paper, and only after closing" {
   with_server(() => {
-    Closed { ann, bo, contest, .. } = Closed()
-    for reply in try_shaping(bo, contest) { expect is_chair_only(reply) }
-
+    Cast { ann, cy, contest, .. } = set_up(:testing)
+    for reply in try_shaping(ann, contest) { expect is_conflict(reply, "wrong_phase") }
+    close_testing(ann, contest)
+    for reply in try_shaping(cy, contest) { expect is_chair_only(reply) }
     for reply in try_shaping(sign_up("eve"), contest) { expect reply.status() == 404 }
-    testing = create_contest(ann)
-    _ = submit(ann, testing, "Zulu")
-    start_testing(ann, testing)
-    for reply in try_shaping(ann, testing) { expect is_conflict(reply, "wrong_phase") }
   })
 }
 
 test "the paper is the best mix that meets the plan" {
   with_server(() => {
-    it = Closed()
+    it = set_up(:closed, samples())
     expect is_saved(it.plan(3)) and it.selected() == "fijian ewe cree in 115.5"
     expect it.left_out("no_place_left") == "ainu basque dyirbal"
     expect it.left_out("unresolved_flag") == "guarani" and it.left_out("too_few_results") == "hausa"
@@ -1049,7 +945,7 @@ test "the paper is the best mix that meets the plan" {
 
 test "an invalid plan is refused, and the old one stays" {
   with_server(() => {
-    it = Closed()
+    it = set_up(:closed, samples())
     foreign = submit(it.ann, create_contest(it.ann), "Zulu")
     expect is_saved(it.plan(3))
     for reply in [
@@ -1075,11 +971,11 @@ test "an invalid plan is refused, and the old one stays" {
 
 test "a plan that no paper meets is saved, and the paper's refusal says why" {
   with_server(() => {
-    it = Closed()
+    it = set_up(:closed, samples())
     expect is_saved(it.plan(7, [:guarani]))
-    expect is_conflict(it.get("paper"), "pinned_not_ready", it.id(:guarani))
+    expect is_conflict(it.get("paper"), "pinned_not_ready", it.id_of(:guarani))
     expect is_saved(it.plan(pinned: [:ainu, :hausa, :guarani]))
-    expect is_conflict(it.get("paper"), "pinned_not_ready", it.id(:hausa))
+    expect is_conflict(it.get("paper"), "pinned_not_ready", it.id_of(:hausa))
     expect is_saved(it.plan(7)) and is_conflict(it.get("paper"), "too_few_puzzles")
     expect is_saved(it.plan(pinned: [:cree, :dyirbal, :ewe]))
     expect is_conflict(it.get("paper"), "over_time", " 200 ")
@@ -1092,16 +988,16 @@ test "a plan that no paper meets is saved, and the paper's refusal says why" {
 
 // ## The final paper
 
-fn Closed.make_final(self, puzzles: [Sample]) -> Reply {
-  make_final(@ann, @contest, puzzles.map(it => @id(it)))
+fn Cast.make_final(self, puzzles: [Sample]) -> Reply {
+  make_final(@ann, @contest, puzzles.map(it => @id_of(it)))
 }
 
-fn Closed.reopen_paper(self) -> Reply { @ann.delete("{@contest}/paper/final") }
-fn Closed.is_final(self) -> Bool { json.parse(@get("paper").body).at("is_final").bool() }
+fn Cast.reopen_paper(self) -> Reply { @ann.delete("{@contest}/paper/final") }
+fn Cast.is_final(self) -> Bool { json.parse(@get("paper").body).at("is_final").bool() }
 
 test "only the puzzles that are proposed can be made final, once each" {
   with_server(() => {
-    it = Closed()
+    it = set_up(:closed, samples())
     expect is_saved(it.plan(3)) and it.make_final([]).status() == 400
     expect it.make_final([:cree, :fijian, :ewe, :ewe]).status() == 400
     expect is_conflict(it.make_final([:cree, :fijian]), "paper_changed")
@@ -1114,7 +1010,7 @@ test "only the puzzles that are proposed can be made final, once each" {
 
 test "a paper isn't made final once a longer contest or a reopened flag has changed it" {
   with_server(() => {
-    it = Closed()
+    it = set_up(:closed, samples())
     expect is_saved(it.plan(3, [:guarani])) and is_saved(it.dismiss_flag())
     expect it.selected() == "fijian guarani cree in 110.5"
     expect is_saved(it.set_minutes(181))
@@ -1122,14 +1018,14 @@ test "a paper isn't made final once a longer contest or a reopened flag has chan
     expect it.selected() == "fijian guarani dyirbal in 180.5" and not it.is_final()
     expect is_saved(it.reopen_flag())
     for reply in [it.get("paper"), it.make_final([:fijian, :guarani, :dyirbal])] {
-      expect is_conflict(reply, "pinned_not_ready", it.id(:guarani))
+      expect is_conflict(reply, "pinned_not_ready", it.id_of(:guarani))
     }
   })
 }
 
 test "a final paper keeps the chair's order, and outlasts other requests and a crash" {
   with_server(() => {
-    it = Closed()
+    it = set_up(:closed, samples())
     expect is_saved(it.plan(3)) and is_conflict(it.get("paper/questions"), "paper_not_final")
     expect is_saved(it.make_final([:cree, :fijian, :ewe]))
     expect it.selected() == "cree fijian ewe in 115.5" and it.is_final()
@@ -1148,11 +1044,11 @@ test "a final paper keeps the chair's order, and outlasts other requests and a c
     }
 
     expect it.ann.put("{it.contest}/paper/plan", `{"pinned":["unknown"]}`).status() == 400
-    expect is_chair_only(it.bo.patch(it.contest, `{"minutes":100}`))
-    expect resolve(it.ann, it.contest, it.id(:guarani), "dismissed", flag: 2).status() == 404
+    expect is_chair_only(it.cy.patch(it.contest, `{"minutes":100}`))
+    expect resolve(it.ann, it.contest, it.id_of(:guarani), "dismissed", flag: 2).status() == 404
 
     _ = add_writer(it.ann, it.contest, sign_up("eve"))
-    remove_writer(it.ann, it.contest, it.di)
+    remove_writer(it.ann, it.contest, it.bo)
     kill()
     start([])
     expect it.get("paper").body == paper and it.get("paper/questions").body == questions
@@ -1161,7 +1057,7 @@ test "a final paper keeps the chair's order, and outlasts other requests and a c
 
 test "the students' copy numbers the final puzzles, and has only what their testers saw" {
   with_server(() => {
-    it = Closed()
+    it = set_up(:closed, samples())
     expect is_saved(it.plan(3)) and is_saved(it.make_final([:cree, :fijian, :ewe]))
     puzzles = [(1, "cree"), (2, "fijian"), (3, "ewe")].map(((number, name)) => {
       json.object()
@@ -1180,7 +1076,7 @@ test "the students' copy numbers the final puzzles, and has only what their test
 
 test "reopening a final paper makes it a proposal again, and keeps the plan" {
   with_server(() => {
-    it = Closed()
+    it = set_up(:closed, samples())
     expect is_saved(it.plan(3)) and is_saved(it.make_final([:cree, :fijian, :ewe]))
     for _ in 0..2 { expect is_saved(it.reopen_paper()) }
     kill()
@@ -1193,8 +1089,8 @@ test "reopening a final paper makes it a proposal again, and keeps the plan" {
 
 test "a retry of making the paper final gets its first reply, whatever has happened since" {
   with_server(() => {
-    it = Closed()
-    keyed = Closed { ..it, ann: it.ann.with_header("idempotency-key", "k") }
+    it = set_up(:closed, samples())
+    keyed = Cast { ..it, ann: it.ann.with_header("idempotency-key", "k") }
     expect is_saved(it.plan(3))
     for _ in 0..2 { expect is_saved(keyed.make_final([:cree, :fijian, :ewe])) }
     expect is_saved(it.reopen_paper()) and is_saved(it.plan(7))
@@ -1209,7 +1105,7 @@ test "a change that's sent just as the paper is made final can't spoil it" {
   set_time_limit(5m)
   rival = each(Rival.all)
   with_server(() => {
-    it = Closed()
+    it = set_up(:closed, samples())
     expect is_saved(it.plan(3, [:guarani])) and is_saved(it.dismiss_flag())
     replies = simulate(only: [], () => tasks.map_index(2, i => match rival {
       _ if i == 0 => it.make_final([:cree, :guarani, :fijian])
@@ -1232,64 +1128,51 @@ test "a change that's sent just as the paper is made final can't spoil it" {
 
 // ## Carrying a puzzle
 
-// Ann chairs `past`, which is closed, and `next`, which is collecting. The others have declared in
-// both. Bo wrote Ainu in the first, where Cy and Di answered "kamui", and Ann accepted that.
-data Seasons {
-  ann: TestClient,
-  bo: TestClient,
-  cy: TestClient,
-  di: TestClient,
-  past: Text,
-  next: Text,
-  ainu: Text,
-}
+const ainu_parts = `[{"question":"Translate: god","answers":["kamuy"]}]`
 
-fn ainu_json(title: Str = "Ainu") -> Text {
-  puzzle_json(title, "Ainu", "Ainu", parts: `[{"question":"Translate: god","answers":["kamuy"]}]`)
-}
+fn ainu_json(title: Str = "Ainu") -> Text { puzzle_json(title, "Ainu", "Ainu", parts: ainu_parts) }
 
-fn Seasons.new() -> Seasons {
-  ann = sign_up("ann")
-  (past, next) = (create_contest(ann), create_contest(ann))
-  (bo, cy, di) = (enlist(ann, past, "bo"), enlist(ann, past, "cy"), enlist(ann, past, "di"))
-  for writer in [bo, cy, di] {
-    _ = add_writer(ann, next, writer)
+// A closed contest, where Cy and Di answered "kamui" to Ainu and Ann accepted that, and the path of
+// her next. That one is collecting, and the others have declared there too.
+fn past_and_next() -> (Cast, Text) {
+  results = [20, 30].map(minutes => Given { answers: ["kamui"], minutes })
+  past = set_up(:closed, [Entry { language: "Ainu", family: "Ainu", parts: ainu_parts, results }])
+  expect is_saved(resolve(past.ann, past.contest, past.id, "accepted"))
+
+  next = create_contest(past.ann)
+  for writer in [past.bo, past.cy, past.di] {
+    _ = add_writer(past.ann, next, writer)
     declare(writer, next, [])
   }
 
-  ainu = bo.post("{past}/puzzles", ainu_json()).text_at("id")
-  start_testing(ann, past)
-  _ = record(cy, past, ainu, ["kamui"], 20)
-  _ = record(di, past, ainu, ["kamui"], 30)
-  close_testing(ann, past)
-  expect is_saved(resolve(ann, past, ainu, "accepted"))
-  Seasons { ann, bo, cy, di, past, next, ainu }
+  (past, next)
 }
 
-fn Seasons.carry_to(self, contest: Str) -> Reply { carry(@ann, @past, @ainu, contest) }
+fn Cast.carry_to(self, contest: Str) -> Reply { carry(@ann, @contest, @id, contest) }
 
-// What the chair, the author and a tester are shown of the first contest, or their refusals.
-fn Seasons.read_past(self) -> List<Text> {
+// What the chair, the author and a tester are shown of the contest, or their refusals.
+fn Cast.read_all(self) -> List<Text> {
   routes: List<Text> = [
     "",
     "/writers",
     "/languages",
     "/puzzles",
-    "/puzzles/{@ainu}",
-    "/puzzles/{@ainu}/report",
+    "/puzzles/{@id}",
+    "/puzzles/{@id}/report",
     "/assignments",
-    "/assignments/{@ainu}/result",
+    "/assignments/{@id}/result",
     "/paper",
     "/paper/plan",
     "/paper/questions",
   ]
 
-  [@ann, @bo, @cy].flat_map(reader => routes.map(route => reader.get("{@past}{route}").body))
+  [@ann, @bo, @cy].flat_map(reader => routes.map(route => reader.get("{@contest}{route}").body))
 }
 
 test "a copy is its author's, and has no accepted answers, testers or results" {
   with_server(() => {
-    Seasons { ann, bo, cy, past, next, ainu, .. } = Seasons()
+    (it, next) = past_and_next()
+    Cast { ann, bo, cy, contest: past, id: ainu, .. } = it
     id = created_id(carry(ann, past, ainu, next))
     shown = bo.get("{next}/puzzles/{id}")
     expect id != ainu and shown.body == bo.get("{past}/puzzles/{ainu}").body.replace(ainu, id)
@@ -1303,9 +1186,9 @@ test "a copy is its author's, and has no accepted answers, testers or results" {
 
 test "a copy is tested and ruled on afresh, even by the original's testers" {
   with_server(() => {
-    it = Seasons()
-    Seasons { ann, cy, di, past, next, ainu, .. } = it
-    earlier = it.read_past()
+    (it, next) = past_and_next()
+    Cast { ann, cy, di, contest: past, id: ainu, .. } = it
+    earlier = it.read_all()
     id = created_id(it.carry_to(next))
     start_testing(ann, next)
     expect is_saved(record(cy, next, id, ["kamui"], 40))
@@ -1320,14 +1203,15 @@ test "a copy is tested and ruled on afresh, even by the original's testers" {
     expect is_saved(resolve(ann, next, id, "dismissed")) and is_saved(make_final(ann, next, [id]))
     original = ann.get("{past}/puzzles/{ainu}/report")
     expect original.int_at("measures.median_minutes") == 25
-    expect original.text_at("flags.0.ruling.verdict") == "accepted" and it.read_past() == earlier
+    expect original.text_at("flags.0.ruling.verdict") == "accepted" and it.read_all() == earlier
   })
 }
 
 test "the chair can read the original's answers, and so never tests a copy, even a revised one" {
   is_revised = each(false, true)
   with_server(() => {
-    Seasons { ann, bo, cy, di, past, next, ainu } = Seasons()
+    (it, next) = past_and_next()
+    Cast { ann, bo, cy, di, contest: past, id: ainu, .. } = it
     declare(ann, next, [])
     declare(di, next, ["Ainu"])
     (id, other) = (created_id(carry(ann, past, ainu, next)), submit(bo, next, "Ainu"))
@@ -1337,7 +1221,8 @@ test "the chair can read the original's answers, and so never tests a copy, even
 
     start_testing(ann, next)
     expect ann.get("{past}/puzzles/{ainu}").contains("kamuy")
-    expect [ann, bo, cy, di].map(it => is_testing(it, next, id)) == [false, false, true, false]
+    expect [ann, bo, cy, di].map(writer => is_testing(writer, next, id))
+      == [false, false, true, false]
     expect is_testing(ann, next, other)
 
     // Nor does she take a place that opens later.
@@ -1348,8 +1233,8 @@ test "the chair can read the original's answers, and so never tests a copy, even
 
 test "a puzzle isn't carried to a contest again until its copy there is withdrawn" {
   with_server(() => {
-    it = Seasons()
-    Seasons { bo, past, next, ainu, .. } = it
+    (it, next) = past_and_next()
+    Cast { bo, contest: past, id: ainu, .. } = it
     first = "{next}/puzzles/{created_id(it.carry_to(next))}"
     expect is_saved(bo.put(first, ainu_json("Ainu verbs")))
     expect bo.get(first).text_at("title") == "Ainu verbs"
@@ -1365,7 +1250,8 @@ test "a puzzle isn't carried to a contest again until its copy there is withdraw
 
 test "a copy of a copy has the author's revision, and isn't a copy of the first puzzle" {
   with_server(() => {
-    Seasons { ann, bo, past, next, ainu, .. } = Seasons()
+    (it, next) = past_and_next()
+    Cast { ann, bo, contest: past, id: ainu, .. } = it
     id = created_id(carry(ann, past, ainu, next))
     expect is_saved(bo.put("{next}/puzzles/{id}", ainu_json("Ainu verbs")))
     start_testing(ann, next)
@@ -1380,8 +1266,8 @@ test "a copy of a copy has the author's revision, and isn't a copy of the first 
 
 test "carrying checks the first contest, the puzzle and then the second, and a refusal copies nothing" {
   with_server(() => {
-    it = Seasons()
-    Seasons { ann, bo, cy, past, next, ainu, .. } = it
+    (it, next) = past_and_next()
+    Cast { ann, bo, cy, contest: past, id: ainu, .. } = it
     (foreign, cys, testing) = (create_contest(cy), create_contest(cy), create_contest(ann))
     _ = add_writer(cy, cys, ann)
     (zulu, welsh) = (submit(ann, testing, "Zulu"), submit(bo, next, "Welsh"))
@@ -1417,8 +1303,8 @@ test "carrying checks the first contest, the puzzle and then the second, and a r
 
 test "a copy takes one of a contest's 200 places, and a full contest is the last refusal" {
   with_server(() => {
-    it = Seasons()
-    Seasons { ann, bo, next, .. } = it
+    (it, next) = past_and_next()
+    Cast { ann, bo, .. } = it
     for _ in 0..199 { _ = submit(bo, next, "Zulu") }
     id = created_id(it.carry_to(next))
     expect is_conflict(bo.post("{next}/puzzles", ainu_json()), "too_many_puzzles")
@@ -1432,7 +1318,8 @@ test "a copy takes one of a contest's 200 places, and a full contest is the last
 
 test "a puzzle is carried to a contest where its author isn't a writer, and doesn't make them one" {
   with_server(() => {
-    Seasons { ann, bo, past, next, ainu, .. } = Seasons()
+    (it, next) = past_and_next()
+    Cast { ann, bo, contest: past, id: ainu, .. } = it
     third = create_contest(ann)
     expect carry(ann, past, ainu, next).status() == 201
     id = created_id(carry(ann, past, ainu, third))
@@ -1446,29 +1333,29 @@ test "a puzzle is carried to a contest where its author isn't a writer, and does
 test "a puzzle that's flagged or in a final paper is carried, and revising the copy leaves it alone" {
   is_final = each(false, true)
   with_server(() => {
-    it = Seasons()
-    Seasons { ann, bo, past, next, ainu, .. } = it
+    (it, next) = past_and_next()
+    Cast { ann, bo, contest: past, id: ainu, .. } = it
     if is_final {
       expect is_saved(make_final(ann, past, [ainu]))
     } else {
       expect is_saved(ann.delete("{past}/puzzles/{ainu}/flags/1/ruling"))
     }
 
-    earlier = it.read_past()
+    earlier = it.read_all()
     carried = "{next}/puzzles/{created_id(it.carry_to(next))}"
     revised = ainu_json().replace("The data", "More data").replace("kamuy", "pirka")
-    expect is_saved(bo.put(carried, revised)) and it.read_past() == earlier
-    expect is_saved(bo.delete(carried)) and it.read_past() == earlier
+    expect is_saved(bo.put(carried, revised)) and it.read_all() == earlier
+    expect is_saved(bo.delete(carried)) and it.read_all() == earlier
   })
 }
 
 test "requests that race with each other and the start of testing make at most one copy, which is tested" {
   set_time_limit(5m)
   with_server(() => {
-    it = Seasons()
-    _ = submit(it.bo, it.next, "Zulu")
+    (it, next) = past_and_next()
+    _ = submit(it.bo, next, "Zulu")
     replies = simulate(only: [], () => tasks.map_index(3, i => {
-      if i < 2 { it.carry_to(it.next) } else { it.ann.post("{it.next}/start", "") }
+      if i < 2 { it.carry_to(next) } else { it.ann.post("{next}/start", "") }
     }))
 
     refused = replies[..2].filter(reply => reply.status() != 201)
@@ -1478,8 +1365,8 @@ test "requests that race with each other and the start of testing make at most o
         or (refused.size == 1 and is_conflict(reply, "already_carried"))
     }
 
-    expect it.ann.get("{it.next}/puzzles").int_at("puzzles.size") == 3 - refused.size
-    expect it.cy.get("{it.next}/assignments").int_at("assignments.size") == 3 - refused.size
+    expect it.ann.get("{next}/puzzles").int_at("puzzles.size") == 3 - refused.size
+    expect it.cy.get("{next}/assignments").int_at("assignments.size") == 3 - refused.size
   })
 }
 
@@ -1509,6 +1396,14 @@ data Trial { first: Attempt, second: Attempt, third: Attempt?, left_open: u8? }
 
 fn Trial.attempts(self) -> List<Attempt> {
   [some(@first), some(@second), @third].filter_map(it => it)
+}
+
+fn Trial.entry(self) -> Entry {
+  results = @attempts().map(it => {
+    Given { answers: it.guesses.map(guess => "{guess.typed}"), minutes: it.minutes }
+  })
+
+  Entry { parts: yes_parts, results }
 }
 
 // Each part and wrong answer that's shared.
@@ -1544,20 +1439,8 @@ fn Trial.median(self) -> F64 {
 test "reports and the paper agree with a plain model" (trials: [Trial; 3], minutes: Length) {
   set_time_limit(5m)
   with_server(() => {
-    ann = sign_up("ann")
-    contest = create_contest(ann, minutes, testers: 3)
-    testers = List.filled_by(3, i => enlist(ann, contest, "tester{i}"))
-    body = puzzle_json("Words", "Swahili", parts: yes_parts)
-    ids = trials.map(_ => ann.post("{contest}/puzzles", body).text_at("id"))
-    start_testing(ann, contest)
-    for at, trial in trials {
-      for i, attempt in trial.attempts() {
-        answers = attempt.guesses.map(guess => guess.typed)
-        expect is_saved(record(testers[i], contest, ids[at], answers, attempt.minutes))
-      }
-    }
-
-    close_testing(ann, contest)
+    Cast { ann, contest, ids, .. } =
+      set_up(:closed, trials.map(it => it.entry()), minutes, testers: 3, author: :ann)
     for at, trial in trials {
       for i in 0..trial.flags().size {
         if trial.open_flag() != i {
@@ -1604,63 +1487,62 @@ fn check_paper(paper: Reply, trials: [Trial], ids: [Text], minutes: F64) {
 
 // ## Apostrophes
 
-// `results` has what each tester reads back.
-data Marked { report: Reply, paper: Reply, results: List<Reply> }
+// A puzzle of one part, with a result for each of the `given` answers.
+fn word(answer: Str, given: [Str], is_case_sensitive: Bool = false) -> Entry {
+  results = given.map(it => Given { answers: [it] })
+  Entry { parts: parts_json([answer], is_case_sensitive), results }
+}
 
-// Takes a puzzle of one part through a contest, with a tester for each of the `given` answers.
-fn mark(answer: Str, given: [Str], is_case_sensitive: Bool = false) -> Marked {
-  ann = sign_up("ann")
-  contest = create_contest(ann, testers: given.size)
-  testers = List.filled_by(given.size, i => enlist(ann, contest, "tester{i}"))
-  part = json.object()
-    .put("question", "?")
-    .put("answers", [answer])
-    .put("is_case_sensitive", is_case_sensitive)
-  body = puzzle_json("Words", "Hawaiian", parts: "[{part.finish()}]")
-  id = ann.post("{contest}/puzzles", body).text_at("id")
-  start_testing(ann, contest)
-  for i, tester in testers { expect is_saved(record(tester, contest, id, [given[i]])) }
+fn Cast.solved_by(self, part: Int = 0) -> Int {
+  @report().int_at("measures.parts.{part}.solved_by")
+}
 
-  close_testing(ann, contest)
-  Marked {
-    report: ann.get("{contest}/puzzles/{id}/report"),
-    paper: ann.get("{contest}/paper"),
-    results: testers.map(tester => tester.get("{contest}/assignments/{id}/result")),
-  }
+fn Cast.has_no_flags(self) -> Bool { @report().json_at("flags") == "[]" }
+
+// The only flag is this answer, which two testers gave to the first part. It keeps the puzzle out.
+fn Cast.is_held_back_by(self, answer: Str) -> Bool {
+  flags = `[{"flag":1,"part":1,"answer":"` + answer + `","testers":2,"ruling":null}]`
+  @report().json_at("flags") == flags
+    and @get("paper").text_at("left_out.0.reason") == "unresolved_flag"
+}
+
+fn Cast.answers_in_paper(self, part: Int = 0) -> Text {
+  @get("paper").json_at("selected.0.puzzle.parts.{part}.answers")
+}
+
+fn Cast.result_of(self, tester: TestClient, at: Int = 0) -> Reply {
+  tester.get("{@contest}/assignments/{@ids[at]}/result")
 }
 
 test "an answer is right in any style of apostrophe, and is read back as it was typed" {
   with_server(() => {
-    Marked { report, paper, results } = mark("ʻaʻole", ["'a'ole", "‘a’ole"])
-    expect report.int_at("measures.parts.0.solved_by") == 2
-    expect report.text_at("measures.level") == "easy" and report.json_at("flags") == "[]"
-    expect paper.json_at("selected.0.puzzle.parts.0.answers") == `["ʻaʻole"]`
-    expect results[1].text_at("answers.0") == "‘a’ole"
+    it = set_up(:closed, [word("ʻaʻole", ["'a'ole", "‘a’ole"])])
+    expect it.solved_by() == 2
+    expect it.report().text_at("measures.level") == "easy" and it.has_no_flags()
+    expect it.answers_in_paper() == `["ʻaʻole"]`
+    expect it.result_of(it.di).text_at("answers.0") == "‘a’ole"
   })
 }
 
 test "a wrong answer is shared in any style of apostrophe, and holds its puzzle back" {
   with_server(() => {
-    Marked { report, paper, .. } = mark("hale", ["'aina", "‘aina"])
-    expect report.json_at("flags")
-      == `[{"flag":1,"part":1,"answer":"'aina","testers":2,"ruling":null}]`
-    expect paper.text_at("left_out.0.reason") == "unresolved_flag"
+    it = set_up(:closed, [word("hale", ["'aina", "‘aina"])])
+    expect it.is_held_back_by("'aina")
   })
 }
 
 test "an apostrophe has no case, even in a case-sensitive part" {
   with_server(() => {
-    Marked { report, .. } = mark("Kꞌa", ["K'a", "KꞋa", "k‘a", "kʻa"], is_case_sensitive: true)
-    expect report.int_at("measures.parts.0.solved_by") == 2
-    expect report.json_at("flags")
-      == `[{"flag":1,"part":1,"answer":"k'a","testers":2,"ruling":null}]`
+    it = set_up(:closed, [word("Kꞌa", ["K'a", "KꞋa", "k‘a", "kʻa"], is_case_sensitive: true)])
+    expect it.solved_by() == 2
+    expect it.is_held_back_by("k'a")
   })
 }
 
 test "a mark that only looks like an apostrophe counts" {
   with_server(() => {
-    Marked { report, .. } = mark("ʿayn", ["ʿayn", "ʾayn", "'ayn", "ayn"])
-    expect report.int_at("measures.parts.0.solved_by") == 1 and report.json_at("flags") == "[]"
+    it = set_up(:closed, [word("ʿayn", ["ʿayn", "ʾayn", "'ayn", "ayn"])])
+    expect it.solved_by() == 1 and it.has_no_flags()
   })
 }
 
@@ -1668,18 +1550,16 @@ test "a mark that only looks like an apostrophe counts" {
 
 test "a wrong answer is shared even if it was pasted with invisible marks" {
   with_server(() => {
-    Marked { report, paper, results } = mark("viti", ["wati", "\u{200f}wati.\u{200e}"])
-    expect report.json_at("flags")
-      == `[{"flag":1,"part":1,"answer":"wati","testers":2,"ruling":null}]`
-    expect paper.text_at("left_out.0.reason") == "unresolved_flag"
-    expect results[1].text_at("answers.0") == "\u{200f}wati.\u{200e}"
+    it = set_up(:closed, [word("viti", ["wati", "\u{200f}wati.\u{200e}"])])
+    expect it.is_held_back_by("wati")
+    expect it.result_of(it.di).text_at("answers.0") == "\u{200f}wati.\u{200e}"
   })
 }
 
 test "invisible marks don't make a right answer wrong, or a blank into an answer" {
   with_server(() => {
-    Marked { report, .. } = mark("vi\u{ad}ti", ["viti", "\u{feff}viti", "\u{200b}", "\u{200b}"])
-    expect report.int_at("measures.parts.0.solved_by") == 2 and report.json_at("flags") == "[]"
+    it = set_up(:closed, [word("vi\u{ad}ti", ["viti", "\u{feff}viti", "\u{200b}", "\u{200b}"])])
+    expect it.solved_by() == 2 and it.has_no_flags()
   })
 }
 
@@ -1687,81 +1567,49 @@ test "invisible marks don't make a right answer wrong, or a blank into an answer
 
 test "a wrong list is shared however it's spaced, and holds its puzzle back" {
   with_server(() => {
-    Marked { report, paper, results } = mark("1C, 2A, 3B", ["1A, 2C, 3B", "1a,2c ,3b"])
-    expect report.json_at("flags")
-      == `[{"flag":1,"part":1,"answer":"1a,2c,3b","testers":2,"ruling":null}]`
-    expect paper.text_at("left_out.0.reason") == "unresolved_flag"
-    expect results[1].text_at("answers.0") == "1a,2c ,3b"
+    it = set_up(:closed, [word("1C, 2A, 3B", ["1A, 2C, 3B", "1a,2c ,3b"])])
+    expect it.is_held_back_by("1a,2c,3b")
+    expect it.result_of(it.di).text_at("answers.0") == "1a,2c ,3b"
   })
 }
 
 test "an equation is right however it's spaced, even in a case-sensitive part" {
   with_server(() => {
-    Marked { report, paper, .. } =
-      mark("3 × 4 + 1 = 13; B", ["3×4+1=13;B", "3 ×4+ 1 =13 ; B."], is_case_sensitive: true)
-    expect report.int_at("measures.parts.0.solved_by") == 2 and report.json_at("flags") == "[]"
-    expect paper.json_at("selected.0.puzzle.parts.0.answers") == `["3 × 4 + 1 = 13; B"]`
+    it = set_up(:closed, [
+      word("3 × 4 + 1 = 13; B", ["3×4+1=13;B", "3 ×4+ 1 =13 ; B."], is_case_sensitive: true),
+    ])
+    expect it.solved_by() == 2 and it.has_no_flags()
+    expect it.answers_in_paper() == `["3 × 4 + 1 = 13; B"]`
   })
 }
 
 test "a list's marks count, and so do its other word breaks" {
   with_server(() => {
-    Marked { report, .. } = mark("ka na, mi", ["kana, mi", "ka na mi", "ka na; mi"])
-    expect report.int_at("measures.parts.0.solved_by") == 0 and report.json_at("flags") == "[]"
+    it = set_up(:closed, [word("ka na, mi", ["kana, mi", "ka na mi", "ka na; mi"])])
+    expect it.solved_by() == 0 and it.has_no_flags()
   })
 }
 
 // ## Accepted answers
 
-// A closed contest with three testers for a puzzle. Ann chairs it, and Bo wrote its puzzles.
-data Tested { ann: TestClient, testers: List<TestClient>, contest: Text, ids: List<Text> }
-
-data Given { answers: List<Text>, minutes: Int = 30 }
-
-// Each puzzle has a part for each of `answers`, and a list of results from Cy, Di and Ed.
-fn Tested.new(answers: [Str], puzzles: [List<Given>], minutes: Int = 180) -> Tested {
-  ann = sign_up("ann")
-  contest = create_contest(ann, minutes, testers: 3)
-  bo = enlist(ann, contest, "bo")
-  testers = ["cy", "di", "ed"].map(name => enlist(ann, contest, name))
-  parts = answers.map(it => json.object().put("question", "?").put("answers", [it]).finish())
-  body = puzzle_json("Words", "Greek", parts: "[{parts.join(",")}]")
-  ids = puzzles.map(_ => bo.post("{contest}/puzzles", body).text_at("id"))
-  start_testing(ann, contest)
-  for at, results in puzzles {
-    for i, given in results {
-      typed = given.answers.map(it => it[..])
-      expect is_saved(record(testers[i], contest, ids[at], typed, given.minutes))
-    }
-  }
-
-  close_testing(ann, contest)
-  Tested { ann, testers, contest, ids }
-}
-
-fn Tested.report(self, at: Int = 0) -> Reply { @ann.get("{@contest}/puzzles/{@ids[at]}/report") }
-fn Tested.paper(self) -> Reply { @ann.get("{@contest}/paper") }
-
 test "a paper shows an accepted answer as it was most often typed, whether or not it's final" {
   with_server(() => {
-    it = Tested(["x"; 4], [
-      [
-        Given { answers: ["λόγος", "straße.", "τῇ ἡμέρᾳ", "so..."] },
-        Given { answers: ["λόγος", "Straße", "τῇ ἡμέρᾳ", "so..."] },
-        Given { answers: ["ΛΌΓΟΣ", "x", "x", "x"] },
-      ],
-    ])
+    results: List<Given> = [
+      Given { answers: ["λόγος", "straße.", "τῇ ἡμέρᾳ", "so..."] },
+      Given { answers: ["λόγος", "Straße", "τῇ ἡμέρᾳ", "so..."] },
+      Given { answers: ["ΛΌΓΟΣ", "x", "x", "x"] },
+    ]
 
+    it = set_up(:closed, [Entry { parts: parts_json(["x"; 4]), results }])
     for i, compared in ["λόγοσ", "straße", "τῇ ἡμέρᾳ", "so.."] {
       expect it.report().text_at("flags.{i}.answer") == compared
-      expect is_saved(resolve(it.ann, it.contest, it.ids[0], "accepted", i + 1))
+      expect is_saved(resolve(it.ann, it.contest, it.id, "accepted", i + 1))
     }
 
-    proposed = it.paper()
-    expect is_saved(make_final(it.ann, it.contest, it.ids))
-    for paper in [proposed, it.paper()] {
+    for is_final in [false, true] {
+      if is_final { expect is_saved(make_final(it.ann, it.contest, it.ids)) }
       for part, typed in ["λόγος", "Straße", "τῇ ἡμέρᾳ", "so..."] {
-        expect paper.json_at("selected.0.puzzle.parts.{part}.answers") == json.encode(["x", typed])
+        expect it.answers_in_paper(part) == json.encode(["x", typed])
       }
     }
   })
@@ -1771,23 +1619,15 @@ test "a paper shows an accepted answer as it was most often typed, whether or no
 
 test "ignoring case doesn't take one word for another" {
   with_server(() => {
-    it = Tested(
-      ["ἡμέρᾳ", "in Maßen", "λόγος", "ᾠδή"],
-      [
-        [
-          Given { answers: ["ἡμέραι", "in Massen", "ΛΌΓΟΣ", "ᾨδή"] },
-          Given { answers: ["Ἡμέραι", "IN MAẞEN", "λόγος", "ᾠδή"] },
-        ],
-      ],
-    )
+    parts = parts_json(["ἡμέρᾳ", "in Maßen", "λόγος", "ᾠδή"])
+    results: List<Given> = [
+      Given { answers: ["ἡμέραι", "in Massen", "ΛΌΓΟΣ", "ᾨδή"] },
+      Given { answers: ["Ἡμέραι", "IN MAẞEN", "λόγος", "ᾠδή"] },
+    ]
 
-    report = it.report()
-    expect List.filled_by(4, part => report.int_at("measures.parts.{part}.solved_by"))
-      == [0, 1, 2, 2]
-    expect report.text_at("measures.level") == "medium"
-    expect report.json_at("flags")
-      == `[{"flag":1,"part":1,"answer":"ἡμέραι","testers":2,"ruling":null}]`
-    expect it.paper().text_at("left_out.0.reason") == "unresolved_flag"
+    it = set_up(:closed, [Entry { parts, results }])
+    expect List.filled_by(4, part => it.solved_by(part)) == [0, 1, 2, 2]
+    expect it.report().text_at("measures.level") == "medium" and it.is_held_back_by("ἡμέραι")
   })
 }
 
@@ -1797,23 +1637,23 @@ fn took(minutes: Int, answers: List<Text>) -> Given { Given { answers, minutes }
 
 test "a result that's all blank takes its puzzle's longest time, and can't alone qualify it" {
   with_server(() => {
-    puzzles: List<List<Given>> = [
+    results: List<List<Given>> = [
       [took(5, ["", ""]), took(5, ["", ""]), took(120, ["x", "x"])],
       [took(20, ["x", "x"]), took(30, ["x", "x"]), took(90, ["", ""])],
       [took(5, ["", "x"]), took(10, ["", "x"]), took(120, ["x", "x"])],
       [took(5, ["", ""]), took(8, [" ", "  "])],
     ]
 
-    it = Tested(["x", "x"], puzzles, minutes: 10)
+    entries = results.map(given => Entry { parts: parts_json(["x", "x"]), results: given })
+    it = set_up(:closed, entries, minutes: 10)
     for at, median in [120, 30, 10, 8] {
       expect it.report(at).int_at("measures.median_minutes") == median
-      result = it.testers[0].get("{it.contest}/assignments/{it.ids[at]}/result")
-      expect result.int_at("minutes") == puzzles[at][0].minutes
+      expect it.result_of(it.cy, at).int_at("minutes") == results[at][0].minutes
     }
 
     expect it.report(0).text_at("measures.level") == "hard"
     expect it.report(3).text_at("obstacle") == "too_few_results"
-    paper = it.paper()
+    paper = it.get("paper")
     expect paper.int_at("selected.size") == 1 and paper.text_at("selected.0.puzzle.id") == it.ids[2]
     expect List.filled_by(3, i => paper.text_at("left_out.{i}.reason"))
       == ["no_time_left", "no_time_left", "too_few_results"]

@@ -37,8 +37,18 @@ pub fn declare(writer: TestClient, contest: Str, languages: List<Text>) {
   expect is_saved(writer.put("{contest}/languages", body))
 }
 
-const pet_parts = `[{"question":"Translate: dog","answers":["mbwa"]},`
+pub const pet_parts = `[{"question":"Translate: dog","answers":["mbwa"]},`
   + `{"question":"Translate: paka","answers":["the cat","a cat"]}]`
+
+// A part for each of these answers.
+pub fn parts_json(answers: [Str], is_case_sensitive: Bool = false) -> Text {
+  parts = answers.map(answer => {
+    part = json.object().put("question", "?").put("answers", [answer])
+    if is_case_sensitive { part.put("is_case_sensitive", true).finish() } else { part.finish() }
+  })
+
+  "[{parts.join(",")}]"
+}
 
 pub fn puzzle_json(
   title: Str,
@@ -63,8 +73,10 @@ pub fn submit(
   language: Str,
   family: Str = "Bantu",
   topic: Str = "syntax",
+  parts: Str = pet_parts,
 ) -> Text {
-  created_id(author.post("{contest}/puzzles", puzzle_json(language, language, family, topic)))
+  body = puzzle_json(language, language, family, topic, parts)
+  created_id(author.post("{contest}/puzzles", body))
 }
 
 // `from` and `to` are contests' paths.

@@ -326,7 +326,7 @@ fn upgrade_unplanned_data() {
   stop_and_clear(server)
 }
 
-// Old and New are the contests of `Seasons` in src/main.tests.
+// Old and New are the contests of `past_and_next` in src/main.tests.
 fn upgrade_uncarried_data() {
   var server = start_on(uncarried_data)
   (ann, bo, cy) = (log_in("ann"), log_in("bo"), log_in("cy"))
