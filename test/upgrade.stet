@@ -304,7 +304,7 @@ fn upgrade_barred_data() {
   stop_and_clear(server)
 }
 
-// This contest has closed, with the eight puzzles of `Sample` in src/main.tests. But here
+// This contest has closed, with the eight puzzles of `Sample` in src/scenes/plans.tests. But here
 // every result for Cree and Dyirbal is all blank.
 fn upgrade_unplanned_data() {
   server = start_on(unplanned_data)
@@ -326,7 +326,7 @@ fn upgrade_unplanned_data() {
   stop_and_clear(server)
 }
 
-// Old and New are the contests of `past_and_next` in src/main.tests.
+// Old and New are the contests of `past_and_next` in src/scenes/carrying.tests.
 fn upgrade_uncarried_data() {
   var server = start_on(uncarried_data)
   (ann, bo, cy) = (log_in("ann"), log_in("bo"), log_in("cy"))

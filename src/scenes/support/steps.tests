@@ -143,3 +143,25 @@ pub fn resolve(
 pub fn make_final(chair: TestClient, contest: Str, puzzle_ids: List<Text>) -> Reply {
   chair.put("{contest}/paper/final", json.object().put("puzzles", puzzle_ids).finish())
 }
+
+// These are writes whose arguments `two_worlds` can't make up.
+pub fn try_editing(outsider: TestClient, contest: Str, id: Str) {
+  _ = outsider.put("{contest}/puzzles/{id}", puzzle_json("Pets", "Swahili"))
+  _ = outsider.delete("{contest}/puzzles/{id}")
+  _ = resolve(outsider, contest, id, "accepted")
+  _ = outsider.delete("{contest}/puzzles/{id}/flags/1/ruling")
+}
+
+// Sends a well-formed request to each route under /paper.
+pub fn try_shaping(client: TestClient, contest: Str, id: Str = "unknown") -> List<Reply> {
+  [
+    client.put("{contest}/paper/plan", json.object().put("pinned", [id]).finish()),
+    client.get("{contest}/paper/plan"),
+    make_final(client, contest, [id]),
+    client.delete("{contest}/paper/final"),
+    client.get("{contest}/paper/questions"),
+  ]
+}
+
+// The ways in which a tester loses a puzzle.
+pub type Exit = declines | declares_language | is_removed

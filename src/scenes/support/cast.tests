@@ -1,7 +1,7 @@
 // How a scene sets up its contest, unless setting one up is what it tests.
 import json
 import server/scenarios { Reply, TestClient, as_user }
-import ./contest { Phase }
+import /src/contest { Phase }
 import ./replies { is_saved }
 import ./steps {
   add_writer, close_testing, create_contest, declare, enlist, pet_parts, record, sign_up,
@@ -72,6 +72,10 @@ fn known_to(writer: Str, known: [(Str, Str)]) -> List<Text> {
   known.filter(it => it.0 == writer).map(it => "{it.1}")
 }
 
+pub fn Cast.result_of(self, tester: TestClient, at: Int = 0) -> Reply {
+  tester.get("{@contest}/assignments/{@ids[at]}/result")
+}
+
 // ## What the chair reads and sets
 
 pub fn Cast.get(self, route: Str) -> Reply { @ann.get("{@contest}/{route}") }
@@ -92,6 +96,11 @@ pub fn Cast.left_out(self, reason: Str) -> Text {
   paper = json.parse(@get("paper").body)
   found = paper.at("left_out").items().filter(it => it.at("reason").as_text() == reason)
   found.map(it => it.at("title").text()).join(" ")
+}
+
+// As JSON, for the paper's first puzzle.
+pub fn Cast.answers_in_paper(self, part: Int = 0) -> Text {
+  @get("paper").json_at("selected.0.puzzle.parts.{part}.answers")
 }
 
 pub fn Cast.set_minutes(self, minutes: Int) -> Reply {
