@@ -15,6 +15,8 @@ const unplanned_data = embed "unplanned_data/"  // in that of saved/0007
 const uncarried_data = embed "uncarried_data/"  // in that of saved/0008
 const folded_data = embed "folded_data/"        // in that of saved/0009
 
+const empty_plan = `{"count":null,"pinned":[],"barred":[]}`
+
 data Contest { title: Text, chair: web.Client, id: Text, puzzle_id: Text }
 
 fn contest_id(chair: web.Client, title: Str) -> Text {
@@ -310,7 +312,7 @@ fn upgrade_unplanned_data() {
   server = start_on(unplanned_data)
   Contest { chair, id, .. } = find(log_in("ann"), "eight puzzles")
   plan = read(chair, "/contests/{id}/paper/plan")
-  check(plan.root().json() == `{"count":null,"pinned":[],"barred":[]}`, "the plan isn't empty")
+  check(plan.root().json() == empty_plan, "the plan isn't empty")
 
   paper = read(chair, "/contests/{id}/paper")
   titles = paper.at("selected").items().map(it => it.at("puzzle").at("title").text())
@@ -454,6 +456,30 @@ fn check_final_papers(ann: web.Client) {
   find(ann, "reordered").check_final(["Second", "First"], 40)
 }
 
+// Until it's reopened, an outdated paper's contest allows just what any final paper's does.
+fn check_contest_of_outdated_paper(ann: web.Client) {
+  flagged = find(ann, "now flagged")
+  Contest { id, puzzle_id, .. } = flagged
+  check(read(ann, "/contests/{id}/paper/plan").root().json() == empty_plan, "the plan has changed")
+  report = read(ann, "/contests/{id}/puzzles/{puzzle_id}/report")
+  flags = `[{"flag":1,"part":1,"answer":"ἡμέραι","testers":2,"ruling":null}]`
+  check(report.at("flags").json() == flags, "the report lacks its unresolved flag")
+
+  changes: List<(Url, Text)> = [
+    ("/contests/{id}/puzzles/{puzzle_id}/flags/1/ruling", `{"verdict":"dismissed","reason":"No"}`),
+    ("/contests/{id}/paper/plan", empty_plan),
+    ("/contests/{id}/paper/final", json.object().put("puzzles", [puzzle_id]).finish()),
+  ]
+
+  for (path, body) in changes {
+    check(flagged.conflict("PUT", path, body) == "paper_is_final", "an outdated paper isn't final")
+  }
+
+  send(ann, "POST", "/contests", `{"title":"Next","minutes":180}`)
+  _ = carry(ann, id, puzzle_id, contest_id(ann, "Next"))
+  flagged.check_outdated()
+}
+
 fn reopen_outdated_papers(ann: web.Client) {
   too_long = find(ann, "now too long")
   send(ann, "DELETE", "/contests/{too_long.id}/paper/final")
@@ -482,6 +508,7 @@ fn upgrade_folded_data() {
     crash_and_restart(edit server)
   }
 
+  check_contest_of_outdated_paper(ann)
   reopen_outdated_papers(ann)
   find(ann, "two flags").rule(none)
   find(ann, "split").rule("accepted")

@@ -1,13 +1,13 @@
-// Signing up, with and without a code.
+// Signing up, with and without a code, and logging out.
 import json
 import tasks
 import server/scenarios {
-  Reply, anonymous, as_user, checkpoint, count_writes_containing, send_sigterm, set_disk_fault,
-  start,
+  Reply, anonymous, as_user, checkpoint, count_writes_containing, kill, send_sigterm,
+  set_disk_fault, start,
 }
 import /src/main { with_server }
 import ./support/replies { is_bad_code, is_conflict }
-import ./support/steps { sign_up }
+import ./support/steps { log_in, sign_up }
 
 with scenarios
 
@@ -129,5 +129,16 @@ test "a code of 16 bytes is long enough, however few its letters" {
   shortest = each("glottal-stop-027", "ʔʔʔʔʔʔʔʔ", "  glottal stop  ")
   scenarios.run(main.main, settings: ["JOIN_CODE={shortest}"], () => {
     expect is_bad_code(join_with("glottal stop")) and signs_in(join_with(shortest))
+  })
+}
+
+test "logging out ends just that token, even across a crash" {
+  with_server(() => {
+    sessions = [sign_up("ann"), log_in("ann")]
+    _ = sessions[0].post("/logout", "")
+    expect sessions.map(it => it.get("/contests").status()) == [401, 200]
+    kill()
+    start([])
+    expect sessions.map(it => it.get("/contests").status()) == [401, 200]
   })
 }

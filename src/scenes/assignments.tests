@@ -51,6 +51,17 @@ test "nobody tests a language that's a piece of a name, whether it's theirs or t
   })
 }
 
+test "full-width brackets don't divide a name, and only the last of two matching names is shown" {
+  with_server(() => {
+    entries = ["粵語", "Võro"].map(language => Entry { language })
+    known = [("cy", "中文（粵語）"), ("di", "中文(粵語)"), ("ed", "Võro"), ("ed", "Voro")]
+    Cast { testers, contest, ids, .. } = set_up(:testing, entries, testers: 3, known: known)
+    expect testers[2].get("{contest}/languages").json_at("languages") == `["Voro"]`
+    expect ids.map(id => testers.filter(it => is_testing(it, contest, id)).map(it => it.name))
+      == [["cy", "ed"], ["cy", "di"]]
+  })
+}
+
 test "a tester sees the questions, and neither the author nor the answers" {
   with_server(() => {
     Cast { cy, contest, id, .. } = set_up(:testing)

@@ -116,3 +116,10 @@ test "ignoring case doesn't take one word for another" {
     expect it.report().text_at("measures.level") == "medium" and it.is_held_back_by("ἡμέραι")
   })
 }
+
+test "where case is ignored, I is the capital of i and not of the dotless ı" {
+  with_server(() => {
+    it = set_up(:closed, [word("ılık", ["ILIK", "ilik", "ılık."])])
+    expect it.solved_by() == 1 and it.is_held_back_by("ilik")
+  })
+}

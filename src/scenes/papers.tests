@@ -59,6 +59,36 @@ test "the paper mixes topics, levels and families" {
   })
 }
 
+test "a family's name matches in any case, but has no pieces" {
+  with_server(() => {
+    entries = [("Zulu", "Bantu", 5), ("Xhosa", "BANTU", 4), ("Swati", "Bantu (Nguni)", 1)].map(
+      ((language, family, enjoyment)) => {
+        Entry { language, family, results: List.filled(2, Given { enjoyment }) }
+      }
+    )
+
+    it = set_up(:closed, entries, minutes: 60, testers: 3)
+    expect it.selected() == "Zulu Swati in 60" and it.left_out("no_time_left") == "Xhosa"
+  })
+}
+
+test "a puzzle with one right result and one blank is measured on both, and selected while it fits" {
+  with_server(() => {
+    results: List<Given> = [
+      Given { answers: ["x"], minutes: 20, difficulty: 2, enjoyment: 5 },
+      Given { answers: ["."], minutes: 50, difficulty: 5, enjoyment: 2 },
+    ]
+
+    it = set_up(:closed, [Entry { parts: parts_json(["x"]), results }], minutes: 35, testers: 3)
+    expected = `{"results":2,"measures":{"median_minutes":35,"level":"medium",`
+      + `"mean_difficulty_rating":3.5,"mean_enjoyment_rating":3.5,`
+      + `"parts":[{"part":1,"solved_by":1,"percent_missed":50,"level":"medium"}]},`
+      + `"flags":[],"obstacle":null}`
+    expect it.report().body == expected and it.selected() == "Swahili in 35"
+    expect is_saved(it.set_minutes(34)) and it.left_out("no_time_left") == "Swahili"
+  })
+}
+
 test "a puzzle that only one tester finished is left out" {
   with_server(() => {
     it = set_up(:closed, [Entry { results: [Given {}] }])

@@ -127,6 +127,24 @@ test "after closing, the chair dismisses, accepts or reopens a flag" {
   })
 }
 
+test "a ruling needs a known verdict, and a reason of up to 2,000 bytes" {
+  with_server(() => {
+    results = ["ILIK", "ilik", "ılık."].map(typed => Given { answers: [typed] })
+    it = set_up(:closed, [Entry { parts: parts_json(["ılık"]), results }])
+    Cast { ann, bo, contest, id, .. } = it
+    longest = "\u{e9}".repeat(1_000)
+    expect resolve(ann, contest, id, "maybe").status() == 400
+    for bad in ["   ", "{longest}a"] {
+      expect resolve(ann, contest, id, "dismissed", reason: bad).status() == 400
+    }
+
+    expect it.left_out("unresolved_flag") == "Swahili"
+    expect is_saved(resolve(ann, contest, id, "dismissed", reason: longest))
+    expect bo.get("{contest}/puzzles/{id}/report").text_at("flags.0.ruling.reason") == longest
+    expect it.selected() == "Swahili in 30"
+  })
+}
+
 // ## The median time
 
 fn took(minutes: Int, answers: List<Text>) -> Given { Given { answers, minutes } }

@@ -17,7 +17,12 @@ pub data Entry {
   results: List<Given> = [],
 }
 
-pub data Given { answers: List<Text> = ["mbwa", "the cat"], minutes: Int = 30, enjoyment: Int = 4 }
+pub data Given {
+  answers: List<Text> = ["mbwa", "the cat"],
+  minutes: Int = 30,
+  difficulty: Int = 2,
+  enjoyment: Int = 4,
+}
 
 // If Ann writes the puzzles, Bo never signs up. `two_worlds` tries each word of a scene in every
 // route, and one more member is enough to take it past its limits.
@@ -57,15 +62,17 @@ pub fn set_up(
 
   if phase != :collecting { start_testing(ann, contest) }
   for at, entry in entries {
-    for i, given in entry.results {
-      typed = given.answers.map(it => it[..])
-      expect is_saved(record(enlisted[i], contest, ids[at], typed, given.minutes, given.enjoyment))
-    }
+    for i, given in entry.results { given.record_as(enlisted[i], contest, ids[at]) }
   }
 
   if phase == :closed { close_testing(ann, contest) }
   (cy, di, id) = (enlisted[0], enlisted[1], ids.first() else "")
   Cast { ann, bo, cy, di, testers: enlisted, contest, ids, id }
+}
+
+fn Given.record_as(self, tester: TestClient, contest: Str, id: Str) {
+  typed = @answers.map(it => it[..])
+  expect is_saved(record(tester, contest, id, typed, @minutes, @difficulty, @enjoyment))
 }
 
 fn known_to(writer: Str, known: [(Str, Str)]) -> List<Text> {

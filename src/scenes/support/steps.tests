@@ -119,12 +119,13 @@ pub fn record(
   puzzle_id: Str,
   answers: [Str] = ["mbwa", "the cat"],
   minutes: Int = 30,
+  difficulty: Int = 2,
   enjoyment: Int = 4,
 ) -> Reply {
   body = json.object()
     .put("answers", answers.map(answer => "{answer}"))
     .put("minutes", minutes)
-    .put("difficulty", 2)
+    .put("difficulty", difficulty)
     .put("enjoyment", enjoyment)
   tester.put("{contest}/assignments/{puzzle_id}/result", body.finish())
 }
@@ -135,8 +136,10 @@ pub fn resolve(
   puzzle_id: Str,
   verdict: Str,
   flag: Int = 1,
+  reason: Text? = none,
 ) -> Reply {
-  body = json.object().put("verdict", verdict).put("reason", "{chair.name} has checked it")
+  body =
+    json.object().put("verdict", verdict).put("reason", reason else "{chair.name} has checked it")
   chair.put("{contest}/puzzles/{puzzle_id}/flags/{flag}/ruling", body.finish())
 }
 
