@@ -289,11 +289,10 @@ pub fn State.proposal(self, viewer: Viewer) -> Proposal {
 
   (all, plan, minutes) = (@all_findings(viewer), @plan(viewer), viewer.contest.minutes)
   (contest_id, revision) = (viewer.contest_id, @revision(viewer.contest_id))
-  mix = paper.best_mix(all, minutes, plan)
-  positions = paper.select(all, minutes, plan, mix.positions) catch shortfall {
+  lineup = paper.propose(all, minutes, plan) catch shortfall {
     return Proposal { contest_id, revision, proposed: :unmet(shortfall) }
   }
 
-  puzzle_ids = positions.map(at => all[at].puzzle_id)
-  Proposal { contest_id, revision, proposed: :met(puzzle_ids, mix.is_best) }
+  puzzle_ids = lineup.positions.map(at => all[at].puzzle_id)
+  Proposal { contest_id, revision, proposed: :met(puzzle_ids, lineup.is_best_mix) }
 }

@@ -6,8 +6,22 @@ import ./languages
 import ./mix { Candidate, Mix }
 import ./plan { Plan }
 
+// A paper's puzzles in order, by their positions among all of the contest's.
+pub data Lineup { positions: List<Size>, is_best_mix: Bool }
+
+// The paper that the chair is shown while none is final, and the only one that can be made final.
+pub fn propose(puzzles: [Findings], minutes: Minutes, plan: Plan) -> Lineup {
+  claim if succeeds { is_full_paper(puzzles, minutes, plan, result.positions) }
+  claim if fails and puzzles.all_distinct(it => it.puzzle_id) {
+    not can_be_met(puzzles, minutes, plan)
+  }
+
+  best = best_mix(puzzles, minutes, plan)
+  Lineup { positions: select(puzzles, minutes, plan, best.positions), is_best_mix: best.is_best }
+}
+
 // The puzzles that `select` should prefer.
-pub fn best_mix(puzzles: [Findings], minutes: Minutes, plan: Plan) -> Mix {
+fn best_mix(puzzles: [Findings], minutes: Minutes, plan: Plan) -> Mix {
   positions = eligible_positions(puzzles, plan)
   var candidates = List<Candidate>(), families = Map<Text, Size>()
   for at in positions {
@@ -176,47 +190,7 @@ fn Selection.offer(edit self, at: Size, findings: Findings) {
   }
 }
 
-// An upgrade can change the findings under a final paper, whose puzzles have these ids.
-pub fn is_outdated(puzzles: [Findings], minutes: Minutes, plan: Plan, ids: [Text]) -> Bool {
-  claim result == not still_stands(puzzles, minutes, plan, ids)
-
-  var half_minutes_left = 2 * minutes
-  for done, it in puzzles {
-    invariant half_minutes_left == 2 * minutes - twice_total_of_ids(puzzles[..done], ids)
-
-    if not ids.has(it.puzzle_id) { continue }
-    if it.obstacle() is not none { return true }
-    half_minutes_left -= it.median_half_minutes()
-  }
-
-  if half_minutes_left < 0 { return true }
-  plan.count is none and puzzles.any(it => {
-    not ids.has(it.puzzle_id)
-      and not plan.barred.has(it.puzzle_id)
-      and it.obstacle() is none
-      and it.median_half_minutes() <= half_minutes_left
-  })
-}
-
 // ## Terms for claims
-
-// The puzzles with these ids all qualify and fit. Without a count, no other could be added.
-pub spec fn still_stands(puzzles: [Findings], minutes: Int, plan: Plan, ids: [Text]) -> Bool {
-  total = twice_total_of_ids(puzzles, ids)
-  total <= 2 * minutes and every it in puzzles {
-    if ids.has(it.puzzle_id) {
-      it.is_selectable()
-    } else if plan.count is none and it.is_selectable() and not plan.barred.has(it.puzzle_id) {
-      total + it.twice_median() > 2 * minutes
-    } else {
-      true
-    }
-  }
-}
-
-spec fn twice_total_of_ids(puzzles: [Findings], ids: [Text]) -> Int {
-  puzzles.sum(it => if ids.has(it.puzzle_id) { it.twice_median() } else { 0 })
-}
 
 pub spec fn is_eligible(puzzles: [Findings], plan: Plan, at: Int) -> Bool {
   0 <= at < puzzles.size
@@ -232,6 +206,22 @@ pub spec fn is_paper(puzzles: [Findings], plan: Plan, positions: [Size]) -> Bool
       any at in positions { puzzles[at].puzzle_id == id }
     })
     and if plan.count is some(count) { positions.size == count }
+}
+
+// It also fits. Without a count, no puzzle is left out that could have been added.
+pub spec fn is_full_paper(
+  puzzles: [Findings],
+  minutes: Int,
+  plan: Plan,
+  positions: [Size],
+) -> Bool {
+  is_paper(puzzles, plan, positions)
+    and twice_total(puzzles, positions) <= 2 * minutes
+    and every at in 0..puzzles.size {
+      if plan.count is none and is_eligible(puzzles, plan, at) and not positions.has(at) {
+        twice_total(puzzles, positions) + puzzles[at].twice_median() > 2 * minutes
+      }
+    }
 }
 
 pub spec fn twice_total(puzzles: [Findings], positions: [Size]) -> Int {

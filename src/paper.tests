@@ -1,3 +1,4 @@
+import ./final_paper { is_outdated }
 import ./findings { Ruling }
 import ./plan { PuzzleCount }
 import ./samples { crowded_findings, findings_of }

@@ -8,6 +8,7 @@ import server/http { SignedIn }
 import server/saved_state { Tx }
 import server/store
 import ./contest { Contest, Minutes, Phase, TesterCount, Title, Writer }
+import ./final_paper { FinalPaper }
 import ./findings {
   Findings, Flag, Ruling, Verdict, are_current_keys, current_keys, has_become, has_verdict,
   standing_rulings, twice_median_of,
@@ -27,10 +28,6 @@ data Submission { author_id: Text, puzzle: Frozen<Puzzle>, carried_from: (Text, 
 // A trial is kept after it ends, so that its tester isn't given the same puzzle again. If they were
 // removed from the contest, any result stays, and if it was withdrawn, there's none.
 type Trial = assigned | withdrawn | removed
-
-// A final paper's puzzles, in the chair's order. The rest of what it shows is worked out from rows
-// that only an upgrade can change while it's final.
-pub data FinalPaper { puzzle_ids: PuzzleIds, is_best_mix: Bool }
 
 // If it `is_former`, the ruling was saved by an earlier version, with the key that its answer had
 // then.

@@ -4,11 +4,11 @@ import error
 import json { Json }
 import server/http { Request, Response, SignedIn }
 import server/verbs { Verbs }
+import /src/final_paper
 import /src/findings { Findings, Level }
-import /src/mix { Mix }
-import /src/paper
+import /src/paper { Lineup }
 import /src/plan { Plan, PuzzleIds }
-import /src/state { FinalPaper, State, Viewer, database, findings_speak_for_rows }
+import /src/state { State, Viewer, database, findings_speak_for_rows }
 import ./puzzles { PuzzleView }
 
 pub fn add_routes(edit router: http.Router<Text>) {
@@ -74,10 +74,10 @@ data LeftOut { id: Text, title: Text, reason: Reason }
 type Reason = barred | too_few_results | unresolved_flag | no_time_left | no_place_left
 
 fn show(caller: SignedIn<Text>, request: Request, contest: Str) -> Paper {
-  database.read(request, state => propose(state, state.viewer(caller, contest)))
+  database.read(request, state => chairs_copy(state, state.viewer(caller, contest)))
 }
 
-fn propose(state: State, viewer: Viewer) -> Paper {
+fn chairs_copy(state: State, viewer: Viewer) -> Paper {
   claim if succeeds { viewer.is_chair() and viewer.contest.phase == :closed }
   claim if succeeds {
     every it in result.selected { state.is_cleared(viewer.contest_id, it.puzzle.id) }
@@ -97,7 +97,7 @@ fn propose(state: State, viewer: Viewer) -> Paper {
   claim if fails and viewer.is_chair() and viewer.contest.phase == :closed {
     not paper.can_be_met(state.all_findings(viewer), viewer.contest.minutes, state.plan(viewer))
       or (state.final_paper(viewer) is some(saved)
-        and not paper.still_stands(
+        and not final_paper.still_stands(
           state.all_findings(viewer),
           viewer.contest.minutes,
           state.plan(viewer),
@@ -131,22 +131,10 @@ fn propose(state: State, viewer: Viewer) -> Paper {
 
   (minutes, plan) = (viewer.contest.minutes, state.plan(viewer))
   final = state.final_paper(viewer)
-  if final is some(saved) and paper.is_outdated(all, minutes, plan, saved.puzzle_ids) {
-    fail error.conflict("An upgrade has outdated the paper, so reopen it.", code: "paper_outdated")
+  Lineup { positions, is_best_mix } = match final {
+    some(saved) => saved.lineup(all, minutes, plan)
+    none => paper.propose(all, minutes, plan) catch shortfall { fail shortfall.refusal() }
   }
-
-  mix = if final is some(saved) { mix_of(saved, all) } else { paper.best_mix(all, minutes, plan) }
-  by_level = paper.select(all, minutes, plan, mix.positions) catch shortfall {
-    fail shortfall.refusal()
-  }
-
-  spec chosen = by_level
-
-  // A final paper goes through `select` too, so that it's never shown if it breaks a rule.
-  positions = if final is some(saved) { in_final_order(saved, all, by_level) } else { by_level }
-  prove paper.twice_total(all, positions) == paper.twice_total(all, chosen)
-  prove every at in chosen { positions.has(at) }
-  prove paper.is_paper(all, plan, positions)
 
   var left_out = List<LeftOut>()
   for at, findings in all {
@@ -161,32 +149,12 @@ fn propose(state: State, viewer: Viewer) -> Paper {
   Paper {
     minutes,
     total_median_minutes: selected.sum(it => it.median_minutes),
-    is_best_mix: mix.is_best,
+    is_best_mix,
     is_final: final is not none,
     selected,
     left_out,
   }
 }
-
-fn mix_of(final: FinalPaper, all: [Findings]) -> Mix {
-  positions = final.puzzle_ids.map(
-    id => Size(all.find_where(found => found.puzzle_id == id) else final_paper_is_broken())
-  )
-  Mix { positions, is_best: final.is_best_mix }
-}
-
-fn in_final_order(final: FinalPaper, all: [Findings], positions: [Size]) -> List<Size> {
-  claim is_permutation(result, positions)
-  claim paper.twice_total(all, result) == paper.twice_total(all, positions)
-  claim result.map(at => all[at].puzzle_id) == final.puzzle_ids
-
-  ordered =
-    positions.sorted_by(at => final.puzzle_ids.find(all[at].puzzle_id) else final_paper_is_broken())
-  if ordered.map(at => all[at].puzzle_id) != final.puzzle_ids { final_paper_is_broken() }
-  ordered
-}
-
-fn final_paper_is_broken() -> never { panic("a final paper that isn't outdated is selected again") }
 
 spec fn Paper.meets(self, plan: Plan) -> Bool {
   (every id in plan.pinned {
@@ -249,7 +217,7 @@ fn students_copy(state: State, viewer: Viewer) -> StudentsCopy {
     fail error.conflict("The paper isn't final.", code: "paper_not_final")
   }
 
-  selected = propose(state, viewer).selected
+  selected = chairs_copy(state, viewer).selected
   StudentsCopy {
     title: viewer.contest.title,
     minutes: viewer.contest.minutes,
