@@ -1,4 +1,6 @@
 // The names of languages and their families, and when two of them are the same.
+part upgrades/languages
+
 import unicode
 import server/store
 
@@ -6,7 +8,8 @@ pub type Name = Text
   where it.size <= 100 and not letters_of(it).is_empty(), "must be a name of up to 100 bytes"
 
 // Two names are the same if they have the same key. It errs toward a match, since missing one would
-// have someone test a language that they know. Keys are stored, so a change needs a migration.
+// have someone test a language that they know. Keys are stored, so a change needs a new version
+// in upgrades/languages.stet.
 pub fn key_of(name: Str) -> Text { with_plain_letters(letters_of(name)) }
 
 // The name's letters and digits, in lower case and without the accents that Unicode can take off.
@@ -85,40 +88,6 @@ pub fn keys_of(name: Str) -> List<Text> {
 // The languages that a writer knows, or that a puzzle is in. `names_by_key` has the names that are
 // shown, and `keys` has all that the given names stand for.
 pub type Languages { pub readonly names_by_key: Map<Text, Text>, pub readonly keys: Set<Text> }
-
-pub Languages is store.Row {
-  version = 4
-  fn upgrade(take old: LanguagesV3) -> Languages {
-    keys = Set.of(old.names_by_key.values().flat_map(name => keys_of(name)))
-    Languages { names_by_key: old.names_by_key, keys }
-  }
-}
-
-// It has no keys for its names' pieces.
-data LanguagesV3 { names_by_key: Map<Text, Text> }
-
-pub LanguagesV3 is store.Row {
-  version = 3
-  fn upgrade(take old: LanguagesV2) -> LanguagesV3 {
-    var names_by_key = Map<Text, Text>()
-    for key, name in old.names_by_key { names_by_key[with_plain_letters(key)] = name }
-    LanguagesV3 { names_by_key }
-  }
-}
-
-// Its keys may have letters that aren't plain.
-data LanguagesV2 { names_by_key: Map<Text, Text> }
-
-pub LanguagesV2 is store.Row {
-  version = 2
-  fn upgrade(take old: LanguagesV1) -> LanguagesV2 {
-    LanguagesV2 { names_by_key: old.names_by_key }
-  }
-}
-
-// Its keys are from `letters_of`.
-data LanguagesV1 { names_by_key: Map<Text, Text> }
-pub LanguagesV1 is store.Row
 
 pub fn Languages.new(names: [Name]) -> Languages {
   claim every name in names { result.names_by_key.has(key_of(name)) }

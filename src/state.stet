@@ -1,6 +1,6 @@
 // The stored data, and the rules that every change has to follow. The tables are private, so routes
 // read them only through access.stet, and edit them only through changes.stet.
-part access, assigning, changes, evidence, privacy
+part access, assigning, changes, evidence, privacy, upgrades/trials
 
 import error
 import random
