@@ -178,64 +178,6 @@ fn State.sheets_of(self, contest_id: Str, puzzle_id: Str) -> List<Frozen<Sheet>>
   keys.map(key => @sheets.get(key) else panic("each key has a row"))
 }
 
-fn State.rulings_of(
-  self,
-  contest_id: Str,
-  puzzle_id: Str,
-  sheets: [Frozen<Sheet>],
-) -> List<(Flag, Ruling)> {
-  proved require @are_saved_sheets(contest_id, puzzle_id, sheets)
-  claim every row in result {
-    @has_saved_verdict(contest_id, puzzle_id, row.0, row.1.verdict)
-  }
-
-  claim every flag: Flag {
-    every verdict: Verdict {
-      if @has_saved_verdict(contest_id, puzzle_id, flag, verdict) {
-        has_verdict(result, flag, verdict)
-      }
-    }
-  }
-
-  rows = @rulings.all().under((contest_id, puzzle_id)).to_list()
-  var now = Map<Int, Map<Text, Text>>()  // for each part that has a ruling
-  for (key, _) in rows {
-    invariant every part, keys in now { are_current_keys(keys, sheets, part) }
-
-    if not now.has(key.2) { now[key.2] = current_keys(sheets, key.2) }
-  }
-
-  flags = rows.map(((key, _)) => flag_of(key, now.get(key.2) else panic("its part was added")))
-  prove identical(@saved_sheets(contest_id, puzzle_id), sheets)
-  prove every i, row in rows {
-    row.0.0 == contest_id
-      and row.0.1 == puzzle_id
-      and @rulings.row(row.0)?.verdict == row.1.verdict
-      and every flag: Flag { (flags[i] == flag) == is_about(row.0, flag, sheets) }
-  }
-
-  prove every key: RulingKey {
-    if key.0 == contest_id and key.1 == puzzle_id and @rulings.row(key) is not none {
-      any row in rows { row.0 == key }
-    }
-  }
-
-  var saved = List<(Flag, Ruling)>()
-  for done, (_, ruling) in rows {
-    invariant every row in saved {
-      @has_saved_verdict(contest_id, puzzle_id, row.0, row.1.verdict)
-    }
-
-    invariant every i in 0..done {
-      if flags[i] is some(flag) { has_verdict(saved, flag, rows[i].1.verdict) }
-    }
-
-    if flags[done] is some(flag) { saved.push((flag, ruling)) }
-  }
-
-  saved
-}
-
 pub fn State.all_findings(self, viewer: Viewer) -> List<Findings> {
   claim succeeds
     == (viewer.member_id == viewer.contest.chair_id and viewer.contest.phase == :closed)

@@ -285,11 +285,7 @@ pub fn State.set_ruling(
   if not (1 <= flag_number <= flags.size) { fail error.not_found() }
   @begin_revision(contest_id)
   flag = flags[flag_number - 1]
-  now = current_keys(findings.sheets, flag.part)
-  for key in @rulings.all().under((contest_id, puzzle_id, flag.part)).keys() {
-    if flag_of(key, now) == flag { @rulings.remove(key) }
-  }
-
+  @remove_rulings(contest_id, puzzle_id, findings.sheets, flag)
   if ruling is some(given) {
     answer = RuledAnswer { key: flag.answer, is_former: false }
     @rulings.put((contest_id, puzzle_id, flag.part, answer), given)

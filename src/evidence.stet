@@ -32,15 +32,6 @@ spec fn State.saved_sheets(self, contest_id: Str, puzzle_id: Str) -> [Frozen<She
   @sheets.keys_in(:under((contest_id, puzzle_id))).filter_map(key => @sheets.row(key))
 }
 
-spec fn is_about(key: RulingKey, flag: Flag, sheets: [Frozen<Sheet>]) -> Bool {
-  key.2 == flag.part
-    and if key.3.is_former {
-      has_become(sheets, flag.part, former_key_of(key.3.key), flag.answer)
-    } else {
-      key.3.key == flag.answer
-    }
-}
-
 // The findings have the saved puzzle and all of its results, and resolve just the flags whose saved
 // rulings agree.
 pub spec fn State.is_source_of(self, contest_id: Str, found: Findings) -> Bool {

@@ -79,96 +79,7 @@ pub fn Findings.tally(self, part: Size) -> Map<Text, Int> {
 
 fn Findings.is_listed(self, part: Int, answer: Str) -> Bool { @puzzle.parts[part].lists(answer) }
 
-// ## Rulings
-
-// For each key that the answers to a part had before an upgrade, the one that they all have now. It
-// leaves out those that no longer all match.
-pub fn current_keys(sheets: [Frozen<Sheet>], part: Int) -> Map<Text, Text> {
-  claim are_current_keys(result, sheets, part)
-
-  var keys = Map<Text, Text>(), split = Set<Text>()
-  for done, sheet in sheets {
-    invariant every former, key in keys {
-      any i in 0..done {
-        sheets[i].had_key(part, former) and sheets[i].answers[part].key == key
-      }
-    }
-
-    invariant every former in split {
-      keys.has(former) and any i in 0..done {
-        sheets[i].had_key(part, former) and keys.get(former) != sheets[i].answers[part].key
-      }
-    }
-
-    invariant every i in 0..done {
-      every former: Text {
-        if sheets[i].had_key(part, former) {
-          split.has(former) or keys.get(former) == sheets[i].answers[part].key
-        }
-      }
-    }
-
-    answer = sheet.answers[part]
-    if keys.get_or_insert(answer.former_key(), answer.key) != answer.key {
-      split.add(answer.former_key())
-    }
-  }
-
-  keys.retain((former, _) => not split.has(former))
-  keys
-}
-
-pub spec fn are_current_keys(keys: Map<Text, Text>, sheets: [Frozen<Sheet>], part: Int) -> Bool {
-  every former: Text, key: Text {
-    (keys.get(former) == key) == has_become(sheets, part, former, key)
-  }
-}
-
-// Some answers to the part had the `former` key, and they all have this one now.
-pub spec fn has_become(sheets: [Frozen<Sheet>], part: Int, former: Str, key: Str) -> Bool {
-  (any sheet in sheets { sheet.had_key(part, former) }) and every sheet in sheets {
-    if sheet.had_key(part, former) { sheet.answers[part].key == key }
-  }
-}
-
-// One ruling for each flag whose `saved` rulings agree, unless its answer is one of the author's.
-pub fn standing_rulings(puzzle: Puzzle, saved: [(Flag, Ruling)]) -> Map<Flag, Ruling> {
-  claim every flag: Flag {
-    result.has(flag)
-      == (has_verdict(saved, flag, :accepted) != has_verdict(saved, flag, :dismissed)
-        and every right in puzzle.parts[flag.part].answers { right.key != flag.answer })
-  }
-
-  // A ruling is never made up, or moved to another answer.
-  claim every flag, ruling in result { saved.has((flag, ruling)) }
-
-  var standing = Map<Flag, Ruling>(), disputed = Set<Flag>()
-  for done, (flag, ruling) in saved {
-    invariant every seen, kept in standing {
-      saved.has((seen, kept)) and not puzzle.parts[seen.part].lists(seen.answer)
-    }
-
-    invariant every seen in disputed {
-      has_verdict(saved, seen, :accepted) and has_verdict(saved, seen, :dismissed)
-    }
-
-    invariant every i in 0..done {
-      puzzle.parts[saved[i].0.part].lists(saved[i].0.answer)
-        or disputed.has(saved[i].0)
-        or standing.get(saved[i].0)?.verdict == saved[i].1.verdict
-    }
-
-    if puzzle.parts[flag.part].lists(flag.answer) { continue }
-    if standing.get_or_insert(flag, ruling).verdict != ruling.verdict { disputed.add(flag) }
-  }
-
-  standing.retain((flag, _) => not disputed.has(flag))
-  standing
-}
-
-pub spec fn has_verdict(saved: [(Flag, Ruling)], flag: Flag, verdict: Verdict) -> Bool {
-  any row in saved { row.0 == flag and row.1.verdict == verdict }
-}
+// ## Accepted answers
 
 // The puzzle, with each accepted answer added to its part's.
 pub fn Findings.with_accepted_answers(self) -> Puzzle {

@@ -193,21 +193,3 @@ test "a part gains just its accepted answers, each as it was most often typed th
   expect findings.with_accepted_answers().parts.map(part => part.answers.map(it => it.typed))
     == expected
 }
-
-// ## Upgrades
-
-test "an old key leads to a new one exactly if all of its answers have that" (
-  given: List<(WordChoice, WordChoice)>,
-) {
-  sample = findings_of([""]).sheets[0]
-  sheets = given.map(((former, key)) => {
-    replaced_key: Text? = if former == key { none } else { "{former}" }
-    Frozen.of(Sheet { ..sample, answers: [Answer { typed: "", key: "{key}", replaced_key }] })
-  })
-
-  now = current_keys(sheets, 0)
-  for former in 0..3 {
-    keys = Set.of(given.filter(it => it.0 == former).map(it => "{it.1}")).keys()
-    expect now.get("{former}") == if keys.size == 1 { keys.first() } else { none }
-  }
-}

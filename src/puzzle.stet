@@ -45,10 +45,6 @@ pub spec fn Sheet.has_no_answer(self) -> Bool {
   every answer in @answers { answer.key == "" }
 }
 
-pub spec fn Sheet.had_key(self, part: Int, former: Str) -> Bool {
-  0 <= part < @answers.size and (@answers[part].replaced_key else @answers[part].key) == former
-}
-
 spec fn Answer.is_keyed_for(self, part: Part) -> Bool {
   if answer_key(@typed, part.is_case_sensitive) returns key { @key == key }
 }
@@ -76,13 +72,9 @@ pub fn KeyedPuzzle.new(take puzzle: Puzzle) -> KeyedPuzzle {
 
 pub type AnswerText = Text where it.size <= 500, "must be at most 500 bytes"
 
-// Two answers are the same if they have the same key, and a blank one's is empty. If the upgrade
-// to version 5 changed its key, it keeps the old one, by which its flag's ruling was saved.
-pub data Answer { typed: Text, key: Text, replaced_key: Text? = none }
-
-pub fn Answer.former_key(self) -> Str {
-  if @replaced_key is some(replaced) { replaced } else { @key }
-}
+// Two answers are the same if they have the same key, and a blank one's is empty. Marking never
+// uses the former key, which upgrades/answers.stet explains.
+pub data Answer { typed: Text, key: Text, former_key_if_changed: Text? = none }
 
 pub fn Answer.new(typed: Str, is_case_sensitive: Bool) -> Answer {
   Answer { typed, key: answer_key(typed, is_case_sensitive) }

@@ -1,6 +1,6 @@
 // The stored data, and the rules that every change has to follow. The tables are private, so routes
 // read them only through access.stet, and edit them only through changes.stet.
-part access, assigning, changes, evidence, privacy, upgrades/trials
+part access, assigning, changes, evidence, privacy, upgrades/rulings, upgrades/trials
 
 import error
 import random
@@ -9,10 +9,7 @@ import server/saved_state { Tx }
 import server/store
 import ./contest { Contest, Minutes, Phase, TesterCount, Title, Writer }
 import ./final_paper { FinalPaper }
-import ./findings {
-  Findings, Flag, Ruling, Verdict, are_current_keys, current_keys, has_become, has_verdict,
-  standing_rulings, twice_median_of,
-}
+import ./findings { Findings, Flag, Ruling, Verdict, twice_median_of }
 import ./languages { Languages }
 import ./paper { Shortfall }
 import ./plan { Plan, PuzzleIds }
@@ -30,11 +27,11 @@ data Submission { author_id: Text, puzzle: Frozen<Puzzle>, carried_from: (Text, 
 type Trial = assigned | withdrawn | removed
 
 // If it `is_former`, the ruling was saved by an earlier version, with the key that its answer had
-// then.
+// then. upgrades/rulings.stet says what becomes of it.
 data RuledAnswer { key: Text, is_former: Bool }
 RuledAnswer is Ordered
 
-// A contest, a puzzle, and a flag's part and answer, which `flag_of` reads.
+// A contest, a puzzle, and a flag's part and answer.
 type RulingKey = (Text, Text, Int, RuledAnswer)
 
 data ContestIndexes { chair: store.Index<Text> }
@@ -62,22 +59,6 @@ pub type State {
   plans: store.Table<Text, Plan> = store.Table(),               // by contest
   final_papers: store.Table<Text, FinalPaper> = store.Table(),  // by the same
   revisions: store.Table<Text, Int> = store.Table(),            // by the same, for `revision`
-}
-
-pub State is store.Tables { rulings as store.key_version(2, by: as_former) }
-
-fn as_former(old: (Text, Text, Int, Text)) -> RulingKey? {
-  (old.0, old.1, old.2, RuledAnswer { key: old.3, is_former: true })
-}
-
-// The flag that a ruling is about, given its part's `current_keys`. A former ruling follows its
-// flag's answers, so one flag can have several, and it's about none if they no longer all match.
-fn flag_of(key: RulingKey, now: Map<Text, Text>) -> Flag? {
-  (_, _, part, ruled) = key
-  Flag {
-    part,
-    answer: if ruled.is_former { try now.get(former_key_of(ruled.key)) } else { ruled.key },
-  }
 }
 
 pub const database = saved_state.Database<State>.new()

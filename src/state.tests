@@ -1,6 +1,7 @@
 // These tests break each rule in `State.rules` on purpose. The routes never do, so nothing else
 // would notice if a rule were weakened or removed.
 import ./puzzle { Part }
+import ./samples { findings_of }
 
 // Returns the rule that `user_id` would break by this edit, or "" if it's allowed.
 fn broken_rule(before: State, user_id: Str, make_edit: fn(edit State)) -> Text {
@@ -391,4 +392,27 @@ test "a paper is made final as it's proposed now, and not as it was when the req
   }
 
   expect state.make_final(tx, "c", ["q"], earlier) succeeds
+}
+
+// ## Former rulings
+
+type KeyChoice = Int where 0 <= it < 3
+
+test "a former key leads to a current one exactly if all of its answers have that" (
+  given: List<(KeyChoice, KeyChoice)>,
+) {
+  sample = findings_of([""]).sheets[0]
+  sheets = given.map(((former, key)) => {
+    former_key_if_changed: Text? = if former == key { none } else { "{former}" }
+    Frozen.of(Sheet {
+      ..sample,
+      answers: [Answer { typed: "", key: "{key}", former_key_if_changed }],
+    })
+  })
+
+  current_by_former = current_keys(sheets, 0)
+  for former in 0..3 {
+    keys = Set.of(given.filter(it => it.0 == former).map(it => "{it.1}")).keys()
+    expect current_by_former.get("{former}") == if keys.size == 1 { keys.first() } else { none }
+  }
 }

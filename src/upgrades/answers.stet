@@ -3,13 +3,14 @@ part of puzzle
 
 pub Answer is store.Row {
   version = 5
+  former_key_if_changed as "replaced_key"
   fn upgrade(take old: AnswerV4) -> Answer {
     // An answer doesn't say whether its part is case-sensitive. It is if folding would change the
     // old key. If not, then either case was ignored, or ignoring it makes no difference.
     decomposed = unicode.nfd(old.key)
     key = answer_key(old.typed, is_case_sensitive: unicode.fold_full(decomposed) != decomposed)
-    replaced_key: Text? = if key == old.key { none } else { old.key }
-    Answer { typed: old.typed, key, replaced_key }
+    former_key_if_changed: Text? = if key == old.key { none } else { old.key }
+    Answer { typed: old.typed, key, former_key_if_changed }
   }
 }
 
@@ -47,13 +48,26 @@ pub AnswerV2 is store.Row {
 data AnswerV1 { typed: Text, key: Text }
 pub AnswerV1 is store.Row
 
-// What a key that any earlier version saved had become by version 4, as `Answer.former_key` has it.
-pub fn former_key_of(saved: Str) -> Text { without_spaces_at_marks(saved_words(saved)) }
-
 // Like `plain_words`, but from a key that any version saved.
 fn saved_words(saved: Str) -> Text {
   if not saved.chars.any(c => is_invisible(c)) { return with_plain_apostrophes(saved) }
 
   // Its case is already settled, and if it ends in a full stop, that wasn't the final one.
   plain_words(if saved.ends_with(".") { "{saved}." } else { "{saved}" }, is_case_sensitive: true)
+}
+
+// ## Former keys
+
+// An answer's former key is the one that it had in version 4. It's kept for rulings.stet, since
+// that's all that ties an earlier version's ruling to the answers that it was about.
+pub fn Answer.former_key(self) -> Str {
+  if @former_key_if_changed is some(former) { former } else { @key }
+}
+
+// The former key of an answer that any of versions 1 to 4 saved with this key.
+pub fn former_key_of(saved: Str) -> Text { without_spaces_at_marks(saved_words(saved)) }
+
+pub spec fn Sheet.had_key(self, part: Int, former: Str) -> Bool {
+  0 <= part < @answers.size
+    and (@answers[part].former_key_if_changed else @answers[part].key) == former
 }
