@@ -40,6 +40,11 @@ fn Viewer.check_phase(self, phase: Phase) {
   }
 }
 
+fn Viewer.check_is_chair_after_closing(self) {
+  @check_is_chair()
+  @check_phase(:closed)
+}
+
 // ## Contests and their writers
 
 pub fn State.contests_of(
@@ -190,7 +195,7 @@ pub fn State.all_findings(self, viewer: Viewer) -> List<Findings> {
       and every found in result { @is_source_of(viewer.contest_id, found) }
   }
 
-  viewer.check_may_see_paper()
+  viewer.check_is_chair_after_closing()
   keys = @submissions.keys_in(:under(viewer.contest_id))
   all = keys.map(((_, id)) => @findings(viewer, id))
 
@@ -201,16 +206,11 @@ pub fn State.all_findings(self, viewer: Viewer) -> List<Findings> {
 
 // ## The paper
 
-fn Viewer.check_may_see_paper(self) {
-  @check_is_chair()
-  @check_phase(:closed)
-}
-
 pub fn State.plan(self, viewer: Viewer) -> Plan {
   claim succeeds == (viewer.is_chair() and viewer.contest.phase == :closed)
   claim if succeeds { result == (@plans.row(viewer.contest_id) else Plan {}) }
 
-  viewer.check_may_see_paper()
+  viewer.check_is_chair_after_closing()
   @plans.get(viewer.contest_id) else Plan {}
 }
 
@@ -218,7 +218,7 @@ pub fn State.final_paper(self, viewer: Viewer) -> FinalPaper? {
   claim succeeds == (viewer.is_chair() and viewer.contest.phase == :closed)
   claim if succeeds { result == @final_papers.row(viewer.contest_id) }
 
-  viewer.check_may_see_paper()
+  viewer.check_is_chair_after_closing()
   @final_papers.get(viewer.contest_id)
 }
 

@@ -139,9 +139,7 @@ pub fn State.carry_puzzle(
 
   claim not @differs_in(old self, from_id)
 
-  from = @admit(tx.user_id, from_id)
-  from.check_is_chair()
-  from.check_phase(:closed)
+  @admit(tx.user_id, from_id).check_is_chair_after_closing()
   source: (Text, Text) = (from_id, puzzle_id)
   original = error.found(@submissions.get(source))
 
@@ -298,7 +296,7 @@ pub fn State.set_ruling(
 pub fn State.set_plan(edit self, tx: Tx, contest_id: Str, plan: Plan) {
   claim if succeeds { @plans.row(contest_id) == plan }
 
-  @admit(tx.user_id, contest_id).check_may_see_paper()
+  @admit(tx.user_id, contest_id).check_is_chair_after_closing()
   if not (plan.pinned + plan.barred).all(id => @submissions.has((contest_id, id))) {
     fail error.bad_request("The plan names a puzzle that isn't here.", code: "no_such_puzzle")
   }
@@ -319,7 +317,7 @@ pub fn State.make_final(
   claim if succeeds { @final_papers.row(contest_id)?.puzzle_ids == puzzle_ids }
 
   viewer = @admit(tx.user_id, contest_id)
-  viewer.check_may_see_paper()
+  viewer.check_is_chair_after_closing()
   @check_not_final(contest_id)
   is_current = earlier.contest_id == contest_id and earlier.revision == @revision(contest_id)
   proposal = if is_current { earlier } else { @proposal(viewer) }
@@ -336,7 +334,7 @@ pub fn State.make_final(
 }
 
 pub fn State.reopen_paper(edit self, tx: Tx, contest_id: Str) {
-  @admit(tx.user_id, contest_id).check_may_see_paper()
+  @admit(tx.user_id, contest_id).check_is_chair_after_closing()
   @final_papers.remove(contest_id)
 }
 

@@ -2,7 +2,11 @@
 import ./puzzle { Answer, Puzzle, Rating, Sheet }
 
 // How many testers have to give a wrong answer for it to be flagged.
-const several = 2
+const min_testers_for_flag = 2
+
+// How many results a puzzle needs to be measured or selected. A lone result could never show a
+// shared wrong answer, and its measures would be its tester's own time and ratings.
+const min_results = 2
 
 // An accepted answer is right after all, and a dismissed one is just a tempting mistake.
 pub type Verdict = accepted | dismissed
@@ -18,6 +22,8 @@ pub data Findings {
   sheets: List<Frozen<Sheet>>,
   rulings: Map<Flag, Ruling>,
 } where every sheet in sheets { sheet.answers.size == puzzle.parts.size }
+
+pub fn Findings.has_enough_results(self) -> Bool { @sheets.size >= min_results }
 
 // ## Shared wrong answers
 
@@ -54,7 +60,7 @@ fn Findings.flags_of(self, part: Size) -> List<Flag> {
         == (flag.part == part and @is_shared_wrong_answer(flag) and not _rest.has(flag.answer))
     }
 
-    if times >= several and answer != "" and not @is_listed(part, answer) {
+    if times >= min_testers_for_flag and answer != "" and not @is_listed(part, answer) {
       flags.push(Flag { part, answer })
     }
   }
@@ -185,7 +191,7 @@ pub spec fn Findings.is_selectable(self) -> Bool {
 pub fn Findings.obstacle(self) -> Obstacle? {
   claim (result is none) == @is_selectable()
 
-  if @sheets.size < several or @sheets.all(sheet => sheet.is_blank()) { return :too_few_results }
+  if not @has_enough_results() or @sheets.all(sheet => sheet.is_blank()) { return :too_few_results }
   if @flags().any(flag => not @rulings.has(flag)) { return :unresolved_flag }
   none
 }

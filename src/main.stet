@@ -47,12 +47,12 @@ fn sign_in(request: http.SignInRequest) -> auth.SignIn<Text> {
 fn mend_contests() {
   // None that's found is skipped.
   claim if succeeds {
-    any State.contests_with_barred_testers(_) returned found {
+    any State.contests_with_known_language_trials(_) returned found {
       every id in found { mend_contest(id) returned _ }
     }
   }
 
-  contest_ids = database.state().contests_with_barred_testers()
+  contest_ids = database.state().contests_with_known_language_trials()
   for done, contest_id in contest_ids {
     invariant every id in contest_ids[..done] { mend_contest(id) returned _ }
 

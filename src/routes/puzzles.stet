@@ -1,11 +1,12 @@
 // The routes by which authors submit puzzles, and a chair carries one to another contest.
 import json { Json }
-import server/http { Created, Reply, Request, Response, SignedIn }
+import server/http { Request, Response, SignedIn }
 import server/verbs { Verbs }
 import /src/contest { Title }
 import /src/languages { Languages, Name }
 import /src/puzzle { Answer, AnswerText, KeyedPuzzle, Part, Puzzle, Topic, answer_key }
 import /src/state { database }
+import ./created
 
 pub fn add_routes(edit router: http.Router<Text>) {
   router.write("POST /contests/:contest/puzzles", submit)
@@ -53,12 +54,10 @@ fn NewPuzzle.to_puzzle(self) -> Puzzle {
   }
 }
 
-data NewId is Json { id: Text }
-
 fn submit(caller: SignedIn<Text>, request: Request, contest: Str, new: NewPuzzle) -> Response {
   submitted = KeyedPuzzle(new.to_puzzle())
   database.write(request, caller, (state, tx) => {
-    Created(NewId { id: state.submit_puzzle(edit tx, contest, submitted) }).respond()
+    created.with_id(state.submit_puzzle(edit tx, contest, submitted))
   })
 }
 
@@ -93,7 +92,7 @@ fn carry(
   destination: Destination,
 ) -> Response {
   database.write(request, caller, (state, tx) => {
-    Created(NewId { id: state.carry_puzzle(edit tx, contest, puzzle, destination.to) }).respond()
+    created.with_id(state.carry_puzzle(edit tx, contest, puzzle, destination.to))
   })
 }
 

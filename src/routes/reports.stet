@@ -55,8 +55,8 @@ fn report_of(findings: Findings) -> Report {
 }
 
 fn measures_of(findings: Findings) -> Measures? {
+  if not findings.has_enough_results() { return none }
   results = findings.sheets.size
-  if results < 2 { return none }  // One result's measures are its tester's own time and ratings.
   parts = List.filled_by(findings.puzzle.parts.size, part => {
     solved_by = findings.solved_by(part)
     percent_missed = (100 * (results - solved_by) + results / 2) / results

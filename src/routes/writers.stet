@@ -1,9 +1,10 @@
 // The routes for a contest's writers.
 import json { Json }
-import server/http { Created, Reply, Request, Response, SignedIn }
+import server/http { Request, Response, SignedIn }
 import server/verbs { Verbs }
 import /src/languages { Languages, Name }
 import /src/state { database }
+import ./created
 
 pub fn add_routes(edit router: http.Router<Text>) {
   router.write("POST /contests/:contest/writers", add)
@@ -14,11 +15,10 @@ pub fn add_routes(edit router: http.Router<Text>) {
 }
 
 data NewWriter is Json { name: Text }
-data NewId is Json { id: Text }
 
 fn add(caller: SignedIn<Text>, request: Request, contest: Str, new: NewWriter) -> Response {
   database.write(request, caller, (state, tx) => {
-    Created(NewId { id: state.add_writer(tx, contest, new.name) }).respond()
+    created.with_id(state.add_writer(tx, contest, new.name))
   })
 }
 

@@ -2,29 +2,29 @@
 // server starts, it takes each tester off any puzzle whose language they turn out to have declared.
 part of state
 
-pub fn State.contests_with_barred_testers(self) -> List<Text> {
+pub fn State.contests_with_known_language_trials(self) -> List<Text> {
   claim every key: (Text, Text, Text) {
-    if @is_barred(key) { result.has(key.0) }
+    if @is_known_language_trial(key) { result.has(key.0) }
   }
 
   ids = @contests.all().keys()
-  found = ids.filter(id => not @barred_trials(id).is_empty())
+  found = ids.filter(id => not @known_language_trials(id).is_empty())
   prove every key: (Text, Text, Text) {
-    if @is_barred(key) { ids.has(key.0) }
+    if @is_known_language_trial(key) { ids.has(key.0) }
   }
 
   found
 }
 
-spec fn State.is_barred(self, key: (Text, Text, Text)) -> Bool {
+spec fn State.is_known_language_trial(self, key: (Text, Text, Text)) -> Bool {
   @phase_of(key.0) == :testing
     and @trials.row(key) is some(:assigned | :removed)
     and @knows_language(key.0, key.1, key.2)
 }
 
-fn State.barred_trials(self, contest_id: Str) -> List<(Text, Text, Text)> {
+fn State.known_language_trials(self, contest_id: Str) -> List<(Text, Text, Text)> {
   claim every key: (Text, Text, Text) {
-    if key.0 == contest_id and @is_barred(key) { result.has(key) }
+    if key.0 == contest_id and @is_known_language_trial(key) { result.has(key) }
   }
 
   if @phase_of(contest_id) != :testing { return [] }
@@ -54,9 +54,9 @@ pub fn State.enforce_declarations(edit self, contest_id: Str) {
     if @differs_in(old self, id) { id == contest_id }
   }
 
-  barred = @barred_trials(contest_id)
-  for done, (_, puzzle_id, tester_id) in barred {
-    invariant every i in 0..done { @trials.row(barred[i]) is not some(:assigned | :removed) }
+  found = @known_language_trials(contest_id)
+  for done, (_, puzzle_id, tester_id) in found {
+    invariant every i in 0..done { @trials.row(found[i]) is not some(:assigned | :removed) }
 
     prove @phase_of(contest_id) == :testing and @knows_language(contest_id, puzzle_id, tester_id)
     @withdraw(contest_id, puzzle_id, tester_id)
