@@ -3,9 +3,10 @@
 // testers are tester1 and up.
 import exec
 import io
-import json { Json }
+import json
 import web
-import ./support/calls { carry, check, log_in, read, send, start }
+import ./support/calls { check, conflict, crash_and_restart, log_in, read, start, stop }
+import ./support/contests { Contest, Result }
 
 const old_data = embed "old_data/"              // in the layout of saved/0001
 const later_data = embed "later_data/"          // in that of saved/0004
@@ -17,42 +18,40 @@ const folded_data = embed "folded_data/"        // in that of saved/0009
 
 const empty_plan = `{"count":null,"pinned":[],"barred":[]}`
 
-data Contest { title: Text, chair: web.Client, id: Text, puzzle_id: Text }
+// A contest that was saved, with its first puzzle.
+data Saved { title: Text, contest: Contest, puzzle_id: Text }
 
-fn contest_id(chair: web.Client, title: Str) -> Text {
+fn find_contest(chair: web.Client, title: Str) -> Contest {
   list = read(chair, "/contests")
   found = list.at("contests").items().first_where(it => it.at("title").as_text() == title)
     else panic("a contest was lost")
-  found.at("id").text()
+  Contest { chair, id: found.at("id").text() }
 }
 
-fn find(chair: web.Client, title: Str) -> Contest {
-  id = contest_id(chair, title)
-  puzzle_id = read(chair, "/contests/{id}/puzzles").at("puzzles").item(0).at("id").text()
-  Contest { title, chair, id, puzzle_id }
+fn find(chair: web.Client, title: Str) -> Saved {
+  contest = find_contest(chair, title)
+  Saved { title, contest, puzzle_id: contest.puzzle_list().at("puzzles").item(0).at("id").text() }
 }
 
-fn Contest.advance(self, step: Str) { send(@chair, "POST", "/contests/{@id}/{step}") }
-
-fn Contest.record(self, tester: web.Client, answer: Str) {
-  body = json.object()
-    .put("answers", [answer])
-    .put("minutes", 30)
-    .put("difficulty", 3)
-    .put("enjoyment", 3)
-  send(tester, "PUT", "/contests/{@id}/assignments/{@puzzle_id}/result", body.finish())
+fn Saved.record(self, tester: web.Client, answer: Str) {
+  @contest.record(tester, @puzzle_id, Result { answers: [answer] })
 }
 
-// Rules on the first flag, or reopens it.
-fn Contest.rule(self, verdict: Str?) {
-  path: Url = "/contests/{@id}/puzzles/{@puzzle_id}/flags/1/ruling"
-  given = verdict else return send(@chair, "DELETE", path)
-  send(@chair, "PUT", path, json.object().put("verdict", given).put("reason", "Anew").finish())
+fn Saved.answers_of(self, tester: web.Client) -> Text {
+  read(tester, "/contests/{@contest.id}/assignments/{@puzzle_id}/result").at("answers").json()
 }
+
+fn Saved.is_tested_by(self, tester: web.Client) -> Bool {
+  @contest.assigned_ids(tester) == [@puzzle_id]
+}
+
+// These two are about the first flag.
+fn Saved.rule(self, verdict: Str) { @contest.rule(@puzzle_id, 1, verdict, "Anew") }
+fn Saved.reopen_flag(self) { @contest.reopen_flag(@puzzle_id, 1) }
 
 // Compares a summary of the report and the paper.
-fn Contest.shows(self, expected: Str) {
-  report = read(@chair, "/contests/{@id}/puzzles/{@puzzle_id}/report")
+fn Saved.shows(self, expected: Str) {
+  report = @contest.report(@puzzle_id)
   measures = report.at("measures")
   var summary = if measures.json() == "null" {
     "{report.at("results").int()} unmeasured; "
@@ -70,7 +69,7 @@ fn Contest.shows(self, expected: Str) {
     summary.add("; ")
   }
 
-  paper = read(@chair, "/contests/{@id}/paper")
+  paper = @contest.paper()
   for it in paper.at("left_out").items() { summary.add(it.at("reason").text()) }
   for it in paper.at("selected").items() {
     summary.add("selected {it.at("puzzle").at("parts").item(0).at("answers").json()}")
@@ -80,30 +79,21 @@ fn Contest.shows(self, expected: Str) {
   check(summary == expected, "a saved contest is marked wrongly")
 }
 
-// The error with which the chair is refused.
-fn Contest.conflict(self, method: Str, route: Url, body: Str = "") -> Text {
-  request = web.Request { method, body: :bytes("application/json", body) }
-  :response(reply) = @chair.send(route, request) else panic("no reply")
-  check(reply.status == 409, "a request wasn't refused")
-  json.parse(reply.body).at("error").text()
-}
-
 fn finish_open_contests(ann: web.Client) {
   (first, second) = (log_in("tester1"), log_in("tester2"))
 
   // The answer is ʻaʻole.
   collecting = find(ann, "collecting")
-  collecting.advance("start")
+  collecting.contest.start_testing()
   collecting.record(first, "'a'ole")
   collecting.record(second, "‘a’ole")
-  collecting.advance("close")
+  collecting.contest.close_testing()
   collecting.shows(`solved by 2; selected ["ʻaʻole"]`)
 
   testing = find(ann, "testing")
-  result = read(first, "/contests/{testing.id}/assignments/{testing.puzzle_id}/result")
-  check(result.at("answers").json() == `["‘aina"]`, "an answer isn't as it was typed")
+  check(testing.answers_of(first) == `["‘aina"]`, "an answer isn't as it was typed")
   testing.record(second, "ʻaina")
-  testing.advance("close")
+  testing.contest.close_testing()
   testing.shows("solved by 0; 2 gave 'aina; unresolved_flag")
 }
 
@@ -149,13 +139,8 @@ fn start_on(files: [(Str, [u8])]) -> exec.Child {
 }
 
 fn stop_and_clear(server: exec.Child) {
-  check(exec.stop(server, :term, 10s) is :exited(0), "the server didn't stop cleanly")
+  stop(server)
   io.remove_tree("data")
-}
-
-fn crash_and_restart(edit server: exec.Child) {
-  _ = exec.stop(server, :kill, 0s)
-  server = start()
 }
 
 // These answers' keys may have styled apostrophes. Two testers gave each flagged answer, and a
@@ -169,7 +154,7 @@ fn upgrade_old_data() {
   finish_open_contests(ann)
 
   // Reopening a flag removes all of its old rulings, and no others.
-  for title in ["both dismissed", "one ruling", "case-sensitive"] { find(ann, title).rule(none) }
+  for title in ["both dismissed", "one ruling", "case-sensitive"] { find(ann, title).reopen_flag() }
 
   // A new ruling replaces them all.
   for title in ["both accepted", "disputed"] { find(ann, title).rule("dismissed") }
@@ -188,17 +173,13 @@ fn upgrade_old_data() {
   stop_and_clear(server)
 }
 
-fn Contest.is_tested_by(self, tester: web.Client) -> Bool {
-  read(tester, "/contests/{@id}/assignments").at("assignments").items().count() == 1
-}
-
 // Both puzzles are in Maraʈhi. The first two testers solved them, though the first had declared
 // Marathi. The third came too late for a place.
 fn check_known_languages(ann: web.Client) {
   testing = find(ann, "known, testing")
   testers = List.filled_by(3, i => testing.is_tested_by(log_in("tester{i + 1}")))
   check(testers == [false, true, true], "a tester who knows the language wasn't replaced")
-  testing.advance("close")
+  testing.contest.close_testing()
   testing.shows("1 unmeasured; too_few_results")
 
   find(ann, "known, closed").shows(`solved by 2; selected ["hale"]`)
@@ -215,7 +196,7 @@ fn check_invisible_characters(ann: web.Client) {
   // "aina" and "aina._" were flagged, and the second was accepted.
   one_ruling = find(ann, "one ruling")
   one_ruling.shows(`solved by 4; 4 gave aina, accepted (Earlier); selected ["hale","aina"]`)
-  one_ruling.rule(none)
+  one_ruling.reopen_flag()
   one_ruling.shows("solved by 0; 4 gave aina; unresolved_flag")
 
   // "aina" was dismissed, and "aina_" accepted.
@@ -239,18 +220,17 @@ fn check_spaces_in_open_contests(ann: web.Client) {
 
   // Its part is case-sensitive.
   collecting = find(ann, "collecting")
-  collecting.advance("start")
+  collecting.contest.start_testing()
   collecting.record(first, "3×4+1=13;B")
   collecting.record(second, "3×4+1=13;b")
-  collecting.advance("close")
+  collecting.contest.close_testing()
   collecting.shows(`solved by 1; selected ["3 × 4 + 1 = 13; B"]`)
 
   // The answer is "1C, 2A, 3B".
   testing = find(ann, "testing")
-  result = read(first, "/contests/{testing.id}/assignments/{testing.puzzle_id}/result")
-  check(result.at("answers").json() == `["1A, 2C, 3B"]`, "an answer isn't as it was typed")
+  check(testing.answers_of(first) == `["1A, 2C, 3B"]`, "an answer isn't as it was typed")
   testing.record(second, "1a,2c ,3b")
-  testing.advance("close")
+  testing.contest.close_testing()
   testing.shows("solved by 0; 2 gave 1a,2c,3b; unresolved_flag")
 }
 
@@ -282,7 +262,7 @@ fn upgrade_spaced_data() {
   check_spaces_in_closed_contests(ann)
   check_spaces_in_open_contests(ann)
 
-  find(ann, "both dismissed").rule(none)
+  find(ann, "both dismissed").reopen_flag()
   find(ann, "disputed").rule("accepted")
   crash_and_restart(edit server)
   find(ann, "both dismissed").shows("solved by 0; 4 gave a,b; unresolved_flag")
@@ -296,10 +276,10 @@ fn upgrade_barred_data() {
   server = start_on(barred_data)
   (ann, bo, cy) = (log_in("ann"), log_in("bo"), log_in("cy"))
   for title in ["first", "second"] {
-    contest = find(ann, title)
-    check(not contest.is_tested_by(bo), "a tester who knows the language kept the puzzle")
-    check(contest.is_tested_by(cy), "another tester lost the puzzle")
-    listed = read(ann, "/contests/{contest.id}/puzzles")
+    saved = find(ann, title)
+    check(not saved.is_tested_by(bo), "a tester who knows the language kept the puzzle")
+    check(saved.is_tested_by(cy), "another tester lost the puzzle")
+    listed = saved.contest.puzzle_list()
     check(listed.at("puzzles").item(0).at("results").int() == 1, "just one result should be left")
   }
 
@@ -310,11 +290,10 @@ fn upgrade_barred_data() {
 // every result for Cree and Dyirbal is all blank.
 fn upgrade_unplanned_data() {
   server = start_on(unplanned_data)
-  Contest { chair, id, .. } = find(log_in("ann"), "eight puzzles")
-  plan = read(chair, "/contests/{id}/paper/plan")
-  check(plan.root().json() == empty_plan, "the plan isn't empty")
+  contest = find_contest(log_in("ann"), "eight puzzles")
+  check(contest.plan().root().json() == empty_plan, "the plan isn't empty")
 
-  paper = read(chair, "/contests/{id}/paper")
+  paper = contest.paper()
   titles = paper.at("selected").items().map(it => it.at("puzzle").at("title").text())
   check(titles.join(" ") == "Ainu Fijian Basque Ewe", "the paper has changed")
   check(paper.at("total_median_minutes").json() == "125.5", "the total has changed")
@@ -332,13 +311,14 @@ fn upgrade_unplanned_data() {
 fn upgrade_uncarried_data() {
   var server = start_on(uncarried_data)
   (ann, bo, cy) = (log_in("ann"), log_in("bo"), log_in("cy"))
-  (past, next) = (find(ann, "Old"), contest_id(ann, "New"))
-  id = carry(ann, past.id, past.puzzle_id, next)
+  (past, next) = (find(ann, "Old"), find_contest(ann, "New"))
+  id = past.contest.carry(past.puzzle_id, next)
   check(id != past.puzzle_id, "the copy's id isn't new")
   crash_and_restart(edit server)
 
-  path: Url = "/contests/{next}/puzzles/{id}"
-  (original, carried) = (read(bo, "/contests/{past.id}/puzzles/{past.puzzle_id}"), read(bo, path))
+  path: Url = "/contests/{next.id}/puzzles/{id}"
+  original = read(bo, "/contests/{past.contest.id}/puzzles/{past.puzzle_id}")
+  carried = read(bo, path)
   check(
     carried.root().json() == original.root().json().replace(past.puzzle_id, id),
     "the copy differs",
@@ -355,7 +335,7 @@ fn upgrade_uncarried_data() {
       .put("is_mine", is_mine)
       .put("testers", 0)
       .put("results", 0)
-    listed = read(reader, "/contests/{next}/puzzles")
+    listed = read(reader, "/contests/{next.id}/puzzles")
     check(listed.at("puzzles").json() == "[{line.finish()}]", "the copy is listed wrongly")
   }
 
@@ -368,27 +348,27 @@ fn upgrade_uncarried_data() {
 fn check_pieces_of_names(ann: web.Client) {
   (cy, di) = (log_in("cy"), log_in("di"))
   for title in ["piece declared", "piece of the puzzle"] {
-    contest = find(ann, title)
-    check(not contest.is_tested_by(cy), "a tester who knows the language kept the puzzle")
-    check(contest.is_tested_by(di), "another tester lost the puzzle")
-    contest.advance("close")
-    contest.shows("1 unmeasured; too_few_results")
+    saved = find(ann, title)
+    check(not saved.is_tested_by(cy), "a tester who knows the language kept the puzzle")
+    check(saved.is_tested_by(di), "another tester lost the puzzle")
+    saved.contest.close_testing()
+    saved.shows("1 unmeasured; too_few_results")
   }
 
   find(ann, "piece, closed").shows(`solved by 2; selected ["x"]`)
 }
 
 fn check_member_named_by_address(ann: web.Client) {
-  id = contest_id(ann, "piece, closed")
-  send(ann, "POST", "/contests/{id}/writers", `{"name":"BO@example.org"}`)
-  _ = read(log_in("bo@example.org"), "/contests/{id}")
+  contest = find_contest(ann, "piece, closed")
+  contest.add_writer("BO@example.org")
+  _ = read(log_in("bo@example.org"), "/contests/{contest.id}")
 }
 
 fn check_saved_answers(ann: web.Client) {
   // The answer is "Maße", and Cy gave "Masse".
   testing = find(ann, "testing")
   testing.record(log_in("di"), "MASSE")
-  testing.advance("close")
+  testing.contest.close_testing()
   testing.shows("solved by 0; 2 gave masse; unresolved_flag")
 
   // The answer is "straße".
@@ -402,29 +382,29 @@ fn check_saved_rulings(ann: web.Client) {
   // second.
   two = find(ann, "two flags")
   two.shows("solved by 3; 3 gave straße, accepted (Earlier); 2 gave maße; unresolved_flag")
-  report = read(ann, "/contests/{two.id}/puzzles/{two.puzzle_id}/report")
+  report = two.contest.report(two.puzzle_id)
   check(report.at("measures").at("parts").item(1).at("solved_by").int() == 0, "a ruling stayed")
 
   // They gave "Masse", "Masse" and "Maße", so the new flag has the very key that was ruled on.
   find(ann, "split").shows("solved by 0; 2 gave masse; unresolved_flag")
 
-  reordered =
-    read(ann, "/contests/{contest_id(ann, "reordered")}/paper").at("selected").item(1).json()
+  reordered = find_contest(ann, "reordered").paper().at("selected").item(1).json()
   check(reordered.contains(`"answers":["x","τῇ ἡμέρᾳ"]`), "a final paper misspells an answer")
 }
 
-fn Contest.check_outdated(self) {
-  paths: List<Url> = ["/contests/{@id}/paper", "/contests/{@id}/paper/questions"]
+fn Saved.check_outdated(self) {
+  Contest { chair, id } = @contest
+  paths: List<Url> = ["/contests/{id}/paper", "/contests/{id}/paper/questions"]
   for path in paths {
-    check(@conflict("GET", path) == "paper_outdated", "a paper isn't outdated")
+    check(conflict(chair, "GET", path) == "paper_outdated", "a paper isn't outdated")
   }
 
-  amending = @conflict("PATCH", "/contests/{@id}", `{"minutes":500}`)
+  amending = conflict(chair, "PATCH", "/contests/{id}", `{"minutes":500}`)
   check(amending == "paper_is_final", "an outdated paper isn't final")
 }
 
-fn Contest.check_final(self, titles: List<Text>, total_minutes: Int) {
-  paper = read(@chair, "/contests/{@id}/paper")
+fn Saved.check_final(self, titles: List<Text>, total_minutes: Int) {
+  paper = @contest.paper()
   check(paper.at("is_final").bool(), "a paper was reopened")
   check(paper.at("total_median_minutes").int() == total_minutes, "a final paper's total is wrong")
   shown = paper.at("selected").items().map(it => it.at("puzzle").at("title").text())
@@ -439,7 +419,7 @@ fn check_final_papers(ann: web.Client) {
   fits.check_final(["First"], 120)
   expected = `{"title":"still fits","minutes":180,"puzzles":[{"number":1,"title":"First",`
     + `"languages":["Swahili"],"statement":"The data","questions":["?"]}]}`
-  questions = read(ann, "/contests/{fits.id}/paper/questions")
+  questions = fits.contest.students_copy()
   check(questions.root().json() == expected, "the students' copy has changed")
 
   find(ann, "all blank").check_outdated()
@@ -459,9 +439,9 @@ fn check_final_papers(ann: web.Client) {
 // Until it's reopened, an outdated paper's contest allows just what any final paper's does.
 fn check_contest_of_outdated_paper(ann: web.Client) {
   flagged = find(ann, "now flagged")
-  Contest { id, puzzle_id, .. } = flagged
-  check(read(ann, "/contests/{id}/paper/plan").root().json() == empty_plan, "the plan has changed")
-  report = read(ann, "/contests/{id}/puzzles/{puzzle_id}/report")
+  (contest, id, puzzle_id) = (flagged.contest, flagged.contest.id, flagged.puzzle_id)
+  check(contest.plan().root().json() == empty_plan, "the plan has changed")
+  report = contest.report(puzzle_id)
   flags = `[{"flag":1,"part":1,"answer":"ἡμέραι","testers":2,"ruling":null}]`
   check(report.at("flags").json() == flags, "the report lacks its unresolved flag")
 
@@ -472,25 +452,23 @@ fn check_contest_of_outdated_paper(ann: web.Client) {
   ]
 
   for (path, body) in changes {
-    check(flagged.conflict("PUT", path, body) == "paper_is_final", "an outdated paper isn't final")
+    check(conflict(ann, "PUT", path, body) == "paper_is_final", "an outdated paper isn't final")
   }
 
-  send(ann, "POST", "/contests", `{"title":"Next","minutes":180}`)
-  _ = carry(ann, id, puzzle_id, contest_id(ann, "Next"))
+  _ = contest.carry(puzzle_id, Contest(ann, 180))
   flagged.check_outdated()
 }
 
 fn reopen_outdated_papers(ann: web.Client) {
   too_long = find(ann, "now too long")
-  send(ann, "DELETE", "/contests/{too_long.id}/paper/final")
+  too_long.contest.reopen_paper()
   too_long.shows("solved by 1; no_time_left")
 
   flagged = find(ann, "now flagged")
-  send(ann, "DELETE", "/contests/{flagged.id}/paper/final")
+  flagged.contest.reopen_paper()
   flagged.shows("solved by 0; 2 gave ἡμέραι; unresolved_flag")
   flagged.rule("dismissed")
-  body = json.object().put("puzzles", [flagged.puzzle_id]).finish()
-  send(ann, "PUT", "/contests/{flagged.id}/paper/final", body)
+  flagged.contest.make_final([flagged.puzzle_id])
   flagged.check_final(["First"], 30)
 }
 
@@ -510,7 +488,7 @@ fn upgrade_folded_data() {
 
   check_contest_of_outdated_paper(ann)
   reopen_outdated_papers(ann)
-  find(ann, "two flags").rule(none)
+  find(ann, "two flags").reopen_flag()
   find(ann, "split").rule("accepted")
   crash_and_restart(edit server)
   find(ann, "two flags").shows("solved by 0; 3 gave straße; 2 gave maße; unresolved_flag")

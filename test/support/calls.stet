@@ -1,4 +1,4 @@
-// How the scripts start the built server, and call it.
+// How the scripts start and stop the built server, and call it.
 import exec
 import json { Json }
 import settings
@@ -6,7 +6,7 @@ import web
 
 data Login is Json { name: Text, password: Text }
 data Joined is Json { token: Text }
-data Carried is Json { id: Text }
+data NewId is Json { id: Text }
 
 // Starts the server, and waits until it says that it's ready.
 pub fn start() -> exec.Child {
@@ -15,6 +15,15 @@ pub fn start() -> exec.Child {
   :started(server) = exec.start(program, options) else panic("the server didn't start")
   if Exec.stream(server, :output)?.next() is none { panic("the server didn't start") }
   server
+}
+
+pub fn stop(server: exec.Child) {
+  check(exec.stop(server, :term, 10s) is :exited(0), "the server didn't stop cleanly")
+}
+
+pub fn crash_and_restart(edit server: exec.Child) {
+  _ = exec.stop(server, :kill, 0s)
+  server = start()
 }
 
 pub fn check(is_true: Bool, what: Literal) {
@@ -41,12 +50,15 @@ pub fn read(client: web.Client, path: Url) -> json.Doc {
   json.parse(client.request(path, web.Request { max_body: 1 << 30 }).body)
 }
 
-// Returns the copy's id.
-pub fn carry(chair: web.Client, from_id: Str, puzzle_id: Str, to_id: Str) -> Text {
-  body = json.object().put("to", to_id).finish()
-  chair.post_json<Carried>("/contests/{from_id}/puzzles/{puzzle_id}/carry", body).id
+// Returns the id of what it made.
+pub fn create(client: web.Client, path: Url, body: Str) -> Text {
+  client.post_json<NewId>(path, body).id
 }
 
-pub fn selected_ids(paper: json.Doc) -> List<Text> {
-  paper.at("selected").items().map(it => it.at("puzzle").at("id").text())
+// Sends a request that has to get 409, and returns its error.
+pub fn conflict(client: web.Client, method: Str, path: Url, body: Str = "") -> Text {
+  request = web.Request { method, body: :bytes("application/json", body) }
+  :response(reply) = client.send(path, request) else panic("no reply")
+  check(reply.status == 409, "a request wasn't refused")
+  json.parse(reply.body).at("error").text()
 }
