@@ -1,20 +1,12 @@
-// Starts the built server on data that its earlier versions saved. Ann chairs each contest there
-// and wrote its one puzzle, of one part. Unless a test says otherwise, its answer is "hale" and its
-// testers are tester1 and up.
+// Starts the built server on data that its earlier versions saved. Each folder in saved_data/ is
+// named for its layout's number in saved/, and for what it's kept to test. Ann chairs every contest
+// in them, and each section below says what else its folder holds.
 import exec
 import io
 import json
 import web
 import ./support/calls { check, conflict, crash_and_restart, log_in, read, start, stop }
 import ./support/contests { Contest, Result }
-
-const old_data = embed "old_data/"              // in the layout of saved/0001
-const later_data = embed "later_data/"          // in that of saved/0004
-const barred_data = embed "barred_data/"        // in the same
-const spaced_data = embed "spaced_data/"        // in that of saved/0006
-const unplanned_data = embed "unplanned_data/"  // in that of saved/0007
-const uncarried_data = embed "uncarried_data/"  // in that of saved/0008
-const folded_data = embed "folded_data/"        // in that of saved/0009
 
 const empty_plan = `{"count":null,"pinned":[],"barred":[]}`
 
@@ -79,7 +71,14 @@ fn Saved.shows(self, expected: Str) {
   check(summary == expected, "a saved contest is marked wrongly")
 }
 
-fn finish_open_contests(ann: web.Client) {
+// ## Styled apostrophes
+
+// An answer's key may have a styled apostrophe. Ann wrote each contest's one puzzle, of one part,
+// and its testers are tester1 and up. Its answer is "hale" unless a check says otherwise. Two
+// testers gave each flagged answer, and a ruling's reason is "About" and that answer.
+const styled_apostrophes = embed "saved_data/0001_styled_apostrophes/"
+
+fn check_apostrophes_in_open_contests(ann: web.Client) {
   (first, second) = (log_in("tester1"), log_in("tester2"))
 
   // The answer is ʻaʻole.
@@ -97,7 +96,7 @@ fn finish_open_contests(ann: web.Client) {
   testing.shows("solved by 0; 2 gave 'aina; unresolved_flag")
 }
 
-fn read_closed_contests(ann: web.Client) {
+fn check_apostrophes_in_closed_contests(ann: web.Client) {
   // One tester gave 'aina, and one ‘aina.
   find(ann, "unflagged").shows("solved by 0; 2 gave 'aina; unresolved_flag")
 
@@ -143,15 +142,13 @@ fn stop_and_clear(server: exec.Child) {
   io.remove_tree("data")
 }
 
-// These answers' keys may have styled apostrophes. Two testers gave each flagged answer, and a
-// ruling's reason is "About" and that answer.
-fn upgrade_old_data() {
-  var server = start_on(old_data)
+fn upgrade_styled_apostrophes() {
+  var server = start_on(styled_apostrophes)
   ann = log_in("ann")
-  read_closed_contests(ann)
+  check_apostrophes_in_closed_contests(ann)
   crash_and_restart(edit server)
-  read_closed_contests(ann)
-  finish_open_contests(ann)
+  check_apostrophes_in_closed_contests(ann)
+  check_apostrophes_in_open_contests(ann)
 
   // Reopening a flag removes all of its old rulings, and no others.
   for title in ["both dismissed", "one ruling", "case-sensitive"] { find(ann, title).reopen_flag() }
@@ -172,6 +169,13 @@ fn upgrade_old_data() {
 
   stop_and_clear(server)
 }
+
+// ## Invisible characters and marked letters
+
+// An answer's key may have an invisible character, and a name's may have a letter such as ʈ. Ann
+// wrote each contest's one puzzle, of one part, and its testers are tester1 and up. Its answer is
+// "hale" unless a check says otherwise.
+const invisibles_and_marked_letters = embed "saved_data/0004_invisibles_and_marked_letters/"
 
 // Both puzzles are in Maraʈhi. The first two testers solved them, though the first had declared
 // Marathi. The third came too late for a place.
@@ -207,13 +211,39 @@ fn check_invisible_characters(ann: web.Client) {
   find(ann, "blank listed").shows("solved by 0; too_few_results")
 }
 
-fn upgrade_later_data() {
-  server = start_on(later_data)
+fn upgrade_invisibles_and_marked_letters() {
+  server = start_on(invisibles_and_marked_letters)
   ann = log_in("ann")
   check_known_languages(ann)
   check_invisible_characters(ann)
   stop_and_clear(server)
 }
+
+// ## Two contests to mend at one start
+
+// Both are in testing, and Ann wrote each one's puzzle, in Maraʈhi. Bo and Cy gave results for
+// each, though Bo had declared Marathi.
+const two_contests_to_mend = embed "saved_data/0004_two_contests_to_mend/"
+
+fn upgrade_two_contests_to_mend() {
+  server = start_on(two_contests_to_mend)
+  (ann, bo, cy) = (log_in("ann"), log_in("bo"), log_in("cy"))
+  for title in ["first", "second"] {
+    saved = find(ann, title)
+    check(not saved.is_tested_by(bo), "a tester who knows the language kept the puzzle")
+    check(saved.is_tested_by(cy), "another tester lost the puzzle")
+    listed = saved.contest.puzzle_list()
+    check(listed.at("puzzles").item(0).at("results").int() == 1, "just one result should be left")
+  }
+
+  stop_and_clear(server)
+}
+
+// ## Spaces at marks
+
+// An answer's key may have a space beside a mark such as a comma. Ann wrote each contest's one
+// puzzle, of one part, and its testers are tester1 and up.
+const spaces_at_marks = embed "saved_data/0006_spaces_at_marks/"
 
 fn check_spaces_in_open_contests(ann: web.Client) {
   (first, second) = (log_in("tester1"), log_in("tester2"))
@@ -255,9 +285,8 @@ fn check_spaces_in_closed_contests(ann: web.Client) {
   )
 }
 
-// These answers' keys may have a space beside a mark such as a comma.
-fn upgrade_spaced_data() {
-  var server = start_on(spaced_data)
+fn upgrade_spaces_at_marks() {
+  var server = start_on(spaces_at_marks)
   ann = log_in("ann")
   check_spaces_in_closed_contests(ann)
   check_spaces_in_open_contests(ann)
@@ -270,26 +299,14 @@ fn upgrade_spaced_data() {
   stop_and_clear(server)
 }
 
-// Both contests are in testing, and their puzzles are in Maraʈhi. Bo and Cy gave results for each,
-// though Bo had declared Marathi.
-fn upgrade_barred_data() {
-  server = start_on(barred_data)
-  (ann, bo, cy) = (log_in("ann"), log_in("bo"), log_in("cy"))
-  for title in ["first", "second"] {
-    saved = find(ann, title)
-    check(not saved.is_tested_by(bo), "a tester who knows the language kept the puzzle")
-    check(saved.is_tested_by(cy), "another tester lost the puzzle")
-    listed = saved.contest.puzzle_list()
-    check(listed.at("puzzles").item(0).at("results").int() == 1, "just one result should be left")
-  }
+// ## Before plans
 
-  stop_and_clear(server)
-}
+// The one contest has closed. Ann wrote its eight puzzles, which are like those of `Sample` in
+// src/scenes/plans.tests, except that every result for Cree and Dyirbal is all blank.
+const before_plans = embed "saved_data/0007_before_plans/"
 
-// This contest has closed, with the eight puzzles of `Sample` in src/scenes/plans.tests. But here
-// every result for Cree and Dyirbal is all blank.
-fn upgrade_unplanned_data() {
-  server = start_on(unplanned_data)
+fn upgrade_before_plans() {
+  server = start_on(before_plans)
   contest = find_contest(log_in("ann"), "eight puzzles")
   check(contest.plan().root().json() == empty_plan, "the plan isn't empty")
 
@@ -307,9 +324,14 @@ fn upgrade_unplanned_data() {
   stop_and_clear(server)
 }
 
-// Old and New are the contests of `past_and_next` in src/scenes/carrying.tests.
-fn upgrade_uncarried_data() {
-  var server = start_on(uncarried_data)
+// ## Before carrying
+
+// Old has closed, and New is collecting and has no puzzles. Bo wrote Old's one puzzle, whose answer
+// is "kamuy". Cy and Di gave "kamui", and Ann accepted that.
+const before_carrying = embed "saved_data/0008_before_carrying/"
+
+fn upgrade_before_carrying() {
+  var server = start_on(before_carrying)
   (ann, bo, cy) = (log_in("ann"), log_in("bo"), log_in("cy"))
   (past, next) = (find(ann, "Old"), find_contest(ann, "New"))
   id = past.contest.carry(past.puzzle_id, next)
@@ -342,6 +364,13 @@ fn upgrade_uncarried_data() {
   past.shows(`solved by 2; 2 gave kamui, accepted (Earlier); selected ["kamuy","kamui"]`)
   stop_and_clear(server)
 }
+
+// ## Folded case and final papers
+
+// Where case is ignored, an answer's key has ss for ß, and ι for an iota subscript. Names have no
+// pieces, and papers were made final while a blank result counted at its own time. Bo wrote the
+// puzzles, whose testers are Cy, Di and Ed. An answer is "x" unless a check says otherwise.
+const folded_case_and_final_papers = embed "saved_data/0009_folded_case_and_final_papers/"
 
 // Cy and Di solved each puzzle. He had declared "Welsh (basic)" where it's in Welsh, and Swahili
 // where it's in "Swahili (Kiswahili)".
@@ -472,10 +501,8 @@ fn reopen_outdated_papers(ann: web.Client) {
   flagged.check_final(["First"], 30)
 }
 
-// Bo wrote these puzzles, whose answer is "x" unless a test says otherwise, and their testers are
-// Cy, Di and Ed. Where case is ignored, a key has ss for ß, and ι for an iota subscript.
-fn upgrade_folded_data() {
-  var server = start_on(folded_data)
+fn upgrade_folded_case_and_final_papers() {
+  var server = start_on(folded_case_and_final_papers)
   ann = log_in("ann")
   check_pieces_of_names(ann)
   check_member_named_by_address(ann)
@@ -497,11 +524,11 @@ fn upgrade_folded_data() {
 }
 
 fn main() {
-  upgrade_old_data()
-  upgrade_later_data()
-  upgrade_spaced_data()
-  upgrade_barred_data()
-  upgrade_unplanned_data()
-  upgrade_uncarried_data()
-  upgrade_folded_data()
+  upgrade_styled_apostrophes()
+  upgrade_invisibles_and_marked_letters()
+  upgrade_two_contests_to_mend()
+  upgrade_spaces_at_marks()
+  upgrade_before_plans()
+  upgrade_before_carrying()
+  upgrade_folded_case_and_final_papers()
 }
