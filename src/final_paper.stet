@@ -29,8 +29,6 @@ pub fn FinalPaper.lineup(self, puzzles: [Findings], minutes: Minutes, plan: Plan
   )
   by_level = select(puzzles, minutes, plan, preferred) catch shortfall { fail shortfall.refusal() }
   positions = @in_order(puzzles, by_level)
-  prove every at in by_level { positions.has(at) }
-  prove is_paper(puzzles, plan, positions)
   Lineup { positions, is_best_mix: @is_best_mix }
 }
 

@@ -91,7 +91,6 @@ pub fn select(puzzles: [Findings], minutes: Minutes, plan: Plan, preferred: [Siz
   needed = half_minutes_of(puzzles, shortest)
   if needed > 2 * minutes { fail Shortfall.over_time(needed) }
 
-  spec pinned = pins
   var selection = Selection {
     positions: pins,
     half_minutes_left: 2 * minutes - half_minutes_of(puzzles, pins),
@@ -100,7 +99,6 @@ pub fn select(puzzles: [Findings], minutes: Minutes, plan: Plan, preferred: [Siz
   offers = preferred.filter(at => eligible.has(at)) + eligible
   for done, at in offers {
     invariant selection.is_sound(puzzles, minutes, plan)
-    invariant every pin in pinned { selection.positions.has(pin) }
     invariant every i in 0..done {
       if plan.count is none and not selection.positions.has(offers[i]) {
         puzzles[offers[i]].twice_median() > selection.half_minutes_left

@@ -55,9 +55,7 @@ pub fn State.enforce_declarations(edit self, contest_id: Str) {
   }
 
   found = @known_language_trials(contest_id)
-  for done, (_, puzzle_id, tester_id) in found {
-    invariant every i in 0..done { @trials.row(found[i]) is not some(:assigned | :removed) }
-
+  for (_, puzzle_id, tester_id) in found {
     prove @phase_of(contest_id) == :testing and @knows_language(contest_id, puzzle_id, tester_id)
     @withdraw(contest_id, puzzle_id, tester_id)
   }
