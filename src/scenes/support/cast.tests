@@ -40,8 +40,8 @@ pub data Cast {
   id: Text,                   // the first of those, or "" if it has none
 }
 
-// Takes a new contest as far as `phase`. It has a place on each puzzle for each of its testers, and
-// more than `testers` of them if the results call for that. `known` has each name that someone
+// Takes a new contest as far as `phase`. It has that many `testers`, or more if an entry has more
+// results, and each puzzle has a place for each of them. `known` has each name that someone
 // declares, as in ("cy", "Welsh").
 pub fn set_up(
   phase: Phase,
