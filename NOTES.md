@@ -46,7 +46,6 @@
   results than `testers_per_puzzle`. The chair never takes such a place.
 - Removing a writer never changes a puzzle's count of `testers`, even if nobody can take their place.
   Leaving is the same as being removed.
-- A declaration belongs to one contest, and a new one replaces the last.
 
 ### Names
 - A stroke, hook, tail or curl on a Latin letter, as in `ø`, `ł` or `ɗ`, is an accent, and `ı` is `i`.
