@@ -321,10 +321,12 @@ answers. But it and its students' copy are 409 `paper_outdated`, until the chair
 
 ## What's proved, and what's only tested
 In short, these are **proved:**
-- Nobody tests their own puzzle, or one in a language that they've declared in that contest.
+- No request leaves anyone testing their own puzzle, or one in a language that's in their latest
+  declaration in that contest.
 - No puzzle in a paper has an unresolved shared wrong answer.
 - A paper's median times add up to no more than the contest's length, and it meets the chair's plan.
-- Only the right people change a contest, and only they read a puzzle's answers or its report.
+- Only its tester records a result, and only before closing.
+- A puzzle's answers and its report go only to its author and the chair.
 
 These are **only tested:**
 - which spellings of a name or an answer count as the same;
